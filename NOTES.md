@@ -1,0 +1,18 @@
+# Notes
+
+## Open questions
+- **What is the share of a pair?** Here it's the sum of the lines that lead to either bird, so the pair's child has 1, and a child of just one of them has 1/2. A line ends at the first of the two that it meets. Otherwise the child of a cock and his own daughter would have 5/4 of that pair. The spec could also mean only the birds that descend from both, or from their mating.
+- **Does the watched bird's own arrival match?** Here it does, with a share of 1.
+- **Which pedigree counts when one is corrected?** The one that stands when the arrival is sent to the subscriber. What was already sent, or passed over, isn't sent again unless he asks for it.
+- **Who may correct a pedigree?** Only the loft that first published it, and there's no way yet to hand one over. Any loft may report any bird's arrival, under its own name, since birds are sold.
+- **Can an arrival be corrected?** No. The spec speaks only of correcting pedigrees.
+- **Who may subscribe?** Anyone who can connect, since race results are public.
+
+## Rules that must always hold
+1. A share is exact. Each parent gives half, an ancestor on both sides counts through both, and an unknown parent gives nothing. No share is more than the whole.
+2. No bird is ever its own ancestor, and a refused correction changes nothing.
+3. I hear of every arrival that reaches my minimum share, once and in order, and of no other.
+4. The family paths that I'm sent are real, and they account for all of the share.
+5. The speed is the distance flown over the time that it took.
+6. No other loft can change a pedigree that I published.
+7. What the broker has confirmed survives a crash, and sending it again doesn't count it twice.
