@@ -1,0 +1,81 @@
+// These tests run the real main on a simulated network, disk and clock.
+import server/scenarios { checkpoint, power_loss, send_sigterm, set_disk_fault, start, write_bytes }
+
+with scenarios
+
+fn with_broker(scenario: fn()) {
+  scenarios.run(main, settings: ["--listen", "127.0.0.1:8090"], scenario)
+}
+
+// Returns what has arrived on the named connection, or does within a second.
+fn receive(connection: Str) -> Text {
+  write_bytes(connection, "", 1s).bytes().utf8_lossy().trim_end()
+}
+
+// Sends a request on the named connection, which stays open, and returns what comes back.
+fn send(connection: Str, request: Str) -> Text {
+  write_bytes(connection, "{request}\n", 10s).bytes().utf8_lossy().trim_end()
+}
+
+// Returns the name of the error that a request gets, or the whole reply if it isn't an error.
+fn refusal(connection: Str, request: Str) -> Text {
+  reply = send(connection, request)
+  ["ERR", name, ..] = reply.words().list() else return reply
+  name
+}
+
+// ## Connections
+
+test "a line that isn't a command closes the connection, and the lines after it aren't run" {
+  with_broker(() => {
+    reply = write_bytes("stranger", "HELLO\nPEDIGREE HEN\n", 1s)
+    expect reply.bytes() == "ERR unknown_command there's no such command\n"
+    expect reply.is_closed()
+  })
+}
+
+test "a line can have 1,024 bytes, and no more" {
+  with_broker(() => {
+    expect refusal("fan", "PEDIGREE HEN".pad_end(1_024)) == "no_pedigree"
+    expect send("fan", "PEDIGREE HEN".pad_end(1_025)) == "BYE too_long"
+  })
+}
+
+test "a shutdown says goodbye to an idle client" {
+  with_broker(() => {
+    expect refusal("fan", "PEDIGREE HEN") == "no_pedigree"
+    since = checkpoint()
+    send_sigterm()
+    expect since.exit_codes() == [0]
+    expect receive("fan") == "BYE shutdown"
+  })
+}
+
+// ## Pedigrees
+
+test "a pedigree and its correction survive a power failure" {
+  with_broker(() => {
+    expect send("jan", "BIRD KID COCK HEN") == "OK"
+    expect send("jan", "bird kid - hen") == "OK"
+    power_loss()
+    start([])
+    expect send("fan", "PEDIGREE Kid") == "OK sire=- dam=HEN"
+  })
+}
+
+test "a malformed pedigree is refused, and the connection goes on" {
+  with_broker(() => {
+    expect refusal("jan", "BIRD KID COCK") == "bad_arguments"
+    expect refusal("jan", "BIRD - COCK HEN") == "bad_ring"
+    expect refusal("jan", "BIRD KID hen HEN") == "same_bird"
+    expect refusal("jan", "PEDIGREE KID") == "no_pedigree"
+  })
+}
+
+test "a pedigree that can't be saved isn't confirmed or shown" {
+  with_broker(() => {
+    set_disk_fault(:full)
+    expect refusal("jan", "BIRD KID COCK HEN") == "down"
+    expect refusal("fan", "PEDIGREE KID") == "no_pedigree"
+  })
+}

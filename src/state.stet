@@ -1,0 +1,14 @@
+// All that the broker saves.
+import server/saved_state
+import server/store
+import ./studbook { Studbook }
+
+pub type State { pub studbook: Studbook = Studbook() }
+
+pub State is store.Tables
+
+pub const database = saved_state.Database<State>.new()
+
+pub State is saved_state.Stored {
+  fn rules(_before: State, _after: State, edit _tx: saved_state.Tx) {}
+}
