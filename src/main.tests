@@ -1,4 +1,5 @@
 // These tests run the real main on a simulated network, disk and clock.
+import tasks
 import server/scenarios { checkpoint, power_loss, send_sigterm, set_disk_fault, start, write_bytes }
 
 with scenarios
@@ -77,5 +78,13 @@ test "a pedigree that can't be saved isn't confirmed or shown" {
     set_disk_fault(:full)
     expect refusal("jan", "BIRD KID COCK HEN") == "down"
     expect refusal("fan", "PEDIGREE KID") == "no_pedigree"
+  })
+}
+
+test "of three pedigrees sent at once that would close a loop, just one is refused" {
+  with_broker(() => {
+    requests = ["BIRD A B -", "BIRD B - C", "BIRD C A -"]
+    replies = simulate(only: [], () => tasks.map_index(3, i => refusal("loft-{i}", requests[i])))
+    expect replies.sorted() == ["OK", "OK", "own_ancestor"]
   })
 }

@@ -5,4 +5,5 @@ pub table Refusal | message: Str {
   bad_ring        | "a ring is up to 32 letters, digits and -_./ and starts with a letter or digit"
   same_bird       | "the two birds have to differ"
   no_pedigree     | "nobody has published that bird's pedigree"
+  own_ancestor    | "that would make the bird its own ancestor"
 }

@@ -10,5 +10,10 @@ pub State is store.Tables
 pub const database = saved_state.Database<State>.new()
 
 pub State is saved_state.Stored {
-  fn rules(_before: State, _after: State, edit _tx: saved_state.Tx) {}
+  fn rules(before: State, after: State, edit _tx: saved_state.Tx) {
+    // Every change to the store has to prove that it makes no bird its own ancestor.
+    proved require if before.studbook.has_no_loop() { after.studbook.has_no_loop() }
+  }
 }
+
+pub proof fn new_state_has_no_loop() { claim State {}.studbook.has_no_loop() }

@@ -1,4 +1,6 @@
 // The published pedigrees. Only this module can change one.
+part proofs/studbook
+
 import server/store
 import ./names { Ring }
 import ./refusal { Refusal }
@@ -16,8 +18,88 @@ pub fn Studbook.new() -> Studbook { Studbook {} }
 
 pub fn Studbook.pedigree(self, bird: Ring) -> Pedigree? { @pedigrees.get(bird) }
 
+// Both are unknown if the bird has no pedigree.
+pub fn Studbook.parents(self, bird: Ring) -> Parents {
+  claim result == @recorded_parents(bird)
+
+  @pedigrees.get(bird)?.parents else Parents {}
+}
+
 // Publishes a bird's pedigree, or corrects it.
 pub fn Studbook.publish(edit self, bird: Ring, parents: Parents) {
+  spec makes_loop =
+    (old self).leads_to(parents.sire, bird) or (old self).leads_to(parents.dam, bird)
+  spec has_parent_twice = parents.sire is not none and parents.sire == parents.dam
+
+  claim succeeds == not (makes_loop or has_parent_twice)
+  claim (fails :own_ancestor) == makes_loop
+  claim if succeeds { @recorded_parents(bird) == parents }
+  claim every other: Ring {
+    other == bird or @pedigrees.row(other) == (old @pedigrees).row(other)
+  }
+
+  claim if fails { identical(self, old self) }
+  claim if (old self).has_no_loop() { @has_no_loop() }
+
+  var ruled_out = Set<Ring>()
+  if @search(parents.sire, bird, edit ruled_out) or @search(parents.dam, bird, edit ruled_out) {
+    fail Refusal.own_ancestor
+  }
+
   if parents.sire is not none and parents.sire == parents.dam { fail Refusal.same_bird }
   @pedigrees.put(bird, Pedigree { parents })
+  proof no_loop_is_added(old self, self, bird)
+}
+
+// Returns whether `target` is `start` or one of its ancestors. `ruled_out` has the birds that were
+// searched already, since an inbred bird has far more lines than ancestors.
+fn Studbook.search(self, start: Ring?, target: Ring, edit ruled_out: Set<Ring>) -> Bool {
+  proved require every bird in ruled_out { not @leads_to(bird, target) }
+  claim every bird in ruled_out { not @leads_to(bird, target) }
+  claim result == @leads_to(start, target)
+
+  proof leads_through_parents(self, start, target)
+  bird = start else return false
+  if bird == target { return true }
+  if ruled_out.has(bird) { return false }
+
+  Parents { sire, dam } = @parents(bird)
+
+  // allow(may-not-terminate): a saved studbook has no loop, as state.stet proves.
+  if @search(sire, target, edit ruled_out) or @search(dam, target, edit ruled_out) { return true }
+  ruled_out.add(bird)
+  false
+}
+
+// ## The terms of the claims
+
+pub spec fn Studbook.recorded_parents(self, bird: Ring) -> Parents {
+  @pedigrees.row(bird)?.parents else Parents {}
+}
+
+spec data Steps { count: Int }
+
+// `target` is `start`, or is its ancestor no more than `steps` generations back.
+spec fn Studbook.leads_within(self, start: Ring?, target: Ring, steps: Int) -> Bool {
+  decreases max(steps, 0)
+
+  bird = start else return false
+  if bird == target { return true }
+  if steps <= 0 { return false }
+  @leads_within(@recorded_parents(bird).sire, target, steps - 1)
+    or @leads_within(@recorded_parents(bird).dam, target, steps - 1)
+}
+
+spec fn Studbook.leads_to(self, start: Ring?, target: Ring) -> Bool {
+  any steps: Steps { @leads_within(start, target, steps.count) }
+}
+
+spec fn Studbook.descends_from(self, bird: Ring, ancestor: Ring) -> Bool {
+  @leads_to(@recorded_parents(bird).sire, ancestor)
+    or @leads_to(@recorded_parents(bird).dam, ancestor)
+}
+
+// No bird is its own ancestor.
+pub spec fn Studbook.has_no_loop(self) -> Bool {
+  every bird: Ring { not @descends_from(bird, bird) }
 }
