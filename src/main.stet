@@ -1,12 +1,14 @@
-// broker --listen HOST:PORT [--data DIR]
+// LOFTS=name:token,… broker --listen HOST:PORT [--data DIR]
 //
 // Sends racing pigeons' arrivals to fanciers who subscribe by ancestry. README.md has the protocol.
 import cli
 import net
 import system
 import tasks
+import server/config
 import server/listener
 import server/saved_state
+import ./names { Name }
 import ./state { database }
 import ./talk
 
@@ -15,13 +17,22 @@ data Options is cli.Cli {
   data: cli.File?,      // the folder for pedigrees and arrivals (data by default)
 }
 
-fn serve(address: net.Address) {
+fn read_lofts() -> config.Tokens {
+  lofts = config.tokens_from_env("LOFTS")
+  if lofts.names().any(name => Name.of(name) is none) {
+    fail config.invalid("LOFTS", "a loft's name is one word of up to 32 letters, digits and -_./")
+  }
+
+  lofts
+}
+
+fn serve(address: net.Address, lofts: config.Tokens) {
   has_listened = listener.serve(
     address.host,
     address.port,
     talk.options,
     port => Console.line("listening on {address.line_with_port(port)}"),
-    connection => talk.handle_connection(edit connection),
+    connection => talk.handle_connection(edit connection, lofts),
     talk.send_goodbye,
   )
   if not has_listened { tasks.quit(1) }
@@ -30,8 +41,9 @@ fn serve(address: net.Address) {
 fn main() {
   system.private_file_modes()  // so that this machine's other users can't read what it saves
   options = cli.read<Options>("broker")
+  lofts = read_lofts()
   folder: Path = options.data?.path() else "data"
   with saved_state.Store = database.open_in(folder) {
-    database.upkeep().run(() => serve(options.listen))
+    database.upkeep().run(() => serve(options.listen, lofts))
   }
 }

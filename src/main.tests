@@ -4,8 +4,21 @@ import server/scenarios { checkpoint, power_loss, send_sigterm, set_disk_fault, 
 
 with scenarios
 
+const loft_names: List<Text> = ["jan", "els", "piet"]
+
+fn token_of(loft: Str) -> Text { "{loft}-0123456789abcdef" }
+
+// Starts the broker, with a connection for each loft, which has its name and is logged in.
 fn with_broker(scenario: fn()) {
-  scenarios.run(main, settings: ["--listen", "127.0.0.1:8090"], scenario)
+  tokens = loft_names.map(loft => "{loft}:{token_of(loft)}").join(",")
+  scenarios.run(main, settings: ["LOFTS={tokens}", "--listen", "127.0.0.1:8090"], () => {
+    for loft in loft_names { log_in(loft, loft) }
+    scenario()
+  })
+}
+
+fn log_in(connection: Str, loft: Str) {
+  expect send(connection, "LOGIN {token_of(loft)}") == "OK loft={loft}"
 }
 
 // Returns what has arrived on the named connection, or does within a second.
@@ -52,7 +65,27 @@ test "a shutdown says goodbye to an idle client" {
   })
 }
 
+test "publishing takes a login, and a wrong token closes the connection" {
+  with_broker(() => {
+    expect refusal("fan", "BIRD KID COCK HEN") == "login_needed"
+
+    reply = write_bytes("jan", "LOGIN wrong\nBIRD KID COCK HEN\n", 5s)
+    expect reply.bytes() == "ERR bad_token no loft has that token\n"
+    expect reply.is_closed()
+    expect refusal("fan", "PEDIGREE KID") == "no_pedigree"
+  })
+}
+
 // ## Pedigrees
+
+test "another loft can repeat a pedigree, but can't change it or take it over" {
+  with_broker(() => {
+    expect send("jan", "BIRD KID COCK HEN") == "OK"
+    expect send("els", "BIRD KID COCK HEN") == "OK"
+    expect refusal("els", "BIRD KID COCK OTHER") == "not_yours"
+    expect send("fan", "PEDIGREE KID") == "OK sire=COCK dam=HEN loft=jan"
+  })
+}
 
 test "a pedigree and its correction survive a power failure" {
   with_broker(() => {
@@ -60,7 +93,7 @@ test "a pedigree and its correction survive a power failure" {
     expect send("jan", "bird kid - hen") == "OK"
     power_loss()
     start([])
-    expect send("fan", "PEDIGREE Kid") == "OK sire=- dam=HEN"
+    expect send("fan", "PEDIGREE Kid") == "OK sire=- dam=HEN loft=jan"
   })
 }
 
@@ -84,7 +117,7 @@ test "a pedigree that can't be saved isn't confirmed or shown" {
 test "of three pedigrees sent at once that would close a loop, just one is refused" {
   with_broker(() => {
     requests = ["BIRD A B -", "BIRD B - C", "BIRD C A -"]
-    replies = simulate(only: [], () => tasks.map_index(3, i => refusal("loft-{i}", requests[i])))
+    replies = simulate(only: [], () => tasks.map_index(3, i => refusal(loft_names[i], requests[i])))
     expect replies.sorted() == ["OK", "OK", "own_ancestor"]
   })
 }

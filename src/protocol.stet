@@ -5,13 +5,14 @@ import ./studbook { Parents }
 
 pub const unknown_parent = "-"
 
-pub type Request = bird(bird: Ring, parents: Parents) | pedigree(bird: Ring)
+pub type Request = login(token: Text) | bird(bird: Ring, parents: Parents) | pedigree(bird: Ring)
 
 pub fn parse(line: Str) -> Request {
   words = line.words().list()
   command = words.first() else fail Refusal.unknown_command
   arguments = words[1..]
   match command.upper_ascii() {
+    "LOGIN" => :login(only_argument(arguments))
     "BIRD" => {
       [bird, sire, dam] = arguments else fail Refusal.bad_arguments
       :bird(parse_ring(bird), Parents { sire: parse_parent(sire), dam: parse_parent(dam) })

@@ -6,4 +6,12 @@ pub table Refusal | message: Str {
   same_bird       | "the two birds have to differ"
   no_pedigree     | "nobody has published that bird's pedigree"
   own_ancestor    | "that would make the bird its own ancestor"
+  not_yours       | "another loft published that bird's pedigree"
+  login_needed    | "only a loft that has logged in can publish"
+  bad_token       | "no loft has that token"
+  try_later       | "there have been too many wrong tokens from this address"
 }
+
+// After an unknown command, the client may be speaking another protocol. After a failed login, its
+// next lines were meant for another loft than the connection's. So neither's later lines may run.
+pub fn Refusal.ends_connection(self) -> Bool { self is :unknown_command | :bad_token | :try_later }

@@ -2,13 +2,14 @@
 part proofs/studbook
 
 import server/store
-import ./names { Ring }
+import ./names { Name, Ring }
 import ./refusal { Refusal }
 
 // A parent that's none is unknown. One that's named needn't have a pedigree of its own.
 pub data Parents { sire: Ring? = none, dam: Ring? = none }
 
-pub data Pedigree { parents: Parents }
+// `loft` published it first, and is the only one that can correct it.
+pub data Pedigree { loft: Name, parents: Parents }
 
 pub type Studbook { pedigrees: store.Table<Ring, Pedigree> = store.Table() }
 
@@ -25,21 +26,30 @@ pub fn Studbook.parents(self, bird: Ring) -> Parents {
   @pedigrees.get(bird)?.parents else Parents {}
 }
 
-// Publishes a bird's pedigree, or corrects it.
-pub fn Studbook.publish(edit self, bird: Ring, parents: Parents) {
+// Publishes a bird's pedigree, or corrects it. Any loft may repeat one as it stands, since a
+// bought bird's card shows pedigrees that its breeder may have published already.
+pub fn Studbook.publish(edit self, loft: Name, bird: Ring, parents: Parents) {
+  spec is_change = (old @pedigrees).row(bird)?.parents != parents
+  spec owner = (old @pedigrees).row(bird)?.loft else loft
   spec makes_loop =
     (old self).leads_to(parents.sire, bird) or (old self).leads_to(parents.dam, bird)
   spec has_parent_twice = parents.sire is not none and parents.sire == parents.dam
+  spec is_allowed = not is_change or (loft == owner and not makes_loop and not has_parent_twice)
 
-  claim succeeds == not (makes_loop or has_parent_twice)
-  claim (fails :own_ancestor) == makes_loop
-  claim if succeeds { @recorded_parents(bird) == parents }
+  claim is_allowed == succeeds
+  claim if succeeds { @pedigrees.row(bird) == Pedigree { loft: owner, parents } }
+  claim if fails or loft != owner { identical(self, old self) }
   claim every other: Ring {
     other == bird or @pedigrees.row(other) == (old @pedigrees).row(other)
   }
 
-  claim if fails { identical(self, old self) }
+  claim (fails :own_ancestor) == (is_change and loft == owner and makes_loop)
   claim if (old self).has_no_loop() { @has_no_loop() }
+
+  if @pedigrees.get(bird) is some(current) {
+    if current.parents == parents { return }
+    if current.loft != loft { fail Refusal.not_yours }
+  }
 
   var ruled_out = Set<Ring>()
   if @search(parents.sire, bird, edit ruled_out) or @search(parents.dam, bird, edit ruled_out) {
@@ -47,7 +57,7 @@ pub fn Studbook.publish(edit self, bird: Ring, parents: Parents) {
   }
 
   if parents.sire is not none and parents.sire == parents.dam { fail Refusal.same_bird }
-  @pedigrees.put(bird, Pedigree { parents })
+  @pedigrees.put(bird, Pedigree { loft, parents })
   proof no_loop_is_added(old self, self, bird)
 }
 

@@ -2,9 +2,12 @@
 // on disk.
 import error
 import net
+import server/auth_throttle
+import server/config
 import server/listener
 import server/rules
-import ./protocol { Request, unknown_parent }
+import ./names { Name }
+import ./protocol { unknown_parent }
 import ./refusal { Refusal }
 import ./state { database }
 
@@ -15,14 +18,20 @@ pub const options: listener.Options = listener.Options {
   shutdown_timeout: 4s,
 }
 
-pub fn handle_connection(edit connection: listener.Connection) {
+// A loft may wait all day for its next bird.
+const loft_idle_timeout = 24h
+
+type Session { loft: Name? = none }
+
+pub fn handle_connection(edit connection: listener.Connection, lofts: config.Tokens) {
+  var session = Session {}
   loop {
     connection.mark_idle()  // A shutdown doesn't wait for a connection that is between requests.
     line = connection.read_line(max_line_size)
-    reply = respond(protocol.parse(line.utf8_lossy())) catch e {
+    reply = session.respond(edit connection, lofts, line.utf8_lossy()) catch e {
       match e {
-        // The client may be speaking another protocol, so its later lines mustn't run as commands.
-        Refusal(:unknown_command) => return connection.send(refusal_line(:unknown_command))
+        Refusal(refusal) if refusal.ends_connection() =>
+          return connection.send(refusal_line(refusal))
         Refusal(refusal) => refusal_line(refusal)
         error.Error(failure) => {
           Log.line("the store failed: {failure}")
@@ -37,17 +46,38 @@ pub fn handle_connection(edit connection: listener.Connection) {
 
 fn refusal_line(refusal: Refusal) -> Text { "ERR {refusal.name} {refusal.message}\n" }
 
-fn respond(request: Request) -> Text {
-  match request {
+fn Session.respond(
+  edit self,
+  edit connection: listener.Connection,
+  lofts: config.Tokens,
+  line: Str,
+) -> Text {
+  match protocol.parse(line) {
+    :login(token) => {
+      loft = identify_loft(connection.socket, token, lofts)
+      @loft = loft
+      connection.idle_timeout = loft_idle_timeout
+      "OK loft={loft}\n"
+    }
     :bird(bird, parents) => {
-      database.change(rules.no_caller(), (state, _) => state.studbook.publish(bird, parents))
+      loft = @loft else fail Refusal.login_needed
+      database.change(rules.no_caller(), (state, _) => state.studbook.publish(loft, bird, parents))
       "OK\n"
     }
     :pedigree(bird) => {
       pedigree = database.state().studbook.pedigree(bird) else fail Refusal.no_pedigree
-      parents = pedigree.parents
-      "OK sire={parents.sire else unknown_parent} dam={parents.dam else unknown_parent}\n"
+      sire = pedigree.parents.sire else unknown_parent
+      dam = pedigree.parents.dam else unknown_parent
+      "OK sire={sire} dam={dam} loft={pedigree.loft}\n"
     }
+  }
+}
+
+fn identify_loft(socket: net.Conn, token: Str, lofts: config.Tokens) -> Name {
+  match auth_throttle.verify_token_text(socket, token, lofts) {
+    :valid(name) => Name.of(name) else panic("main checks every loft's name")
+    :invalid => fail Refusal.bad_token
+    :try_later => fail Refusal.try_later
   }
 }
 
