@@ -10,6 +10,8 @@ pub table Refusal | message: Str {
   login_needed    | "only a loft that has logged in can publish"
   bad_token       | "no loft has that token"
   try_later       | "there have been too many wrong tokens from this address"
+  too_deep        | "that would make a line of more than 250 generations"
+  over_quota      | "the loft has published as many as it may"
 }
 
 // After an unknown command, the client may be speaking another protocol. After a failed login, its

@@ -5,13 +5,32 @@ import server/store
 import ./names { Name, Ring }
 import ./refusal { Refusal }
 
+// The most steps from child to parent in any one line. The sport is about 200 years old, and a
+// generation takes a year. This bounds every recursion over ancestors, and the size of a share.
+pub const max_generations = 250
+
+const max_pedigrees_per_loft = 50_000
+
 // A parent that's none is unknown. One that's named needn't have a pedigree of its own.
 pub data Parents { sire: Ring? = none, dam: Ring? = none }
+
+fn Parents.known(self) -> List<Ring> { [@sire, @dam].filter_map(parent => parent) }
 
 // `loft` published it first, and is the only one that can correct it.
 pub data Pedigree { loft: Name, parents: Parents }
 
-pub type Studbook { pedigrees: store.Table<Ring, Pedigree> = store.Table() }
+data PedigreeIndexes { loft: store.Index<Name>, parent: store.Index<Ring> }
+
+PedigreeIndexes is store.Indexes<Ring, Pedigree> {
+  fn add_keys(edit self, _bird: Ring, pedigree: Pedigree) {
+    @loft.add(pedigree.loft)
+    for parent in pedigree.parents.known() { @parent.add(parent) }
+  }
+}
+
+pub type Studbook {
+  pedigrees: store.Table<Ring, Pedigree, store.InMemory, PedigreeIndexes> = store.Table(),
+}
 
 pub Studbook is store.Tables
 
@@ -28,7 +47,13 @@ pub fn Studbook.parents(self, bird: Ring) -> Parents {
 
 // Publishes a bird's pedigree, or corrects it. Any loft may repeat one as it stands, since a
 // bought bird's card shows pedigrees that its breeder may have published already.
-pub fn Studbook.publish(edit self, loft: Name, bird: Ring, parents: Parents) {
+pub fn Studbook.publish(
+  edit self,
+  loft: Name,
+  bird: Ring,
+  parents: Parents,
+  quota: Int = max_pedigrees_per_loft,
+) {
   spec is_change = (old @pedigrees).row(bird)?.parents != parents
   spec owner = (old @pedigrees).row(bird)?.loft else loft
   spec makes_loop =
@@ -36,7 +61,7 @@ pub fn Studbook.publish(edit self, loft: Name, bird: Ring, parents: Parents) {
   spec has_parent_twice = parents.sire is not none and parents.sire == parents.dam
   spec is_allowed = not is_change or (loft == owner and not makes_loop and not has_parent_twice)
 
-  claim is_allowed == succeeds
+  claim is_allowed == (succeeds or fails :too_deep or fails :over_quota)
   claim if succeeds { @pedigrees.row(bird) == Pedigree { loft: owner, parents } }
   claim if fails or loft != owner { identical(self, old self) }
   claim every other: Ring {
@@ -57,6 +82,11 @@ pub fn Studbook.publish(edit self, loft: Name, bird: Ring, parents: Parents) {
   }
 
   if parents.sire is not none and parents.sire == parents.dam { fail Refusal.same_bird }
+  if @longest_line(bird, parents) > max_generations { fail Refusal.too_deep }
+  if not @pedigrees.has(bird) and @pedigrees.count_by(it => it.loft, loft) >= quota {
+    fail Refusal.over_quota
+  }
+
   @pedigrees.put(bird, Pedigree { loft, parents })
   proof no_loop_is_added(old self, self, bird)
 }
@@ -79,6 +109,46 @@ fn Studbook.search(self, start: Ring?, target: Ring, edit ruled_out: Set<Ring>) 
   if @search(sire, target, edit ruled_out) or @search(dam, target, edit ruled_out) { return true }
   ruled_out.add(bird)
   false
+}
+
+// ## The length of a line
+
+type Direction = to_parents | to_children
+
+// How many steps the longest line through `bird` would have, if these were its parents. They
+// mustn't make a loop.
+fn Studbook.longest_line(self, bird: Ring, parents: Parents) -> Int {
+  var above = Map<Ring, Int>(), below = Map<Ring, Int>()
+  @generations(parents.known(), :to_parents, edit above)
+    + @generations(@relatives(bird, :to_children), :to_children, edit below)
+}
+
+// How many generations there are from `birds` on, including their own.
+fn Studbook.generations(
+  self,
+  birds: [Ring],
+  direction: Direction,
+  edit counted: Map<Ring, Int>,
+) -> Int {
+  var most = 0
+  for bird in birds {
+    if not counted.has(bird) {
+      // allow(may-not-terminate): a saved studbook has no loop, as state.stet proves.
+      further = @generations(@relatives(bird, direction), direction, edit counted)
+      counted[bird] = further + 1
+    }
+
+    most = max(most, counted[bird])
+  }
+
+  most
+}
+
+fn Studbook.relatives(self, bird: Ring, direction: Direction) -> List<Ring> {
+  match direction {
+    :to_parents => @parents(bird).known()
+    :to_children => @pedigrees.all_with_key(it => it.parent, bird).keys()
+  }
 }
 
 // ## The terms of the claims
