@@ -8,6 +8,7 @@ import tasks
 import server/config
 import server/listener
 import server/saved_state
+import server/saved_state_disk
 import ./names { Name }
 import ./state { database }
 import ./talk
@@ -43,7 +44,7 @@ fn main() {
   options = cli.read<Options>("broker")
   lofts = read_lofts()
   folder: Path = options.data?.path() else "data"
-  with saved_state.Store = database.open_in(folder) {
+  with saved_state.Store = saved_state_disk.open_in(database, folder) {
     database.upkeep().run(() => serve(options.listen, lofts))
   }
 }

@@ -121,3 +121,31 @@ test "of three pedigrees sent at once that would close a loop, just one is refus
     expect replies.sorted() == ["OK", "OK", "own_ancestor"]
   })
 }
+
+// ## Arrivals
+
+// A flight of 100 minutes.
+fn arrival_of(bird: Str, metres: Int = 120_000) -> Text {
+  "ARRIVAL {bird} Quievrain 2026-05-03T08:00:00+02:00 2026-05-03T09:40:00+02:00 {metres}"
+}
+
+test "an arrival is numbered once, and can't be changed" {
+  with_broker(() => {
+    expect refusal("fan", arrival_of("KID")) == "login_needed"
+    expect send("jan", arrival_of("KID")) == "OK arrival=1 speed=1200.000"
+    expect send("jan", arrival_of("kid")) == "OK arrival=1 speed=1200.000"
+    expect refusal("jan", arrival_of("KID", 130_000)) == "conflict"
+    expect send("jan", arrival_of("OTHER", 130_000)) == "OK arrival=2 speed=1300.000"
+  })
+}
+
+test "whatever fails, a confirmed arrival is kept, and a retry doesn't count twice" {
+  with_broker(() => {
+    reply = simulate(() => send("jan", arrival_of("KID")))
+
+    log_in("again", "jan")
+    if reply.starts_with("OK") { expect refusal("again", arrival_of("KID", 5)) == "conflict" }
+    expect send("again", arrival_of("KID")) == "OK arrival=1 speed=1200.000"
+    expect send("again", arrival_of("NEXT")) == "OK arrival=2 speed=1200.000"
+  })
+}

@@ -1,11 +1,17 @@
 // Reads a line into a request. README.md describes the protocol.
-import ./names { Ring }
+import time
+import ./flight { Flight, Metres }
+import ./names { Name, Ring }
 import ./refusal { Refusal }
 import ./studbook { Parents }
 
 pub const unknown_parent = "-"
 
-pub type Request = login(token: Text) | bird(bird: Ring, parents: Parents) | pedigree(bird: Ring)
+pub type Request =
+  | login(token: Text)
+  | bird(bird: Ring, parents: Parents)
+  | pedigree(bird: Ring)
+  | arrival(bird: Ring, race: Name, flight: Flight)
 
 pub fn parse(line: Str) -> Request {
   words = line.words().list()
@@ -18,6 +24,10 @@ pub fn parse(line: Str) -> Request {
       :bird(parse_ring(bird), Parents { sire: parse_parent(sire), dam: parse_parent(dam) })
     }
     "PEDIGREE" => :pedigree(parse_ring(only_argument(arguments)))
+    "ARRIVAL" => {
+      [bird, race, released, arrived, metres] = arguments else fail Refusal.bad_arguments
+      :arrival(parse_ring(bird), parse_race(race), parse_flight(released, arrived, metres))
+    }
     else => fail Refusal.unknown_command
   }
 }
@@ -31,4 +41,15 @@ fn parse_ring(word: Str) -> Ring { names.parse_ring(word) else fail Refusal.bad_
 
 fn parse_parent(word: Str) -> Ring? {
   if word == unknown_parent { none } else { parse_ring(word) }
+}
+
+fn parse_race(word: Str) -> Name { Name.of(word) else fail Refusal.bad_race }
+
+fn parse_flight(release_time: Str, arrival_time: Str, distance: Str) -> Flight {
+  released = time.parse(release_time) else fail Refusal.bad_time
+  arrived = time.parse(arrival_time) else fail Refusal.bad_time
+  number = distance.parse_digits(10) else fail Refusal.bad_distance
+  metres = Metres.of(number) else fail Refusal.bad_distance
+  if arrived <= released { fail Refusal.too_early }
+  Flight { released, arrived, metres }
 }

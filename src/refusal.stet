@@ -12,6 +12,11 @@ pub table Refusal | message: Str {
   try_later       | "there have been too many wrong tokens from this address"
   too_deep        | "that would make a line of more than 250 generations"
   over_quota      | "the loft has published as many as it may"
+  bad_race        | "a race is up to 32 letters, digits and -_./ and starts with a letter or digit"
+  bad_time        | "a time is written as 2026-05-30T07:00:00+02:00"
+  bad_distance    | "a distance is a whole number of metres from 1 to 20040000"
+  too_early       | "a bird has to arrive after its release"
+  conflict        | "the loft has published another arrival for that bird and release"
 }
 
 // After an unknown command, the client may be speaking another protocol. After a failed login, its

@@ -1,9 +1,10 @@
 // All that the broker saves.
 import server/saved_state
 import server/store
+import ./arrivals { Arrivals }
 import ./studbook { Studbook }
 
-pub type State { pub studbook: Studbook = Studbook() }
+pub type State { pub studbook: Studbook = Studbook(), pub arrivals: Arrivals = Arrivals() }
 
 pub State is store.Tables
 

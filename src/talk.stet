@@ -6,6 +6,7 @@ import server/auth_throttle
 import server/config
 import server/listener
 import server/rules
+import ./arrivals { Arrival }
 import ./names { Name }
 import ./protocol { unknown_parent }
 import ./refusal { Refusal }
@@ -69,6 +70,12 @@ fn Session.respond(
       sire = pedigree.parents.sire else unknown_parent
       dam = pedigree.parents.dam else unknown_parent
       "OK sire={sire} dam={dam} loft={pedigree.loft}\n"
+    }
+    :arrival(bird, race, flight) => {
+      loft = @loft else fail Refusal.login_needed
+      arrival = Arrival { loft, bird, race, flight }
+      number = database.change(rules.no_caller(), (state, _) => state.arrivals.record(arrival))
+      "OK arrival={number} speed={flight.speed_text()}\n"
     }
   }
 }

@@ -1,0 +1,27 @@
+fn arrival(loft: Name, bird: Ring, day: Int = 0) -> Arrival {
+  released = Moment.epoch() + 24h * day
+  Arrival {
+    loft,
+    bird,
+    race: "Noyon",
+    flight: Flight { released, arrived: released + 3h, metres: 220_000 },
+  }
+}
+
+test "an arrival is a new one if its bird, its loft or its release differs" {
+  var arrivals = Arrivals()
+  expect arrivals.record(arrival("jan", "A")) == 1
+  expect arrivals.record(arrival("jan", "B")) == 2
+  expect arrivals.record(arrival("els", "A")) == 3
+  expect arrivals.record(arrival("jan", "A", day: 7)) == 4
+  expect arrivals.record(arrival("jan", "A")) == 1
+  expect arrivals.latest == 4
+}
+
+test "a loft at its quota can still repeat an arrival, and doesn't hold up another loft" {
+  var arrivals = Arrivals()
+  expect arrivals.record(arrival("jan", "A"), quota: 1) == 1
+  expect arrivals.record(arrival("jan", "B"), quota: 1) fails :over_quota
+  expect arrivals.record(arrival("jan", "A"), quota: 1) == 1
+  expect arrivals.record(arrival("els", "B"), quota: 1) == 2
+}
