@@ -157,7 +157,8 @@ pub spec fn Studbook.recorded_parents(self, bird: Ring) -> Parents {
   @pedigrees.row(bird)?.parents else Parents {}
 }
 
-spec data Steps { count: Int }
+// A number of generations, which has no upper limit as an Int has.
+pub spec data Steps { count: Int }
 
 // `target` is `start`, or is its ancestor no more than `steps` generations back.
 spec fn Studbook.leads_within(self, start: Ring?, target: Ring, steps: Int) -> Bool {

@@ -1,0 +1,87 @@
+// Works out how much of a bloodline a bird has.
+part proofs/descent
+
+import big { power }
+import ./names { Ring }
+import ./share { Share }
+import ./studbook { Steps, Studbook }
+
+// What a subscriber watches.
+pub type Bloodline = ancestor(Ring) | pair(Ring, Ring)
+
+pub fn Bloodline.has_founder(self, bird: Ring) -> Bool {
+  match self {
+    :ancestor(ancestor) => bird == ancestor
+    :pair(first, second) => bird == first or bird == second
+  }
+}
+
+pub data Descent { share: Share }
+
+// The birds that have been traced so far, for one studbook and one bloodline. With it each ancestor
+// is visited once, however many lines lead through it.
+pub type Traced = Map<Ring, Descent>
+
+// Adds up every line from `start` back to a founder. An unknown parent is a `start` of none.
+pub fn trace_back(
+  book: Studbook,
+  bloodline: Bloodline,
+  start: Ring?,
+  edit traced: Traced,
+) -> Descent {
+  proved require is_traced_exactly(book, bloodline, traced)
+  claim is_traced_exactly(book, bloodline, traced)
+  claim is_exact_share(book, bloodline, start, result.share)
+
+  bird = start else return Descent { share: Share.nothing() }
+  if bloodline.has_founder(bird) { return Descent { share: Share.whole() } }
+  if traced.get(bird) is some(known) { return known }
+
+  parents = book.parents(bird)
+
+  // allow(may-not-terminate): a saved studbook has no loop, as state.stet proves.
+  sire = trace_back(book, bloodline, parents.sire, edit traced)
+  dam = trace_back(book, bloodline, parents.dam, edit traced)
+  child = Descent { share: Share.of_child(sire.share, dam.share) }
+  proof child_share_is_exact(book, bloodline, bird, child.share, sire.share, dam.share)
+  traced[bird] = child
+  child
+}
+
+// ## The terms of the claims
+
+// A pedigree that's written out in full has 2^`generation` places that many generations back. This
+// counts those that are a founder's, or lie behind one. It follows each line separately, so an
+// ancestor on both sides counts through both.
+spec fn bloodline_places(
+  book: Studbook,
+  bloodline: Bloodline,
+  start: Ring?,
+  generation: Int,
+) -> Int {
+  decreases max(generation, 0)
+
+  bird = start else return 0
+  if bloodline.has_founder(bird) { return power(2, generation) }
+  if generation <= 0 { return 0 }
+  bloodline_places(book, bloodline, book.recorded_parents(bird).sire, generation - 1)
+    + bloodline_places(book, bloodline, book.recorded_parents(bird).dam, generation - 1)
+}
+
+// `fraction` is the bloodline's part of the places, however much further back one looks.
+pub spec fn is_exact_share(
+  book: Studbook,
+  bloodline: Bloodline,
+  start: Ring?,
+  fraction: Share,
+) -> Bool {
+  every back: Steps {
+    if back.count >= fraction.halvings {
+      fraction.places(back.count) == bloodline_places(book, bloodline, start, back.count)
+    }
+  }
+}
+
+pub spec fn is_traced_exactly(book: Studbook, bloodline: Bloodline, traced: Traced) -> Bool {
+  every bird, descent in traced { is_exact_share(book, bloodline, bird, descent.share) }
+}

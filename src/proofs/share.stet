@@ -1,0 +1,24 @@
+// What holds of a share in one generation holds in each earlier one, where every place is doubled.
+part of share
+
+proof fn places_scale(share: Share, near: Int, far: Int) {
+  require share.halvings <= near <= far
+  claim share.places(far) == share.places(near) * power(2, far - near)
+
+  big.exponents_add(2, near - share.halvings, far - near)
+}
+
+proof fn places_fit(share: Share, generation: Int) {
+  require generation >= share.halvings
+  claim share.places(generation) <= power(2, generation)
+
+  big.exponents_add(2, share.halvings, generation - share.halvings)
+}
+
+pub proof fn child_has_places_of_both(child: Share, sire: Share, dam: Share, generation: Int) {
+  require is_child_share(child, sire, dam), generation >= child.halvings
+  claim child.places(generation) == sire.places(generation - 1) + dam.places(generation - 1)
+
+  places_scale(sire, child.halvings - 1, generation - 1)
+  places_scale(dam, child.halvings - 1, generation - 1)
+}
