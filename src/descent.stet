@@ -1,7 +1,7 @@
 // Works out how much of a bloodline a bird has.
 part proofs/descent
 
-import big { power }
+import big { Nat, power }
 import ./names { Ring }
 import ./share { Share }
 import ./studbook { Steps, Studbook }
@@ -16,7 +16,32 @@ pub fn Bloodline.has_founder(self, bird: Ring) -> Bool {
   }
 }
 
-pub data Descent { share: Share }
+pub data Descent {
+  share: Share,
+  path_count: Nat,
+  shortest_path: Size?,  // In steps from child to parent. It's none if there's no path.
+}
+
+fn Descent.unrelated() -> Descent {
+  Descent { share: Share.nothing(), path_count: Nat.zero(), shortest_path: none }
+}
+
+fn Descent.of_founder() -> Descent {
+  Descent { share: Share.whole(), path_count: Nat.from_u64(1), shortest_path: 0 }
+}
+
+fn Descent.of_child(sire: Descent, dam: Descent) -> Descent {
+  shortest = match (sire.shortest_path, dam.shortest_path) {
+    (some(by_sire), some(by_dam)) => some(min(by_sire, by_dam))
+    (by_sire, by_dam) => by_sire else by_dam
+  }
+
+  Descent {
+    share: Share.of_child(sire.share, dam.share),
+    path_count: sire.path_count.add(dam.path_count),
+    shortest_path: shortest.map(steps => Size(steps + 1)),
+  }
+}
 
 // The birds that have been traced so far, for one studbook and one bloodline. With it each ancestor
 // is visited once, however many lines lead through it.
@@ -33,19 +58,25 @@ pub fn trace_back(
   claim is_traced_exactly(book, bloodline, traced)
   claim is_exact_share(book, bloodline, start, result.share)
 
-  bird = start else return Descent { share: Share.nothing() }
-  if bloodline.has_founder(bird) { return Descent { share: Share.whole() } }
+  bird = start else return Descent.unrelated()
   if traced.get(bird) is some(known) { return known }
 
-  parents = book.parents(bird)
+  // A line ends at the first founder, or one who descends from the other would count twice.
+  descent = if bloodline.has_founder(bird) {
+    Descent.of_founder()
+  } else {
+    parents = book.parents(bird)
 
-  // allow(may-not-terminate): a saved studbook has no loop, as state.stet proves.
-  sire = trace_back(book, bloodline, parents.sire, edit traced)
-  dam = trace_back(book, bloodline, parents.dam, edit traced)
-  child = Descent { share: Share.of_child(sire.share, dam.share) }
-  proof child_share_is_exact(book, bloodline, bird, child.share, sire.share, dam.share)
-  traced[bird] = child
-  child
+    // allow(may-not-terminate): a saved studbook has no loop, as state.stet proves.
+    sire = trace_back(book, bloodline, parents.sire, edit traced)
+    dam = trace_back(book, bloodline, parents.dam, edit traced)
+    child = Descent.of_child(sire, dam)
+    proof child_share_is_exact(book, bloodline, bird, child.share, sire.share, dam.share)
+    child
+  }
+
+  traced[bird] = descent
+  descent
 }
 
 // ## The terms of the claims

@@ -35,6 +35,17 @@ pub spec fn is_child_share(child: Share, sire: Share, dam: Share) -> Bool {
     and child.numerator.value() == sire.places(child.halvings - 1) + dam.places(child.halvings - 1)
 }
 
+// What one path with this many steps from child to parent contributes.
+pub fn Share.of_path(steps: Size) -> Share { Share { numerator: Nat.from_u64(1), halvings: steps } }
+
+// Returns none if `other` is the larger.
+pub fn Share.minus(self, other: Share) -> Share? {
+  halvings = max(@halvings, other.halvings)
+  taken = other.numerator.shl(halvings - other.halvings)
+  proof places_fit(self, halvings)
+  Share { numerator: try @numerator.shl(halvings - @halvings).checked_sub(taken), halvings }
+}
+
 // The fraction in lowest terms, such as 3/8. The whole is 1/1.
 pub fn Share.text(self) -> Text {
   common = @numerator.trailing_zeros() else @halvings
