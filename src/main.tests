@@ -1,6 +1,8 @@
 // These tests run the real main on a simulated network, disk and clock.
 import tasks
-import server/scenarios { checkpoint, power_loss, send_sigterm, set_disk_fault, start, write_bytes }
+import server/scenarios {
+  checkpoint, power_loss, send_sigterm, set_disk_fault, start, wait, write_bytes,
+}
 
 with scenarios
 
@@ -147,5 +149,119 @@ test "whatever fails, a confirmed arrival is kept, and a retry doesn't count twi
     if reply.starts_with("OK") { expect refusal("again", arrival_of("KID", 5)) == "conflict" }
     expect send("again", arrival_of("KID")) == "OK arrival=1 speed=1200.000"
     expect send("again", arrival_of("NEXT")) == "OK arrival=2 speed=1200.000"
+  })
+}
+
+// ## Watches
+
+fn publish(loft: Str, requests: [Str]) {
+  for request in requests { expect send(loft, request).starts_with("OK") }
+}
+
+// Returns one field of each MATCH line in the text.
+fn matched(text: Str, field: Str) -> List<Text> {
+  var values = List<Text>()
+  for line in text.lines() {
+    if not line.starts_with("MATCH ") { continue }
+    for word in line.words() {
+      if word.strip_prefix("{field}=") is some(value) { values.push(value) }
+    }
+  }
+
+  values
+}
+
+test "a fancier hears how his hen's descendant flew in another loft" {
+  with_broker(() => {
+    expect send("fan", "WATCH hen 1/4") == "OK watch=1 after=0"
+    publish("jan", ["BIRD SON COCK HEN", "BIRD DAUGHTER - HEN"])
+    publish("els", ["BIRD NIECE - DAUGHTER", "BIRD KID SON NIECE", arrival_of("KID")])
+    expect receive("fan") == """
+      MATCH watch=1 arrival=1 bird=KID loft=els race=Quievrain arrived=2026-05-03T07:40:00.000Z metres=120000 speed=1200.000 share=3/8 paths=2
+      PATH 1/4 KID sire SON dam HEN
+      PATH 1/8 KID dam NIECE dam DAUGHTER dam HEN
+      END
+      """
+    expect receive("jan") == ""
+  })
+}
+
+test "each watch hears of just the later arrivals that reach its minimum" {
+  with_broker(() => {
+    publish("jan", ["BIRD SON COCK HEN", "BIRD GRANDSON SON -", arrival_of("HEN")])
+    expect send("half", "WATCH HEN 1/2") == "OK watch=1 after=1"
+    publish("any", ["WATCH HEN 0"])
+    publish("pair", ["WATCH COCK+HEN 1/2"])
+
+    publish("els", [arrival_of("GRANDSON"), arrival_of("STRAY"), arrival_of("SON")])
+    expect matched(receive("half"), "bird") == ["SON"]
+    expect matched(receive("any"), "bird") == ["GRANDSON", "SON"]
+    expect matched(receive("pair"), "share") == ["1/2", "1/1"]
+  })
+}
+
+test "a correction changes the share of a descendant's later arrivals, unless it's refused" {
+  with_broker(() => {
+    publish("fan", ["WATCH HEN 0"])
+    publish("jan", [
+      "BIRD SON - HEN",
+      "BIRD A SON -",
+      "BIRD B SON -",
+      "BIRD C SON -",
+      arrival_of("A"),
+    ])
+    expect refusal("jan", "BIRD SON A -") == "own_ancestor"
+    publish("jan", [arrival_of("B"), "BIRD AUNT - HEN", "BIRD SON - AUNT", arrival_of("C")])
+    expect matched(receive("fan"), "share") == ["1/4", "1/4", "1/8"]
+  })
+}
+
+test "a watch lasts through silence, and ends with UNWATCH" {
+  with_broker(() => {
+    publish("fan", ["WATCH HEN 1", "WATCH HEN 0", "WATCH HEN+COCK 0", "UNWATCH 2"])
+    expect refusal("fan", "UNWATCH 2") == "no_watch"
+    wait(48h, jumps: 4)
+
+    log_in("later", "jan")
+    publish("later", [arrival_of("HEN")])
+    expect matched(receive("fan"), "watch") == ["1", "3"]
+    send_sigterm()
+    expect receive("fan") == "BYE shutdown"
+  })
+}
+
+test "a connection can have 100 watches, and no more" {
+  with_broker(() => {
+    expect send("fan", "WATCH HEN 0\n".repeat(100).trim_end()).ends_with("OK watch=100 after=0")
+    expect refusal("fan", "WATCH HEN 0") == "many_watches"
+  })
+}
+
+test "when lofts publish and repeat at once, a new watch hears of each arrival after its start" {
+  with_broker(() => {
+    log_in("jan-again", "jan")
+    (_, first_reply) = simulate(
+      only: [],
+      () => tasks.all(
+        () => tasks.map(["jan", "els", "piet", "jan-again"], loft => send(loft, arrival_of("HEN"))),
+        () => send("fan", "WATCH HEN 1"),
+      ),
+    )
+
+    after = first_reply.lines()[0].trim_prefix("OK watch=1 after=").to_int() else panic("no start")
+    expect matched("{first_reply}\n{receive("fan")}", "arrival")
+      == List.filled_by(3 - after, i => "{after + i + 1}")
+  })
+}
+
+test "whatever fails, a subscriber never hears of an arrival that's then lost" {
+  with_broker(() => {
+    publish("fan", ["WATCH HEN 1"])
+    heard = simulate(() => {
+      _ = send("jan", arrival_of("HEN"))
+      receive("fan")
+    })
+
+    if heard.contains("MATCH") { expect send("other", "WATCH HEN 1") == "OK watch=1 after=1" }
   })
 }

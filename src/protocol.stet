@@ -1,8 +1,10 @@
 // Reads a line into a request. README.md describes the protocol.
 import time
+import ./descent { Bloodline }
 import ./flight { Flight, Metres }
 import ./names { Name, Ring }
 import ./refusal { Refusal }
+import ./share { Minimum }
 import ./studbook { Parents }
 
 pub const unknown_parent = "-"
@@ -12,6 +14,8 @@ pub type Request =
   | bird(bird: Ring, parents: Parents)
   | pedigree(bird: Ring)
   | arrival(bird: Ring, race: Name, flight: Flight)
+  | watch(bloodline: Bloodline, minimum: Minimum)
+  | unwatch(id: Int)
 
 pub fn parse(line: Str) -> Request {
   words = line.words().list()
@@ -28,6 +32,11 @@ pub fn parse(line: Str) -> Request {
       [bird, race, released, arrived, metres] = arguments else fail Refusal.bad_arguments
       :arrival(parse_ring(bird), parse_race(race), parse_flight(released, arrived, metres))
     }
+    "WATCH" => {
+      [bloodline, minimum] = arguments else fail Refusal.bad_arguments
+      :watch(parse_bloodline(bloodline), parse_minimum(minimum))
+    }
+    "UNWATCH" => :unwatch(parse_number(only_argument(arguments)))
     else => fail Refusal.unknown_command
   }
 }
@@ -52,4 +61,19 @@ fn parse_flight(release_time: Str, arrival_time: Str, distance: Str) -> Flight {
   metres = Metres.of(number) else fail Refusal.bad_distance
   if arrived <= released { fail Refusal.too_early }
   Flight { released, arrived, metres }
+}
+
+fn parse_bloodline(word: Str) -> Bloodline {
+  (before, after) = word.cut('+')
+  first = parse_ring(before)
+  second = parse_ring(after else return :ancestor(first))
+  if first == second { fail Refusal.same_bird }
+  :pair(first, second)
+}
+
+fn parse_minimum(word: Str) -> Minimum { Minimum.parse(word) else fail Refusal.bad_share }
+
+fn parse_number(word: Str) -> Size {
+  number = word.parse_digits(10) else fail Refusal.bad_number
+  Size.of(number) else fail Refusal.bad_number
 }

@@ -15,6 +15,11 @@ expect parse(
   "ARRIVAL A Bourges {noon} {each(morning, noon, "2026-05-30T10:00:00Z")} 5"
 ) fails :too_early
 
+expect parse("WATCH {each("A+", "+A", "A+B+C", "-")} 1/2") fails :bad_ring
+expect parse("WATCH a+A 1/2") fails :same_bird
+expect parse("WATCH A 1/0") fails :bad_share
+expect parse("UNWATCH {each("x", "-1", "99999999999999999999")}") fails :bad_number
+
 test "a flight's time is right across midnight and a change of offset" {
   line = "ARRIVAL A Pau 2026-10-24T23:00:00+02:00 2026-10-25T08:00:00+01:00 900000"
   expect parse(line) is :arrival(_, _, flown) and flown.speed_text() == "1500.000"

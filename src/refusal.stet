@@ -17,6 +17,10 @@ pub table Refusal | message: Str {
   bad_distance    | "a distance is a whole number of metres from 1 to 20040000"
   too_early       | "a bird has to arrive after its release"
   conflict        | "the loft has published another arrival for that bird and release"
+  bad_share       | "a minimum share is a fraction from 0 to 1, such as 1/8"
+  bad_number      | "that isn't a whole number"
+  no_watch        | "this connection has no such watch"
+  many_watches    | "a connection can have 100 watches"
 }
 
 // After an unknown command, the client may be speaking another protocol. After a failed login, its

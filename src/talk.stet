@@ -6,58 +6,84 @@ import server/auth_throttle
 import server/config
 import server/listener
 import server/rules
+import server/store
 import ./arrivals { Arrival }
+import ./descent { Bloodline }
+import ./feed { Watch }
 import ./names { Name }
 import ./protocol { unknown_parent }
 import ./refusal { Refusal }
+import ./share { Minimum }
 import ./state { database }
 
 const max_line_size = 1_024
+const max_watches = 100
 
 pub const options: listener.Options = listener.Options {
   request_read_timeout: 30s,
   shutdown_timeout: 4s,
 }
 
-// A loft may wait all day for its next bird.
-const loft_idle_timeout = 24h
-
-type Session { loft: Name? = none }
+type Session { loft: Name? = none, watches: List<Watch> = [], last_watch_id: Int = 0 }
 
 pub fn handle_connection(edit connection: listener.Connection, lofts: config.Tokens) {
   var session = Session {}
+  session.converse(edit connection, lofts) catch error.Error(failure) {
+    Log.line("the store failed: {failure}")
+    connection.send("ERR down the broker's storage failed, so try again later\n")
+  }
+}
+
+fn Session.converse(edit self, edit connection: listener.Connection, lofts: config.Tokens) {
   loop {
+    @send_notices(edit connection)
+    connection.idle_timeout = @idle_timeout()
     connection.mark_idle()  // A shutdown doesn't wait for a connection that is between requests.
-    line = connection.read_line(max_line_size)
-    reply = session.respond(edit connection, lofts, line.utf8_lossy()) catch e {
-      match e {
-        Refusal(refusal) if refusal.ends_connection() =>
-          return connection.send(refusal_line(refusal))
-        Refusal(refusal) => refusal_line(refusal)
-        error.Error(failure) => {
-          Log.line("the store failed: {failure}")
-          return connection.send("ERR down the broker's storage failed, so try again later\n")
-        }
-      }
+    line = @next_line(edit connection) else continue
+    reply = @respond(connection.socket, lofts, line.utf8_lossy()) catch Refusal(refusal) {
+      complaint = "ERR {refusal.name} {refusal.message}\n"
+      if refusal.ends_connection() { return connection.send(complaint) }
+      complaint
     }
 
     connection.send(reply)
   }
 }
 
-fn refusal_line(refusal: Refusal) -> Text { "ERR {refusal.name} {refusal.message}\n" }
+// A subscriber may only listen, and a loft may wait all day for its next bird.
+fn Session.idle_timeout(self) -> Duration {
+  if not @watches.is_empty() {
+    forever
+  } else if @loft is not none {
+    24h
+  } else {
+    options.idle_timeout
+  }
+}
 
-fn Session.respond(
-  edit self,
-  edit connection: listener.Connection,
-  lofts: config.Tokens,
-  line: Str,
-) -> Text {
+// Returns none if, before a line comes, there's an arrival that a watch hasn't looked at.
+fn Session.next_line(self, edit connection: listener.Connection) -> List<u8>? {
+  seen = @watches.map(watch => watch.after).min() else return connection.read_line(max_line_size)
+  news = database.watch(state => state.arrivals.latest > seen)
+  connection.read_line_or(max_line_size, news.key, () => news.is_due())
+}
+
+// Sends one batch for each watch that's behind.
+fn Session.send_notices(edit self, edit connection: listener.Connection) {
+  for edit watch in @watches {
+    if watch.after == database.state().arrivals.latest { continue }
+    batch = store.read_state(database.state(), state => watch.next_batch(state))
+    connection.send(batch.notices)
+    connection.mark_idle()
+    watch.after = batch.through
+  }
+}
+
+fn Session.respond(edit self, socket: net.Conn, lofts: config.Tokens, line: Str) -> Text {
   match protocol.parse(line) {
     :login(token) => {
-      loft = identify_loft(connection.socket, token, lofts)
+      loft = identify_loft(socket, token, lofts)
       @loft = loft
-      connection.idle_timeout = loft_idle_timeout
       "OK loft={loft}\n"
     }
     :bird(bird, parents) => {
@@ -77,7 +103,25 @@ fn Session.respond(
       number = database.change(rules.no_caller(), (state, _) => state.arrivals.record(arrival))
       "OK arrival={number} speed={flight.speed_text()}\n"
     }
+    :watch(bloodline, minimum) => {
+      watch = @add_watch(bloodline, minimum)
+      "OK watch={watch.id} after={watch.after}\n"
+    }
+    :unwatch(id) => {
+      index = @watches.find_where(watch => watch.id == id) else fail Refusal.no_watch
+      _ = @watches.remove(index)
+      "OK\n"
+    }
   }
+}
+
+fn Session.add_watch(edit self, bloodline: Bloodline, minimum: Minimum) -> Watch {
+  if @watches.size >= max_watches { fail Refusal.many_watches }
+
+  @last_watch_id += 1
+  watch = Watch { id: @last_watch_id, bloodline, minimum, after: database.state().arrivals.latest }
+  @watches.push(watch)
+  watch
 }
 
 fn identify_loft(socket: net.Conn, token: Str, lofts: config.Tokens) -> Name {

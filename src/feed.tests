@@ -1,0 +1,49 @@
+import ./families
+import ./flight { Flight }
+import ./names { Ring }
+
+// Records `count` arrivals of the bird, a day apart.
+fn fly(edit state: State, bird: Ring, count: Int) {
+  for day in 0..count {
+    released = Moment.epoch() + 24h * day
+    flight = Flight { released, arrived: released + 100m, metres: 120_000 }
+    _ = state.arrivals.record(Arrival { loft: "jan", bird, race: "Noyon", flight })
+  }
+}
+
+fn watch_of(ancestor: Ring) -> Watch {
+  minimum = Minimum.parse("0") else panic("0 is a minimum")
+  Watch { id: 1, bloodline: :ancestor(ancestor), minimum, after: 0 }
+}
+
+test "a notice lists 64 paths, and adds up the rest" {
+  var state = State { studbook: families.inbred_book(9) }
+  fly(edit state, "COCK-9", 1)
+
+  batch = watch_of("HEN-0").next_batch(state)
+  lines = batch.notices.lines()
+  expect lines[0].ends_with(" share=1/2 paths=256")
+  expect lines[1..65].all(line => line.starts_with("PATH 1/512 COCK-9 "))
+  expect lines[65..] == ["MORE 3/8 paths=192", "END"]
+}
+
+// COCK-1's notices are short, so its batches end by their count. COCK-7's end by their size.
+test "no arrival is skipped or repeated between batches" {
+  (bird, count) = each(("COCK-1", 600), ("COCK-7", 30))
+  var state = State { studbook: families.inbred_book(7) }
+  fly(edit state, bird, count)
+
+  var watch = watch_of("HEN-0"), heard = List<Text>(), batches = 0
+  while watch.after < count {
+    batch = watch.next_batch(state)
+    for word in batch.notices.words() {
+      if word.starts_with("arrival=") { heard.push(word) }
+    }
+
+    watch.after = batch.through
+    batches += 1
+  }
+
+  expect batches > 1
+  expect heard == List.filled_by(count, i => "arrival={i + 1}")
+}
