@@ -1,7 +1,7 @@
 // These tests run the real main on a simulated network, disk and clock.
 import tasks
 import server/scenarios {
-  checkpoint, power_loss, send_sigterm, set_disk_fault, start, wait, write_bytes,
+  checkpoint, power_loss, send_sigterm, set_disk_fault, start, wait, write_bytes, write_bytes_until,
 }
 
 with scenarios
@@ -263,5 +263,54 @@ test "whatever fails, a subscriber never hears of an arrival that's then lost" {
     })
 
     if heard.contains("MATCH") { expect send("other", "WATCH HEN 1") == "OK watch=1 after=1" }
+  })
+}
+
+// ## Catching up
+
+test "a subscriber goes on from where he was after a power failure, by the latest pedigrees" {
+  with_broker(() => {
+    publish("jan", ["BIRD SON - HEN", arrival_of("HEN"), arrival_of("SON"), arrival_of("LATE")])
+    publish("jan", ["BIRD LATE SON -"])
+    power_loss()
+    start([])
+
+    expect refusal("fan", "WATCH HEN 0 AFTER 4") == "no_arrival"
+    missed = send("fan", "WATCH HEN 0 AFTER 1")
+    expect missed.starts_with("OK watch=1 after=1\n")
+    expect matched(missed, "bird") == ["SON", "LATE"]
+
+    log_in("again", "els")
+    publish("again", [arrival_of("SON")])
+    expect matched(receive("fan"), "arrival") == ["4"]
+  })
+}
+
+// Reads until the notice of the given arrival has come whole.
+fn receive_through(connection: Str, number: Int) -> Text {
+  reply = write_bytes_until(connection, "", 30s, so_far => {
+    so_far.bytes().contains("arrival={number} ") and so_far.bytes().ends_with("END\n")
+  })
+
+  reply.bytes().utf8_lossy()
+}
+
+test "a subscriber who stops reading for a while holds up nobody, and misses nothing" {
+  with_broker(() => {
+    for generation in 1..=7 {
+      parents = "COCK-{generation - 1} HEN-{generation - 1}"
+      publish("jan", ["BIRD COCK-{generation} {parents}", "BIRD HEN-{generation} {parents}"])
+    }
+
+    for fan in ["slow", "quick"] { publish(fan, ["WATCH HEN-0 0"]) }
+    var heard = ""
+    for number in 1..=30 {
+      publish("jan", ["BIRD KID-{number} COCK-7 HEN-7", arrival_of("KID-{number}")])
+      heard.add(receive_through("quick", number))
+    }
+
+    expect heard.size > 128 << 10  // This is more than the simulated network holds.
+    expect matched(heard, "arrival") == List.filled_by(30, i => "{i + 1}")
+    expect receive_through("slow", 30) == heard
   })
 }

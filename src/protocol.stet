@@ -14,7 +14,7 @@ pub type Request =
   | bird(bird: Ring, parents: Parents)
   | pedigree(bird: Ring)
   | arrival(bird: Ring, race: Name, flight: Flight)
-  | watch(bloodline: Bloodline, minimum: Minimum)
+  | watch(bloodline: Bloodline, minimum: Minimum, after: Size?)
   | unwatch(id: Int)
 
 pub fn parse(line: Str) -> Request {
@@ -32,9 +32,12 @@ pub fn parse(line: Str) -> Request {
       [bird, race, released, arrived, metres] = arguments else fail Refusal.bad_arguments
       :arrival(parse_ring(bird), parse_race(race), parse_flight(released, arrived, metres))
     }
-    "WATCH" => {
-      [bloodline, minimum] = arguments else fail Refusal.bad_arguments
-      :watch(parse_bloodline(bloodline), parse_minimum(minimum))
+    "WATCH" => match arguments {
+      [bloodline, minimum] => :watch(parse_bloodline(bloodline), parse_minimum(minimum), none)
+      [bloodline, minimum, keyword, after] if keyword.upper_ascii() == "AFTER" => {
+        :watch(parse_bloodline(bloodline), parse_minimum(minimum), parse_number(after))
+      }
+      else => fail Refusal.bad_arguments
     }
     "UNWATCH" => :unwatch(parse_number(only_argument(arguments)))
     else => fail Refusal.unknown_command

@@ -18,6 +18,7 @@ expect parse(
 expect parse("WATCH {each("A+", "+A", "A+B+C", "-")} 1/2") fails :bad_ring
 expect parse("WATCH a+A 1/2") fails :same_bird
 expect parse("WATCH A 1/0") fails :bad_share
+expect parse("WATCH A 1/2 {each("AFTER", "SINCE 5")}") fails :bad_arguments
 expect parse("UNWATCH {each("x", "-1", "99999999999999999999")}") fails :bad_number
 
 test "a flight's time is right across midnight and a change of offset" {

@@ -21,6 +21,7 @@ pub table Refusal | message: Str {
   bad_number      | "that isn't a whole number"
   no_watch        | "this connection has no such watch"
   many_watches    | "a connection can have 100 watches"
+  no_arrival      | "no arrival has that number yet"
 }
 
 // After an unknown command, the client may be speaking another protocol. After a failed login, its

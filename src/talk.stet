@@ -103,8 +103,8 @@ fn Session.respond(edit self, socket: net.Conn, lofts: config.Tokens, line: Str)
       number = database.change(rules.no_caller(), (state, _) => state.arrivals.record(arrival))
       "OK arrival={number} speed={flight.speed_text()}\n"
     }
-    :watch(bloodline, minimum) => {
-      watch = @add_watch(bloodline, minimum)
+    :watch(bloodline, minimum, after) => {
+      watch = @add_watch(bloodline, minimum, after)
       "OK watch={watch.id} after={watch.after}\n"
     }
     :unwatch(id) => {
@@ -115,11 +115,14 @@ fn Session.respond(edit self, socket: net.Conn, lofts: config.Tokens, line: Str)
   }
 }
 
-fn Session.add_watch(edit self, bloodline: Bloodline, minimum: Minimum) -> Watch {
+// With no `after`, the watch starts with the next arrival.
+fn Session.add_watch(edit self, bloodline: Bloodline, minimum: Minimum, after: Size?) -> Watch {
+  latest = database.state().arrivals.latest
+  if after is some(number) and number > latest { fail Refusal.no_arrival }
   if @watches.size >= max_watches { fail Refusal.many_watches }
 
   @last_watch_id += 1
-  watch = Watch { id: @last_watch_id, bloodline, minimum, after: database.state().arrivals.latest }
+  watch = Watch { id: @last_watch_id, bloodline, minimum, after: after else latest }
   @watches.push(watch)
   watch
 }
