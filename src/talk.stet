@@ -6,10 +6,11 @@ import server/auth_throttle
 import server/config
 import server/listener
 import server/rules
+import server/slots
 import server/store
 import ./arrivals { Arrival }
 import ./descent { Bloodline }
-import ./feed { Watch }
+import ./feed { Batch, Watch }
 import ./names { Name }
 import ./protocol { unknown_parent }
 import ./refusal { Refusal }
@@ -18,6 +19,10 @@ import ./state { database }
 
 const max_line_size = 1_024
 const max_watches = 100
+
+// An arrival wakes every subscriber, and each batch holds the bird's whole ancestry in memory.
+const max_batches_at_once = 4
+const max_batches_per_address = 2
 
 pub const options: listener.Options = listener.Options {
   request_read_timeout: 30s,
@@ -72,11 +77,23 @@ fn Session.next_line(self, edit connection: listener.Connection) -> List<u8>? {
 fn Session.send_notices(edit self, edit connection: listener.Connection) {
   for edit watch in @watches {
     if watch.after == database.state().arrivals.latest { continue }
-    batch = store.read_state(database.state(), state => watch.next_batch(state))
+    batch = read_batch(watch)
     connection.send(batch.notices)
     connection.mark_idle()
     watch.after = batch.through
   }
+}
+
+fn read_batch(watch: Watch) -> Batch {
+  batch = slots.run_when_free(
+    "batches",
+    () => max_batches_at_once,
+    forever,
+    max_per_tenant: max_batches_per_address,
+    () => store.read_state(database.state(), state => watch.next_batch(state)),
+  )
+
+  batch else fail listener.EndReason.draining  // Only a shutdown cancels the wait.
 }
 
 fn Session.respond(edit self, socket: net.Conn, lofts: config.Tokens, line: Str) -> Text {
