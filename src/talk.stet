@@ -44,7 +44,11 @@ fn Session.converse(edit self, edit connection: listener.Connection, lofts: conf
     @send_notices(edit connection)
     connection.idle_timeout = @idle_timeout()
     connection.mark_idle()  // A shutdown doesn't wait for a connection that is between requests.
-    line = @next_line(edit connection) else continue
+    input = @next_line(edit connection) catch listener.EndReason(:closed) {
+      return @catch_up(edit connection)
+    }
+
+    line = input else continue
     reply = @respond(connection.socket, lofts, line.utf8_lossy()) catch Refusal(refusal) {
       complaint = "ERR {refusal.name} {refusal.message}\n"
       if refusal.ends_connection() { return connection.send(complaint) }
@@ -66,9 +70,12 @@ fn Session.idle_timeout(self) -> Duration {
   }
 }
 
+// The number of the last arrival that no watch still has to look at, or none with no watches.
+fn Session.seen_by_every_watch(self) -> Size? { @watches.map(watch => watch.after).min() }
+
 // Returns none if, before a line comes, there's an arrival that a watch hasn't looked at.
 fn Session.next_line(self, edit connection: listener.Connection) -> List<u8>? {
-  seen = @watches.map(watch => watch.after).min() else return connection.read_line(max_line_size)
+  seen = @seen_by_every_watch() else return connection.read_line(max_line_size)
   news = database.watch(state => state.arrivals.latest > seen)
   connection.read_line_or(max_line_size, news.key, () => news.is_due())
 }
@@ -82,6 +89,13 @@ fn Session.send_notices(edit self, edit connection: listener.Connection) {
     connection.mark_idle()
     watch.after = batch.through
   }
+}
+
+// A client that has closed its sending side, as at the end of a pipe, may still be reading. It gets
+// the arrivals that there are by now.
+fn Session.catch_up(edit self, edit connection: listener.Connection) {
+  latest = database.state().arrivals.latest
+  while @seen_by_every_watch() is some(seen) and seen < latest { @send_notices(edit connection) }
 }
 
 fn read_batch(watch: Watch) -> Batch {

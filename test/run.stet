@@ -81,6 +81,23 @@ fn try_widest_pedigree() {
   }
 }
 
+// A subscriber asks for many batches of arrivals, and closes his sending side at once.
+fn try_long_catch_up() {
+  _ = tasks.map_index(100, worker => {
+    var loft = log_in("jan")
+    for year in 2_000 + worker..7_000 by 100 { loft.request(arrival_of("VETERAN", year)) }
+  })
+
+  var fan = connect()
+  fan.request("WATCH VETERAN 1 AFTER 0")
+  Net.shutdown(fan.socket)
+
+  // The two arrivals before these are of other birds.
+  for number in 3..=5_002 {
+    for part in [" arrival={number} ", "PATH 1/1 VETERAN", "END"] { fan.expect_line(part) }
+  }
+}
+
 fn main() {
   program = Env.get("PROGRAM") else panic("PROGRAM isn't set")
   port = settings.port("PORT") else panic("PORT isn't set")
@@ -99,6 +116,7 @@ fn main() {
 
   try_deepest_pedigree()
   try_widest_pedigree()
+  try_long_catch_up()
 
   if exec.stop(broker, :term, 10s) is not :exited(0) { panic("the broker didn't stop cleanly") }
 }
