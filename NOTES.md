@@ -16,3 +16,19 @@
 5. The speed is the distance flown over the time that it took.
 6. No other loft can change a pedigree that I published.
 7. What the broker has confirmed survives a crash, and sending it again doesn't count it twice.
+
+## Other rules
+- A ring, a race and a loft's name are each 1 to 32 ASCII letters, digits and `-_./`, and start with a letter or a digit. The broker doesn't start if a loft has any other name.
+- Commands and rings ignore case, and rings are shown in upper case. Any other difference in spelling makes another bird.
+- Pedigrees can come in any order. A parent, a watched bird or an arriving bird needn't have one.
+- A correction replaces both parents. Another loft may repeat a pedigree as it stands, which changes nothing.
+- A bird's sire and dam have to differ, as do the two birds of a pair. Sexes aren't checked otherwise.
+- A loft has one arrival for each bird and release time. A second with another race, time or distance is refused.
+- A bird has to arrive after its release, and fly 1 to 20,040,000 whole metres. Otherwise the loft is believed, even about a date in the future or an unlikely speed.
+- Times are kept to the microsecond and sent in UTC. A speed has three decimals, with a half rounded up, and the night's hours count like any others.
+- Arrivals are numbered and sent in the order that they were published, and not of their times. A bird that matches two watches is sent for each.
+- An unknown command, an empty line, a failed login or `ERR down` closes the connection.
+- A connection with no watch is closed after a minute of silence, or a day if it's logged in.
+- When the broker ends a connection for its own reasons, it says `BYE idle`, `BYE too_long`, `BYE full` or `BYE shutdown`.
+- A subscriber who reads nothing for a minute while notices are backed up is disconnected, and can catch up later.
+- A subscriber who closes his sending side gets the matches so far, and is then disconnected.

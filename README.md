@@ -1,3 +1,81 @@
 # Pigeon Bloodline Race Feed
 
-A broker that sends racing pigeons' arrivals to fanciers who subscribe by ancestry.
+A TCP broker that tells a fancier how the descendants of his best birds are flying. Lofts publish
+pedigrees and arrivals. A subscriber names an ancestor or a pair, and a minimum share of descent. He
+gets each matching arrival with its speed, its exact share and the family paths behind it.
+
+## Running it
+
+    stet build
+    LOFTS=janssens:replace-me-0123456789 tmp/main --listen 127.0.0.1:7400 --data data
+
+`LOFTS` lists who may publish, as `name:token` pairs with commas between them. Make each token from
+16 random bytes. The broker speaks plain TCP, so over the Internet, put a TLS tunnel in front of it.
+
+Connect, as with `nc 127.0.0.1 7400`, and watch a hen:
+
+    WATCH BE19-101 1/4
+
+On a second connection, a loft publishes a bird that has her on both sides, and its arrival:
+
+    LOGIN replace-me-0123456789
+    BIRD BE21-201 BE18-100 BE19-101
+    BIRD BE22-301 - BE19-101
+    BIRD BE23-401 - BE22-301
+    BIRD BE25-501 BE21-201 BE23-401
+    ARRIVAL BE25-501 Bourges 2026-05-30T07:00:00+02:00 2026-05-30T13:10:30+02:00 480250
+
+The subscriber sees:
+
+    OK watch=1 after=0
+    MATCH watch=1 arrival=1 bird=BE25-501 loft=janssens race=Bourges arrived=2026-05-30T11:10:30.000Z metres=480250 speed=1296.221 share=3/8 paths=2
+    PATH 1/4 BE25-501 sire BE21-201 dam BE19-101
+    PATH 1/8 BE25-501 dam BE23-401 dam BE22-301 dam BE19-101
+    END
+
+## The protocol
+
+A request is one line of words, and gets one line back: `OK …`, or `ERR name explanation`.
+[src/refusal.stet](src/refusal.stet) lists the refusals. A refused request changes nothing.
+
+| Request | What it does | Reply |
+|-|-|-|
+| `LOGIN token` | Lets the connection publish as a loft | `OK loft=…` |
+| `BIRD ring sire dam` | Publishes or corrects a pedigree. `-` is an unknown parent | `OK` |
+| `ARRIVAL ring race released arrived metres` | Publishes an arrival. Times are RFC 3339 | `OK arrival=… speed=…` |
+| `PEDIGREE ring` | Looks up a bird's parents | `OK sire=… dam=… loft=…` |
+| `WATCH ring[+ring] minimum [AFTER arrival]` | Subscribes to an ancestor or a pair | `OK watch=… after=…` |
+| `UNWATCH watch` | Ends one of the connection's watches | `OK` |
+
+- **Shares.** A minimum is any fraction from 0 to 1, and a share that equals it matches. `0` asks for
+  every descendant. A pair's share adds up the lines to either bird, and each line ends at the first
+  of them that it meets.
+- **Notices** run from `MATCH` to `END`, and can come between any two replies. The speed is in metres
+  a minute. The 64 paths with the largest shares are listed. If there are others, a line such as
+  `MORE 3/8 paths=192` gives their total share and their number.
+- **Catching up.** A watch lasts as long as its connection. To go on where you left off, pass `AFTER`
+  the number of the last arrival that you got whole, or else the old watch's `after`. `AFTER 0`
+  starts from the first arrival.
+- **Retries.** A write gets `OK` once it's on disk. After `ERR down` or no reply, connect and send it
+  again. A repeated arrival keeps its number, and isn't sent out twice.
+- **Limits.** A line has up to 1,024 bytes, and a connection up to 100 watches. A loft can publish
+  50,000 pedigrees and a million arrivals. No line of descent can go back over 250 generations.
+
+## What's proved and what's tested
+
+Proved, taking the store's tables to work as documented:
+- The share that's worked out for a bird is exactly the bloodline's part of its full pedigree, with
+  every line counted and nothing for an unknown parent. It's never more than the whole.
+- A share is compared with a minimum exactly, and a share of nothing reaches no minimum.
+- No change to the saved pedigrees makes a bird its own ancestor, and none is refused for that reason
+  unless it would. A refused one changes nothing.
+- Publishing changes only that bird's pedigree, and never one that belongs to another loft.
+- The speed that's worked out is the distance over the time, to the nearest millimetre a minute.
+
+Only tested:
+- The family paths, their order and their count, against a slow model that follows every line.
+- That a watch gets just the matching arrivals, once each and in order, also when its subscriber is
+  slow, or lofts publish at the same time.
+- That confirmed writes survive crashes and power failures, and that a retry doesn't count twice.
+- Logging in, the limits, reading requests, and printing shares and speeds.
+- The deepest pedigree, and the widest that one loft can publish, on the built program.
