@@ -26,6 +26,7 @@ pub fn Watch.next_batch(self, state: State) -> Batch {
   // This can't outlast the batch, since a pedigree may be corrected before the next one.
   var traced = Traced()
   while number < last and notices.size < max_batch_bytes {
+    // What was traced for one arrival is still exact for the next.
     invariant is_traced_exactly(state.studbook, @bloodline, traced)
 
     number += 1

@@ -20,23 +20,5 @@ proof fn child_share_is_exact(
     }
   } by {
     share.child_has_places_of_both(child, sire, dam, back.count)
-    exact_in_generation(book, bloodline, book.recorded_parents(bird).sire, sire, Steps {
-      count: back.count - 1,
-    })
-
-    exact_in_generation(book, bloodline, book.recorded_parents(bird).dam, dam, Steps {
-      count: back.count - 1,
-    })
   }
-}
-
-proof fn exact_in_generation(
-  book: Studbook,
-  bloodline: Bloodline,
-  start: Ring?,
-  fraction: Share,
-  back: Steps,
-) {
-  require is_exact_share(book, bloodline, start, fraction), back.count >= fraction.halvings
-  claim fraction.places(back.count) == bloodline_places(book, bloodline, start, back.count)
 }

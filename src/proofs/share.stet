@@ -4,15 +4,11 @@ part of share
 proof fn places_scale(share: Share, near: Int, far: Int) {
   require share.halvings <= near <= far
   claim share.places(far) == share.places(near) * power(2, far - near)
-
-  big.exponents_add(2, near - share.halvings, far - near)
 }
 
 proof fn places_fit(share: Share, generation: Int) {
   require generation >= share.halvings
   claim share.places(generation) <= power(2, generation)
-
-  big.exponents_add(2, share.halvings, generation - share.halvings)
 }
 
 pub proof fn child_has_places_of_both(child: Share, sire: Share, dam: Share, generation: Int) {

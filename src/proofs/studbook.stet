@@ -1,33 +1,9 @@
 // Why a pedigree that passes the search can't make any bird its own ancestor.
 part of studbook
 
-proof fn leads_in_some_steps(book: Studbook, start: Ring?, target: Ring, steps: Steps) {
-  claim if book.leads_within(start, target, steps.count) { book.leads_to(start, target) }
-}
-
 proof fn leads_through_parents(book: Studbook, start: Ring?, target: Ring) {
   claim book.leads_to(start, target)
     == (start is some(bird) and (bird == target or book.descends_from(bird, target)))
-
-  bird = start else return
-  Parents { sire, dam } = book.recorded_parents(bird)
-  leads_in_some_steps(book, start, target, Steps { count: 0 })
-  prove every steps: Steps {
-    if book.leads_within(sire, target, steps.count) or book.leads_within(dam, target, steps.count) {
-      book.leads_to(start, target)
-    }
-  } by {
-    leads_in_some_steps(book, start, target, Steps { count: max(steps.count, 0) + 1 })
-  }
-
-  prove every steps: Steps {
-    if book.leads_within(start, target, steps.count) {
-      bird == target or book.descends_from(bird, target)
-    }
-  } by {
-    leads_in_some_steps(book, sire, target, Steps { count: steps.count - 1 })
-    leads_in_some_steps(book, dam, target, Steps { count: steps.count - 1 })
-  }
 }
 
 proof fn lines_join(book: Studbook, start: Ring?, middle: Ring, target: Ring, steps: Int) {
@@ -37,7 +13,6 @@ proof fn lines_join(book: Studbook, start: Ring?, middle: Ring, target: Ring, st
 
   bird = start else return
   if steps <= 0 { return }
-  leads_through_parents(book, start, target)
   lines_join(book, book.recorded_parents(bird).sire, middle, target, steps - 1)
   lines_join(book, book.recorded_parents(bird).dam, middle, target, steps - 1)
 }
@@ -69,7 +44,6 @@ proof fn new_lines_pass_the_change(
 
   bird = start else return
   leads_through_parents(before, start, target)
-  leads_through_parents(before, start, changed)
   if steps <= 0 { return }
 
   Parents { sire, dam } = after.recorded_parents(bird)
@@ -80,6 +54,7 @@ proof fn new_lines_pass_the_change(
       not before.leads_within(sire, target, more.count)
         and not before.leads_within(dam, target, more.count)
     } by {
+      // Either parent, if it led to the target, would lead on to the changed bird.
       lines_join(before, sire, target, changed, more.count)
       lines_join(before, dam, target, changed, more.count)
     }
@@ -92,7 +67,6 @@ proof fn bird_gains_no_loop(before: Studbook, after: Studbook, changed: Ring, bi
 
   if before.descends_from(bird, bird) { return }
   Parents { sire, dam } = after.recorded_parents(bird)
-  leads_through_parents(before, bird, changed)
   prove every steps: Steps {
     not after.leads_within(sire, bird, steps.count)
       and not after.leads_within(dam, bird, steps.count)
