@@ -314,3 +314,33 @@ test "a subscriber who stops reading for a while holds up nobody, and misses not
     expect receive_through("slow", 30) == heard
   })
 }
+
+// Publishes arrivals of the bird, a year apart, without waiting for each reply.
+fn fly(loft: Str, bird: Str, count: Int) {
+  requests = List.filled_by(count, i => arrival_of(bird).replace("2026", "{1_000 + i}") + "\n")
+  replies = write_bytes_until(loft, requests.join(""), 60s, so_far => {
+    so_far.bytes().count(byte => byte == '\n') == count
+  })
+
+  expect replies.bytes().utf8_lossy().count("OK arrival=") == count
+}
+
+// The strays fill more than two batches, so the old watch needs several turns with no new arrival.
+test "a watch that's far behind catches up beside one that's up to date" {
+  with_broker(() => {
+    publish("jan", [arrival_of("HEN")])
+    fly("jan", "STRAY", 520)
+    publish("els", [arrival_of("HEN")])
+
+    (requests, behind) =
+      each(("WATCH HEN 1\nWATCH HEN 1 AFTER 0", "2"), ("WATCH HEN 1 AFTER 0\nWATCH HEN 1", "1"))
+    missed = send("fan", requests)
+    expect matched(missed, "arrival") == ["1", "522"]
+    expect matched(missed, "watch") == [behind, behind]
+
+    publish("piet", [arrival_of("HEN")])
+    news = receive("fan")
+    expect matched(news, "arrival") == ["523", "523"]
+    expect matched(news, "watch") == ["1", "2"]
+  })
+}

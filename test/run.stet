@@ -27,6 +27,11 @@ fn Client.expect_line(edit self, part: Str) {
   if not line.contains(part) { panic("expected {part}, and got {line}") }
 }
 
+fn Client.expect_close(edit self) {
+  line = @connection.read_line(16 << 10) catch :closed { return }
+  panic("expected the connection to close, and got {line.utf8_lossy()}")
+}
+
 fn Client.request(edit self, line: Str, reply: Str = "OK") {
   @connection.send("{line}\n")
   @expect_line(reply)
@@ -81,7 +86,8 @@ fn try_widest_pedigree() {
   }
 }
 
-// A subscriber asks for many batches of arrivals, and closes his sending side at once.
+// A subscriber asks for many batches of arrivals, and closes his sending side at once. His other
+// watch is up to date.
 fn try_long_catch_up() {
   _ = tasks.map_index(100, worker => {
     var loft = log_in("jan")
@@ -89,13 +95,16 @@ fn try_long_catch_up() {
   })
 
   var fan = connect()
+  fan.request("WATCH VETERAN 1")
   fan.request("WATCH VETERAN 1 AFTER 0")
   Net.shutdown(fan.socket)
 
   // The two arrivals before these are of other birds.
   for number in 3..=5_002 {
-    for part in [" arrival={number} ", "PATH 1/1 VETERAN", "END"] { fan.expect_line(part) }
+    for part in [" watch=2 arrival={number} ", "PATH 1/1 VETERAN", "END"] { fan.expect_line(part) }
   }
+
+  fan.expect_close()
 }
 
 fn main() {
