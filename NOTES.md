@@ -29,6 +29,7 @@
 - Arrivals are numbered and sent in the order that they were published, and not of their times. A bird that matches two watches is sent for each.
 - An unknown command, an empty line, a failed login or `ERR down` closes the connection.
 - A connection with no watch is closed after a minute of silence, or a day if it's logged in.
+- A line that's begun has to end within 30 seconds, even on a connection with a watch. One that never ends isn't run.
 - When the broker ends a connection for its own reasons, it says `BYE idle`, `BYE too_long`, `BYE full` or `BYE shutdown`.
 - A subscriber who reads nothing for a minute while notices are backed up is disconnected, and can catch up later.
 - A subscriber who closes his sending side gets the matches so far, and is then disconnected.

@@ -1,7 +1,9 @@
 // These tests run the real main on a simulated network, disk and clock.
+import net
 import tasks
 import server/scenarios {
-  checkpoint, power_loss, send_sigterm, set_disk_fault, start, wait, write_bytes, write_bytes_until,
+  checkpoint, close, count_writes_containing, power_loss, send_sigterm, set_disk_fault, start, wait,
+  write_bytes, write_bytes_until,
 }
 
 with scenarios
@@ -10,10 +12,14 @@ const loft_names: List<Text> = ["jan", "els", "piet"]
 
 fn token_of(loft: Str) -> Text { "{loft}-0123456789abcdef" }
 
+fn broker_settings() -> List<Text> {
+  tokens = loft_names.map(loft => "{loft}:{token_of(loft)}").join(",")
+  ["LOFTS={tokens}", "--listen", "127.0.0.1:8090"]
+}
+
 // Starts the broker, with a connection for each loft, which has its name and is logged in.
 fn with_broker(scenario: fn()) {
-  tokens = loft_names.map(loft => "{loft}:{token_of(loft)}").join(",")
-  scenarios.run(main, settings: ["LOFTS={tokens}", "--listen", "127.0.0.1:8090"], () => {
+  scenarios.run(main, settings: broker_settings(), () => {
     for loft in loft_names { log_in(loft, loft) }
     scenario()
   })
@@ -78,6 +84,120 @@ test "publishing takes a login, and a wrong token closes the connection" {
   })
 }
 
+test "a connection is closed after a minute of silence, or a day if it's logged in" {
+  (connection, allowed) = each(("fan", 1m), ("jan", 24h))
+  with_broker(() => {
+    // A watch that has ended doesn't keep the connection open.
+    publish(connection, ["WATCH HEN 1", "UNWATCH 1"])
+    wait(allowed - 5s, jumps: 4)
+    expect not write_bytes(connection, "", 1s).is_closed()
+
+    reply = write_bytes(connection, "", 10s)
+    expect reply.bytes() == "BYE idle\n"
+    expect reply.is_closed()
+  })
+}
+
+test "a line that's begun has 30 seconds to end, even on a connection with a watch" {
+  with_broker(() => {
+    publish("fan", ["WATCH HEN 1"])
+    expect not write_bytes("fan", "PEDIGREE", 25s).is_closed()
+    expect write_bytes("fan", " HEN", 10s).bytes() == "BYE idle\n"
+  })
+}
+
+// Half of a distance is still a distance, and an arrival can't be corrected.
+test "a request that's cut off by a lost connection isn't run" {
+  with_broker(() => {
+    _ = write_bytes("jan", arrival_of("KID").trim_suffix("000"), 1s)
+    close("jan")
+
+    log_in("again", "jan")
+    expect send("again", arrival_of("KID")) == "OK arrival=1 speed=1200.000"
+  })
+}
+
+// Wrong tokens are only counted for an address on the Internet, and a scenario's clients are local.
+data PublicNetwork {}
+
+PublicNetwork is Net {
+  fn peer_key(self, _socket: net.Conn) -> net.PeerKey? {
+    net.PeerKey { network: 1, subnet: 1, is_public: true }
+  }
+
+  forward listen,
+    listen_as,
+    accept,
+    connect,
+    connect_public,
+    read,
+    write,
+    write_pieces,
+    write_counted,
+    read_some,
+    peek,
+    write_some,
+    wait_for_any,
+    wait_for_close,
+    bytes_written,
+    unacked_bytes,
+    cancel_on_close,
+    shutdown,
+    cancel_holder,
+    close,
+    reset_on_close,
+    is_open,
+    keep_open,
+    attach_to_task
+}
+
+fn main_on_internet() -> u8 {
+  with Net = PublicNetwork {} { main() }
+}
+
+test "after 30 wrong tokens a login has to wait, and that closes the connection too" {
+  scenarios.run(main_on_internet, settings: broker_settings(), () => {
+    log_in("jan", "jan")
+    replies = tasks.map_index(30, i => refusal("guesser-{i}", "LOGIN wrong"))
+    expect replies == List.filled(30, "bad_token")
+
+    reply = write_bytes("jan", "LOGIN wrong\nBIRD KID COCK HEN\n", 5s)
+    expect reply.bytes()
+      == "ERR try_later there have been too many wrong tokens from this address\n"
+    expect reply.is_closed()
+    expect refusal("fan", "PEDIGREE KID") == "no_pedigree"
+
+    // The guesser can't lock out a loft that shares his address.
+    log_in("again", "jan")
+  })
+}
+
+test "a token is never sent back, logged or saved, even from a mistyped login" {
+  token = token_of("jan")
+  with_broker(() => {
+    since = checkpoint()
+    requests = ["LOGIN {token}", "LOGIN {token}x", "LOGIN jan {token}", "LOGON {token}", token]
+    for index, request in requests { expect not send("typist-{index}", request).contains(token) }
+
+    publish("typist-0", ["BIRD KID COCK HEN", arrival_of("KID")])
+    set_disk_fault(:full)
+    expect refusal("typist-0", "BIRD KID - -") == "down"
+
+    expect since.was_logged("the store failed") and not since.was_logged(token)
+    expect count_writes_containing("Quievrain") > 0 and count_writes_containing(token) == 0
+  })
+}
+
+test "the broker doesn't start if a loft's name could break a notice" {
+  with_broker(() => {
+    send_sigterm()
+    since = checkpoint()
+    start(["LOFTS=jan share=1:{token_of("jan")}"])
+    expect since.exit_codes() == [2]
+    expect since.was_logged("a loft's name is one word")
+  })
+}
+
 // ## Pedigrees
 
 test "another loft can repeat a pedigree, but can't change it or take it over" {
@@ -111,7 +231,9 @@ test "a malformed pedigree is refused, and the connection goes on" {
 test "a pedigree that can't be saved isn't confirmed or shown" {
   with_broker(() => {
     set_disk_fault(:full)
-    expect refusal("jan", "BIRD KID COCK HEN") == "down"
+    reply = write_bytes("jan", "BIRD KID COCK HEN\nPEDIGREE KID\n", 10s)
+    expect reply.bytes() == "ERR down the broker's storage failed, so try again later\n"
+    expect reply.is_closed()
     expect refusal("fan", "PEDIGREE KID") == "no_pedigree"
   })
 }
@@ -295,13 +417,17 @@ fn receive_through(connection: Str, number: Int) -> Text {
   reply.bytes().utf8_lossy()
 }
 
+// A child of COCK-7 and HEN-7 has 128 paths to HEN-0, so its notice is long.
+fn publish_inbred_family() {
+  for generation in 1..=7 {
+    parents = "COCK-{generation - 1} HEN-{generation - 1}"
+    publish("jan", ["BIRD COCK-{generation} {parents}", "BIRD HEN-{generation} {parents}"])
+  }
+}
+
 test "a subscriber who stops reading for a while holds up nobody, and misses nothing" {
   with_broker(() => {
-    for generation in 1..=7 {
-      parents = "COCK-{generation - 1} HEN-{generation - 1}"
-      publish("jan", ["BIRD COCK-{generation} {parents}", "BIRD HEN-{generation} {parents}"])
-    }
-
+    publish_inbred_family()
     for fan in ["slow", "quick"] { publish(fan, ["WATCH HEN-0 0"]) }
     var heard = ""
     for number in 1..=30 {
@@ -342,5 +468,22 @@ test "a watch that's far behind catches up beside one that's up to date" {
     news = receive("fan")
     expect matched(news, "arrival") == ["523", "523"]
     expect matched(news, "watch") == ["1", "2"]
+  })
+}
+
+test "a subscriber who reads nothing for a minute is disconnected, and can catch up" {
+  with_broker(() => {
+    publish_inbred_family()
+    publish("jan", ["BIRD KID COCK-7 HEN-7"])
+    for fan in ["slow", "stalled"] { publish(fan, ["WATCH HEN-0 0"]) }
+    fly("jan", "KID", 30)
+
+    wait(50s)
+    heard = receive_through("slow", 30)
+    expect matched(heard, "arrival") == List.filled_by(30, i => "{i + 1}")
+
+    wait(20s)
+    expect write_bytes("stalled", "", 1s).is_closed()
+    expect send("again", "WATCH HEN-0 0 AFTER 0") == "OK watch=1 after=0\n{heard.trim_end()}"
   })
 }
