@@ -25,11 +25,40 @@ pub Arrivals is store.Tables
 pub fn Arrivals.new() -> Arrivals { Arrivals {} }
 
 pub fn Arrivals.at(self, number: Int) -> Arrival {
+  claim result == @numbered(number)
+
   @by_number.get(number) else panic("every number up to the latest has an arrival")
 }
 
 // Returns the arrival's number. One that was recorded before keeps the number that it got then.
 pub fn Arrivals.record(edit self, arrival: Arrival, quota: Int = max_arrivals_per_loft) -> Int {
+  spec is_repeat = any number: Int { (old self).numbered(number) == arrival }
+  spec is_clocked = any number: Int {
+    (old self).numbered(number) is some(earlier) and is_same_clocking(earlier, arrival)
+  }
+
+  spec has_room = (old self).count_of(arrival.loft) < quota
+
+  claim if fails { identical(self, old self) }
+  claim @keeps_all_of(old self)
+  claim if (old self).is_valid() {
+    @is_valid()
+      and succeeds == (is_repeat or (not is_clocked and has_room))
+      and (fails :conflict) == (is_clocked and not is_repeat)
+      and (fails :over_quota) == (not is_clocked and not has_room)
+  }
+
+  claim if (old self).is_valid() and succeeds {
+    @numbered(result) == arrival
+      and if is_repeat {
+        identical(self, old self)
+      } else {
+        result == @latest and @latest == old @latest + 1
+      }
+  }
+
+  claim if (old self).is_valid() and (old self).is_within(quota) { @is_within(quota) }
+
   if @numbers.get(arrival.clocking()) is some(number) {
     if @at(number) != arrival { fail Refusal.conflict }
     return number
@@ -43,4 +72,50 @@ pub fn Arrivals.record(edit self, arrival: Arrival, quota: Int = max_arrivals_pe
   @numbers.insert(arrival.clocking(), @latest)
   @counts_by_loft.put(arrival.loft, count + 1)
   @latest
+}
+
+// ## The terms of the claims
+
+pub spec fn Arrivals.numbered(self, number: Int) -> Arrival? { @by_number.row(number) }
+
+// One loft clocked one bird in both, after the same release.
+spec fn is_same_clocking(first: Arrival, second: Arrival) -> Bool {
+  first.loft == second.loft
+    and first.bird == second.bird
+    and first.flight.released == second.flight.released
+}
+
+spec fn Arrivals.count_of(self, loft: Name) -> Int {
+  @by_number.sum(arrival => if arrival.loft == loft { 1 } else { 0 })
+}
+
+pub spec fn Arrivals.is_within(self, quota: Int) -> Bool {
+  every loft: Name { @count_of(loft) <= quota }
+}
+
+// Each of the earlier arrivals is still there, unchanged and under the same number.
+pub spec fn Arrivals.keeps_all_of(self, earlier: Arrivals) -> Bool {
+  every number: Int {
+    earlier.numbered(number) is none or @numbered(number) == earlier.numbered(number)
+  }
+}
+
+// The numbers run from 1 to the latest with no gap, and the other two tables agree with them.
+pub spec fn Arrivals.is_valid(self) -> Bool {
+  (every number: Int { (@numbered(number) is not none) == (1 <= number <= @latest) })
+    and (every number: Int {
+      if @numbered(number) is some(arrival) { @numbers.row(arrival.clocking()) == number }
+    })
+    and (every clocking: Clocking {
+      if @numbers.row(clocking) is some(number) { @numbered(number)?.clocking() == clocking }
+    })
+    and (every loft: Name { (@counts_by_loft.row(loft) else 0) == @count_of(loft) })
+}
+
+// However often it was sent, no flight is counted twice.
+pub proof fn no_clocking_has_two_numbers(arrivals: Arrivals, first: Int, second: Int) {
+  require arrivals.is_valid()
+  claim if arrivals.numbered(first) is some(one) and arrivals.numbered(second) is some(other) {
+    is_same_clocking(one, other) == (first == second)
+  }
 }

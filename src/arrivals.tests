@@ -18,6 +18,23 @@ test "an arrival is a new one if its bird, its loft or its release differs" {
   expect arrivals.latest == 4
 }
 
+test "a second arrival with another race, time or distance is refused, and the first one stands" {
+  first = arrival("jan", "A")
+  second = each(
+    Arrival { ..first, race: "Bourges" },
+    Arrival { ..first, flight: Flight { ..first.flight, arrived: first.flight.arrived - 1us } },
+    Arrival { ..first, flight: Flight { ..first.flight, metres: 220_001 } },
+  )
+
+  var arrivals = Arrivals()
+  expect arrivals.record(first) == 1
+  expect arrivals.record(second) fails :conflict
+  expect arrivals.latest == 1 and arrivals.at(1) == first
+}
+
+// No test publishes this many, and the proof would allow a lower quota.
+expect max_arrivals_per_loft == 1_000_000
+
 test "a loft at its quota can still repeat an arrival, and doesn't hold up another loft" {
   var arrivals = Arrivals()
   expect arrivals.record(arrival("jan", "A"), quota: 1) == 1
