@@ -90,6 +90,8 @@ spec fn Arrivals.count_of(self, loft: Name) -> Int {
 }
 
 pub spec fn Arrivals.is_within(self, quota: Int) -> Bool {
+  opaque
+
   every loft: Name { @count_of(loft) <= quota }
 }
 

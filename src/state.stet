@@ -15,16 +15,26 @@ pub State is saved_state.Stored {
     // Every change to the store has to prove that it makes no bird its own ancestor.
     proved require if before.studbook.has_no_loop() { after.studbook.has_no_loop() }
 
-    // Nor may it lose or alter an arrival, count one twice, or take a loft past its quota of them.
+    // Nor may it lose or alter an arrival, or count one twice.
     proved require after.arrivals.keeps_all_of(before.arrivals)
-    proved require if before.has_valid_arrivals() { after.has_valid_arrivals() }
-  }
-}
+    proved require if before.arrivals.is_valid() { after.arrivals.is_valid() }
 
-spec fn State.has_valid_arrivals(self) -> Bool {
-  @arrivals.is_valid() and @arrivals.is_within(1_000_000)
+    // It has to keep the limits too. The quota of pedigrees is claimed by `Studbook.publish`.
+    proved require if before.studbook.has_no_loop() and before.studbook.has_no_long_line() {
+      after.studbook.has_no_long_line()
+    }
+
+    proved require if before.arrivals.is_valid() and before.arrivals.is_within(1_000_000) {
+      after.arrivals.is_within(1_000_000)
+    }
+  }
 }
 
 pub proof fn new_state_has_no_loop() { claim State {}.studbook.has_no_loop() }
 
-pub proof fn new_state_has_valid_arrivals() { claim State {}.has_valid_arrivals() }
+pub proof fn new_state_has_valid_arrivals() { claim State {}.arrivals.is_valid() }
+
+pub proof fn new_state_is_within_limits() {
+  claim State {}.studbook.has_no_long_line()
+  claim State {}.arrivals.is_within(1_000_000)
+}

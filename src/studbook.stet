@@ -1,5 +1,5 @@
 // The published pedigrees. Only this module can change one.
-part proofs/studbook
+part proofs/generations, proofs/studbook
 
 import server/store
 import ./names { Name, Ring }
@@ -14,7 +14,13 @@ const max_pedigrees_per_loft = 50_000
 // A parent that's none is unknown. One that's named needn't have a pedigree of its own.
 pub data Parents { sire: Ring? = none, dam: Ring? = none }
 
-fn Parents.known(self) -> List<Ring> { [@sire, @dam].filter_map(parent => parent) }
+fn Parents.known(self) -> List<Ring> {
+  claim every bird: Ring { result.has(bird) == @has(bird) }
+
+  [@sire, @dam].filter_map(parent => parent)
+}
+
+spec fn Parents.has(self, bird: Ring) -> Bool { @sire == bird or @dam == bird }
 
 // `loft` published it first, and is the only one that can correct it.
 pub data Pedigree { loft: Name, parents: Parents }
@@ -23,6 +29,14 @@ data PedigreeIndexes { loft: store.Index<Name>, parent: store.Index<Ring> }
 
 PedigreeIndexes is store.Indexes<Ring, Pedigree> {
   fn add_keys(edit self, _bird: Ring, pedigree: Pedigree) {
+    claim every loft: Name {
+      @loft.has(loft) == ((old @loft).has(loft) or loft == pedigree.loft)
+    }
+
+    claim every bird: Ring {
+      @parent.has(bird) == ((old @parent).has(bird) or pedigree.parents.has(bird))
+    }
+
     @loft.add(pedigree.loft)
     for parent in pedigree.parents.known() { @parent.add(parent) }
   }
@@ -52,16 +66,24 @@ pub fn Studbook.publish(
   loft: Name,
   bird: Ring,
   parents: Parents,
-  quota: Int = max_pedigrees_per_loft,
+  quota: u32 = max_pedigrees_per_loft,
 ) {
   spec is_change = (old @pedigrees).row(bird)?.parents != parents
   spec owner = (old @pedigrees).row(bird)?.loft else loft
   spec makes_loop =
     (old self).leads_to(parents.sire, bird) or (old self).leads_to(parents.dam, bird)
   spec has_parent_twice = parents.sire is not none and parents.sire == parents.dam
-  spec is_allowed = not is_change or (loft == owner and not makes_loop and not has_parent_twice)
+  spec is_valid = loft == owner and not makes_loop and not has_parent_twice
+  spec is_too_deep = (old self).would_have_long_line(bird, parents)
+  spec has_room = (old @pedigrees).row(bird) is not none or (old self).count_of(loft) < quota
+  spec was_sound = (old self).has_no_loop() and (old self).has_no_long_line()
 
-  claim is_allowed == (succeeds or fails :too_deep or fails :over_quota)
+  claim (not is_change or is_valid) == (succeeds or fails :too_deep or fails :over_quota)
+  claim if was_sound {
+    (fails :too_deep) == (is_change and is_valid and is_too_deep)
+  }
+
+  claim (fails :over_quota) == (is_valid and not has_room and not fails :too_deep)
   claim if succeeds { @pedigrees.row(bird) == Pedigree { loft: owner, parents } }
   claim if fails or loft != owner { identical(self, old self) }
   claim every other: Ring {
@@ -70,6 +92,8 @@ pub fn Studbook.publish(
 
   claim (fails :own_ancestor) == (is_change and loft == owner and makes_loop)
   claim if (old self).has_no_loop() { @has_no_loop() }
+  claim if was_sound { @has_no_long_line() }
+  claim if (old self).is_within(quota) { @is_within(quota) }
 
   if @pedigrees.get(bird) is some(current) {
     if current.parents == parents { return }
@@ -89,6 +113,7 @@ pub fn Studbook.publish(
 
   @pedigrees.put(bird, Pedigree { loft, parents })
   proof no_loop_is_added(old self, self, bird)
+  proof lines_are_as_foreseen(old self, self, bird, parents)
 }
 
 // Returns whether `target` is `start` or one of its ancestors. `ruled_out` has the birds that were
@@ -118,9 +143,16 @@ type Direction = to_parents | to_children
 // How many steps the longest line through `bird` would have, if these were its parents. They
 // mustn't make a loop.
 fn Studbook.longest_line(self, bird: Ring, parents: Parents) -> Int {
+  proved require not @leads_to(parents.sire, bird), not @leads_to(parents.dam, bird)
+  claim if @has_no_loop() and @has_no_long_line() {
+    (result > 250) == @would_have_long_line(bird, parents)
+  }
+
   var above = Map<Ring, Int>(), below = Map<Ring, Int>()
-  @generations(parents.known(), :to_parents, edit above)
-    + @generations(@relatives(bird, :to_children), :to_children, edit below)
+  back = @generations(parents.known(), :to_parents, edit above)
+  forward = @generations(@relatives(bird, :to_children), :to_children, edit below)
+  proof long_line_passes_the_bird(self, bird, parents, back, forward)
+  back + forward
 }
 
 // How many generations there are from `birds` on, including their own.
@@ -130,11 +162,19 @@ fn Studbook.generations(
   direction: Direction,
   edit counted: Map<Ring, Int>,
 ) -> Int {
+  proved require @is_counted_exactly(direction, counted)
+  claim @is_counted_exactly(direction, counted)
+  claim @has_generations(birds, direction, result)
+
   var most = 0
-  for bird in birds {
+  for at, bird in birds {
+    invariant @is_counted_exactly(direction, counted)
+    invariant @has_generations(birds[..at], direction, most)
+
     if not counted.has(bird) {
       // allow(may-not-terminate): a saved studbook has no loop, as state.stet proves.
       further = @generations(@relatives(bird, direction), direction, edit counted)
+      prove @is_longest(bird, direction, further)
       counted[bird] = further + 1
     }
 
@@ -145,6 +185,8 @@ fn Studbook.generations(
 }
 
 fn Studbook.relatives(self, bird: Ring, direction: Direction) -> List<Ring> {
+  claim every other: Ring { result.has(other) == @is_step(bird, direction, other) }
+
   match direction {
     :to_parents => @parents(bird).known()
     :to_children => @pedigrees.all_with_key(it => it.parent, bird).keys()
@@ -183,4 +225,57 @@ spec fn Studbook.descends_from(self, bird: Ring, ancestor: Ring) -> Bool {
 // No bird is its own ancestor.
 pub spec fn Studbook.has_no_loop(self) -> Bool {
   every bird: Ring { not @descends_from(bird, bird) }
+}
+
+spec fn Studbook.is_step(self, start: Ring, direction: Direction, next: Ring) -> Bool {
+  match direction {
+    :to_parents => @recorded_parents(start).has(next)
+    :to_children => @recorded_parents(next).has(start)
+  }
+}
+
+// Some line goes on from `start` for this many steps.
+spec fn Studbook.has_line(self, start: Ring, direction: Direction, steps: Int) -> Bool {
+  decreases max(steps, 0)
+
+  if steps <= 0 { return true }
+  any next: Ring {
+    @is_step(start, direction, next) and @has_line(next, direction, steps - 1)
+  }
+}
+
+// No line goes back over 250 generations.
+pub spec fn Studbook.has_no_long_line(self) -> Bool {
+  every bird: Ring { not @has_line(bird, :to_parents, 251) }
+}
+
+// Some line would go back from `start` for this many steps, if `changed` had these parents.
+spec fn Studbook.would_have_line(
+  self,
+  changed: Ring,
+  parents: Parents,
+  start: Ring?,
+  steps: Int,
+) -> Bool {
+  decreases max(steps, 0)
+
+  bird = start else return false
+  if steps <= 0 { return true }
+  Parents { sire, dam } = if bird == changed { parents } else { @recorded_parents(bird) }
+  @would_have_line(changed, parents, sire, steps - 1)
+    or @would_have_line(changed, parents, dam, steps - 1)
+}
+
+spec fn Studbook.would_have_long_line(self, changed: Ring, parents: Parents) -> Bool {
+  any bird: Ring { @would_have_line(changed, parents, bird, 251) }
+}
+
+spec fn Studbook.count_of(self, loft: Name) -> Int {
+  @pedigrees.rows_with(it => it.loft, loft).size()
+}
+
+spec fn Studbook.is_within(self, quota: Int) -> Bool {
+  opaque
+
+  every loft: Name { @count_of(loft) <= quota }
 }

@@ -18,16 +18,21 @@ test "a correction can't put a bird below its own descendant, until that line is
   expect book.parents("COCK").sire == "GRANDCHILD"
 }
 
+type Through = dams | sires | both_in_turn
+
 // Publishes a line from `name`-0, the oldest, down to `name`-`steps`.
-fn publish_line(edit book: Studbook, name: Str, steps: Int) {
+fn publish_line(edit book: Studbook, name: Str, steps: Int, through: Through) {
   for step in 0..steps {
-    book.publish("jan", "{name}-{step + 1}", Parents { dam: "{name}-{step}" })
+    parent: Ring = "{name}-{step}"
+    is_sire = through is :sires or (through is :both_in_turn and step % 2 == 0)
+    parents = if is_sire { Parents { sire: parent } } else { Parents { dam: parent } }
+    book.publish("jan", "{name}-{step + 1}", parents)
   }
 }
 
 test "a line can't grow past the limit at either end" {
   var book = Studbook()
-  publish_line(edit book, "A", 250)
+  publish_line(edit book, "A", 250, each(Through.all))
   expect book.publish("jan", "YOUNGER", Parents { sire: "A-250" }) fails :too_deep
   expect book.publish("jan", "A-0", Parents { sire: "OLDER" }) fails :too_deep
   expect book.publish("jan", "A-0", Parents { sire: "A-250" }) fails :own_ancestor
@@ -35,10 +40,19 @@ test "a line can't grow past the limit at either end" {
 
 test "two lines can be joined only within the limit" {
   var book = Studbook()
-  publish_line(edit book, "A", 125)
-  publish_line(edit book, "B", 125)
+  publish_line(edit book, "A", 125, each(Through.all))
+  publish_line(edit book, "B", 125, each(Through.all))
   expect book.publish("jan", "B-0", Parents { sire: "A-125" }) fails :too_deep
   book.publish("jan", "B-0", Parents { sire: "A-124" })
+}
+
+test "a correction that shortens a line makes room at both of its ends" {
+  var book = Studbook()
+  publish_line(edit book, "A", 250, each(Through.all))
+  book.publish("jan", "A-100", Parents { dam: "A-97" })
+  book.publish("jan", "YOUNGER", Parents { sire: "A-250" })
+  book.publish("jan", "A-0", Parents { sire: "OLDER" })
+  expect book.publish("jan", "OLDER", Parents { dam: "OLDEST" }) fails :too_deep
 }
 
 test "a loft at its quota can still correct a pedigree, and doesn't hold up another loft" {
