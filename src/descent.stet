@@ -10,6 +10,8 @@ import ./studbook { Steps, Studbook }
 pub type Bloodline = ancestor(Ring) | pair(Ring, Ring)
 
 pub fn Bloodline.has_founder(self, bird: Ring) -> Bool {
+  claim result == (self == :ancestor(bird) or (self is :pair(cock, hen) and [cock, hen].has(bird)))
+
   match self {
     :ancestor(ancestor) => bird == ancestor
     :pair(first, second) => bird == first or bird == second
@@ -57,6 +59,7 @@ pub fn trace_back(
   proved require is_traced_exactly(book, bloodline, traced)
   claim is_traced_exactly(book, bloodline, traced)
   claim is_exact_share(book, bloodline, start, result.share)
+  claim has_exact_paths(book, bloodline, start, result)
 
   bird = start else return Descent.unrelated()
   if traced.get(bird) is some(known) { return known }
@@ -72,6 +75,7 @@ pub fn trace_back(
     dam = trace_back(book, bloodline, parents.dam, edit traced)
     child = Descent.of_child(sire, dam)
     proof child_share_is_exact(book, bloodline, bird, child.share, sire.share, dam.share)
+    proof child_paths_are_exact(book, bloodline, bird, child, sire, dam)
     child
   }
 
@@ -84,7 +88,7 @@ pub fn trace_back(
 // A pedigree that's written out in full has 2^`generation` places that many generations back. This
 // counts those that are a founder's, or lie behind one. It follows each line separately, so an
 // ancestor on both sides counts through both.
-spec fn bloodline_places(
+pub spec fn bloodline_places(
   book: Studbook,
   bloodline: Bloodline,
   start: Ring?,
@@ -113,6 +117,78 @@ pub spec fn is_exact_share(
   }
 }
 
+// How many paths of no more than `steps` steps lead from `start` to the first founder on their way.
+pub spec fn paths_within(book: Studbook, bloodline: Bloodline, start: Ring?, steps: Int) -> Int {
+  decreases max(steps + 1, 0)
+  claim result >= 0
+
+  bird = start else return 0
+  if steps < 0 { return 0 }
+  if bloodline.has_founder(bird) { return 1 }
+  paths_within(book, bloodline, book.recorded_parents(bird).sire, steps - 1)
+    + paths_within(book, bloodline, book.recorded_parents(bird).dam, steps - 1)
+}
+
+// `descent` has the number of paths, however much further back one looks, and the shortest's
+// length.
+pub spec fn has_exact_paths(
+  book: Studbook,
+  bloodline: Bloodline,
+  start: Ring?,
+  descent: Descent,
+) -> Bool {
+  (every back: Steps {
+    if back.count >= descent.share.halvings {
+      descent.path_count.value() == paths_within(book, bloodline, start, back.count)
+    }
+  }) and is_shortest_path(book, bloodline, start, descent.shortest_path)
+}
+
+pub spec fn is_shortest_path(
+  book: Studbook,
+  bloodline: Bloodline,
+  start: Ring?,
+  shortest: Size?,
+) -> Bool {
+  every back: Steps {
+    (paths_within(book, bloodline, start, back.count) > 0)
+      == (shortest is some(steps) and steps <= back.count)
+  }
+}
+
 pub spec fn is_traced_exactly(book: Studbook, bloodline: Bloodline, traced: Traced) -> Bool {
-  every bird, descent in traced { is_exact_share(book, bloodline, bird, descent.share) }
+  every bird, descent in traced {
+    is_exact_share(book, bloodline, bird, descent.share)
+      and has_exact_paths(book, bloodline, bird, descent)
+  }
+}
+
+// The places that the paths of up to `longest` steps fill. Each step halves a path's part.
+spec fn places_of_paths(
+  book: Studbook,
+  bloodline: Bloodline,
+  bird: Ring,
+  generation: Int,
+  longest: Int,
+) -> Int {
+  decreases max(longest + 1, 0)
+
+  if longest < 0 { return 0 }
+  count =
+    paths_within(book, bloodline, bird, longest) - paths_within(book, bloodline, bird, longest - 1)
+  count * power(2, generation - longest)
+    + places_of_paths(book, bloodline, bird, generation, longest - 1)
+}
+
+// The paths that are counted account for all of the share.
+pub proof fn share_is_sum_of_paths(
+  book: Studbook,
+  bloodline: Bloodline,
+  bird: Ring,
+  generation: Size,
+) {
+  claim bloodline_places(book, bloodline, bird, generation)
+    == places_of_paths(book, bloodline, bird, generation, generation)
+
+  paths_fill_places(book, bloodline, bird, generation, generation)
 }

@@ -1,4 +1,4 @@
-// Why half of each parent's exact share is the child's.
+// Why half of each parent's exact share is the child's, and why its paths add up to that share.
 part of descent
 
 proof fn child_share_is_exact(
@@ -20,5 +20,70 @@ proof fn child_share_is_exact(
     }
   } by {
     share.child_has_places_of_both(child, sire, dam, back.count)
+  }
+}
+
+proof fn child_paths_are_exact(
+  book: Studbook,
+  bloodline: Bloodline,
+  bird: Ring,
+  child: Descent,
+  sire: Descent,
+  dam: Descent,
+) {
+  require not bloodline.has_founder(bird), share.is_child_share(child.share, sire.share, dam.share)
+  require child.path_count.value() == sire.path_count.value() + dam.path_count.value()
+  require match (sire.shortest_path, dam.shortest_path) {
+    (some(by_sire), some(by_dam)) =>
+      child.shortest_path is some(steps) and steps == min(by_sire, by_dam) + 1
+    (some(by_one), none) | (none, some(by_one)) =>
+      child.shortest_path is some(steps) and steps == by_one + 1
+    (none, none) => child.shortest_path is none
+  }
+
+  require has_exact_paths(book, bloodline, book.recorded_parents(bird).sire, sire)
+  require has_exact_paths(book, bloodline, book.recorded_parents(bird).dam, dam)
+  claim has_exact_paths(book, bloodline, bird, child)
+}
+
+// One generation further back, each place is doubled, and each path that ends there adds one.
+proof fn each_path_adds_a_place(
+  book: Studbook,
+  bloodline: Bloodline,
+  start: Ring?,
+  generation: Int,
+) {
+  decreases max(generation, 0)
+  require generation >= 0
+  claim bloodline_places(book, bloodline, start, generation)
+    == (if generation == 0 {
+      0
+    } else {
+      2 * bloodline_places(book, bloodline, start, generation - 1)
+    })
+      + paths_within(book, bloodline, start, generation)
+      - paths_within(book, bloodline, start, generation - 1)
+
+  bird = start else return
+  if generation == 0 { return }
+  each_path_adds_a_place(book, bloodline, book.recorded_parents(bird).sire, generation - 1)
+  each_path_adds_a_place(book, bloodline, book.recorded_parents(bird).dam, generation - 1)
+}
+
+proof fn paths_fill_places(
+  book: Studbook,
+  bloodline: Bloodline,
+  bird: Ring,
+  generation: Int,
+  longest: Int,
+) {
+  decreases max(longest, 0)
+  require 0 <= longest <= generation
+  claim places_of_paths(book, bloodline, bird, generation, longest)
+    == bloodline_places(book, bloodline, bird, longest) * power(2, generation - longest)
+
+  each_path_adds_a_place(book, bloodline, bird, longest)
+  if longest > 0 {
+    paths_fill_places(book, bloodline, bird, generation, longest - 1)
   }
 }
