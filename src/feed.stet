@@ -34,7 +34,7 @@ pub fn Watch.next_batch(self, state: State) -> Batch {
     found = trace_back(state.studbook, @bloodline, arrival.bird, edit traced)
     if found.share.reaches(@minimum) {
       notices.add(match_line(@id, number, arrival, found))
-      notices.add(path_lines(paths.behind(state.studbook, traced, arrival.bird)))
+      notices.add(path_lines(paths.behind(state.studbook, @bloodline, traced, arrival.bird)))
       notices.add("END\n")
     }
   }

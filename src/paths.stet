@@ -1,62 +1,186 @@
 // Lists the family paths behind a share. Their number can double with each generation, so only the
 // shortest are spelled out, and the rest are added up.
+part proofs/paths
+
 import big { Nat }
-import ./descent { Traced }
+import ./descent {
+  Bloodline, Traced, bloodline_places, is_shortest_path, is_traced_exactly, paths_within,
+}
 import ./names { Ring }
 import ./share { Share }
-import ./studbook { Studbook }
+import ./studbook { Steps, Studbook }
 
 // Enough for every path in a pedigree of six generations.
 const max_listed_paths = 64
 
-// `route` leads from the bird back to a founder, as in "KID sire SON dam HEN".
-pub data FamilyPath { route: Text, share: Share }
+pub type Side = sire | dam
+
+// `route` leads from the bird back to a founder, as in "KID sire SON dam HEN". `sides` has the
+// turns that it takes.
+pub data FamilyPath { route: Text, share: Share, sides: ProofOnly<List<Side>> }
 
 pub data Paths { listed: List<FamilyPath>, unlisted_count: Nat, unlisted_share: Share }
 
 // The start of a path. It has taken `steps` to get to `tip`, and needs at least `steps_left` more.
-data Branch { route: Text, tip: Ring, steps: Size, steps_left: Size }
+data Branch { route: Text, tip: Ring, steps: Size, steps_left: Size, sides: ProofOnly<List<Side>> }
+
+// A bird, and what has been traced of its ancestors.
+type Family { book: read Studbook, bloodline: read Bloodline, traced: read Traced, bird: read Ring }
+  claim is_traced_exactly(@book, @bloodline, @traced)
 
 // Returns the paths of a bird that has been traced. The listed ones have the largest share first.
-pub fn behind(book: Studbook, traced: Traced, bird: Ring, limit: Size = max_listed_paths) -> Paths {
+pub fn behind(
+  book: Studbook,
+  bloodline: Bloodline,
+  traced: Traced,
+  bird: Ring,
+  limit: Size = max_listed_paths,
+) -> Paths {
+  proved require is_traced_exactly(book, bloodline, traced)
+  claim result.are_real(book, bloodline, bird)
+  claim result.add_up(book, bloodline, bird)
+
   whole = traced[bird]
-  var listed = List<FamilyPath>(), unlisted_share = whole.share
-  for branch in shortest_branches(book, traced, bird, limit) {
-    path = FamilyPath { route: branch.route, share: Share.of_path(branch.steps) }
-    unlisted_share = unlisted_share.minus(path.share) else panic("each path is a part of the share")
-    listed.push(path)
-  }
+  branches = Family { book, bloodline, traced, bird }.shortest_branches(limit)
+  listed = branches.map(branch => FamilyPath {
+    route: branch.route,
+    share: Share.of_path(branch.steps),
+    sides: branch.sides,
+  })
 
   unlisted_count =
     whole.path_count.checked_sub(Nat.from_u64(u64(listed.size))) else panic("each path was counted")
+  unlisted_share = share_without(whole.share, listed)
   Paths { listed, unlisted_count, unlisted_share }
+}
+
+fn share_without(whole: Share, listed: [FamilyPath]) -> Share {
+  claim is_rest(result, whole, listed)
+
+  var rest = whole
+  for at, path in listed {
+    invariant is_rest(rest, whole, listed[..at])
+
+    smaller = rest.minus(path.share) else panic("each path is a part of the share")
+    proof rest_shrinks(smaller, rest, whole, listed, at)
+    rest = smaller
+  }
+
+  rest
 }
 
 // Grows the branches a generation at a time. Each is sure to give a path of just the length that it
 // promises, so any beyond the `limit` most promising can be dropped at once.
-fn shortest_branches(book: Studbook, traced: Traced, bird: Ring, limit: Size) -> List<Branch> {
-  steps_left = traced[bird].shortest_path else return []
-  var branches: List<Branch> = [Branch { route: bird, tip: bird, steps: 0, steps_left }]
+fn Family.shortest_branches(self, limit: Size) -> List<Branch> {
+  claim @has_branches(result) and every branch in result { @bloodline.has_founder(branch.tip) }
+
+  steps_left = @traced[@bird].shortest_path else return []
+  var branches: List<Branch> = [
+    Branch { route: @bird, tip: @bird, steps: 0, steps_left, sides: proof_only([]) },
+  ]
   while branches.any(branch => branch.steps_left > 0) {
-    branches = branches.flat_map(branch => branch.grow(book, traced))
+    invariant @has_branches(branches)
+
+    branches = @grow_all(branches)
     branches.sort_by(branch => branch.steps + branch.steps_left)
     branches.truncate(limit)
+  }
+
+  prove every branch in branches { @bloodline.has_founder(branch.tip) } by {
+    founder_needs_no_steps(@book, @bloodline, branch.tip, branch.steps_left)
   }
 
   branches.first_items(limit)
 }
 
-// Returns a branch for each parent that leads to a founder, or this one if it has reached one.
-fn Branch.grow(self, book: Studbook, traced: Traced) -> List<Branch> {
-  if @steps_left == 0 { return [self] }
+fn Family.grow_all(self, branches: [Branch]) -> List<Branch> {
+  proved require @has_branches(branches)
+  claim @has_branches(result)
 
-  parents = book.parents(@tip)
   var grown = List<Branch>()
-  for (side, parent) in [("sire", parents.sire), ("dam", parents.dam)] {
-    tip = parent else continue
-    steps_left = traced[tip].shortest_path else continue
-    grown.push(Branch { route: "{@route} {side} {tip}", tip, steps: @steps + 1, steps_left })
+  for at, branch in branches {
+    invariant @has_branches(grown)
+    invariant every twig in grown {
+      every later in at..branches.size { is_apart(twig.sides, branches[later].sides) }
+    }
+
+    twigs = @grow(branch)
+    proof twigs_stay_apart(grown, branches, at, twigs)
+    grown.append(twigs)
   }
 
   grown
+}
+
+// Returns a branch for each parent that leads to a founder, or this one if it has reached one.
+fn Family.grow(self, branch: Branch) -> List<Branch> {
+  proved require @has_branch(branch)
+  claim @has_branches(result) and every twig in result { branch.sides.is_prefix_of(twig.sides) }
+
+  if branch.steps_left == 0 { return [branch] }
+
+  proof founder_needs_no_steps(@book, @bloodline, branch.tip, branch.steps_left)
+  parents = @book.parents(branch.tip)
+  var grown = List<Branch>()
+  if branch.step_to(:sire, parents.sire, @traced) is some(twig) { grown.push(twig) }
+  if branch.step_to(:dam, parents.dam, @traced) is some(twig) { grown.push(twig) }
+  grown
+}
+
+// Returns none if the parent is unknown, or leads to no founder.
+fn Branch.step_to(self, side: Side, parent: Ring?, traced: Traced) -> Branch? {
+  tip = try parent
+  steps_left = try traced[tip].shortest_path
+  Branch {
+    route: "{@route} {side.name} {tip}",
+    tip,
+    steps: @steps + 1,
+    steps_left,
+    sides: proof_only(@sides + [side]),
+  }
+}
+
+// ## The terms of the claims
+
+// Where these turns lead from `bird`. It's none if they go past a founder or to an unknown parent.
+spec fn end_of(book: Studbook, bloodline: Bloodline, bird: Ring, sides: [Side]) -> Ring? {
+  side = sides.last() else return bird
+  child = end_of(book, bloodline, bird, sides[..sides.size - 1]) else return none
+  if bloodline.has_founder(child) { return none }
+  match side {
+    :sire => book.recorded_parents(child).sire
+    :dam => book.recorded_parents(child).dam
+  }
+}
+
+// The bird's ring, and then each turn with the ring that it leads to.
+spec fn route_of(book: Studbook, bloodline: Bloodline, bird: Ring, sides: [Side]) -> [u8] {
+  side = sides.last() else return bird.bytes
+  parent = end_of(book, bloodline, bird, sides) else return []
+  turn = if side is :sire { " sire " } else { " dam " }
+  route_of(book, bloodline, bird, sides[..sides.size - 1]) + turn.bytes + parent.bytes
+}
+
+// Each listed path follows the pedigrees to a founder, and is halved at each step. None comes
+// twice.
+pub spec fn Paths.are_real(self, book: Studbook, bloodline: Bloodline, bird: Ring) -> Bool {
+  every index, path in @listed {
+    end_of(book, bloodline, bird, path.sides) is some(end)
+      and bloodline.has_founder(end)
+      and path.route == route_of(book, bloodline, bird, path.sides)
+      and path.share.numerator.value() == 1
+      and path.share.halvings == path.sides.size
+      and every earlier in 0..index { @listed[earlier].sides != path.sides }
+  }
+}
+
+// The listed paths and the rest come to the bird's number of paths, and to all of its share.
+pub spec fn Paths.add_up(self, book: Studbook, bloodline: Bloodline, bird: Ring) -> Bool {
+  every back: Steps {
+    if back.count >= @unlisted_share.halvings {
+      @listed.size + @unlisted_count.value() == paths_within(book, bloodline, bird, back.count)
+        and @listed.sum(path => path.share.places(back.count)) + @unlisted_share.places(back.count)
+          == bloodline_places(book, bloodline, bird, back.count)
+    }
+  }
 }

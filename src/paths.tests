@@ -9,7 +9,7 @@ fn paths_of(
 ) -> Paths {
   var traced = Traced()
   _ = trace_back(book, bloodline, bird, edit traced)
-  behind(book, traced, bird, limit)
+  behind(book, bloodline, traced, bird, limit)
 }
 
 fn sixty_fourths(count: Int) -> Text { "{count / count.gcd(64)}/{64 / count.gcd(64)}" }

@@ -40,10 +40,17 @@ pub fn Share.of_path(steps: Size) -> Share { Share { numerator: Nat.from_u64(1),
 
 // Returns none if `other` is the larger.
 pub fn Share.minus(self, other: Share) -> Share? {
+  claim if result is some(rest) { is_difference(rest, self, other) }
+
   halvings = max(@halvings, other.halvings)
   taken = other.numerator.shl(halvings - other.halvings)
   proof places_fit(self, halvings)
   Share { numerator: try @numerator.shl(halvings - @halvings).checked_sub(taken), halvings }
+}
+
+pub spec fn is_difference(rest: Share, whole: Share, taken: Share) -> Bool {
+  rest.halvings >= max(whole.halvings, taken.halvings)
+    and rest.numerator.value() == whole.places(rest.halvings) - taken.places(rest.halvings)
 }
 
 // The fraction in lowest terms, such as 3/8. The whole is 1/1.

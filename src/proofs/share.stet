@@ -18,3 +18,11 @@ pub proof fn child_has_places_of_both(child: Share, sire: Share, dam: Share, gen
   places_scale(sire, child.halvings - 1, generation - 1)
   places_scale(dam, child.halvings - 1, generation - 1)
 }
+
+pub proof fn rest_has_other_places(rest: Share, whole: Share, taken: Share, generation: Int) {
+  require is_difference(rest, whole, taken), generation >= rest.halvings
+  claim rest.places(generation) == whole.places(generation) - taken.places(generation)
+
+  places_scale(whole, rest.halvings, generation)
+  places_scale(taken, rest.halvings, generation)
+}
