@@ -39,6 +39,7 @@ pub fn behind(
   proved require is_traced_exactly(book, bloodline, traced)
   claim result.are_real(book, bloodline, bird)
   claim result.add_up(book, bloodline, bird)
+  claim result.are_largest(book, bloodline, bird, limit)
 
   whole = traced[bird]
   branches = Family { book, bloodline, traced, bird }.shortest_branches(limit)
@@ -72,17 +73,28 @@ fn share_without(whole: Share, listed: [FamilyPath]) -> Share {
 // Grows the branches a generation at a time. Each is sure to give a path of just the length that it
 // promises, so any beyond the `limit` most promising can be dropped at once.
 fn Family.shortest_branches(self, limit: Size) -> List<Branch> {
-  claim @has_branches(result) and every branch in result { @bloodline.has_founder(branch.tip) }
+  claim @has_branches(result) and every branch in result {
+    @bloodline.has_founder(branch.tip) and branch.steps_left == 0
+  }
+
+  claim is_shortest_first(result) and result.size <= limit
+  claim every back: Steps {
+    result.count(branch => branch.steps <= back.count)
+      == min(limit, paths_within(@book, @bloodline, @bird, back.count))
+  }
 
   steps_left = @traced[@bird].shortest_path else return []
   var branches: List<Branch> = [
     Branch { route: @bird, tip: @bird, steps: 0, steps_left, sides: proof_only([]) },
   ]
   while branches.any(branch => branch.steps_left > 0) {
-    invariant @has_branches(branches)
+    invariant @has_branches(branches) and is_shortest_first(branches)
+    invariant @has_enough(branches, limit)
 
     branches = @grow_all(branches)
+    prove @has_enough(branches, limit)
     branches.sort_by(branch => branch.steps + branch.steps_left)
+    proof cut_leaves_enough(self, branches, limit)
     branches.truncate(limit)
   }
 
@@ -90,16 +102,18 @@ fn Family.shortest_branches(self, limit: Size) -> List<Branch> {
     founder_needs_no_steps(@book, @bloodline, branch.tip, branch.steps_left)
   }
 
+  proof cut_leaves_enough(self, branches, limit)
+  proof whole_branches_are_paths(self, branches[..min(limit, branches.size)], limit)
   branches.first_items(limit)
 }
 
 fn Family.grow_all(self, branches: [Branch]) -> List<Branch> {
   proved require @has_branches(branches)
-  claim @has_branches(result)
+  claim @has_branches(result) and @lead_to_as_many(result, branches)
 
   var grown = List<Branch>()
   for at, branch in branches {
-    invariant @has_branches(grown)
+    invariant @has_branches(grown) and @lead_to_as_many(grown, branches[..at])
     invariant every twig in grown {
       every later in at..branches.size { is_apart(twig.sides, branches[later].sides) }
     }
@@ -116,6 +130,7 @@ fn Family.grow_all(self, branches: [Branch]) -> List<Branch> {
 fn Family.grow(self, branch: Branch) -> List<Branch> {
   proved require @has_branch(branch)
   claim @has_branches(result) and every twig in result { branch.sides.is_prefix_of(twig.sides) }
+  claim @lead_to_as_many(result, [branch])
 
   if branch.steps_left == 0 { return [branch] }
 
@@ -183,4 +198,21 @@ pub spec fn Paths.add_up(self, book: Studbook, bloodline: Bloodline, bird: Ring)
           == bloodline_places(book, bloodline, bird, back.count)
     }
   }
+}
+
+// The listed paths are the `limit` shortest, or all that there are, with the shortest first.
+pub spec fn Paths.are_largest(
+  self,
+  book: Studbook,
+  bloodline: Bloodline,
+  bird: Ring,
+  limit: Int,
+) -> Bool {
+  (every index in 1..@listed.size {
+    @listed[index - 1].share.halvings <= @listed[index].share.halvings
+  })
+    and every back: Steps {
+      @listed.count(path => path.share.halvings <= back.count)
+        == min(limit, paths_within(book, bloodline, bird, back.count))
+    }
 }

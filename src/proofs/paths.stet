@@ -70,3 +70,83 @@ proof fn rest_shrinks(smaller: Share, rest: Share, whole: Share, listed: [Family
     share.rest_has_other_places(smaller, rest, listed[at].share, back.count)
   }
 }
+
+// ## No shorter path is dropped
+
+// How many paths of no more than `steps` steps these branches can grow into.
+spec fn Family.paths_through(self, branches: [Branch], steps: Int) -> Int {
+  branches.sum(branch => paths_within(@book, @bloodline, branch.tip, steps - branch.steps))
+}
+
+spec fn Family.lead_to_as_many(self, grown: [Branch], branches: [Branch]) -> Bool {
+  every back: Steps {
+    @paths_through(grown, back.count) == @paths_through(branches, back.count)
+  }
+}
+
+// Up to any length, the branches lead to all of the bird's paths, or at least to `limit` of them.
+spec fn Family.has_enough(self, branches: [Branch], limit: Int) -> Bool {
+  every back: Steps {
+    min(limit, @paths_through(branches, back.count))
+      == min(limit, paths_within(@book, @bloodline, @bird, back.count))
+  }
+}
+
+spec fn is_shortest_first(branches: [Branch]) -> Bool {
+  every later, branch in branches {
+    every earlier in 0..later {
+      branches[earlier].steps + branches[earlier].steps_left <= branch.steps + branch.steps_left
+    }
+  }
+}
+
+// If a dropped branch has a path this short, then so has each of those that are kept.
+proof fn cut_keeps_short_paths(family: Family, branches: [Branch], limit: Size, steps: Int) {
+  require every branch in branches { family.has_branch(branch) }
+  require is_shortest_first(branches), limit < branches.size
+  claim min(limit, family.paths_through(branches[..limit], steps))
+    == min(limit, family.paths_through(branches, steps))
+
+  prove every branch in branches {
+    (paths_within(family.book, family.bloodline, branch.tip, steps - branch.steps) > 0)
+      == (branch.steps + branch.steps_left <= steps)
+  }
+
+  prove family.paths_through(branches, steps)
+    == family.paths_through(branches[..limit], steps)
+      + family.paths_through(branches[limit..], steps)
+
+  if branches[limit].steps + branches[limit].steps_left <= steps {
+    prove family.paths_through(branches[..limit], steps) >= limit
+  } else {
+    prove family.paths_through(branches[limit..], steps) == 0
+  }
+}
+
+proof fn cut_leaves_enough(family: Family, branches: [Branch], limit: Size) {
+  require every branch in branches { family.has_branch(branch) }
+  require is_shortest_first(branches), family.has_enough(branches, limit)
+  claim family.has_enough(branches[..min(limit, branches.size)], limit)
+
+  if limit >= branches.size { return }
+  prove every back: Steps {
+    min(limit, family.paths_through(branches[..limit], back.count))
+      == min(limit, family.paths_through(branches, back.count))
+  } by {
+    cut_keeps_short_paths(family, branches, limit, back.count)
+  }
+}
+
+proof fn whole_branches_are_paths(family: Family, branches: [Branch], limit: Size) {
+  require every branch in branches { family.bloodline.has_founder(branch.tip) }
+  require family.has_enough(branches, limit), branches.size <= limit
+  claim every back: Steps {
+    branches.count(branch => branch.steps <= back.count)
+      == min(limit, paths_within(family.book, family.bloodline, family.bird, back.count))
+  }
+
+  prove every back: Steps {
+    branches.count(branch => branch.steps <= back.count)
+      == family.paths_through(branches, back.count)
+  }
+}
