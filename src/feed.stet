@@ -2,12 +2,20 @@
 //
 // A watch is a position in the saved arrivals, and not a queue. So a slow subscriber holds up
 // nobody, takes no more memory than a quick one, and misses nothing.
+part proofs/feed
+
+import big { power }
 import time
 import ./arrivals { Arrival }
-import ./descent { Bloodline, Descent, Traced, is_traced_exactly, trace_back }
+import ./descent {
+  Bloodline, Descent, Traced, bloodline_places, has_exact_paths, is_exact_share, is_traced_exactly,
+  trace_back,
+}
+import ./names { Ring }
 import ./paths { Paths }
-import ./share { Minimum }
+import ./share { Minimum, Share }
 import ./state { State }
+import ./studbook { Steps, Studbook }
 
 // A batch ends at either limit, so that the subscriber's other watches and commands get a turn.
 const max_batch_arrivals = 256
@@ -16,37 +24,74 @@ const max_batch_bytes = 64 << 10
 // The arrivals up to number `after` have been dealt with.
 pub data Watch { id: Int, bloodline: Bloodline, minimum: Minimum, after: Size }
 
-// The notices for a watch's next arrivals, up to number `through`.
-pub data Batch { notices: Text, through: Size }
+// All that a subscriber is told of one arrival.
+pub data Notice { watch_id: Int, number: Int, arrival: Arrival, descent: Descent, family: Paths }
+
+// The notices for a watch's next arrivals, up to number `through`, and the text that they're sent
+// as.
+pub data Batch { notices: ProofOnly<List<Notice>>, text: Text, through: Size }
 
 pub fn Watch.next_batch(self, state: State) -> Batch {
+  claim if @after < state.arrivals.latest {
+    @after < result.through <= state.arrivals.latest
+  } else {
+    result.through == @after
+  }
+
+  claim result.notices.map(notice => notice.number)
+    == range_list(@after + 1, result.through + 1).filter(number => @matches(state, number))
+  claim every notice in result.notices { notice.is_true(self, state) }
+  claim result.text == result.notices.flat_map(notice => notice.text().bytes)
+
   last = min(state.arrivals.latest, @after + max_batch_arrivals)
-  var notices = "", number = @after
+  var notices: ProofOnly<List<Notice>> = proof_only([])
+  var text = "", number = @after
 
   // This can't outlast the batch, since a pedigree may be corrected before the next one.
   var traced = Traced()
-  while number < last and notices.size < max_batch_bytes {
+  while number < last and text.size < max_batch_bytes {
     // What was traced for one arrival is still exact for the next.
     invariant is_traced_exactly(state.studbook, @bloodline, traced)
+    invariant @after <= number <= max(last, @after) and (number > @after or text.is_empty())
+    invariant notices.map(notice => notice.number)
+      == range_list(@after + 1, number + 1).filter(seen => @matches(state, seen))
+    invariant every notice in notices { notice.is_true(self, state) }
+    invariant text == notices.flat_map(notice => notice.text().bytes)
 
     number += 1
-    arrival = state.arrivals.at(number)
-    found = trace_back(state.studbook, @bloodline, arrival.bird, edit traced)
-    if found.share.reaches(@minimum) {
-      notices.add(match_line(@id, number, arrival, found))
-      notices.add(path_lines(paths.behind(state.studbook, @bloodline, traced, arrival.bird)))
-      notices.add("END\n")
+    if @notice_of(state, number, edit traced) is some(notice) {
+      text.add(notice.text())
+      notices = proof_only(notices + [notice])
     }
   }
 
-  Batch { notices, through: number }
+  Batch { notices, text, through: number }
 }
 
-fn match_line(watch_id: Int, number: Int, arrival: Arrival, found: Descent) -> Text {
-  flight = arrival.flight
-  "MATCH watch={watch_id} arrival={number} bird={arrival.bird} loft={arrival.loft}"
-    + " race={arrival.race} arrived={time.format(flight.arrived)} metres={flight.metres}"
-    + " speed={flight.speed_text()} share={found.share.text()} paths={found.path_count}\n"
+// Returns none if the arrival with this number doesn't reach the watch's minimum.
+fn Watch.notice_of(self, state: State, number: Int, edit traced: Traced) -> Notice? {
+  proved require 1 <= number <= state.arrivals.latest
+  proved require is_traced_exactly(state.studbook, @bloodline, traced)
+  claim is_traced_exactly(state.studbook, @bloodline, traced)
+  claim (result is not none) == @matches(state, number)
+  claim if result is some(notice) { notice.number == number and notice.is_true(self, state) }
+
+  arrival = state.arrivals.at(number)
+  descent = trace_back(state.studbook, @bloodline, arrival.bird, edit traced)
+  proof exact_share_decides(state.studbook, @bloodline, arrival.bird, descent.share, @minimum)
+  if not descent.share.reaches(@minimum) { return none }
+
+  family = paths.behind(state.studbook, @bloodline, traced, arrival.bird)
+  Notice { watch_id: @id, number, arrival, descent, family }
+}
+
+fn Notice.text(self) -> Text { "{@match_line()}{path_lines(@family)}END\n" }
+
+fn Notice.match_line(self) -> Text {
+  flight = @arrival.flight
+  "MATCH watch={@watch_id} arrival={@number} bird={@arrival.bird} loft={@arrival.loft}"
+    + " race={@arrival.race} arrived={time.format(flight.arrived)} metres={flight.metres}"
+    + " speed={flight.speed_text()} share={@descent.share.text()} paths={@descent.path_count}\n"
 }
 
 fn path_lines(family: Paths) -> Text {
@@ -57,4 +102,41 @@ fn path_lines(family: Paths) -> Text {
   }
 
   lines
+}
+
+// ## The terms of the claims
+
+spec fn Watch.matches(self, state: State, number: Int) -> Bool {
+  opaque
+
+  1 <= number <= state.arrivals.latest
+    and state.arrivals.numbered(number) is some(arrival)
+    and has_minimum(state.studbook, @bloodline, arrival.bird, @minimum)
+}
+
+// Far enough back, the bloodline has some of the places in the bird's pedigree, and at least the
+// minimum part of them.
+spec fn has_minimum(book: Studbook, bloodline: Bloodline, bird: Ring, minimum: Minimum) -> Bool {
+  any back: Steps {
+    back.count >= 0
+      and is_enough(bloodline_places(book, bloodline, bird, back.count), back.count, minimum)
+  }
+}
+
+spec fn is_enough(places: Int, generation: Int, minimum: Minimum) -> Bool {
+  places > 0
+    and places * minimum.denominator.value() >= minimum.numerator.value() * power(2, generation)
+}
+
+spec fn Notice.is_true(self, watch: Watch, state: State) -> Bool {
+  opaque
+
+  (book, bloodline, bird) = (state.studbook, watch.bloodline, @arrival.bird)
+  @watch_id == watch.id
+    and @arrival == state.arrivals.numbered(@number)
+    and is_exact_share(book, bloodline, bird, @descent.share)
+    and has_exact_paths(book, bloodline, bird, @descent)
+    and @family.are_real(book, bloodline, bird)
+    and @family.are_largest(book, bloodline, bird, 64)
+    and @family.add_up(book, bloodline, bird)
 }

@@ -21,7 +21,7 @@ test "a notice lists 64 paths, and adds up the rest" {
   fly(edit state, "COCK-9", 1)
 
   batch = watch_of("HEN-0").next_batch(state)
-  lines = batch.notices.lines()
+  lines = batch.text.lines()
   expect lines[0].ends_with(" share=1/2 paths=256")
   expect lines[1..65].all(line => line.starts_with("PATH 1/512 COCK-9 "))
   expect lines[65..] == ["MORE 3/8 paths=192", "END"]
@@ -36,7 +36,7 @@ test "no arrival is skipped or repeated between batches" {
   var watch = watch_of("HEN-0"), heard = List<Text>(), batches = 0
   while watch.after < count {
     batch = watch.next_batch(state)
-    for word in batch.notices.words() {
+    for word in batch.text.words() {
       if word.starts_with("arrival=") { heard.push(word) }
     }
 

@@ -85,7 +85,7 @@ fn Session.send_notices(edit self, edit connection: listener.Connection) {
   for edit watch in @watches {
     if watch.after == database.state().arrivals.latest { continue }
     batch = read_batch(watch)
-    connection.send(batch.notices)
+    connection.send(batch.text)
     connection.mark_idle()
     watch.after = batch.through
   }

@@ -87,3 +87,15 @@ proof fn paths_fill_places(
     paths_fill_places(book, bloodline, bird, generation, longest - 1)
   }
 }
+
+pub proof fn places_double(book: Studbook, bloodline: Bloodline, start: Ring?, generation: Int) {
+  decreases max(generation, 0)
+  require generation >= 0
+  claim bloodline_places(book, bloodline, start, generation + 1)
+    >= 2 * bloodline_places(book, bloodline, start, generation)
+
+  bird = start else return
+  if generation == 0 { return }
+  places_double(book, bloodline, book.recorded_parents(bird).sire, generation - 1)
+  places_double(book, bloodline, book.recorded_parents(bird).dam, generation - 1)
+}
