@@ -15,6 +15,9 @@ pub State is saved_state.Stored {
     // Every change to the store has to prove that it makes no bird its own ancestor.
     proved require if before.studbook.has_no_loop() { after.studbook.has_no_loop() }
 
+    // It may not remove a pedigree, or give one to another loft.
+    proved require after.studbook.keeps_owners_of(before.studbook)
+
     // Nor may it lose or alter an arrival, or count one twice.
     proved require after.arrivals.keeps_all_of(before.arrivals)
     proved require if before.arrivals.is_valid() { after.arrivals.is_valid() }

@@ -227,6 +227,13 @@ pub spec fn Studbook.has_no_loop(self) -> Bool {
   every bird: Ring { not @descends_from(bird, bird) }
 }
 
+// Each of the earlier pedigrees is still there, and belongs to the same loft.
+pub spec fn Studbook.keeps_owners_of(self, earlier: Studbook) -> Bool {
+  every bird: Ring {
+    if earlier.pedigrees.row(bird) is some(pedigree) { @pedigrees.row(bird)?.loft == pedigree.loft }
+  }
+}
+
 spec fn Studbook.is_step(self, start: Ring, direction: Direction, next: Ring) -> Bool {
   match direction {
     :to_parents => @recorded_parents(start).has(next)

@@ -6,6 +6,7 @@ import server/auth_throttle
 import server/config
 import server/listener
 import server/rules
+import server/saved_state
 import server/slots
 import server/store
 import ./arrivals { Arrival }
@@ -111,6 +112,13 @@ fn read_batch(watch: Watch) -> Batch {
 }
 
 fn Session.respond(edit self, socket: net.Conn, lofts: config.Tokens, line: Str) -> Text {
+  // Nothing is saved without a login, and a connection is a loft's only if it gave that loft's
+  // token.
+  claim if old @loft is none { saved_state.Database.change never called }
+  claim @loft == old @loft or any auth_throttle.verify_token_text(_, _, _) returned outcome {
+    outcome is :valid(name) and @loft is some(loft) and loft == name
+  }
+
   match protocol.parse(line) {
     :login(token) => {
       loft = identify_loft(socket, token, lofts)
