@@ -43,6 +43,11 @@ pub data Model { matings: List<Mating> = [] }
 // No line among seven birds has more than six steps, so a share is a whole number of 64ths.
 pub data Line { text: Text, sixty_fourths: Int }
 
+pub fn share_text(sixty_fourths: Int) -> Text {
+  common = sixty_fourths.gcd(64)
+  "{sixty_fourths / common}/{64 / common}"
+}
+
 pub fn Model.lines(self, start: Bird?, founders: [Bird]) -> List<Line> {
   bird = start else return []
   if founders.has(bird) { return [Line { text: bird.ring(), sixty_fourths: 64 }] }

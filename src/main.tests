@@ -5,6 +5,7 @@ import server/scenarios {
   checkpoint, close, count_writes_containing, power_loss, send_sigterm, set_disk_fault, start, wait,
   write_bytes, write_bytes_until,
 }
+import ./families { Bird, Mating, Model }
 
 with scenarios
 
@@ -485,5 +486,146 @@ test "a subscriber who reads nothing for a minute is disconnected, and can catch
     wait(20s)
     expect write_bytes("stalled", "", 1s).is_closed()
     expect send("again", "WATCH HEN-0 0 AFTER 0") == "OK watch=1 after=0\n{heard.trim_end()}"
+  })
+}
+
+// ## The whole broker against plain lists
+
+type Loft = jan | els
+
+table Least | sixty_fourths: Int {
+  anything  | 0
+  quarter   | 16
+  half      | 32
+}
+
+type Action =
+  | breed(Loft, Mating)
+  | arrive(Loft, Bird)
+  | watch(Bird, Bird, Least, from_start: Bool)
+  | unwatch_oldest
+  | lose_power
+
+type Actions = List<Action> where it.size <= 24
+
+data PlainWatch { id: Int, founders: List<Bird>, least: Least, after: Int }
+
+data PlainBroker {
+  model: Model = Model {},
+  owners: Map<Bird, Loft> = Map(),
+  arrivals: List<(Loft, Bird)> = [],
+  watches: List<PlainWatch> = [],
+  last_watch_id: Int = 0,
+}
+
+fn PlainBroker.breed(edit self, loft: Loft, mating: Mating) {
+  Mating { chick, sire, dam } = mating
+  reply = refusal(loft.name, "BIRD {chick.ring()} {sire?.ring() else "-"} {dam?.ring() else "-"}")
+  if @model.matings.last_where(it => it.chick == chick) == mating {
+    expect reply == "OK"
+  } else if (@owners.get(chick) else loft) != loft {
+    expect reply == "not_yours"
+  } else if [sire, dam].any(parent => not @model.lines(parent, [chick]).is_empty()) {
+    expect reply == "own_ancestor"
+  } else if sire is not none and sire == dam {
+    expect reply == "same_bird"
+  } else {
+    expect reply == "OK"
+    @model.matings.push(mating)
+    @owners[chick] = loft
+  }
+}
+
+// Returns the notices that follow the reply.
+fn PlainBroker.watch(edit self, founders: [Bird], least: Least, after: Int?) -> Text {
+  @last_watch_id += 1
+  watch = PlainWatch { id: @last_watch_id, founders, least, after: after else @arrivals.size }
+  @watches.push(watch)
+
+  var request = "WATCH {founders.map(bird => bird.name).join("+")} {least.sixty_fourths}/64"
+  if after is some(number) { request.add(" AFTER {number}") }
+  heard = send("fan", request)
+  (reply, notices) = heard.cut('\n')
+  expect reply == "OK watch={watch.id} after={watch.after}"
+  notices else ""
+}
+
+// Takes the action here and on the real broker, and returns the notices that the real one sends.
+fn PlainBroker.act(edit self, action: Action) -> Text {
+  match action {
+    :breed(loft, mating) => @breed(loft, mating)
+    :arrive(loft, bird) => {
+      _ = @arrivals.push_unique((loft, bird))
+      index = @arrivals.find((loft, bird)) else panic("it was just added")
+      expect send(loft.name, arrival_of(bird.ring())) == "OK arrival={index + 1} speed=1200.000"
+    }
+    :watch(first, second, least, from_start) => {
+      return @watch(Set.of([first, second]).keys(), least, if from_start { 0 } else { none })
+    }
+    :unwatch_oldest => if not @watches.is_empty() {
+      oldest = @watches.remove(0)
+      expect send("fan", "UNWATCH {oldest.id}") == "OK"
+    }
+    :lose_power => {
+      power_loss()
+      start([])
+      for connection in ["fan", "jan", "els"] { close(connection) }
+      for loft in Loft.all { log_in(loft.name, loft.name) }
+      @last_watch_id = 0
+      for watch in replace(edit @watches, []) {
+        expect @watch(watch.founders, watch.least, watch.after) == ""
+      }
+    }
+  }
+
+  receive("fan")
+}
+
+// The lines that the watches are owed since the last call.
+fn PlainBroker.take_notices(edit self) -> List<Text> {
+  var owed = List<Text>()
+  for edit watch in @watches {
+    for index in watch.after..@arrivals.size {
+      (loft, bird) = @arrivals[index]
+      lines = @model.lines(bird, watch.founders)
+      total = lines.sum(line => line.sixty_fourths)
+      if total == 0 or total < watch.least.sixty_fourths { continue }
+
+      owed.push(
+        "MATCH watch={watch.id} arrival={index + 1} bird={bird.ring()} loft={loft.name}"
+          + " race=Quievrain arrived=2026-05-03T07:40:00.000Z metres=120000 speed=1200.000"
+          + " share={families.share_text(total)} paths={lines.size}"
+      )
+      for line in lines {
+        owed.push("PATH {families.share_text(line.sixty_fourths)} {line.text}")
+      }
+
+      owed.push("END")
+    }
+
+    watch.after = @arrivals.size
+  }
+
+  owed
+}
+
+// With an inbred family and a watch from the start, most arrivals lead to a notice.
+const opening: List<Action> = [
+  :watch(:a, :a, :quarter, false),
+  :breed(:jan, Mating { chick: :c, sire: :b, dam: :a }),
+  :breed(:els, Mating { chick: :d, sire: :c, dam: :a }),
+  :breed(:jan, Mating { chick: :e, sire: :c, dam: :d }),
+  :arrive(:els, :e),
+]
+
+test "the broker agrees with plain lists of pedigrees, arrivals and watches" (actions: Actions) {
+  with_broker(() => {
+    var plain = PlainBroker {}
+    for action in opening + actions {
+      heard = plain.act(action)
+
+      // Nothing says which of two watches, or of two equal paths, comes first.
+      expect heard.lines().sorted().join("\n") == plain.take_notices().sorted().join("\n")
+    }
   })
 }

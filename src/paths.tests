@@ -1,5 +1,5 @@
 import ./descent { Bloodline, trace_back }
-import ./families { Bird, book_of, Mating }
+import ./families { Bird, book_of, Mating, share_text }
 
 fn paths_of(
   book: Studbook,
@@ -11,8 +11,6 @@ fn paths_of(
   _ = trace_back(book, bloodline, bird, edit traced)
   behind(book, bloodline, traced, bird, limit)
 }
-
-fn sixty_fourths(count: Int) -> Text { "{count / count.gcd(64)}/{64 / count.gcd(64)}" }
 
 test "the path with the largest share comes first" {
   book = book_of(["SON COCK HEN", "GRANDSON SON -", "DAUGHTER - HEN", "KID GRANDSON DAUGHTER"])
@@ -38,12 +36,12 @@ fn expect_paths_of_model(matings: [Mating], first: Bird, second: Bird, limit: Si
 
     for path in paths.listed {
       line = lines.remove(lines.find_where(it => it.text == path.route) else panic("no such line"))
-      expect path.share.text() == sixty_fourths(line.sixty_fourths)
+      expect path.share.text() == share_text(line.sixty_fourths)
       expect lines.all(later => later.sixty_fourths <= line.sixty_fourths)
     }
 
     expect paths.unlisted_count.decimal() == "{lines.size}"
-    expect paths.unlisted_share.text() == sixty_fourths(lines.sum(line => line.sixty_fourths))
+    expect paths.unlisted_share.text() == share_text(lines.sum(line => line.sixty_fourths))
   }
 }
 
