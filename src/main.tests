@@ -220,6 +220,22 @@ test "a pedigree and its correction survive a power failure" {
   })
 }
 
+test "whatever fails, a confirmed correction is kept, and no correction is half made" {
+  with_broker(() => {
+    publish("jan", ["BIRD KID COCK HEN"])
+    reply = simulate(() => send("jan", "BIRD KID OTHER -"))
+
+    shown = send("fan", "PEDIGREE KID")
+    if reply == "OK" or shown != "OK sire=COCK dam=HEN loft=jan" {
+      expect shown == "OK sire=OTHER dam=- loft=jan"
+    }
+
+    log_in("again", "jan")
+    expect send("again", "BIRD KID OTHER -") == "OK"
+    expect send("fan", "PEDIGREE KID") == "OK sire=OTHER dam=- loft=jan"
+  })
+}
+
 test "a malformed pedigree is refused, and the connection goes on" {
   with_broker(() => {
     expect refusal("jan", "BIRD KID COCK") == "bad_arguments"
@@ -261,6 +277,23 @@ test "an arrival is numbered once, and can't be changed" {
     expect send("jan", arrival_of("kid")) == "OK arrival=1 speed=1200.000"
     expect refusal("jan", arrival_of("KID", 130_000)) == "conflict"
     expect send("jan", arrival_of("OTHER", 130_000)) == "OK arrival=2 speed=1300.000"
+  })
+}
+
+test "an arrival's times are kept to the microsecond, in whatever zone they're written" {
+  request = "ARRIVAL HEN Pau 2026-05-03T08:00:00.000001+02:00 2026-05-03T09:40:00.000001+02:00 100"
+  in_utc = "ARRIVAL HEN Pau 2026-05-03T06:00:00.000001Z 2026-05-03T07:40:00.000001Z 100"
+  with_broker(() => {
+    publish("jan", [request])
+    power_loss()
+    start([])
+
+    log_in("again", "jan")
+    expect send("again", in_utc) == "OK arrival=1 speed=1.000"
+    expect refusal("again", in_utc.replace("40:00.000001", "40:00.000002")) == "conflict"
+    expect send("again", in_utc.replace(".000001", ".000002")) == "OK arrival=2 speed=1.000"
+    expect matched(send("fan", "WATCH HEN 1 AFTER 0"), "arrived")
+      == ["2026-05-03T07:40:00.000001Z", "2026-05-03T07:40:00.000002Z"]
   })
 }
 
