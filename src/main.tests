@@ -2,8 +2,8 @@
 import net
 import tasks
 import server/scenarios {
-  checkpoint, close, count_writes_containing, power_loss, send_sigterm, set_disk_fault, start, wait,
-  write_bytes, write_bytes_until,
+  checkpoint, close, count_writes_containing, main_host, power_loss, send_sigterm, set_disk_fault,
+  start, wait, write_bytes, write_bytes_until,
 }
 import ./families { Bird, Mating, Model }
 
@@ -82,6 +82,16 @@ test "publishing takes a login, and a wrong token closes the connection" {
     expect reply.bytes() == "ERR bad_token no loft has that token\n"
     expect reply.is_closed()
     expect refusal("fan", "PEDIGREE KID") == "no_pedigree"
+  })
+}
+
+test "after a second login, a connection publishes as that loft and no longer as the first" {
+  with_broker(() => {
+    publish("jan", ["BIRD KID COCK HEN"])
+    log_in("jan", "els")
+    expect refusal("jan", "BIRD KID - -") == "not_yours"
+    publish("jan", ["BIRD HEN - -"])
+    expect send("fan", "PEDIGREE HEN") == "OK sire=- dam=- loft=els"
   })
 }
 
@@ -196,6 +206,15 @@ test "the broker doesn't start if a loft's name could break a notice" {
     start(["LOFTS=jan share=1:{token_of("jan")}"])
     expect since.exit_codes() == [2]
     expect since.was_logged("a loft's name is one word")
+  })
+}
+
+test "the broker saves in the folder that --data names" {
+  scenarios.run(main, settings: broker_settings() + ["--data", "club"], () => {
+    log_in("jan", "jan")
+    publish("jan", ["BIRD KID COCK HEN"])
+    paths = main_host().edit_disk(disk => disk.files.keys())
+    expect not paths.is_empty() and paths.all(path => path.starts_with("club/"))
   })
 }
 
@@ -373,7 +392,9 @@ test "a correction changes the share of a descendant's later arrivals, unless it
 }
 
 test "a watch lasts through silence, and ends with UNWATCH" {
+  is_loft = each(false, true)
   with_broker(() => {
+    if is_loft { log_in("fan", "els") }
     publish("fan", ["WATCH HEN 1", "WATCH HEN 0", "WATCH HEN+COCK 0", "UNWATCH 2"])
     expect refusal("fan", "UNWATCH 2") == "no_watch"
     wait(48h, jumps: 4)
@@ -390,6 +411,10 @@ test "a connection can have 100 watches, and no more" {
   with_broker(() => {
     expect send("fan", "WATCH HEN 0\n".repeat(100).trim_end()).ends_with("OK watch=100 after=0")
     expect refusal("fan", "WATCH HEN 0") == "many_watches"
+
+    // Ending one makes room for another, which gets a number that no watch has had.
+    publish("fan", ["UNWATCH 7"])
+    expect send("fan", "WATCH HEN 0") == "OK watch=101 after=0"
   })
 }
 

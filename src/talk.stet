@@ -16,7 +16,7 @@ import ./names { Name }
 import ./protocol { unknown_parent }
 import ./refusal { Refusal }
 import ./share { Minimum }
-import ./state { database }
+import ./state { State, database }
 
 const max_line_size = 1_024
 const max_watches = 100
@@ -95,6 +95,12 @@ fn Session.send_notices(edit self, edit connection: listener.Connection) {
 // A client that has closed its sending side, as at the end of a pipe, may still be reading. It gets
 // the arrivals that there are by now.
 fn Session.catch_up(edit self, edit connection: listener.Connection) {
+  claim if succeeds {
+    any saved_state.Database<State>.state(_) returned saved {
+      every watch in @watches { watch.after >= saved.arrivals.latest }
+    }
+  }
+
   latest = database.state().arrivals.latest
   while @seen_by_every_watch() is some(seen) and seen < latest { @send_notices(edit connection) }
 }
