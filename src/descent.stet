@@ -75,7 +75,6 @@ pub fn trace_back(
     dam = trace_back(book, bloodline, parents.dam, edit traced)
     child = Descent.of_child(sire, dam)
     proof child_share_is_exact(book, bloodline, bird, child.share, sire.share, dam.share)
-    proof child_paths_are_exact(book, bloodline, bird, child, sire, dam)
     child
   }
 

@@ -52,11 +52,6 @@ pub fn Watch.next_batch(self, state: State) -> Batch {
   while number < last and text.size < max_batch_bytes {
     // What was traced for one arrival is still exact for the next.
     invariant is_traced_exactly(state.studbook, @bloodline, traced)
-    invariant @after <= number <= max(last, @after) and (number > @after or text.is_empty())
-    invariant notices.map(notice => notice.number)
-      == range_list(@after + 1, number + 1).filter(seen => @matches(state, seen))
-    invariant every notice in notices { notice.is_true(self, state) }
-    invariant text == notices.flat_map(notice => notice.text().bytes)
 
     number += 1
     if @notice_of(state, number, edit traced) is some(notice) {

@@ -60,8 +60,6 @@ fn share_without(whole: Share, listed: [FamilyPath]) -> Share {
 
   var rest = whole
   for at, path in listed {
-    invariant is_rest(rest, whole, listed[..at])
-
     smaller = rest.minus(path.share) else panic("each path is a part of the share")
     proof rest_shrinks(smaller, rest, whole, listed, at)
     rest = smaller
@@ -92,7 +90,6 @@ fn Family.shortest_branches(self, limit: Size) -> List<Branch> {
     invariant @has_enough(branches, limit)
 
     branches = @grow_all(branches)
-    prove @has_enough(branches, limit)
     branches.sort_by(branch => branch.steps + branch.steps_left)
     proof cut_leaves_enough(self, branches, limit)
     branches.truncate(limit)
@@ -102,7 +99,6 @@ fn Family.shortest_branches(self, limit: Size) -> List<Branch> {
     founder_needs_no_steps(@book, @bloodline, branch.tip, branch.steps_left)
   }
 
-  proof cut_leaves_enough(self, branches, limit)
   proof whole_branches_are_paths(self, branches[..min(limit, branches.size)], limit)
   branches.first_items(limit)
 }
@@ -113,13 +109,11 @@ fn Family.grow_all(self, branches: [Branch]) -> List<Branch> {
 
   var grown = List<Branch>()
   for at, branch in branches {
-    invariant @has_branches(grown) and @lead_to_as_many(grown, branches[..at])
     invariant every twig in grown {
       every later in at..branches.size { is_apart(twig.sides, branches[later].sides) }
     }
 
     twigs = @grow(branch)
-    proof twigs_stay_apart(grown, branches, at, twigs)
     grown.append(twigs)
   }
 

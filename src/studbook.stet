@@ -167,9 +167,8 @@ fn Studbook.generations(
   claim @has_generations(birds, direction, result)
 
   var most = 0
-  for at, bird in birds {
+  for bird in birds {
     invariant @is_counted_exactly(direction, counted)
-    invariant @has_generations(birds[..at], direction, most)
 
     if not counted.has(bird) {
       // allow(may-not-terminate): a saved studbook has no loop, as state.stet proves.

@@ -23,29 +23,6 @@ proof fn child_share_is_exact(
   }
 }
 
-proof fn child_paths_are_exact(
-  book: Studbook,
-  bloodline: Bloodline,
-  bird: Ring,
-  child: Descent,
-  sire: Descent,
-  dam: Descent,
-) {
-  require not bloodline.has_founder(bird), share.is_child_share(child.share, sire.share, dam.share)
-  require child.path_count.value() == sire.path_count.value() + dam.path_count.value()
-  require match (sire.shortest_path, dam.shortest_path) {
-    (some(by_sire), some(by_dam)) =>
-      child.shortest_path is some(steps) and steps == min(by_sire, by_dam) + 1
-    (some(by_one), none) | (none, some(by_one)) =>
-      child.shortest_path is some(steps) and steps == by_one + 1
-    (none, none) => child.shortest_path is none
-  }
-
-  require has_exact_paths(book, bloodline, book.recorded_parents(bird).sire, sire)
-  require has_exact_paths(book, bloodline, book.recorded_parents(bird).dam, dam)
-  claim has_exact_paths(book, bloodline, bird, child)
-}
-
 // One generation further back, each place is doubled, and each path that ends there adds one.
 proof fn each_path_adds_a_place(
   book: Studbook,

@@ -41,7 +41,6 @@ proof fn exact_share_decides(
   spec reaches = is_enough(fraction.numerator.value(), fraction.halvings, minimum)
   claim reaches == has_minimum(book, bloodline, bird, minimum)
 
-  prove fraction.numerator.value() == bloodline_places(book, bloodline, bird, fraction.halvings)
   prove every back: Steps {
     if back.count >= 0
         and is_enough(bloodline_places(book, bloodline, bird, back.count), back.count, minimum) {

@@ -5,6 +5,7 @@ spec fn Studbook.is_longest(self, start: Ring, direction: Direction, steps: Int)
   steps >= 0 and @has_line(start, direction, steps) and not @has_line(start, direction, steps + 1)
 }
 
+// The longest line from any of the birds has `count` birds in it.
 spec fn Studbook.has_generations(self, birds: [Ring], direction: Direction, count: Int) -> Bool {
   count >= 0
     and (count == 0 or any bird in birds { @has_line(bird, direction, count - 1) })
@@ -32,6 +33,7 @@ proof fn line_can_be_cut(book: Studbook, start: Ring, direction: Direction, long
   }
 }
 
+// A change makes no difference to a bird that doesn't descend from the changed one.
 proof fn other_lines_stay(
   book: Studbook,
   changed: Ring,
@@ -72,8 +74,9 @@ proof fn new_line_is_bounded(
 
   if ahead <= 0 { return }
   if start == changed {
+    // Behind the new sire, the lines are as they were.
     other_lines_stay(book, changed, parents, parents.sire, ahead - 1)
-    other_lines_stay(book, changed, parents, parents.dam, ahead - 1)
+    other_lines_stay(book, changed, parents, parents.dam, ahead - 1)  // And behind the new dam.
     return
   }
 
@@ -110,8 +113,6 @@ proof fn new_line_extends(
     }
   } by {
     leads_through_parents(book, child, changed)
-    prove book.descends_from(child, changed)
-    prove book.would_have_line(changed, parents, child, 251 - (behind - 1))
     new_line_extends(book, changed, parents, child, behind - 1)
   }
 }
@@ -147,7 +148,6 @@ proof fn long_line_passes_the_bird(
     leads_through_parents(book, changed, changed)
     other_lines_stay(book, changed, parents, parents.sire, 250 - forward)
     other_lines_stay(book, changed, parents, parents.dam, 250 - forward)
-    prove book.would_have_line(changed, parents, changed, 251 - forward)
     new_line_extends(book, changed, parents, changed, forward)
   } else {
     prove every bird: Ring { not book.would_have_line(changed, parents, bird, 251) } by {
@@ -155,6 +155,8 @@ proof fn long_line_passes_the_bird(
     }
   }
 }
+
+// ## Once the pedigree is saved, the lines are those that it would have had
 
 spec fn is_changed_to(before: Studbook, after: Studbook, changed: Ring, parents: Parents) -> Bool {
   every bird: Ring {

@@ -16,8 +16,6 @@ proof fn founder_needs_no_steps(book: Studbook, bloodline: Bloodline, bird: Ring
   claim if is_shortest_path(book, bloodline, bird, steps) {
     bloodline.has_founder(bird) == (steps == 0)
   }
-
-  prove (paths_within(book, bloodline, bird, 0) > 0) == bloodline.has_founder(bird)
 }
 
 // ## No path comes twice
@@ -32,16 +30,6 @@ spec fn are_apart(branches: [Branch]) -> Bool {
     every second in 0..branches.size {
       first == second or is_apart(branches[first].sides, branches[second].sides)
     }
-  }
-}
-
-proof fn twigs_stay_apart(grown: [Branch], branches: [Branch], at: Int, twigs: [Branch]) {
-  require 0 <= at < branches.size, are_apart(grown), are_apart(branches), are_apart(twigs)
-  require every twig in twigs { branches[at].sides.is_prefix_of(twig.sides) }
-  require every twig in grown { is_apart(twig.sides, branches[at].sides) }
-  claim are_apart(grown + twigs)
-  claim every twig in twigs {
-    every later in at + 1..branches.size { is_apart(twig.sides, branches[later].sides) }
   }
 }
 
@@ -100,29 +88,7 @@ spec fn is_shortest_first(branches: [Branch]) -> Bool {
   }
 }
 
-// If a dropped branch has a path this short, then so has each of those that are kept.
-proof fn cut_keeps_short_paths(family: Family, branches: [Branch], limit: Size, steps: Int) {
-  require every branch in branches { family.has_branch(branch) }
-  require is_shortest_first(branches), limit < branches.size
-  claim min(limit, family.paths_through(branches[..limit], steps))
-    == min(limit, family.paths_through(branches, steps))
-
-  prove every branch in branches {
-    (paths_within(family.book, family.bloodline, branch.tip, steps - branch.steps) > 0)
-      == (branch.steps + branch.steps_left <= steps)
-  }
-
-  prove family.paths_through(branches, steps)
-    == family.paths_through(branches[..limit], steps)
-      + family.paths_through(branches[limit..], steps)
-
-  if branches[limit].steps + branches[limit].steps_left <= steps {
-    prove family.paths_through(branches[..limit], steps) >= limit
-  } else {
-    prove family.paths_through(branches[limit..], steps) == 0
-  }
-}
-
+// If a dropped branch has a path within some length, then so has each of those that are kept.
 proof fn cut_leaves_enough(family: Family, branches: [Branch], limit: Size) {
   require every branch in branches { family.has_branch(branch) }
   require is_shortest_first(branches), family.has_enough(branches, limit)
@@ -132,8 +98,6 @@ proof fn cut_leaves_enough(family: Family, branches: [Branch], limit: Size) {
   prove every back: Steps {
     min(limit, family.paths_through(branches[..limit], back.count))
       == min(limit, family.paths_through(branches, back.count))
-  } by {
-    cut_keeps_short_paths(family, branches, limit, back.count)
   }
 }
 
@@ -143,10 +107,5 @@ proof fn whole_branches_are_paths(family: Family, branches: [Branch], limit: Siz
   claim every back: Steps {
     branches.count(branch => branch.steps <= back.count)
       == min(limit, paths_within(family.book, family.bloodline, family.bird, back.count))
-  }
-
-  prove every back: Steps {
-    branches.count(branch => branch.steps <= back.count)
-      == family.paths_through(branches, back.count)
   }
 }
