@@ -74,6 +74,27 @@ test "a shutdown says goodbye to an idle client" {
   })
 }
 
+// A listener that ends its connections as the broker does, and has room for just one.
+fn main_with_one_slot() -> u8 {
+  options = listener.Options { ..talk.options, max_connections: 1, evict_when_full: :never }
+  has_listened = listener.serve(
+    "127.0.0.1",
+    8090,
+    options,
+    _ => {},
+    connection => { _ = connection.read_line(10) },
+    talk.send_goodbye,
+  )
+  if has_listened { 0 } else { 1 }
+}
+
+test "a client for whom there's no room is told so" {
+  scenarios.run(main_with_one_slot, settings: broker_settings(), () => {
+    expect receive("first") == ""
+    expect send("second", "PEDIGREE HEN") == "BYE full"
+  })
+}
+
 test "publishing takes a login, and a wrong token closes the connection" {
   with_broker(() => {
     expect refusal("fan", "BIRD KID COCK HEN") == "login_needed"
