@@ -63,19 +63,46 @@ A request is one line of words, and gets one line back: `OK …`, or `ERR name e
 
 ## What's proved and what's tested
 
-Proved, taking the store's tables to work as documented:
+The proofs take the store's tables and indexes to work as documented, and the saved data to be this
+broker's own. They cover the calls that finish, and don't rule out a panic.
+
+Proved of shares, paths and speeds:
 - The share that's worked out for a bird is exactly the bloodline's part of its full pedigree, with
   every line counted and nothing for an unknown parent. It's never more than the whole.
-- A share is compared with a minimum exactly, and a share of nothing reaches no minimum.
-- No change to the saved pedigrees makes a bird its own ancestor, and none is refused for that reason
-  unless it would. A refused one changes nothing.
-- Publishing changes only that bird's pedigree, and never one that belongs to another loft.
+- The number of paths is exact. Each listed path follows the published pedigrees to a watched bird,
+  is spelled out rightly, and has its share halved at each step. None is listed twice.
+- The listed paths are the 64 largest, or all that there are, with the largest first. They and the
+  rest add up to the number of paths, and to all of the share.
 - The speed that's worked out is the distance over the time, to the nearest millimetre a minute.
 
+Proved of watches:
+- A watch works through the arrivals in batches. Each batch has a notice for every arrival in its
+  stretch that reaches the minimum, once each and in order, and for no other. It always moves on if
+  there's more. A share is compared with a minimum exactly, and a share of nothing reaches none.
+- Each notice is made from the saved arrival, with that bird's share and paths. Printing it and
+  sending it are only tested.
+
+Proved of what's saved:
+- No change makes a bird its own ancestor, or makes a line of over 250 generations. A pedigree is
+  refused for either reason only if it would.
+- No change removes a pedigree or gives it to another loft. Publishing changes only that bird's
+  pedigree, and never one that belongs to another loft.
+- No change loses, alters or renumbers an arrival, and the numbers have no gaps. A repeat gets its
+  old number and changes nothing. One with another race, arrival time or distance is refused.
+- Publishing takes no loft past its quotas, and it's refused for one only if it has used that up.
+  That they're exactly 50,000 and a million is only tested.
+- A pedigree or an arrival that breaks no rule is accepted, and a refused one changes nothing.
+- A connection changes nothing until it has logged in, and becomes a loft's only when the library's
+  check of a token names that loft. That it then publishes under that name is only tested.
+
+Checked as the broker runs, with a panic that ends the one connection:
+- That no more paths, and no more of a share, are listed than the bird has.
+
 Only tested:
-- The family paths, their order and their count, against a slow model that follows every line.
-- That a watch gets just the matching arrivals, once each and in order, also when its subscriber is
-  slow, or lofts publish at the same time.
-- That confirmed writes survive crashes and power failures, and that a retry doesn't count twice.
-- Logging in, the limits, reading requests, and printing shares and speeds.
+- That a connection is sent each of its watches' batches in turn, also when they're far apart, its
+  subscriber is slow, or lofts publish at the same time.
+- That confirmed writes survive crashes and power failures, and can be retried after them.
+- Reading requests, and printing replies and notices. Generated sessions are compared with a slow
+  model that follows every line.
+- When a connection is closed, its limits, and that a token is never sent back, logged or saved.
 - The deepest pedigree, and the widest that one loft can publish, on the built program.
