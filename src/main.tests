@@ -116,6 +116,16 @@ test "after a second login, a connection publishes as that loft and no longer as
   })
 }
 
+test "a login with no token or an extra word closes the connection, as a wrong token does" {
+  login = each("LOGIN", "LOGIN els {token_of("els")}")
+  with_broker(() => {
+    reply = write_bytes("jan", "{login}\nBIRD KID COCK HEN\n", 5s)
+    expect refusal("fan", "PEDIGREE KID") == "no_pedigree"
+    expect reply.bytes() == "ERR bad_token no loft has that token\n"
+    expect reply.is_closed()
+  })
+}
+
 test "a connection is closed after a minute of silence, or a day if it's logged in" {
   (connection, allowed) = each(("fan", 1m), ("jan", 24h))
   with_broker(() => {
