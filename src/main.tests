@@ -126,6 +126,28 @@ test "a login with no token or an extra word closes the connection, as a wrong t
   })
 }
 
+type LoginWord = token | name | other(Text)
+type LoginWords = List<LoginWord> where it.size <= 3
+
+test "what follows a login is published as its token's loft, or not at all" (words: LoginWords) {
+  written = words.map(word => match word {
+    :token => token_of("els")
+    :name => "els"
+    :other(text) => text.replace("\n", " ")
+  })
+
+  rest = written.join(" ")
+  with_broker(() => {
+    reply = write_bytes("jan", "LOGIN {rest}\nBIRD KID COCK HEN\n", 5s)
+    if rest.trim() == token_of("els") {
+      expect send("fan", "PEDIGREE KID") == "OK sire=COCK dam=HEN loft=els"
+    } else {
+      expect refusal("fan", "PEDIGREE KID") == "no_pedigree"
+      expect reply.is_closed()
+    }
+  })
+}
+
 test "a connection is closed after a minute of silence, or a day if it's logged in" {
   (connection, allowed) = each(("fan", 1m), ("jan", 24h))
   with_broker(() => {
