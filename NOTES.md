@@ -27,7 +27,7 @@
 - A bird has to arrive after its release, and fly 1 to 20,040,000 whole metres. Otherwise the loft is believed, even about a date in the future or an unlikely speed.
 - Times are kept to the microsecond and sent in UTC. A speed has three decimals, with a half rounded up, and the night's hours count like any others.
 - Arrivals are numbered and sent in the order that they were published, and not of their times. A bird that matches two watches is sent for each.
-- An unknown command, an empty line, a failed login or `ERR down` closes the connection.
+- An unknown command, an empty line, a failed login or `ERR down` closes the connection. A login's token is all the rest of its line, so one with a word too few or too many has failed.
 - A connection with no watch is closed after a minute of silence, or a day if it's logged in.
 - A line that's begun has to end within 30 seconds, even on a connection with a watch. One that never ends isn't run.
 - When the broker ends a connection for its own reasons, it says `BYE idle`, `BYE too_long`, `BYE full` or `BYE shutdown`.

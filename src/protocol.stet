@@ -22,7 +22,8 @@ pub fn parse(line: Str) -> Request {
   command = words.first() else fail Refusal.unknown_command
   arguments = words[1..]
   match command.upper_ascii() {
-    "LOGIN" => :login(only_argument(arguments))
+    // The token is all the rest of the line, so a malformed login fails as a wrong token does.
+    "LOGIN" => :login(line.trim().trim_prefix(command).trim())
     "BIRD" => {
       [bird, sire, dam] = arguments else fail Refusal.bad_arguments
       :bird(parse_ring(bird), Parents { sire: parse_parent(sire), dam: parse_parent(dam) })

@@ -21,7 +21,8 @@ expect parse("WATCH A 1/0") fails :bad_share
 expect parse("WATCH A 1/2 {each("AFTER", "SINCE 5")}") fails :bad_arguments
 expect parse("UNWATCH {each("x", "-1", "99999999999999999999")}") fails :bad_number
 expect parse("WATCH A 1/2 AFTER {Int.max_value()}") fails :bad_number
-expect parse("{each("LOGIN", "PEDIGREE", "UNWATCH")} {each("", "1 2")}") fails :bad_arguments
+expect parse("{each("PEDIGREE", "UNWATCH")} {each("", "1 2")}") fails :bad_arguments
+expect parse(" login\ta  pass phrase ") == :login("a  pass phrase")
 
 test "a flight's time is right across midnight and a change of offset" {
   line = "ARRIVAL A Pau 2026-10-24T23:00:00+02:00 2026-10-25T08:00:00+01:00 900000"
