@@ -1,0 +1,73 @@
+// Starts the built broker for a script, and talks to it on real sockets. The test runner starts
+// each script in an empty folder, and sets PROGRAM and PORT.
+import exec
+import net
+import settings
+import server/listener { Connection }
+
+const lofts = "jan:jan-0123456789abcdef,els:els-0123456789abcdef"
+
+pub fn start(memory: Setting) -> exec.Child {
+  program = Env.get("PROGRAM") else panic("PROGRAM isn't set")
+  port = settings.port("PORT") else panic("PORT isn't set")
+  command = exec.any_program(program, ["--listen", "127.0.0.1:{port}"])
+  options = exec.Start {
+    output: :pipe,
+    error: :inherit,
+    settings: [
+      exec.EnvVar { name: "LOFTS", value: lofts },
+      exec.EnvVar { name: "STET_MEMORY", value: memory },
+    ],
+  }
+
+  :started(process) = exec.start(command, options) else panic("the broker didn't start")
+  if Exec.stream(process, :output)?.next() is none { panic("the broker didn't start") }
+  process
+}
+
+pub fn stop(take process: exec.Child) {
+  if exec.stop(process, :term, 10s) is not :exited(0) { panic("the broker didn't stop cleanly") }
+}
+
+pub type Client { pub socket: net.Conn, pub connection: Connection }
+
+pub fn connect() -> Client {
+  socket = net.connect("127.0.0.1", settings.port("PORT") else panic("PORT isn't set"))
+  connection = listener.wrap_outgoing(socket.id(), 120s)
+  Client { socket, connection }
+}
+
+pub fn log_in(loft: Str) -> Client {
+  var client = connect()
+  client.request("LOGIN {loft}-0123456789abcdef")
+  client
+}
+
+pub fn Client.expect_line(edit self, part: Str) {
+  line = @connection.read_line(16 << 10).utf8_lossy()
+  if not line.contains(part) { panic("expected {part}, and got {line}") }
+}
+
+pub fn Client.expect_close(edit self) {
+  line = @connection.read_line(16 << 10) catch :closed { return }
+  panic("expected the connection to close, and got {line.utf8_lossy()}")
+}
+
+pub fn Client.request(edit self, line: Str, reply: Str = "OK") {
+  @connection.send("{line}\n")
+  @expect_line(reply)
+}
+
+pub fn arrival_of(bird: Str, year: Int = 2026) -> Text {
+  "ARRIVAL {bird} Noyon {year}-05-03T08:00:00Z {year}-05-03T11:00:00Z 220000"
+}
+
+pub fn longest_ring(sex: Str, generation: Int) -> Text { "{sex}-{generation}".pad_end(32, 'X') }
+
+// Brother is mated to sister for 250 generations, which makes 2^249 paths to the first hen.
+pub fn Client.publish_deepest_pedigree(edit self) {
+  for generation in 1..=250 {
+    parents = "{longest_ring("COCK", generation - 1)} {longest_ring("HEN", generation - 1)}"
+    for sex in ["COCK", "HEN"] { @request("BIRD {longest_ring(sex, generation)} {parents}") }
+  }
+}
