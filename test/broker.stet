@@ -25,7 +25,7 @@ pub fn start(memory: Setting) -> exec.Child {
   process
 }
 
-pub fn stop(take process: exec.Child) {
+pub fn stop(process: exec.Child) {
   if exec.stop(process, :term, 10s) is not :exited(0) { panic("the broker didn't stop cleanly") }
 }
 
