@@ -33,3 +33,4 @@
 - When the broker ends a connection for its own reasons, it says `BYE idle`, `BYE too_long`, `BYE full` or `BYE shutdown`.
 - A subscriber who reads nothing for a minute while notices are backed up is disconnected, and can catch up later.
 - A subscriber who closes his sending side gets the matches so far, and is then disconnected.
+- A shutdown ends a catch-up between two notices, with `BYE shutdown`. A subscriber who can't take what's already being sent within two seconds is cut off without it.

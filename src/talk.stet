@@ -105,16 +105,17 @@ fn Session.catch_up(edit self, edit connection: listener.Connection) {
   while @seen_by_every_watch() is some(seen) and seen < latest { @send_notices(edit connection) }
 }
 
+// No batch is begun in a shutdown, so the goodbye follows the one that's being sent.
 fn read_batch(watch: Watch) -> Batch {
   batch = slots.run_when_free(
     "batches",
-    () => max_batches_at_once,
+    () => if listener.is_draining() { none } else { max_batches_at_once },
     forever,
     max_per_tenant: max_batches_per_address,
     () => store.read_state(database.state(), state => watch.next_batch(state)),
   )
 
-  batch else fail listener.EndReason.draining  // Only a shutdown cancels the wait.
+  batch else fail listener.EndReason.draining  // Only a shutdown leaves it without a slot.
 }
 
 fn Session.respond(edit self, socket: net.Conn, lofts: config.Tokens, line: Str) -> Text {
