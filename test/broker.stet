@@ -5,7 +5,8 @@ import net
 import settings
 import server/listener { Connection }
 
-const lofts = "jan:jan-0123456789abcdef,els:els-0123456789abcdef"
+pub const loft_names: List<Text> = ["jan", "els", "piet"]
+const lofts = "jan:jan-0123456789abcdef,els:els-0123456789abcdef,piet:piet-0123456789abcdef"
 
 pub fn start(memory: Setting) -> exec.Child {
   program = Env.get("PROGRAM") else panic("PROGRAM isn't set")

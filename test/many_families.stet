@@ -1,0 +1,36 @@
+// Catches up on the arrivals of many unrelated families, whose pedigrees the broker has room for.
+// It has no room to trace them all at once.
+import tasks
+import ./broker { arrival_of, connect, log_in }
+
+const families_per_loft = 5
+const pedigrees_per_family = 10_000
+
+// Publishes the ancestors of `family`-1, and its arrival. One of the oldest is HEN's daughter.
+fn publish_family(loft_name: Str, family: Str) {
+  _ = tasks.map_index(20, worker => {
+    var loft = log_in(loft_name)
+    for number in worker + 1..pedigrees_per_family by 20 {
+      loft.request("BIRD {family}-{number} {family}-{2 * number} {family}-{2 * number + 1}")
+    }
+  })
+
+  var loft = log_in(loft_name)
+  loft.request("BIRD {family}-{pedigrees_per_family} - HEN")
+  loft.request(arrival_of("{family}-1"))
+}
+
+fn main() {
+  process = broker.start(memory: "64M")
+  for loft in broker.loft_names {
+    for family in 0..families_per_loft { publish_family(loft, "{loft}-{family}") }
+  }
+
+  var fan = connect()
+  fan.request("WATCH HEN 0 AFTER 0")
+  for number in 1..=broker.loft_names.size * families_per_loft {
+    for part in [" arrival={number} ", "PATH 1/16384 ", "END"] { fan.expect_line(part) }
+  }
+
+  broker.stop(process)
+}
