@@ -1,6 +1,8 @@
+import tasks
 import ./families
 import ./flight { Flight }
-import ./names { Ring }
+import ./names { Name, Ring }
+import ./studbook { Parents }
 
 // Records `count` arrivals of the bird, a day apart.
 fn fly(edit state: State, bird: Ring, count: Int) {
@@ -46,4 +48,33 @@ test "no arrival is skipped or repeated between batches" {
 
   expect batches > 1
   expect heard == List.filled_by(count, i => "arrival={i + 1}")
+}
+
+// Publishes the ancestors of `family`-1, with none of them in two places.
+fn publish_tree(edit book: Studbook, family: Name, pedigrees: Int) {
+  for number in 1..=pedigrees {
+    parents = Parents { sire: "{family}-{2 * number}", dam: "{family}-{2 * number + 1}" }
+    book.publish(family, "{family}-{number}", parents)
+  }
+}
+
+// Each arrival takes little memory by itself. Either all the ancestors or all the notices together
+// would take more than a batch is given here.
+test "a batch's memory doesn't grow with the number of arrivals that a watch is behind" {
+  set_time_limit(120s)
+  (family_count, pedigrees, inbred_arrivals) = each((256, 400, 0), (10, 10_000, 0), (0, 0, 150))
+  var state = State { studbook: families.inbred_book(250) }
+  fly(edit state, "COCK-250", inbred_arrivals)
+  for family in 0..family_count {
+    publish_tree(edit state.studbook, "F{family}", pedigrees)
+    fly(edit state, "F{family}-1", 1)
+  }
+
+  var watch = watch_of("HEN-0")
+  while watch.after < state.arrivals.latest {
+    watch.after = tasks.isolated(
+      limits: tasks.Limits { memory: 20 << 20 },
+      () => watch.next_batch(state).through,
+    )
+  }
 }
