@@ -21,6 +21,10 @@ import ./studbook { Steps, Studbook }
 const max_batch_arrivals = 256
 const max_batch_bytes = 64 << 10
 
+// It also ends once it holds this many ancestors besides those of its first arrival. Those don't
+// count, so that the birds of one huge family can still share the work of tracing it.
+const max_further_ancestors = 50_000
+
 // The arrivals up to number `after` have been dealt with.
 pub data Watch { id: Int, bloodline: Bloodline, minimum: Minimum, after: Size }
 
@@ -48,8 +52,10 @@ pub fn Watch.next_batch(self, state: State) -> Batch {
   var text = "", number = @after
 
   // This can't outlast the batch, since a pedigree may be corrected before the next one.
-  var traced = Traced()
-  while number < last and text.size < max_batch_bytes {
+  var traced = Traced(), first_traced_size = 0
+  while number < last
+      and text.size < max_batch_bytes
+      and traced.size < first_traced_size + max_further_ancestors {
     // What was traced for one arrival is still exact for the next.
     invariant is_traced_exactly(state.studbook, @bloodline, traced)
 
@@ -58,6 +64,8 @@ pub fn Watch.next_batch(self, state: State) -> Batch {
       text.add(notice.text())
       notices = proof_only(notices + [notice])
     }
+
+    if number == @after + 1 { first_traced_size = traced.size }
   }
 
   Batch { notices, text, through: number }

@@ -70,11 +70,11 @@ test "a batch's memory doesn't grow with the number of arrivals that a watch is 
     fly(edit state, "F{family}-1", 1)
   }
 
+  limits = tasks.Limits { memory: 20 << 20 }
   var watch = watch_of("HEN-0")
   while watch.after < state.arrivals.latest {
-    watch.after = tasks.isolated(
-      limits: tasks.Limits { memory: 20 << 20 },
-      () => watch.next_batch(state).through,
-    )
+    through = tasks.isolated(limits: limits, () => watch.next_batch(state).through)
+    expect through > watch.after
+    watch.after = through
   }
 }
