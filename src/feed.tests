@@ -3,6 +3,7 @@ import ./families
 import ./flight { Flight }
 import ./names { Name, Ring }
 import ./studbook { Parents }
+import ./talk
 
 // Records `count` arrivals of the bird, a day apart.
 fn fly(edit state: State, bird: Ring, count: Int) {
@@ -77,4 +78,33 @@ test "a batch's memory doesn't grow with the number of arrivals that a watch is 
     expect through > watch.after
     watch.after = through
   }
+}
+
+fn longest_ring(sex: Str, generation: Int) -> Ring { "{sex}-{generation}".pad_end(32, 'X') }
+
+// By hand, 100 of the longest watches and a connection's buffers measure about 150 KB.
+const room_beside_batch = 256 << 10
+
+type Generations = List<Generation> where it.size <= 3
+type Generation = Int where 0 <= it <= 250
+
+// The longest notice comes last, when the others may have nearly filled the batch.
+test "any batch fits in the memory that's allowed for a connection" (earlier: Generations) {
+  var state = State {}
+  for generation in 1..=250 {
+    parents = Parents {
+      sire: longest_ring("COCK", generation - 1),
+      dam: longest_ring("HEN", generation - 1),
+    }
+
+    for sex in ["COCK", "HEN"] {
+      state.studbook.publish("jan", longest_ring(sex, generation), parents)
+    }
+  }
+
+  for generation in earlier { fly(edit state, longest_ring("HEN", generation), 1) }
+  fly(edit state, longest_ring("COCK", 250), 1)
+
+  batch = watch_of(longest_ring("HEN", 0)).next_batch(state)
+  expect batch.text.size + room_beside_batch <= talk.options.memory_per_connection
 }
