@@ -12,6 +12,9 @@ gets each matching arrival with its speed, its exact share and the family paths 
 `LOFTS` lists who may publish, as `name:token` pairs with commas between them. Make each token from
 16 random bytes. The broker speaks plain TCP, so over the Internet, put a TLS tunnel in front of it.
 
+The broker takes about 500 connections for each GB of its memory limit, and tells any more
+`BYE full`. That limit is the machine's or the container's, unless you set one, as in `STET_MEMORY=2G`.
+
 Connect, as with `nc 127.0.0.1 7400`, and watch a hen:
 
     WATCH BE19-101 1/4

@@ -28,6 +28,10 @@ const max_batches_per_address = 2
 pub const options: listener.Options = listener.Options {
   request_read_timeout: 30s,
   shutdown_timeout: 4s,
+
+  // A subscriber who isn't reading holds a batch, which can end with a notice of over 600 KB. The
+  // listener lets in only as many connections as could all do that at once.
+  memory_per_connection: 1 << 20,
 }
 
 type Session { loft: Name? = none, watches: List<Watch> = [], last_watch_id: Int = 0 }
