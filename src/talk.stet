@@ -17,6 +17,7 @@ import ./protocol { unknown_parent }
 import ./refusal { Refusal }
 import ./share { Minimum }
 import ./state { State, database }
+import ./studbook
 
 const max_line_size = 1_024
 const max_watches = 100
@@ -129,6 +130,10 @@ fn Session.respond(edit self, socket: net.Conn, lofts: config.Tokens, line: Str)
   claim @loft == old @loft or any auth_throttle.verify_token_text(_, _, _) returned outcome {
     outcome is :valid(name) and @loft is some(loft) and loft == name
   }
+
+  // It publishes under that loft's name, and no other.
+  claim before studbook.Studbook.publish(loft: publisher) { old @loft == publisher }
+  claim before arrivals.Arrivals.record(arrival: recorded) { old @loft == recorded.loft }
 
   match protocol.parse(line) {
     :login(token) => {
