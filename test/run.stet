@@ -1,4 +1,6 @@
 // Runs the built broker at its largest sizes, on real sockets and with a limit on its memory.
+import file_details
+import io
 import tasks
 import ./broker { arrival_of, connect, log_in, longest_ring }
 
@@ -60,10 +62,18 @@ fn try_long_catch_up() {
   fan.expect_close()
 }
 
+fn expect_private(path: Path) {
+  details = file_details.metadata(path, follow: false) else panic("{path} is missing")
+  if details.mode & 0o077 != 0 { panic("other users have access to {path}") }
+}
+
 fn main() {
   process = broker.start(memory: "256M")
   try_deepest_pedigree()
   try_widest_pedigree()
   try_long_catch_up()
   broker.stop(process)
+
+  expect_private("data")
+  for entry in io.walk("data", enter: _ => true) { expect_private(entry.path) }
 }
