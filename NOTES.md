@@ -3,10 +3,13 @@
 ## Open questions
 - **What is the share of a pair?** Here it's the sum of the lines that lead to either bird, so the pair's child has 1, and a child of just one of them has 1/2. A line ends at the first of the two that it meets. Otherwise the child of a cock and his own daughter would have 5/4 of that pair. The spec could also mean only the birds that descend from both, or from their mating.
 - **Does the watched bird's own arrival match?** Here it does, with a share of 1.
-- **Which pedigree counts when one is corrected?** The one that stands when the arrival is sent to the subscriber. What was already sent, or passed over, isn't sent again unless he asks for it.
-- **Who may correct a pedigree?** Only the loft that first published it, and there's no way yet to hand one over. Any loft may report any bird's arrival, under its own name, since birds are sold.
-- **Can an arrival be corrected?** No. The spec speaks only of correcting pedigrees.
-- **Who may subscribe?** Anyone who can connect, since race results are public.
+- **Which pedigree counts when one is corrected?** The one that stands when the arrival is sent to the subscriber. What was already sent, or passed over, isn't sent again unless he asks for it. So if a loft publishes an arrival just before the bird's pedigree, a live watch misses it without warning. The alternative is to send earlier arrivals when a pedigree makes them match.
+- **Who may correct a pedigree?** Only the loft that first published it, and there's no way yet to hand one over. So a loft that gets in first with another's bird, even by a typing mistake, keeps it for good. The alternative is to give each loft its own rings, or let you reassign one.
+- **Should one loft's pedigrees be able to block another's?** Here they can. A loft that hangs 249 made-up generations on another's bird gets that bird's new ancestors or chicks refused as `too_deep`, and only it can undo that.
+- **Who may report an arrival?** Any loft, under its own name, since birds are sold. If two lofts report one flight, subscribers get both.
+- **Can an arrival be corrected?** No. The spec speaks only of correcting pedigrees. So a mistyped distance stays, with its wrong speed, and an arrival that's sent again with a corrected release time is a second one.
+- **Who may subscribe?** Anyone who can connect, since race results are public. So a stranger's watches can fill every connection and lock the lofts out, or delay notices by seconds with long catch-ups. The limits on one Internet address don't help behind a tunnel, where all clients share one. The alternative is tokens for subscribers, or a port of their own for lofts.
+- **How large will the studbook be?** Each new pedigree, and each arrival for each watch, goes through all of the bird's ancestors. With 10,000 interrelated birds, publishing them all takes 8 seconds. With 50,000 it takes 3 minutes, and an arrival takes 3 seconds to reach 500 watches. Going faster would mean saving each bird's depth, and caching shares.
 
 ## Rules that must always hold
 1. A share is exact. Each parent gives half, an ancestor on both sides counts through both, and an unknown parent gives nothing. No share is more than the whole.

@@ -13,7 +13,8 @@ gets each matching arrival with its speed, its exact share and the family paths 
 16 random bytes. The broker speaks plain TCP, so over the Internet, put a TLS tunnel in front of it.
 
 The broker takes about 500 connections for each GB of its memory limit, and tells any more
-`BYE full`. That limit is the machine's or the container's, unless you set one, as in `STET_MEMORY=2G`.
+`BYE full`. That limit is the machine's or the container's, unless you set one, as in
+`STET_MEMORY=2G`. Give it at least 256 MB, or it may have no room to trace the largest pedigrees.
 
 Connect, as with `nc 127.0.0.1 7400`, and watch a hen:
 
@@ -57,8 +58,8 @@ A request is one line of words, and gets one line back: `OK …`, or `ERR name e
   a minute. The 64 paths with the largest shares are listed. If there are others, a line such as
   `MORE 3/8 paths=192` gives their total share and their number.
 - **Catching up.** A watch lasts as long as its connection. To go on where you left off, pass `AFTER`
-  the number of the last arrival that you got whole, or else the old watch's `after`. `AFTER 0`
-  starts from the first arrival.
+  the number of the last arrival that the old watch got whole, or else its `after`. Keep a number
+  for each watch, since one can be ahead of another. `AFTER 0` starts from the first arrival.
 - **Retries.** A write gets `OK` once it's on disk. After `ERR down` or no reply, connect and send it
   again. A repeated arrival keeps its number, and isn't sent out twice.
 - **Limits.** A line has up to 1,024 bytes, and a connection up to 100 watches. A loft can publish
@@ -96,16 +97,18 @@ Proved of what's saved:
   That they're exactly 50,000 and a million is only tested.
 - A pedigree or an arrival that breaks no rule is accepted, and a refused one changes nothing.
 - A connection changes nothing until it has logged in, and becomes a loft's only when the library's
-  check of a token names that loft. That it then publishes under that name is only tested.
+  check of a token names that loft. It then publishes under that name and no other.
 
 Checked as the broker runs, with a panic that ends the one connection:
 - That no more paths, and no more of a share, are listed than the bird has.
 
 Only tested:
-- That a connection is sent each of its watches' batches in turn, also when they're far apart, its
-  subscriber is slow, or lofts publish at the same time.
+- That a watch starts where it was asked to, and that a connection is sent each of its watches'
+  batches in turn, also when they're far apart, its subscriber is slow, or lofts publish at once.
 - That confirmed writes survive crashes and power failures, and can be retried after them.
 - Reading requests, and printing replies and notices. Generated sessions are compared with a slow
   model that follows every line.
-- When a connection is closed, its limits, and that a token is never sent back, logged or saved.
-- The deepest pedigree, and the widest that one loft can publish, on the built program.
+- When a connection is closed, as after a failed login or in a shutdown, and its limits.
+- That a token is never sent back, logged or saved, and that other users can't open the saved files.
+- That there's memory for the deepest pedigree, the widest that one loft can publish, a catch-up
+  over many families, and subscribers who don't read.
