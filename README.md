@@ -16,6 +16,10 @@ The broker takes about 500 connections for each GB of its memory limit, and tell
 `BYE full`. That limit is the machine's or the container's, unless you set one, as in
 `STET_MEMORY=2G`. Give it at least 256 MB, or it may have no room to trace the largest pedigrees.
 
+It's made for a club's studbook, of about 10,000 birds. A much larger one is slow: with 50,000
+interrelated birds, publishing them all takes 3 minutes, and an arrival takes 3 seconds to reach 500
+watches. Subscribers' long catch-ups can delay other notices too.
+
 Connect, as with `nc 127.0.0.1 7400`, and watch a hen:
 
     WATCH BE19-101 1/4
@@ -57,6 +61,9 @@ A request is one line of words, and gets one line back: `OK …`, or `ERR name e
 - **Notices** run from `MATCH` to `END`, and can come between any two replies. The speed is in metres
   a minute. The 64 paths with the largest shares are listed. If there are others, a line such as
   `MORE 3/8 paths=192` gives their total share and their number.
+- **Publish the pedigree first,** and then the arrival. A notice goes by the pedigrees that stand
+  when it's sent, so a live watch misses a bird whose pedigree comes later. Check an arrival before
+  you publish it, since it can't be corrected.
 - **Catching up.** A watch lasts as long as its connection. To go on where you left off, pass `AFTER`
   the number of the last arrival that the old watch got whole, or else its `after`. Keep a number
   for each watch, since one can be ahead of another. `AFTER 0` starts from the first arrival.
