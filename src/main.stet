@@ -27,11 +27,11 @@ fn read_lofts() -> config.Tokens {
   lofts
 }
 
-fn serve(address: net.Address, lofts: config.Tokens) {
+fn serve(address: net.Address, listening: listener.Options, lofts: config.Tokens) {
   has_listened = listener.serve(
     address.host,
     address.port,
-    talk.options,
+    listening,
     port => Console.line("listening on {address.line_with_port(port)}"),
     connection => talk.handle_connection(edit connection, lofts),
     talk.send_goodbye,
@@ -39,12 +39,14 @@ fn serve(address: net.Address, lofts: config.Tokens) {
   if not has_listened { tasks.quit(1) }
 }
 
-fn main() {
+fn run_broker(listening: listener.Options) {
   system.private_file_modes()  // so that this machine's other users can't read what it saves
   options = cli.read<Options>("broker")
   lofts = read_lofts()
   folder: Path = options.data?.path() else "data"
   with saved_state.Store = saved_state_disk.open_in(database, folder) {
-    database.upkeep().run(() => serve(options.listen, lofts))
+    database.upkeep().run(() => serve(options.listen, listening, lofts))
   }
 }
+
+fn main() { run_broker(talk.options) }

@@ -271,6 +271,85 @@ test "the broker saves in the folder that --data names" {
   })
 }
 
+// ## Room for the lofts
+
+type ConnectionCount = Int where 1 <= it <= 9
+
+// All the clients share one address, as they do behind a tunnel.
+type SharedAddress = local | public
+
+fn main_with_room(connections: Int, address: SharedAddress) -> u8 {
+  listening = listener.Options { ..talk.options, max_connections: connections }
+  {
+    match address {
+      :local => run_broker(listening)
+      :public => with Net = PublicNetwork {} { run_broker(listening) }
+    }
+  } catch _ {
+    return 1
+  }
+
+  0
+}
+
+type Move = watch | ask_in_vain | talk_nonsense | log_in | guess_token | hang_up
+type ClientNumber = Int where 0 <= it <= 9
+type Moves = List<(ClientNumber, Move)> where it.size <= 30
+type Role = visitor | loft
+
+data PlainRoom { connections: Int, roles: Map<Text, Role> = Map() }
+
+fn PlainRoom.admits(self, client: Str, move: Move) -> Bool {
+  if @roles.has(client) { return true }
+  if @roles.size == @connections { return false }
+  visitors = @roles.count((_, role) => role is :visitor)
+  move is :log_in | :guess_token or 4 * (visitors + 1) <= 3 * @connections
+}
+
+fn PlainRoom.hang_up(edit self, client: Str) {
+  close(client)
+  wait(100ms)
+  _ = @roles.swap_remove(client)
+}
+
+// Makes the move here and on the real broker.
+fn PlainRoom.act(edit self, client: Str, move: Move) {
+  (request, answer) = match move {
+    :watch => ("WATCH HEN 0", "OK watch=")
+    :ask_in_vain => ("PEDIGREE ?", "ERR bad_ring ")
+    :talk_nonsense => ("HELLO", "ERR unknown_command ")
+    :log_in => (" login {token_of("jan")}", "OK loft=jan")
+    :guess_token => ("LOGIN {token_of("nobody")}", "ERR bad_token ")
+    :hang_up => return @hang_up(client)
+  }
+
+  reply = write_bytes(client, "{request}\n", 1s)
+  if not @admits(client, move) {
+    expect reply.bytes() == "BYE full\n" and reply.is_closed()
+    return @hang_up(client)
+  }
+
+  expect reply.bytes().utf8_lossy().starts_with(answer)
+  expect reply.is_closed() == (move is :talk_nonsense | :guess_token)
+  if reply.is_closed() { return @hang_up(client) }
+  @roles[client] = if move is :log_in { :loft } else { @roles.get(client) else :visitor }
+}
+
+test "whoever came and went, visitors get just their three quarters, and lofts the rest" (
+  connections: ConnectionCount,
+  address: SharedAddress,
+  moves: Moves,
+) {
+  scenarios.run(() => main_with_room(connections, address), settings: broker_settings(), () => {
+    var plain = PlainRoom { connections }
+    for (number, move) in moves { plain.act("client-{number}", move) }
+    for number in 0..connections { plain.act("fan-{number}", :watch) }
+    for number in 0..connections { plain.act("loft-{number}", :log_in) }
+    expect plain.roles.size == connections
+    for client, _ in plain.roles { expect refusal(client, "PEDIGREE HEN") == "no_pedigree" }
+  })
+}
+
 // ## Pedigrees
 
 test "another loft can repeat a pedigree, but can't change it or take it over" {
