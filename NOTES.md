@@ -12,6 +12,7 @@ None.
 6. Only the loft that has a pedigree can change its parents.
 7. What the broker has confirmed survives a crash, and sending it again doesn't count it twice.
 8. Only the keeper's `ASSIGN` moves a pedigree to another loft. It changes no bird's parents, and takes no loft past its quota.
+9. Visitors never hold more than three quarters of the connections, and a place that's given up can always be taken again.
 
 ## Other rules
 - A ring, a race and a loft's name are each 1 to 32 ASCII letters, digits and `-_./`, and start with a letter or a digit. The broker doesn't start if a loft has any other name.
@@ -31,6 +32,7 @@ None.
 - Times are kept to the microsecond and sent in UTC. A speed has three decimals, with a half rounded up, and the night's hours count like any others.
 - Arrivals are numbered and sent in the order that they were published, and not of their times. A bird that matches two watches is sent for each.
 - The studbook is a club's, of about 10,000 birds. A much larger one may be slow.
+- A loft may take any free place, so there's no limit on one address's connections.
 - An unknown command, an empty line, a failed login or `ERR down` closes the connection. A login's token is all the rest of its line, so one with a word too few or too many has failed.
 - A connection with no watch is closed after a minute of silence, or a day if it's logged in.
 - A line that's begun has to end within 30 seconds, even on a connection with a watch. One that never ends isn't run.

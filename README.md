@@ -72,6 +72,22 @@ A request is one line of words, and gets one line back: `OK …`, or `ERR name e
 - **Limits.** A line has up to 1,024 bytes, and a connection up to 100 watches. A loft can publish
   50,000 pedigrees and a million arrivals. No line of descent can go back over 250 generations.
 
+## Room for the lofts
+
+Anyone may subscribe, but visitors may hold only three quarters of the connections, rounded down.
+At 256 MB, that's 96 of 128.
+
+- A connection becomes a visitor with its first request, even a refused one, unless that is `LOGIN`.
+  It stops being one when it logs in or ends. If the visitors' places are all taken, that request
+  gets only `BYE full`, and the connection closes. So a loft should send `LOGIN` first.
+- A loft may take any free place, and may watch. No subscriber is dropped to make room, but a
+  connection that hasn't yet sent a whole line may be.
+- **A flood of new connections can still keep a loft out while it lasts,** even from one address.
+  Each holds a place before its first line, during a failed login, and for some seconds after it's
+  turned away if it goes on sending. A loft that connects then may get `BYE full`, or be closed or
+  reset before its login is read, and has to try again. A flood closes no connection that has logged
+  in, so on a race day, log in early and stay connected.
+
 ## What's proved and what's tested
 
 The proofs take the store's tables and indexes to work as documented, and the saved data to be this
@@ -105,6 +121,13 @@ Proved of what's saved:
 - A pedigree or an arrival that breaks no rule is accepted, and a refused one changes nothing.
 - A connection changes nothing until it has logged in, and becomes a loft's only when the library's
   check of a token names that loft. It then publishes under that name and no other.
+
+Proved of visitors:
+- No request but `LOGIN` is carried out unless the connection has logged in or holds a visitor's
+  place. One that has logged in holds none.
+- The places that are held never pass three quarters of the connections, and one is refused only if
+  it would. Giving one up frees just that one. That a connection gives up its place when it ends,
+  and that lofts can have all the other connections, is only tested.
 
 Checked as the broker runs, with a panic that ends the one connection:
 - That no more paths, and no more of a share, are listed than the bird has.

@@ -12,6 +12,7 @@ import server/saved_state_disk
 import ./names { Name }
 import ./state { database }
 import ./talk
+import ./visitors { Places, Visitors }
 
 data Options is cli.Cli {
   listen: net.Address,  // where lofts and subscribers connect
@@ -27,7 +28,14 @@ fn read_lofts() -> config.Tokens {
   lofts
 }
 
-fn serve(address: net.Address, listening: listener.Options, lofts: config.Tokens) {
+fn serve(address: net.Address, connections: Size, lofts: config.Tokens) {
+  // A lower limit for each address would shut out a loft that shares one with many visitors.
+  listening = listener.Options {
+    ..talk.options,
+    max_connections: connections,
+    max_per_address: connections,
+  }
+
   has_listened = listener.serve(
     address.host,
     address.port,
@@ -39,14 +47,15 @@ fn serve(address: net.Address, listening: listener.Options, lofts: config.Tokens
   if not has_listened { tasks.quit(1) }
 }
 
-fn run_broker(listening: listener.Options) {
+fn run_broker(connections: Size) {
   system.private_file_modes()  // so that this machine's other users can't read what it saves
   options = cli.read<Options>("broker")
   lofts = read_lofts()
   folder: Path = options.data?.path() else "data"
-  with saved_state.Store = saved_state_disk.open_in(database, folder) {
-    database.upkeep().run(() => serve(options.listen, listening, lofts))
+  with Visitors = Places(connections),
+      saved_state.Store = saved_state_disk.open_in(database, folder) {
+    database.upkeep().run(() => serve(options.listen, connections, lofts))
   }
 }
 
-fn main() { run_broker(talk.options) }
+fn main() { run_broker(talk.options.effective_max_connections()) }

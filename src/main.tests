@@ -279,11 +279,10 @@ type ConnectionCount = Int where 1 <= it <= 9
 type SharedAddress = local | public
 
 fn main_with_room(connections: Int, address: SharedAddress) -> u8 {
-  listening = listener.Options { ..talk.options, max_connections: connections }
   {
     match address {
-      :local => run_broker(listening)
-      :public => with Net = PublicNetwork {} { run_broker(listening) }
+      :local => run_broker(connections)
+      :public => with Net = PublicNetwork {} { run_broker(connections) }
     }
   } catch _ {
     return 1
@@ -320,7 +319,10 @@ fn PlainRoom.act(edit self, client: Str, move: Move) {
     :talk_nonsense => ("HELLO", "ERR unknown_command ")
     :log_in => (" login {token_of("jan")}", "OK loft=jan")
     :guess_token => ("LOGIN {token_of("nobody")}", "ERR bad_token ")
-    :hang_up => return @hang_up(client)
+    :hang_up => {
+      _ = write_bytes(client, "", 100ms)  // He may not have connected yet.
+      return @hang_up(client)
+    }
   }
 
   reply = write_bytes(client, "{request}\n", 1s)
@@ -347,6 +349,21 @@ test "whoever came and went, visitors get just their three quarters, and lofts t
     for number in 0..connections { plain.act("loft-{number}", :log_in) }
     expect plain.roles.size == connections
     for client, _ in plain.roles { expect refusal(client, "PEDIGREE HEN") == "no_pedigree" }
+  })
+}
+
+test "lofts get every free place, though they share a public address with the visitors" {
+  scenarios.run(() => main_with_room(128, :public), settings: broker_settings(), () => {
+    for number in 0..96 { publish("fan-{number}", ["WATCH HEN 0"]) }
+    for number in 0..32 { log_in("loft-{number}", "jan") }
+  })
+}
+
+test "of visitors who ask at once, just one gets the last place" {
+  scenarios.run(() => main_with_room(8, :local), settings: broker_settings(), () => {
+    for number in 0..5 { publish("fan-{number}", ["WATCH HEN 0"]) }
+    replies = simulate(only: [], () => tasks.map_index(3, i => send("late-{i}", "WATCH HEN 0")))
+    expect replies.sorted() == ["BYE full", "BYE full", "OK watch=1 after=0"]
   })
 }
 

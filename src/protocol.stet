@@ -18,6 +18,8 @@ pub type Request =
   | unwatch(id: Int)
 
 pub fn parse(line: Str) -> Request {
+  claim is_login(line) == (succeeds and result is :login(_))
+
   words = line.words().list()
   command = words.first() else fail Refusal.unknown_command
   arguments = words[1..]
@@ -44,6 +46,8 @@ pub fn parse(line: Str) -> Request {
     else => fail Refusal.unknown_command
   }
 }
+
+pub fn is_login(line: Str) -> Bool { line.words().first()?.upper_ascii() == "LOGIN" }
 
 fn only_argument(arguments: [Str]) -> Str {
   [argument] = arguments else fail Refusal.bad_arguments

@@ -18,6 +18,7 @@ import ./refusal { Refusal }
 import ./share { Minimum }
 import ./state { State, database }
 import ./studbook
+import ./visitors { Place, Visitors }
 
 const max_line_size = 1_024
 const max_watches = 100
@@ -35,7 +36,13 @@ pub const options: listener.Options = listener.Options {
   memory_per_connection: 1 << 20,
 }
 
-type Session { loft: Name? = none, watches: List<Watch> = [], last_watch_id: Int = 0 }
+type Session {
+  loft: Name? = none,
+  visitor_place: Place? = none,
+  watches: List<Watch> = [],
+  last_watch_id: Int = 0,
+}
+  claim @loft is none or @visitor_place is none
 
 pub fn handle_connection(edit connection: listener.Connection, lofts: config.Tokens) {
   var session = Session {}
@@ -54,8 +61,9 @@ fn Session.converse(edit self, edit connection: listener.Connection, lofts: conf
       return @catch_up(edit connection)
     }
 
-    line = input else continue
-    reply = @respond(connection.socket, lofts, line.utf8_lossy()) catch Refusal(refusal) {
+    line = (input else continue).utf8_lossy()
+    if not protocol.is_login(line) { @admit() }
+    reply = @respond(connection.socket, lofts, line) catch Refusal(refusal) {
       complaint = "ERR {refusal.name} {refusal.message}\n"
       if refusal.ends_connection() { return connection.send(complaint) }
       complaint
@@ -63,6 +71,12 @@ fn Session.converse(edit self, edit connection: listener.Connection, lofts: conf
 
     connection.send(reply)
   }
+}
+
+// Makes the connection a visitor, unless it's one already or a loft's.
+fn Session.admit(edit self) {
+  if @loft is not none or @visitor_place is not none { return }
+  @visitor_place = Visitors.take_place() else fail listener.EndReason.full
 }
 
 // A subscriber may only listen, and a loft may wait all day for its next bird.
@@ -124,6 +138,8 @@ fn read_batch(watch: Watch) -> Batch {
 }
 
 fn Session.respond(edit self, socket: net.Conn, lofts: config.Tokens, line: Str) -> Text {
+  proved require @loft is not none or @visitor_place is not none or protocol.is_login(line)
+
   // Nothing is saved without a login, and a connection is a loft's only if it gave that loft's
   // token.
   claim if old @loft is none { saved_state.Database.change never called }
@@ -139,6 +155,7 @@ fn Session.respond(edit self, socket: net.Conn, lofts: config.Tokens, line: Str)
     :login(token) => {
       loft = identify_loft(socket, token, lofts)
       @loft = loft
+      @visitor_place = none
       "OK loft={loft}\n"
     }
     :bird(bird, parents) => {

@@ -30,7 +30,8 @@ fn try_widest_pedigree() {
     }
   })
 
-  var fans = List.filled_by(100, _ => connect()), loft = log_in("els")
+  var fans = List.filled_by(100, number => if number < 96 { connect() } else { log_in("piet") })
+  var loft = log_in("els")
   for edit fan in fans { fan.request("WATCH T99999 0") }
   loft.request("BIRD EXTRA - -", "ERR over_quota")
   loft.request(arrival_of("T1"))

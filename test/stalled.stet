@@ -29,7 +29,11 @@ fn expect_notice(edit fan: Client, number: Int) {
 fn main() {
   process = broker.start(memory: "64M")
   youngest = longest_ring("COCK", 250)
-  var loft = log_in("jan"), fans = List.filled_by(fan_count, _ => connect())
+  var loft = log_in("jan")
+
+  // Half of the fans are lofts, since visitors alone can't fill the broker.
+  var fans =
+    List.filled_by(fan_count, number => if number % 2 == 0 { connect() } else { log_in("els") })
   loft.publish_deepest_pedigree()
   for year in 2_000..2_000 + arrival_count { loft.request(arrival_of(youngest, year)) }
   for edit fan in fans { fan.request("WATCH OTHER 0") }

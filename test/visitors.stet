@@ -1,4 +1,5 @@
 // Crowds the built broker with visitors. At 256 MB it has 128 connections, and they may hold 96.
+import tasks
 import ./broker { Client, connect, log_in }
 
 fn watch_hen() -> Client {
@@ -29,8 +30,44 @@ fn try_race_day() {
   }
 }
 
-fn main() {
+fn try_giving_up_places() {
+  var visitors = List.filled_by(96, _ => connect())
+  for edit visitor in visitors { visitor.request("PEDIGREE HEN", "ERR no_pedigree") }
+  expect_no_place()
+
+  var els = log_in("els")
+  els.request("WATCH HEN 0", "OK watch=1 after=0")
+
+  visitors[0].request("LOGIN jan-0123456789abcdef", "OK loft=jan")
+  Net.reset_on_close(visitors[95].socket)
+  visitors.truncate(94)
+  _ = tasks.sleep(1s)
+
+  _newcomers = List.filled_by(3, _ => watch_hen())
+  expect_no_place()
+}
+
+fn try_unfinished_lines() {
+  var visitors = List.filled_by(96, _ => watch_hen())
+  _strangers = List.filled_by(200, number => {
+    stranger = connect()
+    if number % 2 == 0 { _ = Net.write(stranger.socket, "WAT") }
+    stranger
+  })
+
+  _ = tasks.sleep(6s)
+  _jan = log_in("jan")
+  for edit visitor in visitors { visitor.request("UNWATCH 1") }
+}
+
+fn with_broker<E>(scenario: fn() fails E) {
   process = broker.start(memory: "256M")
-  try_race_day()
+  scenario()
   broker.stop(process)
+}
+
+fn main() {
+  with_broker(try_giving_up_places)
+  with_broker(try_unfinished_lines)
+  with_broker(try_race_day)  // This is last, since it saves an arrival.
 }
