@@ -12,6 +12,9 @@ gets each matching arrival with its speed, its exact share and the family paths 
 `LOFTS` lists who may publish, as `name:token` pairs with commas between them. Make each token from
 16 random bytes. The broker speaks plain TCP, so over the Internet, put a TLS tunnel in front of it.
 
+`KEEPER=name` makes one of those lofts the keeper of the studbook. Unset or empty, there's no keeper.
+With a name that isn't in `LOFTS`, with the same case, the broker doesn't start.
+
 The broker takes about 500 connections for each GB of its memory limit, and tells any more
 `BYE full`. That limit is the machine's or the container's, unless you set one, as in
 `STET_MEMORY=2G`. Give it at least 256 MB, or it may have no room to trace the largest pedigrees.
@@ -50,6 +53,7 @@ A request is one line of words, and gets one line back: `OK …`, or `ERR name e
 |-|-|-|
 | `LOGIN token` | Lets the connection publish as a loft | `OK loft=…` |
 | `BIRD ring sire dam` | Publishes or corrects a pedigree. `-` is an unknown parent | `OK` |
+| `ASSIGN ring loft` | Gives a bird's pedigree to that loft. Only the keeper may | `OK` |
 | `ARRIVAL ring race released arrived metres` | Publishes an arrival. Times are RFC 3339 | `OK arrival=… speed=…` |
 | `PEDIGREE ring` | Looks up a bird's parents | `OK sire=… dam=… loft=…` |
 | `WATCH ring[+ring] minimum [AFTER arrival]` | Subscribes to an ancestor or a pair | `OK watch=… after=…` |
@@ -64,12 +68,15 @@ A request is one line of words, and gets one line back: `OK …`, or `ERR name e
 - **Publish the pedigree first,** and then the arrival. A notice goes by the pedigrees that stand
   when it's sent, so a live watch misses a bird whose pedigree comes later. Check an arrival before
   you publish it, since it can't be corrected.
+- **A pedigree with the wrong loft.** Only the loft that has a pedigree can correct it, and at first
+  that's the one that published it. The keeper can `ASSIGN` it to any loft in `LOFTS`, even from one
+  that has left. It then counts against the new loft's quota, and not the old one's.
 - **Catching up.** A watch lasts as long as its connection. To go on where you left off, pass `AFTER`
   the number of the last arrival that the old watch got whole, or else its `after`. Keep a number
   for each watch, since one can be ahead of another. `AFTER 0` starts from the first arrival.
 - **Retries.** A write gets `OK` once it's on disk. After `ERR down` or no reply, connect and send it
   again. A repeated arrival keeps its number, and isn't sent out twice.
-- **Limits.** A line has up to 1,024 bytes, and a connection up to 100 watches. A loft can publish
+- **Limits.** A line has up to 1,024 bytes, and a connection up to 100 watches. A loft can have
   50,000 pedigrees and a million arrivals. No line of descent can go back over 250 generations.
 
 ## Room for the lofts
@@ -112,12 +119,15 @@ Proved of watches:
 Proved of what's saved:
 - No change makes a bird its own ancestor, or makes a line of over 250 generations. A pedigree is
   refused for either reason only if it would.
-- No change removes a pedigree or gives it to another loft. Publishing changes only that bird's
-  pedigree, and never one that belongs to another loft.
+- No change removes a pedigree, and only publishing changes its parents. Publishing changes only
+  that bird's pedigree, and never one that belongs to another loft.
+- Only an `ASSIGN` from the keeper's connection gives a pedigree to another loft. It moves just that
+  bird's, to the loft that was named, which is one of the club's, and changes no parents. Reading
+  `KEEPER` and `LOFTS`, and that the keeper and those lofts are recognized, is only tested.
 - No change loses, alters or renumbers an arrival, and the numbers have no gaps. A repeat gets its
   old number and changes nothing. One with another race, arrival time or distance is refused.
-- Publishing takes no loft past its quotas, and it's refused for one only if it has used that up.
-  That they're exactly 50,000 and a million is only tested.
+- Publishing and assigning take no loft past its quotas, and are refused for one only if the loft
+  has used it up. That they're exactly 50,000 and a million is only tested.
 - A pedigree or an arrival that breaks no rule is accepted, and a refused one changes nothing.
 - A connection changes nothing until it has logged in, and becomes a loft's only when the library's
   check of a token names that loft. It then publishes under that name and no other.

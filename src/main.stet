@@ -1,8 +1,9 @@
-// LOFTS=name:token,… broker --listen HOST:PORT [--data DIR]
+// LOFTS=name:token,… [KEEPER=name] broker --listen HOST:PORT [--data DIR]
 //
 // Sends racing pigeons' arrivals to fanciers who subscribe by ancestry. README.md has the protocol.
 import cli
 import net
+import settings
 import system
 import tasks
 import server/config
@@ -11,8 +12,16 @@ import server/saved_state
 import server/saved_state_disk
 import ./names { Name }
 import ./state { database }
-import ./talk
+import ./studbook
+import ./talk { Club }
 import ./visitors { Places, Visitors }
+
+// Only an assignment gives a pedigree to another loft, and only publishing changes its parents.
+// `respond` claims who may do each.
+claim before state.State.rules(was, now, _) inside talk.Session.respond {
+  (now.studbook.keeps_owners_of(was.studbook) or studbook.Studbook.assign called)
+    and (now.studbook.keeps_parents_of(was.studbook) or studbook.Studbook.publish called)
+}
 
 data Options is cli.Cli {
   listen: net.Address,  // where lofts and subscribers connect
@@ -28,7 +37,18 @@ fn read_lofts() -> config.Tokens {
   lofts
 }
 
-fn serve(address: net.Address, connections: Size, lofts: config.Tokens) {
+fn read_club() -> Club {
+  lofts = read_lofts()
+  keeper = "{settings.text("KEEPER") else ""}"
+  if keeper.is_empty() { return Club { lofts, keeper: none } }
+  if not lofts.has(keeper) {
+    fail config.invalid("KEEPER", "it isn't the name of a loft in LOFTS")
+  }
+
+  Club { lofts, keeper: Name.of(keeper) }
+}
+
+fn serve(address: net.Address, connections: Size, club: Club) {
   // A lower limit for each address would shut out a loft that shares one with many visitors.
   listening = listener.Options {
     ..talk.options,
@@ -41,7 +61,7 @@ fn serve(address: net.Address, connections: Size, lofts: config.Tokens) {
     address.port,
     listening,
     port => Console.line("listening on {address.line_with_port(port)}"),
-    connection => talk.handle_connection(edit connection, lofts),
+    connection => talk.handle_connection(edit connection, club),
     talk.send_goodbye,
   )
   if not has_listened { tasks.quit(1) }
@@ -50,11 +70,11 @@ fn serve(address: net.Address, connections: Size, lofts: config.Tokens) {
 fn run_broker(connections: Size) {
   system.private_file_modes()  // so that this machine's other users can't read what it saves
   options = cli.read<Options>("broker")
-  lofts = read_lofts()
+  club = read_club()
   folder: Path = options.data?.path() else "data"
   with Visitors = Places(connections),
       saved_state.Store = saved_state_disk.open_in(database, folder) {
-    database.upkeep().run(() => serve(options.listen, connections, lofts))
+    database.upkeep().run(() => serve(options.listen, connections, club))
   }
 }
 

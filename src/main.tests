@@ -2,8 +2,8 @@
 import net
 import tasks
 import server/scenarios {
-  checkpoint, close, count_writes_containing, main_host, power_loss, send_sigterm, set_disk_fault,
-  start, wait, write_bytes, write_bytes_until,
+  checkpoint, close, count_writes_containing, kill, main_host, power_loss, send_sigterm,
+  set_disk_fault, start, wait, write_bytes, write_bytes_until,
 }
 import ./families { Bird, Mating, Model }
 
@@ -15,7 +15,7 @@ fn token_of(loft: Str) -> Text { "{loft}-0123456789abcdef" }
 
 fn broker_settings() -> List<Text> {
   tokens = loft_names.map(loft => "{loft}:{token_of(loft)}").join(",")
-  ["LOFTS={tokens}", "--listen", "127.0.0.1:8090"]
+  ["LOFTS={tokens}", "KEEPER=piet", "--listen", "127.0.0.1:8090"]
 }
 
 // Starts the broker, with a connection for each loft, which has its name and is logged in.
@@ -428,6 +428,129 @@ test "of three pedigrees sent at once that would close a loop, just one is refus
     requests = ["BIRD A B -", "BIRD B - C", "BIRD C A -"]
     replies = simulate(only: [], () => tasks.map_index(3, i => refusal(loft_names[i], requests[i])))
     expect replies.sorted() == ["OK", "OK", "own_ancestor"]
+  })
+}
+
+// ## The keeper
+
+test "the keeper gets a pedigree back to its breeder, who alone can then correct it" {
+  with_broker(() => {
+    publish("fan", ["WATCH HEN 1/4"])
+    publish("els", ["BIRD SOLD - WRONG"])
+    for loft in ["jan", "piet"] { expect refusal(loft, "BIRD SOLD - HEN") == "not_yours" }
+
+    expect send("piet", "assign sold jan") == "OK"
+    expect send("piet", "PEDIGREE SOLD") == "OK sire=- dam=WRONG loft=jan"
+    expect send("jan", "BIRD SOLD - HEN") == "OK"
+    expect refusal("els", "BIRD SOLD - WRONG") == "not_yours"
+
+    publish("els", [
+      "ARRIVAL SOLD Bourges 2026-05-30T07:00:00+02:00 2026-05-30T13:10:30+02:00 480250",
+    ])
+    expect receive("fan") == """
+      MATCH watch=1 arrival=1 bird=SOLD loft=els race=Bourges arrived=2026-05-30T11:10:30.000Z metres=480250 speed=1296.221 share=1/2 paths=1
+      PATH 1/2 SOLD dam HEN
+      END
+      """
+  })
+}
+
+test "an assignment gets the first refusal that applies, and the connection goes on" {
+  with_broker(() => {
+    publish("els", ["BIRD SOLD - WRONG"])
+    for (connection, request, expected) in [
+      ("fan", "ASSIGN SOLD", "bad_arguments"),
+      ("fan", "ASSIGN ? jan els", "bad_arguments"),
+      ("fan", "ASSIGN ? jan", "bad_ring"),
+      ("fan", "ASSIGN SOLD jan", "login_needed"),
+      ("els", "ASSIGN SOLD jan", "not_keeper"),
+      ("els", "ASSIGN NONE nobody", "not_keeper"),
+      ("piet", "ASSIGN NONE nobody", "no_pedigree"),
+      ("piet", "ASSIGN SOLD JAN", "no_loft"),
+      ("piet", "ASSIGN SOLD ?", "no_loft"),
+    ] {
+      reply = write_bytes(connection, "{request}\n", 10s)
+      expect reply.bytes().starts_with("ERR {expected} ") and not reply.is_closed()
+    }
+
+    log_in("piet", "jan")
+    expect refusal("piet", "ASSIGN SOLD jan") == "not_keeper"
+    expect send("fan", "PEDIGREE SOLD") == "OK sire=- dam=WRONG loft=els"
+  })
+}
+
+test "a pedigree can be taken from a loft that has left, and stays moved once there's no keeper" {
+  with_broker(() => {
+    publish("els", ["BIRD SOLD - WRONG"])
+    send_sigterm()
+    start(["LOFTS=jan:{token_of("jan")},piet:{token_of("piet")}"])
+    log_in("keeper", "piet")
+    expect refusal("keeper", "ASSIGN SOLD els") == "no_loft"
+    expect send("keeper", "ASSIGN SOLD jan") == "OK"
+
+    kill()
+    start(["KEEPER="])
+    expect send("fan", "PEDIGREE SOLD") == "OK sire=- dam=WRONG loft=jan"
+    expect refusal("fan", "ASSIGN SOLD piet") == "login_needed"
+    log_in("again", "piet")
+    expect refusal("again", "ASSIGN SOLD piet") == "not_keeper"
+  })
+}
+
+test "there's no keeper if KEEPER isn't set" {
+  scenarios.run(
+    main,
+    settings: broker_settings().filter(it => not it.starts_with("KEEPER")),
+    () => {
+      for loft in loft_names {
+        log_in(loft, loft)
+        expect refusal(loft, "ASSIGN SOLD jan") == "not_keeper"
+      }
+    },
+  )
+}
+
+test "the broker doesn't start if the keeper isn't a loft" {
+  name = each("nobody", "PIET", "piet,jan", "?")
+  with_broker(() => {
+    send_sigterm()
+    since = checkpoint()
+    start(["KEEPER={name}"])
+    expect since.exit_codes() == [2]
+    expect since.was_logged("KEEPER")
+  })
+}
+
+test "whatever fails, a confirmed assignment is kept, and one can be sent again" {
+  with_broker(() => {
+    publish("els", ["BIRD SOLD - WRONG"])
+    reply = simulate(() => send("piet", "ASSIGN SOLD jan"))
+
+    shown = send("fan", "PEDIGREE SOLD")
+    if reply == "OK" or shown != "OK sire=- dam=WRONG loft=els" {
+      expect shown == "OK sire=- dam=WRONG loft=jan"
+    }
+
+    log_in("again", "piet")
+    expect send("again", "ASSIGN SOLD jan") == "OK"
+    expect send("fan", "PEDIGREE SOLD") == "OK sire=- dam=WRONG loft=jan"
+  })
+}
+
+test "a correction that races with an assignment is either kept or refused" {
+  with_broker(() => {
+    publish("els", ["BIRD SOLD - WRONG"])
+    (assigned, corrected) = simulate(
+      only: [],
+      () => tasks.all(
+        () => send("piet", "ASSIGN SOLD jan"),
+        () => refusal("els", "BIRD SOLD - HEN"),
+      ),
+    )
+
+    expect assigned == "OK" and corrected is "OK" | "not_yours"
+    dam = if corrected == "OK" { "HEN" } else { "WRONG" }
+    expect send("fan", "PEDIGREE SOLD") == "OK sire=- dam={dam} loft=jan"
   })
 }
 

@@ -12,6 +12,7 @@ pub const unknown_parent = "-"
 pub type Request =
   | login(token: Text)
   | bird(bird: Ring, parents: Parents)
+  | assign(bird: Ring, loft: Text)
   | pedigree(bird: Ring)
   | arrival(bird: Ring, race: Name, flight: Flight)
   | watch(bloodline: Bloodline, minimum: Minimum, after: Size?)
@@ -29,6 +30,10 @@ pub fn parse(line: Str) -> Request {
     "BIRD" => {
       [bird, sire, dam] = arguments else fail Refusal.bad_arguments
       :bird(parse_ring(bird), Parents { sire: parse_parent(sire), dam: parse_parent(dam) })
+    }
+    "ASSIGN" => {
+      [bird, loft] = arguments else fail Refusal.bad_arguments
+      :assign(parse_ring(bird), loft)
     }
     "PEDIGREE" => :pedigree(parse_ring(only_argument(arguments)))
     "ARRIVAL" => {

@@ -8,6 +8,8 @@ pub table Refusal | message: Str {
   own_ancestor    | "that would make the bird its own ancestor"
   not_yours       | "another loft published that bird's pedigree"
   login_needed    | "only a loft that has logged in can publish"
+  not_keeper      | "only the keeper of the studbook can assign a pedigree"
+  no_loft         | "no loft has that name"
   bad_token       | "no loft has that token"
   try_later       | "there have been too many wrong tokens from this address"
   too_deep        | "that would make a line of more than 250 generations"

@@ -15,14 +15,15 @@ pub State is saved_state.Stored {
     // Every change to the store has to prove that it makes no bird its own ancestor.
     proved require if before.studbook.has_no_loop() { after.studbook.has_no_loop() }
 
-    // It may not remove a pedigree, or give one to another loft.
+    // It may not remove a pedigree. If it gives one to another loft, it may change no parents.
     proved require after.studbook.keeps_owners_of(before.studbook)
+      or after.studbook.keeps_parents_of(before.studbook)
 
     // Nor may it lose or alter an arrival, or count one twice.
     proved require after.arrivals.keeps_all_of(before.arrivals)
     proved require if before.arrivals.is_valid() { after.arrivals.is_valid() }
 
-    // It has to keep the limits too. The quota of pedigrees is claimed by `Studbook.publish`.
+    // It has to keep the limits too. The quota of pedigrees is claimed by Studbook's methods.
     proved require if before.studbook.has_no_loop() and before.studbook.has_no_long_line() {
       after.studbook.has_no_long_line()
     }

@@ -1,5 +1,5 @@
 // The published pedigrees. Only this module can change one.
-part proofs/generations, proofs/studbook
+part proofs/assignment, proofs/generations, proofs/studbook
 
 import server/store
 import ./names { Name, Ring }
@@ -22,7 +22,7 @@ fn Parents.known(self) -> List<Ring> {
 
 spec fn Parents.has(self, bird: Ring) -> Bool { @sire == bird or @dam == bird }
 
-// `loft` published it first, and is the only one that can correct it.
+// `loft` published it first or was assigned it, and is the only one that can correct it.
 pub data Pedigree { loft: Name, parents: Parents }
 
 data PedigreeIndexes { loft: store.Index<Name>, parent: store.Index<Ring> }
@@ -114,6 +114,39 @@ pub fn Studbook.publish(
   @pedigrees.put(bird, Pedigree { loft, parents })
   proof no_loop_is_added(old self, self, bird)
   proof lines_are_as_foreseen(old self, self, bird, parents)
+}
+
+// Gives a bird's pedigree to `recipient`, which is none if the club has no such loft.
+pub fn Studbook.assign(
+  edit self,
+  bird: Ring,
+  recipient: Name?,
+  quota: u32 = max_pedigrees_per_loft,
+) {
+  spec owner = (old @pedigrees).row(bird)?.loft
+  spec is_full = recipient is some(loft) and (old self).count_of(loft) >= quota
+
+  claim (fails :no_pedigree) == (owner is none)
+  claim (fails :no_loft) == (owner is not none and recipient is none)
+  claim (fails :over_quota) == (owner is not none and recipient != owner and is_full)
+  claim succeeds
+    == (owner is not none and recipient is not none and (recipient == owner or not is_full))
+  claim if succeeds { @pedigrees.row(bird)?.loft == recipient }
+  claim if fails or recipient == owner { identical(self, old self) }
+  claim every other: Ring {
+    other == bird or @pedigrees.row(other) == (old @pedigrees).row(other)
+  }
+
+  claim if (old self).has_no_loop() { @has_no_loop() }
+  claim if (old self).has_no_long_line() { @has_no_long_line() }
+  claim if (old self).is_within(quota) { @is_within(quota) }
+
+  pedigree = @pedigrees.get(bird) else fail Refusal.no_pedigree
+  loft = recipient else fail Refusal.no_loft
+  if pedigree.loft == loft { return }
+  if @pedigrees.count_by(it => it.loft, loft) >= quota { fail Refusal.over_quota }
+  @pedigrees.put(bird, Pedigree { ..pedigree, loft })
+  proof same_parents_keep_it_sound(old self, self)
 }
 
 // Returns whether `target` is `start` or one of its ancestors. `ruled_out` has the birds that were
@@ -230,6 +263,13 @@ pub spec fn Studbook.has_no_loop(self) -> Bool {
 pub spec fn Studbook.keeps_owners_of(self, earlier: Studbook) -> Bool {
   every bird: Ring {
     if earlier.pedigrees.row(bird) is some(pedigree) { @pedigrees.row(bird)?.loft == pedigree.loft }
+  }
+}
+
+// The same birds have pedigrees as earlier, with the same parents.
+pub spec fn Studbook.keeps_parents_of(self, earlier: Studbook) -> Bool {
+  every bird: Ring {
+    @pedigrees.row(bird)?.parents == earlier.pedigrees.row(bird)?.parents
   }
 }
 

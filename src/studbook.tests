@@ -62,3 +62,15 @@ test "a loft at its quota can still correct a pedigree, and doesn't hold up anot
   book.publish("jan", "A", Parents { sire: "B" }, quota: 1)
   book.publish("els", "B", Parents {}, quota: 1)
 }
+
+test "an assigned pedigree counts against its new loft's quota, and not its old one's" {
+  var book = Studbook()
+  book.publish("jan", "A", Parents {}, quota: 1)
+  book.publish("els", "B", Parents {}, quota: 1)
+  expect book.assign("B", "jan", quota: 1) fails :over_quota
+  book.assign("A", "jan", quota: 1)
+
+  book.assign("A", "piet", quota: 1)
+  expect book.publish("piet", "C", Parents {}, quota: 1) fails :over_quota
+  book.publish("jan", "C", Parents {}, quota: 1)
+}

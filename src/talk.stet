@@ -36,6 +36,9 @@ pub const options: listener.Options = listener.Options {
   memory_per_connection: 1 << 20,
 }
 
+// `keeper` is the one loft that may give a pedigree to another.
+pub data Club { lofts: config.Tokens, keeper: Name? }
+
 type Session {
   loft: Name? = none,
   visitor_place: Place? = none,
@@ -44,15 +47,15 @@ type Session {
 }
   claim @loft is none or @visitor_place is none
 
-pub fn handle_connection(edit connection: listener.Connection, lofts: config.Tokens) {
+pub fn handle_connection(edit connection: listener.Connection, club: Club) {
   var session = Session {}
-  session.converse(edit connection, lofts) catch error.Error(failure) {
+  session.converse(edit connection, club) catch error.Error(failure) {
     Log.line("the store failed: {failure}")
     connection.send("ERR down the broker's storage failed, so try again later\n")
   }
 }
 
-fn Session.converse(edit self, edit connection: listener.Connection, lofts: config.Tokens) {
+fn Session.converse(edit self, edit connection: listener.Connection, club: Club) {
   loop {
     @send_notices(edit connection)
     connection.idle_timeout = @idle_timeout()
@@ -63,7 +66,7 @@ fn Session.converse(edit self, edit connection: listener.Connection, lofts: conf
 
     line = (input else continue).utf8_lossy()
     if not protocol.is_login(line) { @admit() }
-    reply = @respond(connection.socket, lofts, line) catch Refusal(refusal) {
+    reply = @respond(connection.socket, club, line) catch Refusal(refusal) {
       complaint = "ERR {refusal.name} {refusal.message}\n"
       if refusal.ends_connection() { return connection.send(complaint) }
       complaint
@@ -137,7 +140,7 @@ fn read_batch(watch: Watch) -> Batch {
   batch else fail listener.EndReason.draining  // Only a shutdown leaves it without a slot.
 }
 
-fn Session.respond(edit self, socket: net.Conn, lofts: config.Tokens, line: Str) -> Text {
+fn Session.respond(edit self, socket: net.Conn, club: Club, line: Str) -> Text {
   proved require @loft is not none or @visitor_place is not none or protocol.is_login(line)
 
   // Nothing is saved without a login, and a connection is a loft's only if it gave that loft's
@@ -151,9 +154,17 @@ fn Session.respond(edit self, socket: net.Conn, lofts: config.Tokens, line: Str)
   claim before studbook.Studbook.publish(loft: publisher) { old @loft == publisher }
   claim before arrivals.Arrivals.record(arrival: recorded) { old @loft == recorded.loft }
 
+  // A pedigree moves only as the keeper asked, and only to a loft of the club.
+  claim before studbook.Studbook.assign { old @loft is not none and old @loft == club.keeper }
+  claim before studbook.Studbook.assign(bird: moved, recipient: recipient) {
+    any protocol.parse(_) returned :assign(asked, word) {
+      moved == asked and if recipient is some(name) { name == word and club.lofts.has(name) }
+    }
+  }
+
   match protocol.parse(line) {
     :login(token) => {
-      loft = identify_loft(socket, token, lofts)
+      loft = identify_loft(socket, token, club.lofts)
       @loft = loft
       @visitor_place = none
       "OK loft={loft}\n"
@@ -161,6 +172,13 @@ fn Session.respond(edit self, socket: net.Conn, lofts: config.Tokens, line: Str)
     :bird(bird, parents) => {
       loft = @loft else fail Refusal.login_needed
       database.change(rules.no_caller(), (state, _) => state.studbook.publish(loft, bird, parents))
+      "OK\n"
+    }
+    :assign(bird, word) => {
+      loft = @loft else fail Refusal.login_needed
+      if club.keeper != loft { fail Refusal.not_keeper }
+      recipient = if club.lofts.has(word) { Name.of(word) } else { none }
+      database.change(rules.no_caller(), (state, _) => state.studbook.assign(bird, recipient))
       "OK\n"
     }
     :pedigree(bird) => {
