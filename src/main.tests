@@ -821,7 +821,7 @@ test "a subscriber who reads nothing for a minute is disconnected, and can catch
 
 // ## The whole broker against plain lists
 
-type Loft = jan | els
+type Loft = jan | els | piet
 
 table Least | sixty_fourths: Int {
   anything  | 0
@@ -831,6 +831,7 @@ table Least | sixty_fourths: Int {
 
 type Action =
   | breed(Loft, Mating)
+  | assign(sender: Loft, Bird, recipient: Loft?)
   | arrive(Loft, Bird)
   | watch(Bird, Bird, Least, from_start: Bool)
   | unwatch_oldest
@@ -866,6 +867,24 @@ fn PlainBroker.breed(edit self, loft: Loft, mating: Mating) {
   }
 }
 
+fn PlainBroker.assign(edit self, sender: Loft, bird: Bird, recipient: Loft?) {
+  reply = refusal(sender.name, "ASSIGN {bird.ring()} {recipient?.name else "nobody"}")
+  if sender is not :piet {
+    expect reply == "not_keeper"
+  } else if not @owners.has(bird) {
+    expect reply == "no_pedigree"
+  } else if recipient is some(loft) {
+    expect reply == "OK"
+    @owners[bird] = loft
+  } else {
+    expect reply == "no_loft"
+  }
+
+  for chick, owner in @owners {
+    expect send(sender.name, "PEDIGREE {chick.ring()}").ends_with(" loft={owner.name}")
+  }
+}
+
 // Returns the notices that follow the reply.
 fn PlainBroker.watch(edit self, founders: [Bird], least: Least, after: Int?) -> Text {
   @last_watch_id += 1
@@ -884,6 +903,7 @@ fn PlainBroker.watch(edit self, founders: [Bird], least: Least, after: Int?) -> 
 fn PlainBroker.act(edit self, action: Action) -> Text {
   match action {
     :breed(loft, mating) => @breed(loft, mating)
+    :assign(sender, bird, recipient) => @assign(sender, bird, recipient)
     :arrive(loft, bird) => {
       _ = @arrivals.push_unique((loft, bird))
       index = @arrivals.find((loft, bird)) else panic("it was just added")
@@ -899,7 +919,7 @@ fn PlainBroker.act(edit self, action: Action) -> Text {
     :lose_power => {
       power_loss()
       start([])
-      for connection in ["fan", "jan", "els"] { close(connection) }
+      for connection in ["fan", "jan", "els", "piet"] { close(connection) }
       for loft in Loft.all { log_in(loft.name, loft.name) }
       @last_watch_id = 0
       for watch in replace(edit @watches, []) {

@@ -17,6 +17,7 @@ pub fn start(memory: Setting) -> exec.Child {
     error: :inherit,
     settings: [
       exec.EnvVar { name: "LOFTS", value: lofts },
+      exec.EnvVar { name: "KEEPER", value: "piet" },
       exec.EnvVar { name: "STET_MEMORY", value: memory },
     ],
   }

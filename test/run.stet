@@ -42,6 +42,15 @@ fn try_widest_pedigree() {
   }
 }
 
+// Els has used up her quota on the widest pedigree.
+fn try_assigning_at_quota() {
+  var jan = log_in("jan"), els = log_in("els"), keeper = log_in("piet")
+  jan.request("BIRD SOLD - WRONG")
+  keeper.request("ASSIGN SOLD els", "ERR over_quota")
+  for request in ["ASSIGN T1 els", "ASSIGN T1 jan", "ASSIGN SOLD els"] { keeper.request(request) }
+  els.request("BIRD NEW - -", "ERR over_quota")
+}
+
 // A subscriber asks for many batches of arrivals, and closes his sending side at once. His other
 // watch is up to date.
 fn try_long_catch_up() {
@@ -72,6 +81,7 @@ fn main() {
   process = broker.start(memory: "256M")
   try_deepest_pedigree()
   try_widest_pedigree()
+  try_assigning_at_quota()
   try_long_catch_up()
   broker.stop(process)
 
