@@ -13,7 +13,7 @@ gets each matching arrival with its speed, its exact share and the family paths 
 16 random bytes. The broker speaks plain TCP, so over the Internet, put a TLS tunnel in front of it.
 
 `KEEPER=name` makes one of those lofts the keeper of the studbook. Unset or empty, there's no keeper.
-With a name that isn't in `LOFTS`, with the same case, the broker doesn't start.
+The broker doesn't start unless the name is in `LOFTS`, with the same case.
 
 The broker takes about 500 connections for each GB of its memory limit, and tells any more
 `BYE full`. That limit is the machine's or the container's, unless you set one, as in

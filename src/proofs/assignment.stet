@@ -33,6 +33,8 @@ proof fn same_parents_keep_it_sound(before: Studbook, after: Studbook) {
     if after.descends_from(bird, bird) { before.descends_from(bird, bird) }
   } by {
     same_parents_have_same_ancestors(before, after, after.recorded_parents(bird).sire, bird)
+
+    // A loop could as well run through the dam.
     same_parents_have_same_ancestors(before, after, after.recorded_parents(bird).dam, bird)
   }
 }
