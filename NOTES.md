@@ -1,33 +1,41 @@
 # Notes
 
 ## Open questions
-None.
+- Should a withdrawal by the keeper be final? Today the arrival's loft can undo it with `CORRECT`, as it can its own.
+- A repeat of a withdrawn arrival gets `withdrawn` "whatever its race, arrival time and distance". Does that cover ones that no arrival could have? Today those get `bad_race`, `bad_time`, `bad_distance` or `too_early` first, as any `ARRIVAL` does.
 
 ## Rules that must always hold
 1. A share is exact. Each parent gives half, an ancestor on both sides counts through both, and an unknown parent gives nothing. No share is more than the whole.
 2. No bird is ever its own ancestor, and a refused correction changes nothing.
-3. I hear of every arrival that reaches my minimum share, once and in order, and of no other.
+3. With `WATCH`, I hear of every arrival that reaches my minimum share and isn't withdrawn, once and in order, and of no other.
 4. The family paths that I'm sent are real, and they account for all of the share.
 5. The speed is the distance flown over the time that it took.
 6. Only the loft that has a pedigree can change its parents.
 7. What the broker has confirmed survives a crash, and sending it again doesn't count it twice.
 8. Only the keeper's `ASSIGN` moves a pedigree to another loft. It changes no bird's parents, and takes no loft past its quota.
 9. Visitors never hold more than three quarters of the connections, and a place that's given up can always be taken again.
+10. No arrival is lost or renumbered, or changes its bird, loft or release. Only `CORRECT` and `WITHDRAW` alter one.
+11. Only my loft can correct my arrival, and only my loft or the keeper can withdraw it.
+12. With `FOLLOW`, once changes stop and I've read what's sent, my list is exactly what a new `WATCH` from the same `after` would give me. I never get a `MATCH` for an arrival that's on it, or an `UPDATE` or `DROP` for one that isn't.
+13. Followers, reading or not, can't use up the broker's memory, however long their lists.
 
 ## Other rules
 - A ring, a race and a loft's name are each 1 to 32 ASCII letters, digits and `-_./`, and start with a letter or a digit. The broker doesn't start if a loft has any other name.
 - Commands and rings ignore case, and rings are shown in upper case. Any other difference in spelling makes another bird. Lofts' names match exactly, with their case.
 - Pedigrees can come in any order. A parent, a watched bird or an arriving bird needn't have one.
 - A pedigree belongs to the loft that first published it, until the keeper assigns it to another. It counts against the quota of the loft that has it.
-- Assigning a pedigree to the loft that has it is `OK` and changes nothing, even at the quota, so long as that loft is still in `LOFTS`. Apart from `ASSIGN`, the keeper is a loft like any other.
+- Assigning a pedigree to the loft that has it is `OK` and changes nothing, even at the quota, so long as that loft is still in `LOFTS`. Apart from `ASSIGN` and `WITHDRAW`, the keeper is a loft like any other.
 - `ASSIGN` gets the first of these refusals that applies: `bad_arguments`, `bad_ring`, `login_needed`, `not_keeper`, `no_pedigree`, `no_loft`, `over_quota`.
 - The 250 generations count across lofts, so one loft's pedigrees can get another's refused as `too_deep`. The keeper deals with a loft that abuses that.
 - A correction replaces both parents. Another loft may repeat a pedigree as it stands, which changes nothing.
 - A bird's sire and dam have to differ, as do the two birds of a pair. Sexes aren't checked otherwise.
 - A pair's child has a share of 1, and a child of just one of them has 1/2. The watched bird's own arrival matches at 1.
-- The pedigree that stands when an arrival is sent to a subscriber counts. What was already sent, or passed over, isn't sent again unless he asks for it.
+- For `WATCH`, the arrival and the pedigrees count as they stand when it's sent. What was already sent, or passed over, isn't sent again unless he asks for it.
+- A follower who is behind is first brought up to the moment when he began to catch up, and then gets what has changed since. So a slow one can get a `MATCH` for an arrival that has just been withdrawn, and its `DROP` later.
 - Any loft may report an arrival, under its own name. If two lofts report one flight, both are sent.
-- An arrival can't be corrected. A loft has one for each bird and release time, and a second with another race, time or distance is refused.
+- A loft has one arrival for each bird and release time. A second is compared with it as it now stands, and gets `withdrawn` if it's withdrawn, or else `conflict` if the race, time or distance differs.
+- `CORRECT` and `WITHDRAW` take no number and don't change the loft's count, so both work at the quota, and a withdrawn arrival still counts against it.
+- They get the first of these refusals that applies: `bad_arguments`, `bad_number`, `bad_race`, `bad_time`, `bad_distance`, `login_needed`, `no_arrival`, `not_yours`, `too_early`.
 - A bird has to arrive after its release, and fly 1 to 20,040,000 whole metres. Otherwise the loft is believed, even about a date in the future or an unlikely speed.
 - Times are kept to the microsecond and sent in UTC. A speed has three decimals, with a half rounded up, and the night's hours count like any others.
 - Arrivals are numbered and sent in the order that they were published, and not of their times. A bird that matches two watches is sent for each.
