@@ -1,12 +1,15 @@
 // Every arrival that was published, numbered from 1 in the order that the broker took them.
 import server/store
-import ./flight { Flight }
+import ./flight { Flight, Metres }
 import ./names { Name, Ring }
 import ./refusal { Refusal }
 
 const max_arrivals_per_loft = 1_000_000
 
 pub data Arrival { loft: Name, bird: Ring, race: Name, flight: Flight }
+
+// What a loft can replace in an arrival.
+pub data Correction { race: Name, arrived: Moment, metres: Metres }
 
 // A loft clocks a bird once for each release. That's how a repeated request is recognized.
 type Clocking = (Name, Ring, Moment)
@@ -74,6 +77,40 @@ pub fn Arrivals.record(edit self, arrival: Arrival, quota: Int = max_arrivals_pe
   @latest
 }
 
+// Returns the arrival as it then stands.
+pub fn Arrivals.correct(edit self, loft: Name, number: Int, correction: Correction) -> Arrival {
+  spec former = (old self).numbered(number)
+
+  claim (fails :no_arrival) == (former is none)
+  claim (fails :not_yours) == (former is some(arrival) and arrival.loft != loft)
+  claim succeeds
+    == (former is some(arrival)
+      and arrival.loft == loft
+      and arrival.flight.released < correction.arrived)
+  claim if succeeds {
+    @numbered(number) == result
+      and result.race == correction.race
+      and result.flight.arrived == correction.arrived
+      and result.flight.metres == correction.metres
+  }
+
+  claim if fails or @numbered(number) == former { identical(self, old self) }
+  claim @alters_only(number, old self) and @keeps_clockings_of(old self)
+  claim if (old self).is_valid() { @is_valid() }
+  claim every quota: Int {
+    if (old self).is_within(quota) { @is_within(quota) }
+  }
+
+  arrival = @by_number.get(number) else fail Refusal.no_arrival
+  if arrival.loft != loft { fail Refusal.not_yours }
+
+  Correction { race, arrived, metres } = correction
+  if arrived <= arrival.flight.released { fail Refusal.too_early }
+  corrected = Arrival { ..arrival, race, flight: Flight { ..arrival.flight, arrived, metres } }
+  if corrected != arrival { @by_number.put(number, corrected) }
+  corrected
+}
+
 // ## The terms of the claims
 
 pub spec fn Arrivals.numbered(self, number: Int) -> Arrival? { @by_number.row(number) }
@@ -99,6 +136,21 @@ pub spec fn Arrivals.is_within(self, quota: Int) -> Bool {
 pub spec fn Arrivals.keeps_all_of(self, earlier: Arrivals) -> Bool {
   every number: Int {
     earlier.numbered(number) is none or @numbered(number) == earlier.numbered(number)
+  }
+}
+
+// Each of the earlier arrivals still has its number, loft, bird and release.
+pub spec fn Arrivals.keeps_clockings_of(self, earlier: Arrivals) -> Bool {
+  every number: Int {
+    if earlier.numbered(number) is some(former) {
+      @numbered(number) is some(arrival) and is_same_clocking(arrival, former)
+    }
+  }
+}
+
+spec fn Arrivals.alters_only(self, number: Int, earlier: Arrivals) -> Bool {
+  @latest == earlier.latest and every other: Int {
+    other == number or @numbered(other) == earlier.numbered(other)
   }
 }
 

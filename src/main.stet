@@ -10,6 +10,7 @@ import server/config
 import server/listener
 import server/saved_state
 import server/saved_state_disk
+import ./arrivals
 import ./names { Name }
 import ./state { database }
 import ./studbook
@@ -21,6 +22,11 @@ import ./visitors { Places, Visitors }
 claim before state.State.rules(was, now, _) inside talk.Session.respond {
   (now.studbook.keeps_owners_of(was.studbook) or studbook.Studbook.assign called)
     and (now.studbook.keeps_parents_of(was.studbook) or studbook.Studbook.publish called)
+}
+
+// Only a correction alters an arrival.
+claim before state.State.rules(was, now, _) inside talk.Session.respond {
+  now.arrivals.keeps_all_of(was.arrivals) or arrivals.Arrivals.correct called
 }
 
 data Options is cli.Cli {

@@ -170,7 +170,7 @@ test "a line that's begun has 30 seconds to end, even on a connection with a wat
   })
 }
 
-// Half of a distance is still a distance, and an arrival can't be corrected.
+// Half of a distance is still a distance.
 test "a request that's cut off by a lost connection isn't run" {
   with_broker(() => {
     _ = write_bytes("jan", arrival_of("KID").trim_suffix("000"), 1s)
@@ -561,7 +561,7 @@ fn arrival_of(bird: Str, metres: Int = 120_000) -> Text {
   "ARRIVAL {bird} Quievrain 2026-05-03T08:00:00+02:00 2026-05-03T09:40:00+02:00 {metres}"
 }
 
-test "an arrival is numbered once, and can't be changed" {
+test "an arrival is numbered once, and a repeat can't change it" {
   with_broker(() => {
     expect refusal("fan", arrival_of("KID")) == "login_needed"
     expect send("jan", arrival_of("KID")) == "OK arrival=1 speed=1200.000"
@@ -596,6 +596,67 @@ test "whatever fails, a confirmed arrival is kept, and a retry doesn't count twi
     if reply.starts_with("OK") { expect refusal("again", arrival_of("KID", 5)) == "conflict" }
     expect send("again", arrival_of("KID")) == "OK arrival=1 speed=1200.000"
     expect send("again", arrival_of("NEXT")) == "OK arrival=2 speed=1200.000"
+  })
+}
+
+// ## Mending arrivals
+
+const the_flight = "Bourges 2026-05-30T07:00:00+02:00 2026-05-30T13:10:30+02:00 480250"
+const the_fix = "Bourges 2026-05-30T13:10:30+02:00 480250"
+
+test "a loft corrects a mistyped distance, and a repeat is compared with the correction" {
+  with_broker(() => {
+    publish("fan", ["WATCH KID 1"])
+    publish("jan", ["ARRIVAL KID {the_flight}0"])
+    expect matched(receive("fan"), "speed") == ["12962.213"]
+
+    for _ in 0..2 {
+      expect send("jan", "CORRECT 1 {the_fix}") == "OK arrival=1 speed=1296.221"
+    }
+
+    expect refusal("jan", "ARRIVAL KID {the_flight}0") == "conflict"
+    expect send("jan", "ARRIVAL KID {the_flight}") == "OK arrival=1 speed=1296.221"
+    expect receive("fan") == ""
+    expect matched(send("fan", "WATCH KID 1 AFTER 0"), "speed") == ["1296.221"]
+  })
+}
+
+test "mending an arrival gets the first refusal that applies, and the connection goes on" {
+  at_release = "Bourges 2026-05-30T05:00:00Z"
+  with_broker(() => {
+    publish("jan", ["ARRIVAL KID {the_flight}"])
+    for (connection, request, expected) in [
+      ("fan", "CORRECT 1", "bad_arguments"),
+      ("fan", "CORRECT x ? ? 0", "bad_number"),
+      ("fan", "CORRECT 1 ? ? 0", "bad_race"),
+      ("fan", "CORRECT 1 Bourges ? 0", "bad_time"),
+      ("fan", "CORRECT 1 {at_release} 0", "bad_distance"),
+      ("fan", "CORRECT 9 {at_release} 5", "login_needed"),
+      ("els", "CORRECT 0 {at_release} 5", "no_arrival"),
+      ("els", "CORRECT 2 {at_release} 5", "no_arrival"),
+      ("els", "CORRECT 1 {at_release} 5", "not_yours"),
+      ("piet", "CORRECT 1 {at_release} 5", "not_yours"),
+      ("jan", "CORRECT 1 {at_release} 5", "too_early"),
+    ] {
+      reply = write_bytes(connection, "{request}\n", 10s)
+      expect reply.bytes().starts_with("ERR {expected} ") and not reply.is_closed()
+    }
+
+    expect matched(send("fan", "WATCH KID 1 AFTER 0"), "speed") == ["1296.221"]
+  })
+}
+
+test "whatever fails, an arrival's confirmed correction is kept, and can be sent again" {
+  with_broker(() => {
+    publish("jan", ["ARRIVAL KID {the_flight}0"])
+    reply = simulate(() => send("jan", "CORRECT 1 {the_fix}"))
+
+    shown = matched(send("fan", "WATCH KID 1 AFTER 0"), "metres")
+    if reply.starts_with("OK") or shown != ["4802500"] { expect shown == ["480250"] }
+
+    log_in("again", "jan")
+    expect send("again", "CORRECT 1 {the_fix}") == "OK arrival=1 speed=1296.221"
+    expect send("again", "ARRIVAL NEXT {the_flight}") == "OK arrival=2 speed=1296.221"
   })
 }
 

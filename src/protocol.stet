@@ -1,5 +1,6 @@
 // Reads a line into a request. README.md describes the protocol.
 import time
+import ./arrivals { Correction }
 import ./descent { Bloodline }
 import ./flight { Flight, Metres }
 import ./names { Name, Ring }
@@ -15,6 +16,7 @@ pub type Request =
   | assign(bird: Ring, loft: Text)
   | pedigree(bird: Ring)
   | arrival(bird: Ring, race: Name, flight: Flight)
+  | correct(number: Int, correction: Correction)
   | watch(bloodline: Bloodline, minimum: Minimum, after: Size?)
   | unwatch(id: Int)
 
@@ -39,6 +41,10 @@ pub fn parse(line: Str) -> Request {
     "ARRIVAL" => {
       [bird, race, released, arrived, metres] = arguments else fail Refusal.bad_arguments
       :arrival(parse_ring(bird), parse_race(race), parse_flight(released, arrived, metres))
+    }
+    "CORRECT" => {
+      [number, race, arrived, metres] = arguments else fail Refusal.bad_arguments
+      :correct(parse_number(number), parse_correction(race, arrived, metres))
     }
     "WATCH" => match arguments {
       [bloodline, minimum] => :watch(parse_bloodline(bloodline), parse_minimum(minimum), none)
@@ -67,13 +73,27 @@ fn parse_parent(word: Str) -> Ring? {
 
 fn parse_race(word: Str) -> Name { Name.of(word) else fail Refusal.bad_race }
 
+fn parse_time(word: Str) -> Moment { time.parse(word) else fail Refusal.bad_time }
+
+fn parse_distance(word: Str) -> Metres {
+  number = word.parse_digits(10) else fail Refusal.bad_distance
+  Metres.of(number) else fail Refusal.bad_distance
+}
+
 fn parse_flight(release_time: Str, arrival_time: Str, distance: Str) -> Flight {
-  released = time.parse(release_time) else fail Refusal.bad_time
-  arrived = time.parse(arrival_time) else fail Refusal.bad_time
-  number = distance.parse_digits(10) else fail Refusal.bad_distance
-  metres = Metres.of(number) else fail Refusal.bad_distance
+  released = parse_time(release_time)
+  arrived = parse_time(arrival_time)
+  metres = parse_distance(distance)
   if arrived <= released { fail Refusal.too_early }
   Flight { released, arrived, metres }
+}
+
+fn parse_correction(race: Str, arrived: Str, metres: Str) -> Correction {
+  Correction {
+    race: parse_race(race),
+    arrived: parse_time(arrived),
+    metres: parse_distance(metres),
+  }
 }
 
 fn parse_bloodline(word: Str) -> Bloodline {

@@ -6,14 +6,14 @@ pub table Refusal | message: Str {
   same_bird       | "the two birds have to differ"
   no_pedigree     | "nobody has published that bird's pedigree"
   own_ancestor    | "that would make the bird its own ancestor"
-  not_yours       | "another loft published that bird's pedigree"
-  login_needed    | "only a loft that has logged in can publish"
+  not_yours       | "that pedigree or arrival belongs to another loft"
+  login_needed    | "only a loft that has logged in can publish or change anything"
   not_keeper      | "only the keeper of the studbook can assign a pedigree"
   no_loft         | "no loft has that name"
   bad_token       | "no loft has that token"
   try_later       | "there have been too many wrong tokens from this address"
   too_deep        | "that would make a line of more than 250 generations"
-  over_quota      | "the loft has published as many as it may"
+  over_quota      | "the loft already has as many as it may"
   bad_race        | "a race is up to 32 letters, digits and -_./ and starts with a letter or digit"
   bad_time        | "a time is written as 2026-05-30T07:00:00+02:00"
   bad_distance    | "a distance is a whole number of metres from 1 to 20040000"

@@ -19,8 +19,8 @@ pub State is saved_state.Stored {
     proved require after.studbook.keeps_owners_of(before.studbook)
       or after.studbook.keeps_parents_of(before.studbook)
 
-    // Nor may it lose or alter an arrival, or count one twice.
-    proved require after.arrivals.keeps_all_of(before.arrivals)
+    // Nor may it lose an arrival, change its loft, bird or release, or count one twice.
+    proved require after.arrivals.keeps_clockings_of(before.arrivals)
     proved require if before.arrivals.is_valid() { after.arrivals.is_valid() }
 
     // It has to keep the limits too. The quota of pedigrees is claimed by Studbook's methods.

@@ -150,9 +150,10 @@ fn Session.respond(edit self, socket: net.Conn, club: Club, line: Str) -> Text {
     outcome is :valid(name) and @loft is some(loft) and loft == name
   }
 
-  // It publishes under that loft's name, and no other.
+  // It publishes and corrects under that loft's name, and no other.
   claim before studbook.Studbook.publish(loft: publisher) { old @loft == publisher }
   claim before arrivals.Arrivals.record(arrival: recorded) { old @loft == recorded.loft }
+  claim before arrivals.Arrivals.correct(loft: corrector) { old @loft == corrector }
 
   // A pedigree moves only as the keeper asked, and only to a loft of the club.
   claim before studbook.Studbook.assign { old @loft is not none and old @loft == club.keeper }
@@ -192,6 +193,14 @@ fn Session.respond(edit self, socket: net.Conn, club: Club, line: Str) -> Text {
       arrival = Arrival { loft, bird, race, flight }
       number = database.change(rules.no_caller(), (state, _) => state.arrivals.record(arrival))
       "OK arrival={number} speed={flight.speed_text()}\n"
+    }
+    :correct(number, correction) => {
+      loft = @loft else fail Refusal.login_needed
+      arrival = database.change(
+        rules.no_caller(),
+        (state, _) => state.arrivals.correct(loft, number, correction),
+      )
+      "OK arrival={number} speed={arrival.flight.speed_text()}\n"
     }
     :watch(bloodline, minimum, after) => {
       watch = @add_watch(bloodline, minimum, after)
