@@ -6,7 +6,7 @@ import ./refusal { Refusal }
 
 const max_arrivals_per_loft = 1_000_000
 
-pub data Arrival { loft: Name, bird: Ring, race: Name, flight: Flight }
+pub data Arrival { loft: Name, bird: Ring, race: Name, flight: Flight, is_withdrawn: Bool = false }
 
 // What a loft can replace in an arrival.
 pub data Correction { race: Name, arrived: Moment, metres: Metres }
@@ -35,7 +35,13 @@ pub fn Arrivals.at(self, number: Int) -> Arrival {
 
 // Returns the arrival's number. One that was recorded before keeps the number that it got then.
 pub fn Arrivals.record(edit self, arrival: Arrival, quota: Int = max_arrivals_per_loft) -> Int {
-  spec is_repeat = any number: Int { (old self).numbered(number) == arrival }
+  spec is_withdrawn = any number: Int {
+    (old self).numbered(number) is some(earlier)
+      and is_same_clocking(earlier, arrival)
+      and earlier.is_withdrawn
+  }
+
+  spec is_repeat = not is_withdrawn and any number: Int { (old self).numbered(number) == arrival }
   spec is_clocked = any number: Int {
     (old self).numbered(number) is some(earlier) and is_same_clocking(earlier, arrival)
   }
@@ -47,7 +53,8 @@ pub fn Arrivals.record(edit self, arrival: Arrival, quota: Int = max_arrivals_pe
   claim if (old self).is_valid() {
     @is_valid()
       and succeeds == (is_repeat or (not is_clocked and has_room))
-      and (fails :conflict) == (is_clocked and not is_repeat)
+      and (fails :withdrawn) == is_withdrawn
+      and (fails :conflict) == (is_clocked and not is_repeat and not is_withdrawn)
       and (fails :over_quota) == (not is_clocked and not has_room)
   }
 
@@ -63,7 +70,9 @@ pub fn Arrivals.record(edit self, arrival: Arrival, quota: Int = max_arrivals_pe
   claim if (old self).is_valid() and (old self).is_within(quota) { @is_within(quota) }
 
   if @numbers.get(arrival.clocking()) is some(number) {
-    if @at(number) != arrival { fail Refusal.conflict }
+    earlier = @at(number)
+    if earlier.is_withdrawn { fail Refusal.withdrawn }
+    if earlier != arrival { fail Refusal.conflict }
     return number
   }
 
@@ -77,7 +86,7 @@ pub fn Arrivals.record(edit self, arrival: Arrival, quota: Int = max_arrivals_pe
   @latest
 }
 
-// Returns the arrival as it then stands.
+// Returns the arrival as it then stands. One that was withdrawn is put back.
 pub fn Arrivals.correct(edit self, loft: Name, number: Int, correction: Correction) -> Arrival {
   spec former = (old self).numbered(number)
 
@@ -92,6 +101,7 @@ pub fn Arrivals.correct(edit self, loft: Name, number: Int, correction: Correcti
       and result.race == correction.race
       and result.flight.arrived == correction.arrived
       and result.flight.metres == correction.metres
+      and not result.is_withdrawn
   }
 
   claim if fails or @numbered(number) == former { identical(self, old self) }
@@ -106,9 +116,34 @@ pub fn Arrivals.correct(edit self, loft: Name, number: Int, correction: Correcti
 
   Correction { race, arrived, metres } = correction
   if arrived <= arrival.flight.released { fail Refusal.too_early }
-  corrected = Arrival { ..arrival, race, flight: Flight { ..arrival.flight, arrived, metres } }
+  flight = Flight { ..arrival.flight, arrived, metres }
+  corrected = Arrival { ..arrival, race, flight, is_withdrawn: false }
   if corrected != arrival { @by_number.put(number, corrected) }
   corrected
+}
+
+// `loft` is the one that asks. It has to be the arrival's own, or the club's `keeper`.
+pub fn Arrivals.withdraw(edit self, loft: Name, number: Int, keeper: Name?) {
+  spec former = (old self).numbered(number)
+
+  claim (fails :no_arrival) == (former is none)
+  claim succeeds == (former is some(arrival) and (arrival.loft == loft or keeper == loft))
+  claim if succeeds and former is some(arrival) {
+    @numbered(number) == Arrival { ..arrival, is_withdrawn: true }
+  }
+
+  claim if fails or @numbered(number) == former { identical(self, old self) }
+  claim @alters_only(number, old self) and @keeps_clockings_of(old self)
+  claim if (old self).is_valid() { @is_valid() }
+  claim every quota: Int {
+    if (old self).is_within(quota) { @is_within(quota) }
+  }
+
+  arrival = @by_number.get(number) else fail Refusal.no_arrival
+  if arrival.loft != loft and keeper != loft { fail Refusal.not_yours }
+  if not arrival.is_withdrawn {
+    @by_number.put(number, Arrival { ..arrival, is_withdrawn: true })
+  }
 }
 
 // ## The terms of the claims

@@ -43,10 +43,14 @@ test "a loft at its quota can still repeat an arrival, and doesn't hold up anoth
   expect arrivals.record(arrival("els", "B"), quota: 1) == 2
 }
 
-test "a loft at its quota can correct an arrival, which takes no number and makes no room" {
+test "a loft at its quota can withdraw and correct, which takes no number and makes no room" {
   var arrivals = Arrivals()
   first = arrival("jan", "A")
   expect arrivals.record(first, quota: 1) == 1
+
+  arrivals.withdraw("jan", 1, none)
+  expect arrivals.record(first, quota: 1) fails :withdrawn
+  expect arrivals.record(arrival("jan", "B"), quota: 1) fails :over_quota
 
   correction = Correction { race: "Pau", arrived: first.flight.released + 1us, metres: 5 }
   expect arrivals.correct("jan", 1, correction).race == "Pau"

@@ -71,7 +71,7 @@ pub fn Watch.next_batch(self, state: State) -> Batch {
   Batch { notices, text, through: number }
 }
 
-// Returns none if the arrival with this number doesn't reach the watch's minimum.
+// Returns none if the arrival with this number is withdrawn, or doesn't reach the watch's minimum.
 fn Watch.notice_of(self, state: State, number: Int, edit traced: Traced) -> Notice? {
   proved require 1 <= number <= state.arrivals.latest
   proved require is_traced_exactly(state.studbook, @bloodline, traced)
@@ -80,6 +80,8 @@ fn Watch.notice_of(self, state: State, number: Int, edit traced: Traced) -> Noti
   claim if result is some(notice) { notice.number == number and notice.is_true(self, state) }
 
   arrival = state.arrivals.at(number)
+  if arrival.is_withdrawn { return none }
+
   descent = trace_back(state.studbook, @bloodline, arrival.bird, edit traced)
   proof exact_share_decides(state.studbook, @bloodline, arrival.bird, descent.share, @minimum)
   if not descent.share.reaches(@minimum) { return none }
@@ -114,6 +116,7 @@ spec fn Watch.matches(self, state: State, number: Int) -> Bool {
 
   1 <= number <= state.arrivals.latest
     and state.arrivals.numbered(number) is some(arrival)
+    and not arrival.is_withdrawn
     and has_minimum(state.studbook, @bloodline, arrival.bird, @minimum)
 }
 

@@ -24,9 +24,11 @@ claim before state.State.rules(was, now, _) inside talk.Session.respond {
     and (now.studbook.keeps_parents_of(was.studbook) or studbook.Studbook.publish called)
 }
 
-// Only a correction alters an arrival.
+// Only a correction or a withdrawal alters an arrival.
 claim before state.State.rules(was, now, _) inside talk.Session.respond {
-  now.arrivals.keeps_all_of(was.arrivals) or arrivals.Arrivals.correct called
+  now.arrivals.keeps_all_of(was.arrivals)
+    or arrivals.Arrivals.correct called
+    or arrivals.Arrivals.withdraw called
 }
 
 data Options is cli.Cli {

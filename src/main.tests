@@ -626,6 +626,12 @@ test "mending an arrival gets the first refusal that applies, and the connection
   with_broker(() => {
     publish("jan", ["ARRIVAL KID {the_flight}"])
     for (connection, request, expected) in [
+      ("fan", "WITHDRAW", "bad_arguments"),
+      ("fan", "WITHDRAW x", "bad_number"),
+      ("fan", "WITHDRAW 9", "login_needed"),
+      ("els", "WITHDRAW 0", "no_arrival"),
+      ("els", "WITHDRAW 2", "no_arrival"),
+      ("els", "WITHDRAW 1", "not_yours"),
       ("fan", "CORRECT 1", "bad_arguments"),
       ("fan", "CORRECT x ? ? 0", "bad_number"),
       ("fan", "CORRECT 1 ? ? 0", "bad_race"),
@@ -657,6 +663,33 @@ test "whatever fails, an arrival's confirmed correction is kept, and can be sent
     log_in("again", "jan")
     expect send("again", "CORRECT 1 {the_fix}") == "OK arrival=1 speed=1296.221"
     expect send("again", "ARRIVAL NEXT {the_flight}") == "OK arrival=2 speed=1296.221"
+  })
+}
+
+test "a withdrawn arrival matches no watch and can't be repeated, until it's corrected" {
+  withdrawer = each("jan", "piet")
+  with_broker(() => {
+    publish("jan", ["ARRIVAL KID {the_flight}"])
+    for loft in [withdrawer, "jan"] { expect send(loft, "WITHDRAW 1") == "OK" }
+    for flight in [the_flight, "Pau 2026-05-30T05:00:00Z 2026-05-30T06:00:00Z 5"] {
+      expect refusal("jan", "ARRIVAL KID {flight}") == "withdrawn"
+    }
+
+    expect send("fan", "WATCH KID 1 AFTER 0") == "OK watch=1 after=0"
+    expect send("jan", "CORRECT 1 {the_fix}") == "OK arrival=1 speed=1296.221"
+    expect matched(send("fan", "WATCH KID 1 AFTER 0"), "watch") == ["2"]
+  })
+}
+
+test "whatever fails, a confirmed withdrawal is kept, and can be sent again" {
+  with_broker(() => {
+    publish("jan", [arrival_of("KID")])
+    reply = simulate(() => send("piet", "WITHDRAW 1"))
+
+    log_in("again", "jan")
+    if reply == "OK" { expect refusal("again", arrival_of("KID")) == "withdrawn" }
+    expect send("again", "WITHDRAW 1") == "OK"
+    expect refusal("again", arrival_of("KID")) == "withdrawn"
   })
 }
 

@@ -17,6 +17,7 @@ pub type Request =
   | pedigree(bird: Ring)
   | arrival(bird: Ring, race: Name, flight: Flight)
   | correct(number: Int, correction: Correction)
+  | withdraw(number: Int)
   | watch(bloodline: Bloodline, minimum: Minimum, after: Size?)
   | unwatch(id: Int)
 
@@ -46,6 +47,7 @@ pub fn parse(line: Str) -> Request {
       [number, race, arrived, metres] = arguments else fail Refusal.bad_arguments
       :correct(parse_number(number), parse_correction(race, arrived, metres))
     }
+    "WITHDRAW" => :withdraw(parse_number(only_argument(arguments)))
     "WATCH" => match arguments {
       [bloodline, minimum] => :watch(parse_bloodline(bloodline), parse_minimum(minimum), none)
       [bloodline, minimum, keyword, after] if keyword.upper_ascii() == "AFTER" => {

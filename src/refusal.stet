@@ -19,6 +19,7 @@ pub table Refusal | message: Str {
   bad_distance    | "a distance is a whole number of metres from 1 to 20040000"
   too_early       | "a bird has to arrive after its release"
   conflict        | "the loft has published another arrival for that bird and release"
+  withdrawn       | "that arrival is withdrawn, and CORRECT puts it back"
   bad_share       | "a minimum share is a fraction from 0 to 1, such as 1/8"
   bad_number      | "that isn't a whole number"
   no_watch        | "this connection has no such watch"

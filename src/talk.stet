@@ -150,10 +150,13 @@ fn Session.respond(edit self, socket: net.Conn, club: Club, line: Str) -> Text {
     outcome is :valid(name) and @loft is some(loft) and loft == name
   }
 
-  // It publishes and corrects under that loft's name, and no other.
+  // It publishes, corrects and withdraws under that loft's name, and no other.
   claim before studbook.Studbook.publish(loft: publisher) { old @loft == publisher }
   claim before arrivals.Arrivals.record(arrival: recorded) { old @loft == recorded.loft }
   claim before arrivals.Arrivals.correct(loft: corrector) { old @loft == corrector }
+  claim before arrivals.Arrivals.withdraw(loft: withdrawer, keeper: keeper) {
+    old @loft == withdrawer and keeper == club.keeper
+  }
 
   // A pedigree moves only as the keeper asked, and only to a loft of the club.
   claim before studbook.Studbook.assign { old @loft is not none and old @loft == club.keeper }
@@ -201,6 +204,14 @@ fn Session.respond(edit self, socket: net.Conn, club: Club, line: Str) -> Text {
         (state, _) => state.arrivals.correct(loft, number, correction),
       )
       "OK arrival={number} speed={arrival.flight.speed_text()}\n"
+    }
+    :withdraw(number) => {
+      loft = @loft else fail Refusal.login_needed
+      database.change(
+        rules.no_caller(),
+        (state, _) => state.arrivals.withdraw(loft, number, club.keeper),
+      )
+      "OK\n"
     }
     :watch(bloodline, minimum, after) => {
       watch = @add_watch(bloodline, minimum, after)
