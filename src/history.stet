@@ -1,0 +1,60 @@
+// What a table's rows were before they were changed. It's on disk, so it takes no more memory
+// however far back it goes.
+import server/store
+
+// Changes are numbered from 1, and revision n is the table as it stood after change n.
+//
+// `previous` is the number of the same key's change before this one, or 0. `shortcut` is that of
+// its change `stride` changes back. The strides are those of a skew-binary list, so any of a key's
+// n changes can be reached in about 2 log n steps.
+data Change<K, V> { key: K, former: V, previous: Size, shortcut: Size, stride: Int }
+  where shortcut <= previous
+
+pub type History<K: store.SavedKey + store.Row, V: Copy + Owned + store.Row> {
+  changes: store.Table<Int, Change<K, V>, store.OnDisk> = store.Table(),
+  last_changes: store.Table<K, Size, store.OnDisk> = store.Table(),
+
+  // This is a table of one row, since writing a plain field would wake every subscriber.
+  counter: store.Table<Int, Size> = store.Table(),
+}
+
+const only_row = 0
+
+pub History<K, V> is store.Tables
+
+pub fn History.new() -> History<K, V> { History {} }
+
+pub fn History.revision(self) -> Size { @counter.get(only_row) else 0 }
+
+// Adds a change to the row with this key, which was `former` until now.
+pub fn History.record(edit self, key: K, take former: V) {
+  number = @revision() + 1
+  previous = @last_changes.get(key) else 0
+  var change = Change { key, former, previous, shortcut: previous, stride: 1 }
+  if @changes.get(previous) is some(near)
+      and @changes.get(near.shortcut) is some(far)
+      and near.stride == far.stride {
+    change = Change { ..change, shortcut: far.shortcut, stride: 1 + near.stride + far.stride }
+  }
+
+  @changes.insert(number, change)
+  @last_changes.put(key, number)
+  @counter.put(only_row, number)
+}
+
+// Returns what the row was at that revision, or none if it hasn't changed since.
+pub fn History.row_at(self, key: K, revision: Size) -> V? {
+  var number = @last_changes.get(key) else 0
+  var row: V? = none
+  while number > revision {
+    change = @change(number)
+    number = if change.shortcut > revision { change.shortcut } else { change.previous }
+    row = change.former
+  }
+
+  row
+}
+
+fn History.change(self, number: Int) -> Change<K, V> {
+  @changes.get(number) else panic("every change that's asked for is kept")
+}
