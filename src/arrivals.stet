@@ -33,6 +33,11 @@ pub fn Arrivals.at(self, number: Int) -> Arrival {
   @by_number.get(number) else panic("every number up to the latest has an arrival")
 }
 
+// Like `at`, for a number that a client gave.
+pub fn Arrivals.find(self, number: Int) -> Arrival {
+  @by_number.get(number) else fail Refusal.no_arrival
+}
+
 // Returns the arrival's number. One that was recorded before keeps the number that it got then.
 pub fn Arrivals.record(edit self, arrival: Arrival, quota: Int = max_arrivals_per_loft) -> Int {
   spec is_withdrawn = any number: Int {
@@ -111,7 +116,7 @@ pub fn Arrivals.correct(edit self, loft: Name, number: Int, correction: Correcti
     if (old self).is_within(quota) { @is_within(quota) }
   }
 
-  arrival = @by_number.get(number) else fail Refusal.no_arrival
+  arrival = @find(number)
   if arrival.loft != loft { fail Refusal.not_yours }
 
   Correction { race, arrived, metres } = correction
@@ -139,7 +144,7 @@ pub fn Arrivals.withdraw(edit self, loft: Name, number: Int, keeper: Name?) {
     if (old self).is_within(quota) { @is_within(quota) }
   }
 
-  arrival = @by_number.get(number) else fail Refusal.no_arrival
+  arrival = @find(number)
   if arrival.loft != loft and keeper != loft { fail Refusal.not_yours }
   if not arrival.is_withdrawn {
     @by_number.put(number, Arrival { ..arrival, is_withdrawn: true })

@@ -2,9 +2,10 @@
 part proofs/descent
 
 import big { Nat, power }
+import ./edition { Edition }
 import ./names { Ring }
 import ./share { Share }
-import ./studbook { Steps, Studbook }
+import ./studbook { Steps }
 
 // What a subscriber watches.
 pub type Bloodline = ancestor(Ring) | pair(Ring, Ring)
@@ -45,13 +46,13 @@ fn Descent.of_child(sire: Descent, dam: Descent) -> Descent {
   }
 }
 
-// The birds that have been traced so far, for one studbook and one bloodline. With it each ancestor
+// The birds that have been traced so far, for one edition and one bloodline. With it each ancestor
 // is visited once, however many lines lead through it.
 pub type Traced = Map<Ring, Descent>
 
 // Adds up every line from `start` back to a founder. An unknown parent is a `start` of none.
 pub fn trace_back(
-  book: Studbook,
+  book: Edition,
   bloodline: Bloodline,
   start: Ring?,
   edit traced: Traced,
@@ -88,7 +89,7 @@ pub fn trace_back(
 // counts those that are a founder's, or lie behind one. It follows each line separately, so an
 // ancestor on both sides counts through both.
 pub spec fn bloodline_places(
-  book: Studbook,
+  book: Edition,
   bloodline: Bloodline,
   start: Ring?,
   generation: Int,
@@ -104,7 +105,7 @@ pub spec fn bloodline_places(
 
 // `fraction` is the bloodline's part of the places, however much further back one looks.
 pub spec fn is_exact_share(
-  book: Studbook,
+  book: Edition,
   bloodline: Bloodline,
   start: Ring?,
   fraction: Share,
@@ -117,7 +118,7 @@ pub spec fn is_exact_share(
 }
 
 // How many paths of no more than `steps` steps lead from `start` to the first founder on their way.
-pub spec fn paths_within(book: Studbook, bloodline: Bloodline, start: Ring?, steps: Int) -> Int {
+pub spec fn paths_within(book: Edition, bloodline: Bloodline, start: Ring?, steps: Int) -> Int {
   decreases max(steps + 1, 0)
   claim result >= 0
 
@@ -131,7 +132,7 @@ pub spec fn paths_within(book: Studbook, bloodline: Bloodline, start: Ring?, ste
 // `descent` has the number of paths, however much further back one looks, and the shortest's
 // length.
 pub spec fn has_exact_paths(
-  book: Studbook,
+  book: Edition,
   bloodline: Bloodline,
   start: Ring?,
   descent: Descent,
@@ -144,7 +145,7 @@ pub spec fn has_exact_paths(
 }
 
 pub spec fn is_shortest_path(
-  book: Studbook,
+  book: Edition,
   bloodline: Bloodline,
   start: Ring?,
   shortest: Size?,
@@ -155,7 +156,7 @@ pub spec fn is_shortest_path(
   }
 }
 
-pub spec fn is_traced_exactly(book: Studbook, bloodline: Bloodline, traced: Traced) -> Bool {
+pub spec fn is_traced_exactly(book: Edition, bloodline: Bloodline, traced: Traced) -> Bool {
   every bird, descent in traced {
     is_exact_share(book, bloodline, bird, descent.share)
       and has_exact_paths(book, bloodline, bird, descent)
@@ -164,7 +165,7 @@ pub spec fn is_traced_exactly(book: Studbook, bloodline: Bloodline, traced: Trac
 
 // The places that the paths of up to `longest` steps fill. Each step halves a path's part.
 spec fn places_of_paths(
-  book: Studbook,
+  book: Edition,
   bloodline: Bloodline,
   bird: Ring,
   generation: Int,
@@ -181,7 +182,7 @@ spec fn places_of_paths(
 
 // The paths that are counted account for all of the share.
 pub proof fn share_is_sum_of_paths(
-  book: Studbook,
+  book: Edition,
   bloodline: Bloodline,
   bird: Ring,
   generation: Size,

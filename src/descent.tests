@@ -1,8 +1,11 @@
 import ./families { Bird, book_of, Mating }
+import ./state { State }
+import ./studbook { Studbook }
 
 fn share_of(book: Studbook, bird: Ring, bloodline: Bloodline) -> Text {
+  state = State { studbook: copy book }
   var traced = Traced()
-  trace_back(book, bloodline, bird, edit traced).share.text()
+  trace_back(Edition { state }, bloodline, bird, edit traced).share.text()
 }
 
 test "each parent gives half, and an unknown one gives nothing" {

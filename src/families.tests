@@ -1,5 +1,9 @@
 // Studbooks for the tests, and a slow model of descent that follows every line by itself.
+import ./arrivals { Arrival, Correction }
+import ./flight { Flight }
 import ./names { Ring }
+import ./refusal { Refusal }
+import ./state { State }
 import ./studbook { Parents, Studbook }
 
 // Each pedigree is "BIRD SIRE DAM", with - for an unknown parent.
@@ -81,4 +85,31 @@ pub fn breed(matings: [Mating]) -> (Studbook, Model) {
   }
 
   (book, model)
+}
+
+// These are few too, so that generated writes often meet the same arrival, or undo each other.
+pub type Few = Int where 1 <= it <= 4
+
+pub type Write =
+  | breed(Mating)
+  | arrive(Bird, day: Few)
+  | correct(number: Few, metres: Few)
+  | withdraw(number: Few)
+
+// One that's refused is left out.
+pub fn Write.apply(self, edit state: State) {
+  arrived = Moment.epoch() + 24h * 5
+  {
+    match self {
+      :breed(mating) => state.publish("jan", mating.chick.ring(), mating.parents())
+      :arrive(bird, day) => {
+        flight = Flight { released: Moment.epoch() + 24h * day, arrived, metres: 1 }
+        _ = state.arrivals.record(Arrival { loft: "jan", bird: bird.ring(), race: "Pau", flight })
+      }
+      :correct(number, metres) => {
+        _ = state.correct("jan", number, Correction { race: "Pau", arrived, metres })
+      }
+      :withdraw(number) => state.withdraw("jan", number, none)
+    }
+  } catch Refusal(_) {}
 }

@@ -11,11 +11,12 @@ import ./descent {
   Bloodline, Descent, Traced, bloodline_places, has_exact_paths, is_exact_share, is_traced_exactly,
   trace_back,
 }
+import ./edition { Edition }
 import ./names { Ring }
 import ./paths { Paths }
 import ./share { Minimum, Share }
 import ./state { State }
-import ./studbook { Steps, Studbook }
+import ./studbook { Steps }
 
 // A batch ends at either limit, so that the subscriber's other watches and commands get a turn.
 const max_batch_arrivals = 256
@@ -36,6 +37,8 @@ pub data Notice { watch_id: Int, number: Int, arrival: Arrival, descent: Descent
 pub data Batch { notices: ProofOnly<List<Notice>>, text: Text, through: Size }
 
 pub fn Watch.next_batch(self, state: State) -> Batch {
+  spec current = Edition { state }
+
   claim if @after < state.arrivals.latest {
     @after < result.through <= state.arrivals.latest
   } else {
@@ -43,10 +46,11 @@ pub fn Watch.next_batch(self, state: State) -> Batch {
   }
 
   claim result.notices.map(notice => notice.number)
-    == range_list(@after + 1, result.through + 1).filter(number => @matches(state, number))
-  claim every notice in result.notices { notice.is_true(self, state) }
+    == range_list(@after + 1, result.through + 1).filter(number => @matches(current, number))
+  claim every notice in result.notices { notice.is_true(self, current) }
   claim result.text == result.notices.flat_map(notice => notice.text().bytes)
 
+  book = Edition { state }
   last = min(state.arrivals.latest, @after + max_batch_arrivals)
   var notices: ProofOnly<List<Notice>> = proof_only([])
   var text = "", number = @after
@@ -57,10 +61,10 @@ pub fn Watch.next_batch(self, state: State) -> Batch {
       and text.size < max_batch_bytes
       and traced.size < first_traced_size + max_further_ancestors {
     // What was traced for one arrival is still exact for the next.
-    invariant is_traced_exactly(state.studbook, @bloodline, traced)
+    invariant is_traced_exactly(book, @bloodline, traced)
 
     number += 1
-    if @notice_of(state, number, edit traced) is some(notice) {
+    if @notice_of(book, number, edit traced) is some(notice) {
       text.add(notice.text())
       notices = proof_only(notices + [notice])
     }
@@ -72,21 +76,21 @@ pub fn Watch.next_batch(self, state: State) -> Batch {
 }
 
 // Returns none if the arrival with this number is withdrawn, or doesn't reach the watch's minimum.
-fn Watch.notice_of(self, state: State, number: Int, edit traced: Traced) -> Notice? {
-  proved require 1 <= number <= state.arrivals.latest
-  proved require is_traced_exactly(state.studbook, @bloodline, traced)
-  claim is_traced_exactly(state.studbook, @bloodline, traced)
-  claim (result is not none) == @matches(state, number)
-  claim if result is some(notice) { notice.number == number and notice.is_true(self, state) }
+fn Watch.notice_of(self, book: Edition, number: Int, edit traced: Traced) -> Notice? {
+  proved require 1 <= number <= book.state.arrivals.latest
+  proved require is_traced_exactly(book, @bloodline, traced)
+  claim is_traced_exactly(book, @bloodline, traced)
+  claim (result is not none) == @matches(book, number)
+  claim if result is some(notice) { notice.number == number and notice.is_true(self, book) }
 
-  arrival = state.arrivals.at(number)
+  arrival = book.arrival(number)
   if arrival.is_withdrawn { return none }
 
-  descent = trace_back(state.studbook, @bloodline, arrival.bird, edit traced)
-  proof exact_share_decides(state.studbook, @bloodline, arrival.bird, descent.share, @minimum)
+  descent = trace_back(book, @bloodline, arrival.bird, edit traced)
+  proof exact_share_decides(book, @bloodline, arrival.bird, descent.share, @minimum)
   if not descent.share.reaches(@minimum) { return none }
 
-  family = paths.behind(state.studbook, @bloodline, traced, arrival.bird)
+  family = paths.behind(book, @bloodline, traced, arrival.bird)
   Notice { watch_id: @id, number, arrival, descent, family }
 }
 
@@ -111,18 +115,18 @@ fn path_lines(family: Paths) -> Text {
 
 // ## The terms of the claims
 
-spec fn Watch.matches(self, state: State, number: Int) -> Bool {
+spec fn Watch.matches(self, book: Edition, number: Int) -> Bool {
   opaque
 
-  1 <= number <= state.arrivals.latest
-    and state.arrivals.numbered(number) is some(arrival)
+  1 <= number <= book.state.arrivals.latest
+    and book.numbered(number) is some(arrival)
     and not arrival.is_withdrawn
-    and has_minimum(state.studbook, @bloodline, arrival.bird, @minimum)
+    and has_minimum(book, @bloodline, arrival.bird, @minimum)
 }
 
 // Far enough back, the bloodline has some of the places in the bird's pedigree, and at least the
 // minimum part of them.
-spec fn has_minimum(book: Studbook, bloodline: Bloodline, bird: Ring, minimum: Minimum) -> Bool {
+spec fn has_minimum(book: Edition, bloodline: Bloodline, bird: Ring, minimum: Minimum) -> Bool {
   any back: Steps {
     back.count >= 0
       and is_enough(bloodline_places(book, bloodline, bird, back.count), back.count, minimum)
@@ -134,12 +138,12 @@ spec fn is_enough(places: Int, generation: Int, minimum: Minimum) -> Bool {
     and places * minimum.denominator.value() >= minimum.numerator.value() * power(2, generation)
 }
 
-spec fn Notice.is_true(self, watch: Watch, state: State) -> Bool {
+spec fn Notice.is_true(self, watch: Watch, book: Edition) -> Bool {
   opaque
 
-  (book, bloodline, bird) = (state.studbook, watch.bloodline, @arrival.bird)
+  (bloodline, bird) = (watch.bloodline, @arrival.bird)
   @watch_id == watch.id
-    and @arrival == state.arrivals.numbered(@number)
+    and @arrival == book.numbered(@number)
     and is_exact_share(book, bloodline, bird, @descent.share)
     and has_exact_paths(book, bloodline, bird, @descent)
     and @family.are_real(book, bloodline, bird)

@@ -2,7 +2,7 @@ import tasks
 import ./families
 import ./flight { Flight }
 import ./names { Name, Ring }
-import ./studbook { Parents }
+import ./studbook { Parents, Studbook }
 import ./talk
 
 // Records `count` arrivals of the bird, a day apart.

@@ -44,10 +44,15 @@ pub fn History.record(edit self, key: K, take former: V) {
 
 // Returns what the row was at that revision, or none if it hasn't changed since.
 pub fn History.row_at(self, key: K, revision: Size) -> V? {
+  claim result == @former(key, revision)
+
   var number = @last_changes.get(key) else 0
   var row: V? = none
   while number > revision {
+    invariant (@former_from(number, revision) else row) == @former(key, revision)
+
     change = @change(number)
+    if change.previous >= number { panic("a change leads only to earlier ones") }
     number = if change.shortcut > revision { change.shortcut } else { change.previous }
     row = change.former
   }
@@ -57,4 +62,22 @@ pub fn History.row_at(self, key: K, revision: Size) -> V? {
 
 fn History.change(self, number: Int) -> Change<K, V> {
   @changes.get(number) else panic("every change that's asked for is kept")
+}
+
+// ## The terms of the claims
+
+pub spec fn History.former(self, key: K, revision: Int) -> V? {
+  @former_from(@last_changes.row(key) else 0, revision)
+}
+
+// What was replaced by the first change after `revision`, among this one and its key's earlier
+// ones.
+spec fn History.former_from(self, number: Size, revision: Int) -> V? {
+  decreases number
+
+  if number <= revision { return none }
+  change = @changes.row(number) else return none
+  earlier = if change.shortcut > revision { change.shortcut } else { change.previous }
+  if earlier >= number { return none }
+  @former_from(earlier, revision) else change.former
 }

@@ -6,9 +6,10 @@ import big { Nat }
 import ./descent {
   Bloodline, Traced, bloodline_places, is_shortest_path, is_traced_exactly, paths_within,
 }
+import ./edition { Edition }
 import ./names { Ring }
 import ./share { Share }
-import ./studbook { Steps, Studbook }
+import ./studbook { Steps }
 
 // Enough for every path in a pedigree of six generations.
 const max_listed_paths = 64
@@ -25,12 +26,12 @@ pub data Paths { listed: List<FamilyPath>, unlisted_count: Nat, unlisted_share: 
 data Branch { route: Text, tip: Ring, steps: Size, steps_left: Size, sides: ProofOnly<List<Side>> }
 
 // A bird, and what has been traced of its ancestors.
-type Family { book: read Studbook, bloodline: read Bloodline, traced: read Traced, bird: read Ring }
+type Family { book: read Edition, bloodline: read Bloodline, traced: read Traced, bird: read Ring }
   claim is_traced_exactly(@book, @bloodline, @traced)
 
 // Returns the paths of a bird that has been traced. The listed ones have the largest share first.
 pub fn behind(
-  book: Studbook,
+  book: Edition,
   bloodline: Bloodline,
   traced: Traced,
   bird: Ring,
@@ -152,7 +153,7 @@ fn Branch.step_to(self, side: Side, parent: Ring?, traced: Traced) -> Branch? {
 // ## The terms of the claims
 
 // Where these turns lead from `bird`. It's none if they go past a founder or to an unknown parent.
-spec fn end_of(book: Studbook, bloodline: Bloodline, bird: Ring, sides: [Side]) -> Ring? {
+spec fn end_of(book: Edition, bloodline: Bloodline, bird: Ring, sides: [Side]) -> Ring? {
   side = sides.last() else return bird
   child = end_of(book, bloodline, bird, sides[..sides.size - 1]) else return none
   if bloodline.has_founder(child) { return none }
@@ -163,7 +164,7 @@ spec fn end_of(book: Studbook, bloodline: Bloodline, bird: Ring, sides: [Side]) 
 }
 
 // The bird's ring, and then each turn with the ring that it leads to.
-spec fn route_of(book: Studbook, bloodline: Bloodline, bird: Ring, sides: [Side]) -> [u8] {
+spec fn route_of(book: Edition, bloodline: Bloodline, bird: Ring, sides: [Side]) -> [u8] {
   side = sides.last() else return bird.bytes
   parent = end_of(book, bloodline, bird, sides) else return []
   turn = if side is :sire { " sire " } else { " dam " }
@@ -172,7 +173,7 @@ spec fn route_of(book: Studbook, bloodline: Bloodline, bird: Ring, sides: [Side]
 
 // Each listed path follows the pedigrees to a founder, and is halved at each step. None comes
 // twice.
-pub spec fn Paths.are_real(self, book: Studbook, bloodline: Bloodline, bird: Ring) -> Bool {
+pub spec fn Paths.are_real(self, book: Edition, bloodline: Bloodline, bird: Ring) -> Bool {
   every index, path in @listed {
     end_of(book, bloodline, bird, path.sides) is some(end)
       and bloodline.has_founder(end)
@@ -184,7 +185,7 @@ pub spec fn Paths.are_real(self, book: Studbook, bloodline: Bloodline, bird: Rin
 }
 
 // The listed paths and the rest come to the bird's number of paths, and to all of its share.
-pub spec fn Paths.add_up(self, book: Studbook, bloodline: Bloodline, bird: Ring) -> Bool {
+pub spec fn Paths.add_up(self, book: Edition, bloodline: Bloodline, bird: Ring) -> Bool {
   every back: Steps {
     if back.count >= @unlisted_share.halvings {
       @listed.size + @unlisted_count.value() == paths_within(book, bloodline, bird, back.count)
@@ -197,7 +198,7 @@ pub spec fn Paths.add_up(self, book: Studbook, bloodline: Bloodline, bird: Ring)
 // The listed paths are the `limit` shortest, or all that there are, with the shortest first.
 pub spec fn Paths.are_largest(
   self,
-  book: Studbook,
+  book: Edition,
   bloodline: Bloodline,
   bird: Ring,
   limit: Int,

@@ -1,5 +1,7 @@
 import ./descent { Bloodline, trace_back }
 import ./families { Bird, book_of, Mating, share_text }
+import ./state { State }
+import ./studbook { Studbook }
 
 fn paths_of(
   book: Studbook,
@@ -7,9 +9,10 @@ fn paths_of(
   bloodline: Bloodline,
   limit: Size = max_listed_paths,
 ) -> Paths {
+  state = State { studbook: copy book }
   var traced = Traced()
-  _ = trace_back(book, bloodline, bird, edit traced)
-  behind(book, bloodline, traced, bird, limit)
+  _ = trace_back(Edition { state }, bloodline, bird, edit traced)
+  behind(Edition { state }, bloodline, traced, bird, limit)
 }
 
 test "the path with the largest share comes first" {

@@ -1,10 +1,17 @@
 // All that the broker saves.
 import server/saved_state
 import server/store
-import ./arrivals { Arrivals }
-import ./studbook { Studbook }
+import ./arrivals { Arrival, Arrivals, Correction }
+import ./history { History }
+import ./names { Name, Ring }
+import ./studbook { Parents, Studbook }
 
-pub type State { pub studbook: Studbook = Studbook(), pub arrivals: Arrivals = Arrivals() }
+pub type State {
+  pub studbook: Studbook = Studbook(),
+  pub arrivals: Arrivals = Arrivals(),
+  pub former_parents: History<Ring, Parents> = History(),
+  pub former_arrivals: History<Int, Arrival> = History(),
+}
 
 pub State is store.Tables
 
@@ -33,6 +40,40 @@ pub State is saved_state.Stored {
     }
   }
 }
+
+// A point in the state's past, by how many of each kind of write there had been.
+pub data Version { arrivals: Size, arrival_changes: Size, pedigree_changes: Size }
+
+pub fn State.version(self) -> Version {
+  Version {
+    arrivals: @arrivals.latest,
+    arrival_changes: @former_arrivals.revision(),
+    pedigree_changes: @former_parents.revision(),
+  }
+}
+
+// ## Changes that keep what they replace
+
+pub fn State.publish(edit self, loft: Name, bird: Ring, parents: Parents) {
+  former = @studbook.parents(bird)
+  @studbook.publish(loft, bird, parents)
+  if parents != former { @former_parents.record(bird, former) }
+}
+
+pub fn State.correct(edit self, loft: Name, number: Int, correction: Correction) -> Arrival {
+  former = @arrivals.find(number)
+  corrected = @arrivals.correct(loft, number, correction)
+  if corrected != former { @former_arrivals.record(number, former) }
+  corrected
+}
+
+pub fn State.withdraw(edit self, loft: Name, number: Int, keeper: Name?) {
+  former = @arrivals.find(number)
+  @arrivals.withdraw(loft, number, keeper)
+  if not former.is_withdrawn { @former_arrivals.record(number, former) }
+}
+
+// ## A new broker meets the rules
 
 pub proof fn new_state_has_no_loop() { claim State {}.studbook.has_no_loop() }
 

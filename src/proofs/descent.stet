@@ -2,7 +2,7 @@
 part of descent
 
 proof fn child_share_is_exact(
-  book: Studbook,
+  book: Edition,
   bloodline: Bloodline,
   bird: Ring,
   child: Share,
@@ -25,7 +25,7 @@ proof fn child_share_is_exact(
 
 // One generation further back, each place is doubled, and each path that ends there adds one.
 proof fn each_path_adds_a_place(
-  book: Studbook,
+  book: Edition,
   bloodline: Bloodline,
   start: Ring?,
   generation: Int,
@@ -48,7 +48,7 @@ proof fn each_path_adds_a_place(
 }
 
 proof fn paths_fill_places(
-  book: Studbook,
+  book: Edition,
   bloodline: Bloodline,
   bird: Ring,
   generation: Int,
@@ -65,7 +65,7 @@ proof fn paths_fill_places(
   }
 }
 
-pub proof fn places_double(book: Studbook, bloodline: Bloodline, start: Ring?, generation: Int) {
+pub proof fn places_double(book: Edition, bloodline: Bloodline, start: Ring?, generation: Int) {
   decreases max(generation, 0)
   require generation >= 0
   claim bloodline_places(book, bloodline, start, generation + 1)

@@ -2,7 +2,7 @@
 part of feed
 
 proof fn enough_stays_enough(
-  book: Studbook,
+  book: Edition,
   bloodline: Bloodline,
   bird: Ring,
   minimum: Minimum,
@@ -30,7 +30,7 @@ proof fn any_generation_decides(fraction: Share, minimum: Minimum, generation: I
 }
 
 proof fn exact_share_decides(
-  book: Studbook,
+  book: Edition,
   bloodline: Bloodline,
   bird: Ring,
   fraction: Share,

@@ -12,7 +12,7 @@ spec fn Family.has_branches(self, branches: [Branch]) -> Bool {
   are_apart(branches) and every branch in branches { @has_branch(branch) }
 }
 
-proof fn founder_needs_no_steps(book: Studbook, bloodline: Bloodline, bird: Ring, steps: Size) {
+proof fn founder_needs_no_steps(book: Edition, bloodline: Bloodline, bird: Ring, steps: Size) {
   claim if is_shortest_path(book, bloodline, bird, steps) {
     bloodline.has_founder(bird) == (steps == 0)
   }

@@ -1,0 +1,37 @@
+// Reads the pedigrees and the arrivals, either as they stand or as they stood at an earlier
+// version.
+import ./arrivals { Arrival }
+import ./names { Ring }
+import ./state { State, Version }
+import ./studbook { Parents }
+
+pub data Edition { state: read State, version: Version? = none }
+
+// Both are unknown if the bird had no pedigree.
+pub fn Edition.parents(self, bird: Ring) -> Parents {
+  claim result == @recorded_parents(bird)
+
+  version = @version else return @state.studbook.parents(bird)
+  @state.former_parents.row_at(bird, version.pedigree_changes) else @state.studbook.parents(bird)
+}
+
+pub fn Edition.arrival(self, number: Int) -> Arrival {
+  claim result == @numbered(number)
+
+  version = @version else return @state.arrivals.at(number)
+  @state.former_arrivals.row_at(number, version.arrival_changes) else @state.arrivals.at(number)
+}
+
+// ## The terms of the claims
+
+pub spec fn Edition.recorded_parents(self, bird: Ring) -> Parents {
+  current = @state.studbook.recorded_parents(bird)
+  version = @version else return current
+  @state.former_parents.former(bird, version.pedigree_changes) else current
+}
+
+pub spec fn Edition.numbered(self, number: Int) -> Arrival? {
+  current = @state.arrivals.numbered(number)
+  version = @version else return current
+  @state.former_arrivals.former(number, version.arrival_changes) else current
+}
