@@ -15,6 +15,10 @@ pub fn Edition.parents(self, bird: Ring) -> Parents {
   @state.former_parents.row_at(bird, version.pedigree_changes) else @state.studbook.parents(bird)
 }
 
+pub fn Edition.has_arrival(self, number: Int) -> Bool {
+  1 <= number <= (@version?.arrivals else @state.arrivals.latest)
+}
+
 pub fn Edition.arrival(self, number: Int) -> Arrival {
   claim result == @numbered(number)
 

@@ -19,7 +19,7 @@ import ./state { State }
 import ./studbook { Steps }
 
 // A batch ends at either limit, so that the subscriber's other watches and commands get a turn.
-const max_batch_arrivals = 256
+pub const max_batch_arrivals = 256
 const max_batch_bytes = 64 << 10
 
 // It also ends once it holds this many ancestors besides those of its first arrival. Those don't
@@ -57,9 +57,7 @@ pub fn Watch.next_batch(self, state: State) -> Batch {
 
   // This can't outlast the batch, since a pedigree may be corrected before the next one.
   var traced = Traced(), first_traced_size = 0
-  while number < last
-      and text.size < max_batch_bytes
-      and traced.size < first_traced_size + max_further_ancestors {
+  while number < last and has_room(text.size, traced.size - first_traced_size) {
     // What was traced for one arrival is still exact for the next.
     invariant is_traced_exactly(book, @bloodline, traced)
 
@@ -75,9 +73,32 @@ pub fn Watch.next_batch(self, state: State) -> Batch {
   Batch { notices, text, through: number }
 }
 
+fn has_room(bytes: Int, further_ancestors: Int) -> Bool {
+  bytes < max_batch_bytes and further_ancestors < max_further_ancestors
+}
+
+// Returns the notices of as many of these arrivals as one batch has room for, with none for each
+// that doesn't match, or that came after this edition.
+pub fn Watch.notice_texts(self, book: Edition, numbers: [Int]) -> List<Text?> {
+  var texts = List<Text?>(), bytes = 0
+  var traced = Traced(), first_traced_size = 0
+  while texts.size < numbers.size and has_room(bytes, traced.size - first_traced_size) {
+    invariant is_traced_exactly(book, @bloodline, traced)
+
+    number = numbers[texts.size]
+    notice = if book.has_arrival(number) { @notice_of(book, number, edit traced) } else { none }
+    text = notice?.text()
+    bytes += text?.size else 0
+    if texts.is_empty() { first_traced_size = traced.size }
+    texts.push(text)
+  }
+
+  texts
+}
+
 // Returns none if the arrival with this number is withdrawn, or doesn't reach the watch's minimum.
 fn Watch.notice_of(self, book: Edition, number: Int, edit traced: Traced) -> Notice? {
-  proved require 1 <= number <= book.state.arrivals.latest
+  proved require book.has_arrival(number)
   proved require is_traced_exactly(book, @bloodline, traced)
   claim is_traced_exactly(book, @bloodline, traced)
   claim (result is not none) == @matches(book, number)
@@ -118,7 +139,7 @@ fn path_lines(family: Paths) -> Text {
 spec fn Watch.matches(self, book: Edition, number: Int) -> Bool {
   opaque
 
-  1 <= number <= book.state.arrivals.latest
+  book.has_arrival(number)
     and book.numbered(number) is some(arrival)
     and not arrival.is_withdrawn
     and has_minimum(book, @bloodline, arrival.bird, @minimum)

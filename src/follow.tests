@@ -1,0 +1,63 @@
+import ./families { Bird, FancierList, Mating, Write }
+import ./share { Minimum }
+
+// The list that a new WATCH from the same `after` would give.
+fn watched_list(take watch: Watch, state: State) -> FancierList {
+  var list = FancierList {}
+  while watch.after < state.arrivals.latest {
+    batch = watch.next_batch(state)
+    list.read(batch.text)
+    watch.after = batch.through
+  }
+
+  list
+}
+
+data Fancier { follower: Follower, list: FancierList = FancierList {} }
+
+// Batches are small, so that writes fall in the middle of a pass.
+fn Fancier.read_batch(edit self, state: State) { @list.read(@follower.next_batch(state, limit: 2)) }
+
+fn Fancier.expect_true_list(edit self, state: State) {
+  while @follower.told != state.version() { @read_batch(state) }
+  expect @list == watched_list(@follower.watch, state)
+}
+
+// With an inbred family that has flown, most writes change a notice.
+fn flown_family() -> State {
+  var state = State {}
+  birds = Bird.all
+  for i in 0..5 {
+    Write.breed(Mating { chick: birds[i + 2], sire: birds[i + 1], dam: birds[i] }).apply(edit state)
+  }
+
+  for bird in birds.reversed() { Write.arrive(bird, 1).apply(edit state) }
+  state
+}
+
+type Step = write(Write) | breed(Mating) | read_batch | catch_up
+type Eighths = Int where 0 <= it <= 4
+type After = Int where 0 <= it <= 7
+
+test "wherever writes fall among his batches, a follower's list ends up as a new watch's" (
+  first: Bird,
+  second: Bird,
+  eighths: Eighths,
+  after: After,
+  steps: List<Step>,
+) {
+  var state = flown_family()
+  minimum = Minimum.parse("{eighths}/8") else panic("that's a minimum")
+  watch = Watch { id: 1, bloodline: :pair(first.ring(), second.ring()), minimum, after }
+  var fancier = Fancier { follower: Follower(watch, state.version()) }
+  for step in steps {
+    match step {
+      :write(write) => write.apply(edit state)
+      :breed(mating) => Write.breed(mating).apply(edit state)
+      :read_batch => fancier.read_batch(state)
+      :catch_up => fancier.expect_true_list(state)
+    }
+  }
+
+  fancier.expect_true_list(state)
+}
