@@ -913,6 +913,103 @@ test "a subscriber who reads nothing for a minute is disconnected, and can catch
   })
 }
 
+// ## Following
+
+// Returns what the fan is sent for a loft's request.
+fn brings(loft: Str, request: Str) -> Text {
+  publish(loft, [request])
+  receive("fan")
+}
+
+// Returns the kind, the watch and the arrival of each notice in the text.
+fn headings(text: Str) -> List<Text> {
+  text.lines()
+    .filter(line => line.contains(" arrival="))
+    .map(line => line.words().list()[..3].join(" "))
+}
+
+// Watch 1's notice of arrival 1, which is KID's with the flight.
+fn kid_notice(kind: Str, share: Str, paths: [Str]) -> Text {
+  "{kind} watch=1 arrival=1 bird=KID loft=jan race=Bourges arrived=2026-05-30T11:10:30.000Z"
+    + " metres=480250 speed=1296.221 share={share} paths={paths.size}\n"
+    + paths.map(path => "PATH {path}\n").join("")
+    + "END"
+}
+
+test "FOLLOW hears of an arrival's correction, and WATCH doesn't" {
+  with_broker(() => {
+    expect send("fan", "FOLLOW HEN 1/4") == "OK watch=1 after=0"
+    expect send("fan", "WATCH HEN 1/4") == "OK watch=2 after=0"
+    expect brings("jan", "BIRD KID - HEN") == ""
+    heard = brings("jan", "ARRIVAL KID {the_flight}0")
+    expect matched(heard, "watch") == ["1", "2"]
+    expect matched(heard, "speed") == ["12962.213", "12962.213"]
+
+    expect brings("jan", "CORRECT 1 {the_fix}") == kid_notice("UPDATE", "1/2", ["1/2 KID dam HEN"])
+    expect brings("jan", "CORRECT 1 {the_fix}") == ""
+    expect refusal("jan", "ARRIVAL KID {the_flight}0") == "conflict"
+    expect brings("jan", "ARRIVAL KID {the_flight}") == ""
+  })
+}
+
+test "any loft's pedigree can add an arrival to a list, change it or drop it" {
+  (by_sire, by_dam) = ("1/4 KID sire COCK dam HEN", "1/4 KID dam MUM dam HEN")
+  with_broker(() => {
+    publish("fan", ["follow hen 1/4"])
+    expect brings("jan", "ARRIVAL KID {the_flight}") == ""
+    expect brings("jan", "BIRD KID COCK MUM") == ""
+    expect brings("els", "BIRD MUM - HEN") == kid_notice("MATCH", "1/4", [by_dam])
+    expect brings("piet", "BIRD COCK - HEN") == kid_notice("UPDATE", "1/2", [by_sire, by_dam])
+    for pedigree in ["HEN A B", "COCK OLD HEN", "AUNT - HEN"] {
+      expect brings("piet", "BIRD {pedigree}") == ""
+    }
+
+    expect brings("els", "BIRD MUM - OTHER") == kid_notice("UPDATE", "1/4", [by_sire])
+    expect brings("piet", "BIRD COCK OLD AUNT") == "DROP watch=1 arrival=1"
+    expect brings("jan", "WITHDRAW 1") == ""
+  })
+}
+
+test "a changed path is an update, but only above the watch's start and until UNWATCH" {
+  with_broker(() => {
+    publish("fan", ["FOLLOW COCK+HEN 1/2"])
+    expect brings("jan", "BIRD KID - HEN") == ""
+    expect brings("jan", "ARRIVAL KID {the_flight}")
+      == kid_notice("MATCH", "1/2", ["1/2 KID dam HEN"])
+    expect send("second", "FOLLOW COCK+HEN 1/2") == "OK watch=1 after=1"
+    expect brings("jan", "BIRD KID COCK -") == kid_notice("UPDATE", "1/2", ["1/2 KID sire COCK"])
+
+    expect refusal("jan", "BIRD COCK KID -") == "own_ancestor"
+    expect brings("piet", "ASSIGN KID els") == ""
+    expect send("fan", "UNWATCH 1") == "OK"
+    expect brings("jan", "WITHDRAW 1") == ""
+    expect receive("second") == ""
+  })
+}
+
+test "a withdrawn arrival is dropped, and only a follower hears that it's put back" {
+  with_broker(() => {
+    publish("fan", ["FOLLOW KID 1"])
+    expect brings("jan", "ARRIVAL KID {the_flight}") == kid_notice("MATCH", "1/1", ["1/1 KID"])
+    expect brings("piet", "WITHDRAW 1") == "DROP watch=1 arrival=1"
+    expect brings("jan", "WITHDRAW 1") == ""
+    expect send("fan", "WATCH KID 1 AFTER 0") == "OK watch=2 after=0"
+    expect headings(brings("els", "ARRIVAL KID {the_flight}"))
+      == ["MATCH watch=1 arrival=2", "MATCH watch=2 arrival=2"]
+    expect brings("jan", "CORRECT 1 {the_fix}") == kid_notice("MATCH", "1/1", ["1/1 KID"])
+  })
+}
+
+test "FOLLOW and WATCH share the limit of 100" {
+  with_broker(() => {
+    expect send("fan", "WATCH HEN 0\n".repeat(99) + "FOLLOW HEN 0")
+      .ends_with("OK watch=100 after=0")
+    for command in ["WATCH", "FOLLOW"] {
+      expect refusal("fan", "{command} HEN 0") == "many_watches"
+    }
+  })
+}
+
 // ## The whole broker against plain lists
 
 type Loft = jan | els | piet

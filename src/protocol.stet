@@ -10,6 +10,8 @@ import ./studbook { Parents }
 
 pub const unknown_parent = "-"
 
+pub type WatchKind = watch | follow
+
 pub type Request =
   | login(token: Text)
   | bird(bird: Ring, parents: Parents)
@@ -18,7 +20,7 @@ pub type Request =
   | arrival(bird: Ring, race: Name, flight: Flight)
   | correct(number: Int, correction: Correction)
   | withdraw(number: Int)
-  | watch(bloodline: Bloodline, minimum: Minimum, after: Size?)
+  | watch(kind: WatchKind, bloodline: Bloodline, minimum: Minimum, after: Size?)
   | unwatch(id: Int)
 
 pub fn parse(line: Str) -> Request {
@@ -48,13 +50,8 @@ pub fn parse(line: Str) -> Request {
       :correct(parse_number(number), parse_correction(race, arrived, metres))
     }
     "WITHDRAW" => :withdraw(parse_number(only_argument(arguments)))
-    "WATCH" => match arguments {
-      [bloodline, minimum] => :watch(parse_bloodline(bloodline), parse_minimum(minimum), none)
-      [bloodline, minimum, keyword, after] if keyword.upper_ascii() == "AFTER" => {
-        :watch(parse_bloodline(bloodline), parse_minimum(minimum), parse_number(after))
-      }
-      else => fail Refusal.bad_arguments
-    }
+    "WATCH" => parse_watch(:watch, arguments)
+    "FOLLOW" => parse_watch(:follow, arguments)
     "UNWATCH" => :unwatch(parse_number(only_argument(arguments)))
     else => fail Refusal.unknown_command
   }
@@ -95,6 +92,16 @@ fn parse_correction(race: Str, arrived: Str, metres: Str) -> Correction {
     race: parse_race(race),
     arrived: parse_time(arrived),
     metres: parse_distance(metres),
+  }
+}
+
+fn parse_watch(kind: WatchKind, arguments: [Str]) -> Request {
+  match arguments {
+    [bloodline, minimum] => :watch(kind, parse_bloodline(bloodline), parse_minimum(minimum), none)
+    [bloodline, minimum, keyword, after] if keyword.upper_ascii() == "AFTER" => {
+      :watch(kind, parse_bloodline(bloodline), parse_minimum(minimum), parse_number(after))
+    }
+    else => fail Refusal.bad_arguments
   }
 }
 

@@ -18,7 +18,7 @@ expect parse(
 expect parse("WATCH {each("A+", "+A", "A+B+C", "-")} 1/2") fails :bad_ring
 expect parse("WATCH a+A 1/2") fails :same_bird
 expect parse("WATCH A 1/0") fails :bad_share
-expect parse("WATCH A 1/2 {each("AFTER", "SINCE 5")}") fails :bad_arguments
+expect parse("{each("WATCH", "FOLLOW")} A 1/2 {each("AFTER", "SINCE 5")}") fails :bad_arguments
 expect parse("UNWATCH {each("x", "-1", "99999999999999999999")}") fails :bad_number
 expect parse("WATCH A 1/2 AFTER {Int.max_value()}") fails :bad_number
 expect parse("{each("PEDIGREE", "UNWATCH")} {each("", "1 2")}") fails :bad_arguments

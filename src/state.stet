@@ -44,6 +44,12 @@ pub State is saved_state.Stored {
 // A point in the state's past, by how many of each kind of write there had been.
 pub data Version { arrivals: Size, arrival_changes: Size, pedigree_changes: Size }
 
+pub fn Version.includes(self, other: Version) -> Bool {
+  @arrivals >= other.arrivals
+    and @arrival_changes >= other.arrival_changes
+    and @pedigree_changes >= other.pedigree_changes
+}
+
 pub fn State.version(self) -> Version {
   Version {
     arrivals: @arrivals.latest,

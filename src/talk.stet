@@ -11,13 +11,15 @@ import server/slots
 import server/store
 import ./arrivals { Arrival }
 import ./descent { Bloodline }
-import ./feed { Batch, Watch }
+import ./feed { Watch }
+import ./follow { Follower }
 import ./names { Name }
-import ./protocol { unknown_parent }
+import ./protocol { WatchKind, unknown_parent }
 import ./refusal { Refusal }
 import ./share { Minimum }
 import ./state { State, database }
 import ./studbook
+import ./subscription { Subscription }
 import ./visitors { Place, Visitors }
 
 const max_line_size = 1_024
@@ -36,13 +38,13 @@ pub const options: listener.Options = listener.Options {
   memory_per_connection: 1 << 20,
 }
 
-// `keeper` is the one loft that may give a pedigree to another.
+// `keeper` is the one loft that may give a pedigree to another, or withdraw another's arrival.
 pub data Club { lofts: config.Tokens, keeper: Name? }
 
 type Session {
   loft: Name? = none,
   visitor_place: Place? = none,
-  watches: List<Watch> = [],
+  watches: List<Subscription> = [],
   last_watch_id: Int = 0,
 }
   claim @loft is none or @visitor_place is none
@@ -93,42 +95,39 @@ fn Session.idle_timeout(self) -> Duration {
   }
 }
 
-// The number of the last arrival that no watch still has to look at, or none with no watches.
-fn Session.seen_by_every_watch(self) -> Size? { @watches.map(watch => watch.after).min() }
-
-// Returns none if, before a line comes, there's an arrival that a watch hasn't looked at.
+// Returns none if, before a line comes, there's a write that a watch hasn't looked at.
 fn Session.next_line(self, edit connection: listener.Connection) -> List<u8>? {
-  seen = @seen_by_every_watch() else return connection.read_line(max_line_size)
-  news = database.watch(state => state.arrivals.latest > seen)
+  if @watches.is_empty() { return connection.read_line(max_line_size) }
+  news = database.watch(state => @watches.any(watch => watch.is_behind(state)))
   connection.read_line_or(max_line_size, news.key, () => news.is_due())
 }
 
 // Sends one batch for each watch that's behind.
 fn Session.send_notices(edit self, edit connection: listener.Connection) {
   for edit watch in @watches {
-    if watch.after == database.state().arrivals.latest { continue }
-    batch = read_batch(watch)
-    connection.send(batch.text)
+    if not watch.is_behind(database.state()) { continue }
+    (text, next) = read_batch(watch)
+    connection.send(text)
     connection.mark_idle()
-    watch.after = batch.through
+    watch = next
   }
 }
 
 // A client that has closed its sending side, as at the end of a pipe, may still be reading. It gets
-// the arrivals that there are by now.
+// the arrivals that there are by now, and a follower gets the changes too.
 fn Session.catch_up(edit self, edit connection: listener.Connection) {
   claim if succeeds {
     any saved_state.Database<State>.state(_) returned saved {
-      every watch in @watches { watch.after >= saved.arrivals.latest }
+      every watch in @watches { watch.has_reached(saved.version()) }
     }
   }
 
-  latest = database.state().arrivals.latest
-  while @seen_by_every_watch() is some(seen) and seen < latest { @send_notices(edit connection) }
+  now = database.state().version()
+  while not @watches.all(watch => watch.has_reached(now)) { @send_notices(edit connection) }
 }
 
 // No batch is begun in a shutdown, so the goodbye follows the one that's being sent.
-fn read_batch(watch: Watch) -> Batch {
+fn read_batch(watch: Subscription) -> (Text, Subscription) {
   batch = slots.run_when_free(
     "batches",
     () => if listener.is_draining() { none } else { max_batches_at_once },
@@ -208,12 +207,12 @@ fn Session.respond(edit self, socket: net.Conn, club: Club, line: Str) -> Text {
       database.change(rules.no_caller(), (state, _) => state.withdraw(loft, number, club.keeper))
       "OK\n"
     }
-    :watch(bloodline, minimum, after) => {
-      watch = @add_watch(bloodline, minimum, after)
+    :watch(kind, bloodline, minimum, after) => {
+      watch = @add_watch(kind, bloodline, minimum, after)
       "OK watch={watch.id} after={watch.after}\n"
     }
     :unwatch(id) => {
-      index = @watches.find_where(watch => watch.id == id) else fail Refusal.no_watch
+      index = @watches.find_where(watch => watch.id() == id) else fail Refusal.no_watch
       _ = @watches.remove(index)
       "OK\n"
     }
@@ -221,14 +220,24 @@ fn Session.respond(edit self, socket: net.Conn, club: Club, line: Str) -> Text {
 }
 
 // With no `after`, the watch starts with the next arrival.
-fn Session.add_watch(edit self, bloodline: Bloodline, minimum: Minimum, after: Size?) -> Watch {
-  latest = database.state().arrivals.latest
-  if after is some(number) and number > latest { fail Refusal.no_arrival }
+fn Session.add_watch(
+  edit self,
+  kind: WatchKind,
+  bloodline: Bloodline,
+  minimum: Minimum,
+  after: Size?,
+) -> Watch {
+  now = database.state().version()
+  if after is some(number) and number > now.arrivals { fail Refusal.no_arrival }
   if @watches.size >= max_watches { fail Refusal.many_watches }
 
   @last_watch_id += 1
-  watch = Watch { id: @last_watch_id, bloodline, minimum, after: after else latest }
-  @watches.push(watch)
+  watch = Watch { id: @last_watch_id, bloodline, minimum, after: after else now.arrivals }
+  @watches.push(match kind {
+    :watch => :watching(watch)
+    :follow => :following(Follower(watch, now))
+  })
+
   watch
 }
 
