@@ -5,7 +5,8 @@ import server/scenarios {
   checkpoint, close, count_writes_containing, kill, main_host, power_loss, send_sigterm,
   set_disk_fault, start, wait, write_bytes, write_bytes_until,
 }
-import ./families { Bird, Mating, Model }
+import ./families { Bird, FancierList, Few, Mating, Model }
+import ./protocol { WatchKind }
 
 with scenarios
 
@@ -1010,6 +1011,63 @@ test "FOLLOW and WATCH share the limit of 100" {
   })
 }
 
+// Reads until nothing more comes, and expects the list that a new watch gets. Both are watch 1.
+fn expect_true_list(fan: Str, heard_so_far: Str, watch: Str) {
+  var followed = FancierList {}, watched = FancierList {}
+  followed.read(heard_so_far + receive(fan))
+  watched.read(send("checker", watch).cut('\n').1 else "")
+  expect followed == watched
+}
+
+test "when lofts mend at once as a follower starts, his list ends up true" {
+  with_broker(() => {
+    publish("jan", ["BIRD KID COCK MUM", "BIRD SIB - HEN", arrival_of("KID"), arrival_of("SIB")])
+    requests = [
+      "CORRECT 1 {the_fix}\nCORRECT 2 {the_fix}",
+      "BIRD MUM - HEN\n{arrival_of("MUM")}",
+      "WITHDRAW 2\nBIRD COCK - HEN",
+    ]
+    (_, first_reply) = simulate(
+      only: [],
+      () => tasks.all(
+        () => tasks.map_index(3, i => send(loft_names[i], requests[i])),
+        () => send("fan", "FOLLOW HEN 0 AFTER 0"),
+      ),
+    )
+
+    heard = "{first_reply}\n".trim_prefix("OK watch=1 after=0\n")
+    expect_true_list("fan", heard, "WATCH HEN 0 AFTER 0")
+  })
+}
+
+test "a follower who stops reading partway through a change holds up nobody, and ends up true" {
+  with_broker(() => {
+    publish_inbred_family()
+    publish("fan", ["FOLLOW HEN-0 0"])
+    fly("jan", "KID", 60)
+
+    // The first of these brings several batches, which is more than the simulated network holds.
+    publish("jan", ["BIRD KID COCK-7 HEN-7", "WITHDRAW 1", "WITHDRAW 60", "BIRD KID - HEN-7"])
+    publish("jan", ["CORRECT 59 {the_fix}", arrival_of("HEN-3"), "BIRD HEN-7 - HEN-0"])
+    expect_true_list("fan", "", "WATCH HEN-0 0 AFTER 0")
+  })
+}
+
+test "whatever fails, a follower never hears of a withdrawal that's then lost" {
+  with_broker(() => {
+    publish("jan", [arrival_of("HEN")])
+    publish("fan", ["FOLLOW HEN 1 AFTER 0"])
+    heard = simulate(() => {
+      _ = send("jan", "WITHDRAW 1")
+      receive("fan")
+    })
+
+    if heard.contains("DROP") {
+      expect send("other", "WATCH HEN 1 AFTER 0") == "OK watch=1 after=0"
+    }
+  })
+}
+
 // ## The whole broker against plain lists
 
 type Loft = jan | els | piet
@@ -1024,18 +1082,29 @@ type Action =
   | breed(Loft, Mating)
   | assign(sender: Loft, Bird, recipient: Loft?)
   | arrive(Loft, Bird)
-  | watch(Bird, Bird, Least, from_start: Bool)
+  | correct(Loft, number: Few, is_further: Bool)
+  | withdraw(Loft, number: Few)
+  | watch(WatchKind, Bird, Bird, Least, from_start: Bool)
   | unwatch_oldest
   | lose_power
 
 type Actions = List<Action> where it.size <= 24
 
-data PlainWatch { id: Int, founders: List<Bird>, least: Least, after: Int }
+data PlainWatch {
+  id: Int,
+  kind: WatchKind,
+  founders: List<Bird>,
+  least: Least,
+  after: Int,
+  list: Map<Int, Text> = Map(),
+}
 
 data PlainBroker {
   model: Model = Model {},
   owners: Map<Bird, Loft> = Map(),
   arrivals: List<(Loft, Bird)> = [],
+  corrected_metres: Map<Int, Int> = Map(),
+  withdrawn: Set<Int> = Set(),
   watches: List<PlainWatch> = [],
   last_watch_id: Int = 0,
 }
@@ -1076,13 +1145,57 @@ fn PlainBroker.assign(edit self, sender: Loft, bird: Bird, recipient: Loft?) {
   }
 }
 
+fn PlainBroker.correct(edit self, loft: Loft, number: Int, metres: Int) {
+  reply = refusal(loft.name, "CORRECT {number} Quievrain 2026-05-03T07:40:00Z {metres}")
+  if number > @arrivals.size {
+    expect reply == "no_arrival"
+  } else if @arrivals[number - 1].0 != loft {
+    expect reply == "not_yours"
+  } else {
+    expect reply == "OK arrival={number} speed={metres / 100}.000"
+    @corrected_metres[number] = metres
+    _ = @withdrawn.swap_remove(number)
+  }
+}
+
+fn PlainBroker.withdraw(edit self, loft: Loft, number: Int) {
+  reply = refusal(loft.name, "WITHDRAW {number}")
+  if number > @arrivals.size {
+    expect reply == "no_arrival"
+  } else if @arrivals[number - 1].0 != loft and loft is not :piet {
+    expect reply == "not_yours"
+  } else {
+    expect reply == "OK"
+    @withdrawn.add(number)
+  }
+}
+
+fn PlainBroker.arrive(edit self, loft: Loft, bird: Bird) {
+  _ = @arrivals.push_unique((loft, bird))
+  number = (@arrivals.find((loft, bird)) else panic("it was just added")) + 1
+  reply = refusal(loft.name, arrival_of(bird.ring()))
+  if @withdrawn.has(number) {
+    expect reply == "withdrawn"
+  } else if (@corrected_metres.get(number) else 120_000) != 120_000 {
+    expect reply == "conflict"
+  } else {
+    expect reply == "OK arrival={number} speed=1200.000"
+  }
+}
+
 // Returns the notices that follow the reply.
-fn PlainBroker.watch(edit self, founders: [Bird], least: Least, after: Int?) -> Text {
+fn PlainBroker.watch(
+  edit self,
+  kind: WatchKind,
+  founders: [Bird],
+  least: Least,
+  after: Int?,
+) -> Text {
   @last_watch_id += 1
-  watch = PlainWatch { id: @last_watch_id, founders, least, after: after else @arrivals.size }
+  watch = PlainWatch { id: @last_watch_id, kind, founders, least, after: after else @arrivals.size }
   @watches.push(watch)
 
-  var request = "WATCH {founders.map(bird => bird.name).join("+")} {least.sixty_fourths}/64"
+  var request = "{kind.name} {founders.map(bird => bird.name).join("+")} {least.sixty_fourths}/64"
   if after is some(number) { request.add(" AFTER {number}") }
   heard = send("fan", request)
   (reply, notices) = heard.cut('\n')
@@ -1095,13 +1208,12 @@ fn PlainBroker.act(edit self, action: Action) -> Text {
   match action {
     :breed(loft, mating) => @breed(loft, mating)
     :assign(sender, bird, recipient) => @assign(sender, bird, recipient)
-    :arrive(loft, bird) => {
-      _ = @arrivals.push_unique((loft, bird))
-      index = @arrivals.find((loft, bird)) else panic("it was just added")
-      expect send(loft.name, arrival_of(bird.ring())) == "OK arrival={index + 1} speed=1200.000"
-    }
-    :watch(first, second, least, from_start) => {
-      return @watch(Set.of([first, second]).keys(), least, if from_start { 0 } else { none })
+    :arrive(loft, bird) => @arrive(loft, bird)
+    :correct(loft, number, is_further) =>
+      @correct(loft, number, if is_further { 130_000 } else { 120_000 })
+    :withdraw(loft, number) => @withdraw(loft, number)
+    :watch(kind, first, second, least, from_start) => {
+      return @watch(kind, Set.of([first, second]).keys(), least, if from_start { 0 } else { none })
     }
     :unwatch_oldest => if not @watches.is_empty() {
       oldest = @watches.remove(0)
@@ -1113,38 +1225,52 @@ fn PlainBroker.act(edit self, action: Action) -> Text {
       for connection in ["fan", "jan", "els", "piet"] { close(connection) }
       for loft in Loft.all { log_in(loft.name, loft.name) }
       @last_watch_id = 0
-      for watch in replace(edit @watches, []) {
-        expect @watch(watch.founders, watch.least, watch.after) == ""
-      }
+
+      // A follower starts his list afresh.
+      heard = replace(edit @watches, [])
+        .map(watch => @watch(watch.kind, watch.founders, watch.least, watch.after))
+      return heard.filter(notices => not notices.is_empty()).join("\n")
     }
   }
 
   receive("fan")
 }
 
-// The lines that the watches are owed since the last call.
-fn PlainBroker.take_notices(edit self) -> List<Text> {
-  var owed = List<Text>()
-  for edit watch in @watches {
-    for index in watch.after..@arrivals.size {
-      (loft, bird) = @arrivals[index]
-      lines = @model.lines(bird, watch.founders)
-      total = lines.sum(line => line.sixty_fourths)
-      if total == 0 or total < watch.least.sixty_fourths { continue }
+// All of an arrival's notice but its first word, or none if it doesn't match.
+fn PlainBroker.notice(self, watch: PlainWatch, number: Int) -> Text? {
+  (loft, bird) = @arrivals[number - 1]
+  lines = @model.lines(bird, watch.founders)
+  total = lines.sum(line => line.sixty_fourths)
+  if @withdrawn.has(number) or total == 0 or total < watch.least.sixty_fourths { return none }
 
-      owed.push(
-        "MATCH watch={watch.id} arrival={index + 1} bird={bird.ring()} loft={loft.name}"
-          + " race=Quievrain arrived=2026-05-03T07:40:00.000Z metres=120000 speed=1200.000"
-          + " share={families.share_text(total)} paths={lines.size}"
-      )
-      for line in lines {
-        owed.push("PATH {families.share_text(line.sixty_fourths)} {line.text}")
+  metres = @corrected_metres.get(number) else 120_000
+  "watch={watch.id} arrival={number} bird={bird.ring()} loft={loft.name} race=Quievrain"
+    + " arrived=2026-05-03T07:40:00.000Z metres={metres} speed={metres / 100}.000"
+    + " share={families.share_text(total)} paths={lines.size}\n"
+    + lines.map(line => "PATH {families.share_text(line.sixty_fourths)} {line.text}\n").join("")
+    + "END\n"
+}
+
+// The notices that the watches are owed since the last call.
+fn PlainBroker.take_notices(edit self) -> Text {
+  var owed = ""
+  for index in 0..@watches.size {
+    var watch = @watches[index]
+    for number in watch.after + 1..=@arrivals.size {
+      listed = watch.list.swap_remove(number)
+      if @notice(watch, number) is some(notice) {
+        if listed != notice {
+          owed.add("{if listed is none { "MATCH" } else { "UPDATE" }} {notice}")
+        }
+
+        watch.list[number] = notice
+      } else if listed is not none {
+        owed.add("DROP watch={watch.id} arrival={number}\n")
       }
-
-      owed.push("END")
     }
 
-    watch.after = @arrivals.size
+    if watch.kind is :watch { watch.after = @arrivals.size }
+    @watches[index] = watch
   }
 
   owed
@@ -1152,7 +1278,8 @@ fn PlainBroker.take_notices(edit self) -> List<Text> {
 
 // With an inbred family and a watch from the start, most arrivals lead to a notice.
 const opening: List<Action> = [
-  :watch(:a, :a, :quarter, false),
+  :watch(:watch, :a, :a, :quarter, false),
+  :watch(:follow, :a, :a, :quarter, false),
   :breed(:jan, Mating { chick: :c, sire: :b, dam: :a }),
   :breed(:els, Mating { chick: :d, sire: :c, dam: :a }),
   :breed(:jan, Mating { chick: :e, sire: :c, dam: :d }),
@@ -1166,7 +1293,7 @@ test "the broker agrees with plain lists of pedigrees, arrivals and watches" (ac
       heard = plain.act(action)
 
       // Nothing says which of two watches, or of two equal paths, comes first.
-      expect heard.lines().sorted().join("\n") == plain.take_notices().sorted().join("\n")
+      expect heard.lines().sorted().join("\n") == plain.take_notices().lines().sorted().join("\n")
     }
   })
 }
