@@ -35,7 +35,7 @@ fn flown_family() -> State {
   state
 }
 
-type Step = write(Write) | breed(Mating) | read_batch | catch_up
+type Step = write(Write) | breed(Mating) | read_batch | give_up_search | catch_up
 type Eighths = Int where 0 <= it <= 4
 type After = Int where 0 <= it <= 7
 
@@ -55,6 +55,7 @@ test "wherever writes fall among his batches, a follower's list ends up as a new
       :write(write) => write.apply(edit state)
       :breed(mating) => Write.breed(mating).apply(edit state)
       :read_batch => fancier.read_batch(state)
+      :give_up_search => fancier.follower.search_budget = 0
       :catch_up => fancier.expect_true_list(state)
     }
   }

@@ -10,7 +10,7 @@ import server/store
 data Change<K, V> { key: K, former: V, previous: Size, shortcut: Size, stride: Int }
   where shortcut <= previous
 
-pub type History<K: store.SavedKey + store.Row, V: Copy + Owned + store.Row> {
+pub type History<K: Key + store.SavedKey + store.Row, V: Copy + Owned + store.Row> {
   changes: store.Table<Int, Change<K, V>, store.OnDisk> = store.Table(),
   last_changes: store.Table<K, Size, store.OnDisk> = store.Table(),
 
@@ -58,6 +58,13 @@ pub fn History.row_at(self, key: K, revision: Size) -> V? {
   }
 
   row
+}
+
+// The keys whose rows were changed between the two revisions, once each.
+pub fn History.changed_keys(self, earlier: Size, later: Size) -> List<K> {
+  var keys = Set<K>()
+  for number in earlier + 1..=later { keys.add(@change(number).key) }
+  keys.keys()
 }
 
 fn History.change(self, number: Int) -> Change<K, V> {

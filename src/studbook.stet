@@ -59,6 +59,12 @@ pub fn Studbook.parents(self, bird: Ring) -> Parents {
   @pedigrees.get(bird)?.parents else Parents {}
 }
 
+pub fn Studbook.children(self, bird: Ring) -> List<Ring> { @relatives(bird, :to_children) }
+
+pub fn Studbook.has_children(self, bird: Ring) -> Bool {
+  @pedigrees.count_by(it => it.parent, bird) > 0
+}
+
 // Publishes a bird's pedigree, or corrects it. Any loft may repeat one as it stands, since a
 // bought bird's card shows pedigrees that its breeder may have published already.
 pub fn Studbook.publish(
