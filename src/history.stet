@@ -46,6 +46,8 @@ pub fn History.record(edit self, key: K, take former: V) {
 pub fn History.row_at(self, key: K, revision: Size) -> V? {
   claim result == @former(key, revision)
 
+  if revision >= @revision() { return none }  // This is usual, and saves reading the disk.
+
   var number = @last_changes.get(key) else 0
   var row: V? = none
   while number > revision {
@@ -74,6 +76,7 @@ fn History.change(self, number: Int) -> Change<K, V> {
 // ## The terms of the claims
 
 pub spec fn History.former(self, key: K, revision: Int) -> V? {
+  if revision >= @revision() { return none }
   @former_from(@last_changes.row(key) else 0, revision)
 }
 
