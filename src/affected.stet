@@ -20,18 +20,14 @@ pub data Search {
 // that came after the earlier version.
 pub fn Search.arrivals(edit self, after: Int, limit: Size) -> List<Int> {
   @spend(@later.arrival_changes - @earlier.arrival_changes)
-  mended = @state.former_arrivals.changed_keys(@earlier.arrival_changes, @later.arrival_changes)
-  var last = Int(@earlier.arrivals)
-  var numbers = lowest(mended.filter(number => after < number <= last), limit)
+  var numbers =
+    @state.former_arrivals.changed_keys(@earlier.arrival_changes, @later.arrival_changes)
+  for bird in @birds() { numbers.append(@arrivals_of(bird)) }
 
-  for bird in @birds() {
-    if numbers.get(limit - 1) is some(highest) { last = highest }
-    flown = @state.arrivals.numbers_of(bird, after, last, limit)
-    @spend(1 + flown.size)
-    if not flown.is_empty() { numbers = lowest(numbers + flown, limit) }
-  }
-
-  numbers
+  numbers.retain(number => after < number <= @earlier.arrivals)
+  numbers.sort()
+  numbers.dedup()
+  numbers.first_items(limit)
 }
 
 // The birds whose paths to the bloodline may differ.
@@ -61,9 +57,20 @@ fn Search.birds(edit self) -> Set<Ring> {
 }
 
 // Most new pedigrees are of birds that have done neither, and so needn't be traced.
-fn Search.has_flown_or_bred(self, bird: Ring) -> Bool {
-  @state.studbook.has_children(bird)
-    or not @state.arrivals.numbers_of(bird, 0, @earlier.arrivals, 1).is_empty()
+fn Search.has_flown_or_bred(edit self, bird: Ring) -> Bool {
+  @state.studbook.has_children(bird) or not @arrivals_of(bird).is_empty()
+}
+
+// An index by bird would save asking each loft, but it makes a WATCH's catch-up about 15% slower.
+fn Search.arrivals_of(edit self, bird: Ring) -> List<Int> {
+  var numbers = List<Int>()
+  for loft in @state.arrivals.lofts() {
+    flown = @state.arrivals.numbers_of(loft, bird, limit: @steps_left)
+    @spend(1 + flown.size)  // This fails if the limit may have left any out.
+    numbers.append(flown)
+  }
+
+  numbers
 }
 
 fn Search.of_bloodline(edit self, birds: [Ring], version: Version) -> List<Ring> {
@@ -84,11 +91,4 @@ fn Search.of_bloodline(edit self, birds: [Ring], version: Version) -> List<Ring>
 fn Search.spend(edit self, steps: Int) {
   if steps > @steps_left { fail OutOfSteps {} }
   @steps_left -= steps
-}
-
-fn lowest(take numbers: List<Int>, limit: Size) -> List<Int> {
-  numbers.sort()
-  numbers.dedup()
-  numbers.truncate(limit)
-  numbers
 }

@@ -16,15 +16,9 @@ type Clocking = (Name, Ring, Moment)
 
 fn Arrival.clocking(self) -> Clocking { (@loft, @bird, @flight.released) }
 
-data ArrivalIndexes { bird: store.Index<Ring> }
-
-ArrivalIndexes is store.Indexes<Int, Arrival> {
-  fn add_keys(edit self, _number: Int, arrival: Arrival) { @bird.add(arrival.bird) }
-}
-
 pub type Arrivals {
   pub readonly latest: Size = 0,
-  by_number: store.Table<Int, Arrival, store.OnDisk, ArrivalIndexes> = store.Table(),
+  by_number: store.Table<Int, Arrival, store.OnDisk> = store.Table(),
   numbers: store.Table<Clocking, Int, store.OnDisk> = store.Table(),
   counts_by_loft: store.Table<Name, Int> = store.Table(),
 }
@@ -44,9 +38,12 @@ pub fn Arrivals.find(self, number: Int) -> Arrival {
   @by_number.get(number) else fail Refusal.no_arrival
 }
 
-// The first `limit` numbers of the bird's arrivals that are above `after`, up to `last`.
-pub fn Arrivals.numbers_of(self, bird: Ring, after: Int, last: Int, limit: Size) -> List<Int> {
-  @by_number.all_with_key(it => it.bird, bird).after(after).through(last).limit(limit).keys()
+// The lofts that have published an arrival.
+pub fn Arrivals.lofts(self) -> List<Name> { @counts_by_loft.all().keys() }
+
+// The numbers of up to `limit` of the arrivals that the loft has published for the bird.
+pub fn Arrivals.numbers_of(self, loft: Name, bird: Ring, limit: Int) -> List<Int> {
+  @numbers.all().under((loft, bird)).limit(limit).values()
 }
 
 // Returns the arrival's number. One that was recorded before keeps the number that it got then.
