@@ -2,6 +2,9 @@
 // however far back it goes.
 import server/store
 
+// Other writers wait while changes are forgotten.
+const max_forgotten_at_once = 1_000
+
 // Changes are numbered from 1, and revision n is the table as it stood after change n.
 //
 // `previous` is the number of the same key's change before this one, or 0. `shortcut` is that of
@@ -10,12 +13,15 @@ import server/store
 data Change<K, V> { key: K, former: V, previous: Size, shortcut: Size, stride: Int }
   where shortcut <= previous
 
+// The changes after number `forgotten` are kept, up to number `latest`.
+data Span { forgotten: Size = 0, latest: Size = 0 }
+
 pub type History<K: Key + store.SavedKey + store.Row, V: Copy + Owned + store.Row> {
   changes: store.Table<Int, Change<K, V>, store.OnDisk> = store.Table(),
   last_changes: store.Table<K, Size, store.OnDisk> = store.Table(),
 
   // This is a table of one row, since writing a plain field would wake every subscriber.
-  counter: store.Table<Int, Size> = store.Table(),
+  spans: store.Table<Int, Span> = store.Table(),
 }
 
 const only_row = 0
@@ -24,7 +30,11 @@ pub History<K, V> is store.Tables
 
 pub fn History.new() -> History<K, V> { History {} }
 
-pub fn History.revision(self) -> Size { @counter.get(only_row) else 0 }
+fn History.span(self) -> Span { @spans.get(only_row) else Span {} }
+
+pub fn History.revision(self) -> Size { @span().latest }
+
+pub fn History.oldest_revision(self) -> Size { @span().forgotten }
 
 // Adds a change to the row with this key, which was `former` until now.
 pub fn History.record(edit self, key: K, take former: V) {
@@ -39,7 +49,22 @@ pub fn History.record(edit self, key: K, take former: V) {
 
   @changes.insert(number, change)
   @last_changes.put(key, number)
-  @counter.put(only_row, number)
+  @spans.put(only_row, Span { ..@span(), latest: number })
+}
+
+// Forgets the oldest of the changes that only the revisions before this one need.
+pub fn History.forget_some_before(edit self, revision: Size) {
+  span = @span()
+  last = min(revision, span.forgotten + max_forgotten_at_once)
+  if last <= span.forgotten { return }
+
+  for number in span.forgotten + 1..last + 1 {
+    key = @change(number).key
+    if @last_changes.get(key) == number { @last_changes.remove(key) }
+    @changes.remove(number)
+  }
+
+  @spans.put(only_row, Span { ..span, forgotten: last })
 }
 
 // Returns what the row was at that revision, or none if it hasn't changed since.

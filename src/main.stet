@@ -11,6 +11,7 @@ import server/listener
 import server/saved_state
 import server/saved_state_disk
 import ./arrivals
+import ./bookmarks { Bookmarks, Marks }
 import ./names { Name }
 import ./state { database }
 import ./studbook
@@ -71,6 +72,7 @@ fn serve(address: net.Address, connections: Size, club: Club) {
     port => Console.line("listening on {address.line_with_port(port)}"),
     connection => talk.handle_connection(edit connection, club),
     talk.send_goodbye,
+    background: bookmarks.keep_history_tidy,
   )
   if not has_listened { tasks.quit(1) }
 }
@@ -81,6 +83,7 @@ fn run_broker(connections: Size) {
   club = read_club()
   folder: Path = options.data?.path() else "data"
   with Visitors = Places(connections),
+      Bookmarks = Marks(),
       saved_state.Store = saved_state_disk.open_in(database, folder) {
     database.upkeep().run(() => serve(options.listen, connections, club))
   }

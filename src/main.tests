@@ -5,6 +5,7 @@ import server/scenarios {
   checkpoint, close, count_writes_containing, kill, main_host, power_loss, send_sigterm,
   set_disk_fault, start, wait, write_bytes, write_bytes_until,
 }
+import server/scenarios_disk
 import ./families { Bird, FancierList, Few, Mating, Model }
 import ./protocol { WatchKind }
 
@@ -1050,6 +1051,29 @@ test "a follower who stops reading partway through a change holds up nobody, and
     publish("jan", ["BIRD KID COCK-7 HEN-7", "WITHDRAW 1", "WITHDRAW 60", "BIRD KID - HEN-7"])
     publish("jan", ["CORRECT 59 {the_fix}", arrival_of("HEN-3"), "BIRD HEN-7 - HEN-0"])
     expect_true_list("fan", "", "WATCH HEN-0 0 AFTER 0")
+  })
+}
+
+fn changes_kept() -> Int {
+  scenarios_disk.disk_store_rows().count(row => row.table.ends_with(".changes"))
+}
+
+// The broker tidies up every minute, so it does so while the fan isn't reading.
+test "history is kept while a follower is behind, and cleared once he catches up or leaves" {
+  stays = each(true, false)
+  with_broker(() => {
+    publish_inbred_family()
+    fly("jan", "KID", 60)
+    publish("fan", ["FOLLOW HEN-0 0 AFTER 0", "FOLLOW STRAY 0"])
+    publish("other", ["FOLLOW STRAY 0"])
+    wait(30s)
+    publish("jan", ["BIRD KID COCK-7 HEN-7", "WITHDRAW 60", "BIRD KID - HEN-0"])
+    wait(40s)
+    expect changes_kept() == 3
+
+    if stays { expect_true_list("fan", "", "WATCH HEN-0 0 AFTER 0") } else { close("fan") }
+    wait(70s)
+    expect changes_kept() == 0
   })
 }
 

@@ -50,12 +50,31 @@ pub fn Version.includes(self, other: Version) -> Bool {
     and @pedigree_changes >= other.pedigree_changes
 }
 
+// The latest version that both include.
+pub fn Version.common_with(self, other: Version) -> Version {
+  Version {
+    arrivals: min(@arrivals, other.arrivals),
+    arrival_changes: min(@arrival_changes, other.arrival_changes),
+    pedigree_changes: min(@pedigree_changes, other.pedigree_changes),
+  }
+}
+
 pub fn State.version(self) -> Version {
   Version {
     arrivals: @arrivals.latest,
     arrival_changes: @former_arrivals.revision(),
     pedigree_changes: @former_parents.revision(),
   }
+}
+
+pub fn State.remembers_before(self, version: Version) -> Bool {
+  @former_arrivals.oldest_revision() < version.arrival_changes
+    or @former_parents.oldest_revision() < version.pedigree_changes
+}
+
+pub fn State.forget_some_before(edit self, version: Version) {
+  @former_arrivals.forget_some_before(version.arrival_changes)
+  @former_parents.forget_some_before(version.pedigree_changes)
 }
 
 // ## Changes that keep what they replace

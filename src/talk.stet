@@ -10,6 +10,7 @@ import server/saved_state
 import server/slots
 import server/store
 import ./arrivals { Arrival }
+import ./bookmarks { Bookmark, Bookmarks }
 import ./descent { Bloodline }
 import ./feed { Watch }
 import ./follow { Follower }
@@ -17,7 +18,7 @@ import ./names { Name }
 import ./protocol { WatchKind, unknown_parent }
 import ./refusal { Refusal }
 import ./share { Minimum }
-import ./state { State, database }
+import ./state { State, Version, database }
 import ./studbook
 import ./subscription { Subscription }
 import ./visitors { Place, Visitors }
@@ -46,6 +47,7 @@ type Session {
   visitor_place: Place? = none,
   watches: List<Subscription> = [],
   last_watch_id: Int = 0,
+  bookmark: Bookmark? = none,
 }
   claim @loft is none or @visitor_place is none
 
@@ -111,6 +113,20 @@ fn Session.send_notices(edit self, edit connection: listener.Connection) {
     connection.mark_idle()
     watch = next
   }
+
+  @move_bookmark()
+}
+
+// Keeps just the history that this connection's followers need.
+fn Session.move_bookmark(edit self) {
+  var oldest: Version? = none
+  for watch in @watches {
+    if watch is :following(follower) {
+      oldest = oldest?.common_with(follower.told) else follower.told
+    }
+  }
+
+  @bookmark = oldest.map(version => Bookmarks.place(version))
 }
 
 // A client that has closed its sending side, as at the end of a pipe, may still be reading. It gets
@@ -238,6 +254,7 @@ fn Session.add_watch(
     :follow => :following(Follower(watch, now))
   })
 
+  @move_bookmark()  // This has to come before any wait, or `now` could be forgotten.
   watch
 }
 
