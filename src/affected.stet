@@ -21,7 +21,7 @@ pub data Search {
 pub fn Search.arrivals(edit self, after: Int, limit: Size) -> List<Int> {
   @spend(@later.arrival_changes - @earlier.arrival_changes)
   var numbers =
-    @state.former_arrivals.changed_keys(@earlier.arrival_changes, @later.arrival_changes)
+    @state.arrivals.history.changed_keys(@earlier.arrival_changes, @later.arrival_changes)
   for bird in @birds() { numbers.append(@arrivals_of(bird)) }
 
   numbers.retain(number => after < number <= @earlier.arrivals)
@@ -37,9 +37,9 @@ pub fn Search.arrivals(edit self, after: Int, limit: Size) -> List<Int> {
 fn Search.birds(edit self) -> Set<Ring> {
   if @earlier.pedigree_changes == @later.pedigree_changes { return Set() }
 
-  today = @state.former_parents.revision()
+  today = @state.studbook.history.revision()
   @spend(today - @earlier.pedigree_changes)
-  changed = @state.former_parents.changed_keys(@earlier.pedigree_changes, today)
+  changed = @state.studbook.history.changed_keys(@earlier.pedigree_changes, today)
     .filter(bird => @has_flown_or_bred(bird))
 
   var found = Set<Ring>()

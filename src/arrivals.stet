@@ -1,6 +1,7 @@
 // Every arrival that was published, numbered from 1 in the order that the broker took them.
 import server/store
 import ./flight { Flight, Metres }
+import ./history { History }
 import ./names { Name, Ring }
 import ./refusal { Refusal }
 
@@ -21,6 +22,8 @@ pub type Arrivals {
   by_number: store.Table<Int, Arrival, store.OnDisk> = store.Table(),
   numbers: store.Table<Clocking, Int, store.OnDisk> = store.Table(),
   counts_by_loft: store.Table<Name, Int> = store.Table(),
+  pub readonly history: History<Int, Arrival> = History(),
+  last_changes: store.Table<Int, Size, store.OnDisk> = store.Table(),
 }
 
 pub Arrivals is store.Tables
@@ -33,9 +36,16 @@ pub fn Arrivals.at(self, number: Int) -> Arrival {
   @by_number.get(number) else panic("every number up to the latest has an arrival")
 }
 
-// Like `at`, for a number that a client gave.
-pub fn Arrivals.find(self, number: Int) -> Arrival {
-  @by_number.get(number) else fail Refusal.no_arrival
+pub fn Arrivals.as_of(self, number: Int, revision: Size) -> Arrival {
+  claim result == @numbered_at(number, revision)
+
+  // This is usual, and saves a disk read.
+  if revision >= @history.revision() { return @at(number) }
+  @history.row_at(@last_changes.get(number) else 0, revision) else @at(number)
+}
+
+pub fn Arrivals.forget_some_before(edit self, revision: Size) {
+  @history.forget_some_before(revision)
 }
 
 // The lofts that have published an arrival.
@@ -124,14 +134,14 @@ pub fn Arrivals.correct(edit self, loft: Name, number: Int, correction: Correcti
     if (old self).is_within(quota) { @is_within(quota) }
   }
 
-  arrival = @find(number)
+  arrival = @by_number.get(number) else fail Refusal.no_arrival
   if arrival.loft != loft { fail Refusal.not_yours }
 
   Correction { race, arrived, metres } = correction
   if arrived <= arrival.flight.released { fail Refusal.too_early }
   flight = Flight { ..arrival.flight, arrived, metres }
   corrected = Arrival { ..arrival, race, flight, is_withdrawn: false }
-  if corrected != arrival { @by_number.put(number, corrected) }
+  @replace(number, arrival, corrected)
   corrected
 }
 
@@ -152,16 +162,26 @@ pub fn Arrivals.withdraw(edit self, loft: Name, number: Int, keeper: Name?) {
     if (old self).is_within(quota) { @is_within(quota) }
   }
 
-  arrival = @find(number)
+  arrival = @by_number.get(number) else fail Refusal.no_arrival
   if arrival.loft != loft and keeper != loft { fail Refusal.not_yours }
-  if not arrival.is_withdrawn {
-    @by_number.put(number, Arrival { ..arrival, is_withdrawn: true })
-  }
+  @replace(number, arrival, Arrival { ..arrival, is_withdrawn: true })
+}
+
+fn Arrivals.replace(edit self, number: Int, former: Arrival, mended: Arrival) {
+  if mended == former { return }
+  last_change = @history.record(number, former, @last_changes.get(number) else 0)
+  @last_changes.put(number, last_change)
+  @by_number.put(number, mended)
 }
 
 // ## The terms of the claims
 
 pub spec fn Arrivals.numbered(self, number: Int) -> Arrival? { @by_number.row(number) }
+
+pub spec fn Arrivals.numbered_at(self, number: Int, revision: Int) -> Arrival? {
+  if revision >= @history.revision() { return @numbered(number) }
+  @history.former(@last_changes.row(number) else 0, revision) else @numbered(number)
+}
 
 // One loft clocked one bird in both, after the same release.
 spec fn is_same_clocking(first: Arrival, second: Arrival) -> Bool {

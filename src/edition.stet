@@ -12,7 +12,7 @@ pub fn Edition.parents(self, bird: Ring) -> Parents {
   claim result == @recorded_parents(bird)
 
   version = @version else return @state.studbook.parents(bird)
-  @state.former_parents.row_at(bird, version.pedigree_changes) else @state.studbook.parents(bird)
+  @state.studbook.parents_at(bird, version.pedigree_changes)
 }
 
 pub fn Edition.has_arrival(self, number: Int) -> Bool {
@@ -23,19 +23,17 @@ pub fn Edition.arrival(self, number: Int) -> Arrival {
   claim result == @numbered(number)
 
   version = @version else return @state.arrivals.at(number)
-  @state.former_arrivals.row_at(number, version.arrival_changes) else @state.arrivals.at(number)
+  @state.arrivals.as_of(number, version.arrival_changes)
 }
 
 // ## The terms of the claims
 
 pub spec fn Edition.recorded_parents(self, bird: Ring) -> Parents {
-  current = @state.studbook.recorded_parents(bird)
-  version = @version else return current
-  @state.former_parents.former(bird, version.pedigree_changes) else current
+  version = @version else return @state.studbook.recorded_parents(bird)
+  @state.studbook.recorded_parents_at(bird, version.pedigree_changes)
 }
 
 pub spec fn Edition.numbered(self, number: Int) -> Arrival? {
-  current = @state.arrivals.numbered(number)
-  version = @version else return current
-  @state.former_arrivals.former(number, version.arrival_changes) else current
+  version = @version else return @state.arrivals.numbered(number)
+  @state.arrivals.numbered_at(number, version.arrival_changes)
 }

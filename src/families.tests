@@ -101,15 +101,15 @@ pub fn Write.apply(self, edit state: State) {
   arrived = Moment.epoch() + 24h * 5
   {
     match self {
-      :breed(mating) => state.publish("jan", mating.chick.ring(), mating.parents())
+      :breed(mating) => state.studbook.publish("jan", mating.chick.ring(), mating.parents())
       :arrive(bird, day) => {
         flight = Flight { released: Moment.epoch() + 24h * day, arrived, metres: 1 }
         _ = state.arrivals.record(Arrival { loft: "jan", bird: bird.ring(), race: "Pau", flight })
       }
       :correct(number, metres) => {
-        _ = state.correct("jan", number, Correction { race: "Pau", arrived, metres })
+        _ = state.arrivals.correct("jan", number, Correction { race: "Pau", arrived, metres })
       }
-      :withdraw(number) => state.withdraw("jan", number, none)
+      :withdraw(number) => state.arrivals.withdraw("jan", number, none)
     }
   } catch Refusal(_) {}
 }

@@ -1,5 +1,6 @@
 // What a table's rows were before they were changed. It's on disk, so it takes no more memory
-// however far back it goes.
+// however far back it goes. The table's owner keeps the number of each row's last change, which is
+// 0 if there was none.
 import server/store
 
 // Other writers wait while changes are forgotten.
@@ -16,9 +17,8 @@ data Change<K, V> { key: K, former: V, previous: Size, shortcut: Size, stride: I
 // The changes after number `forgotten` are kept, up to number `latest`.
 data Span { forgotten: Size = 0, latest: Size = 0 }
 
-pub type History<K: Key + store.SavedKey + store.Row, V: Copy + Owned + store.Row> {
+pub type History<K: Key + Copy + Owned + store.Row, V: Copy + Owned + store.Row> {
   changes: store.Table<Int, Change<K, V>, store.OnDisk> = store.Table(),
-  last_changes: store.Table<K, Size, store.OnDisk> = store.Table(),
 
   // This is a table of one row, since writing a plain field would wake every subscriber.
   spans: store.Table<Int, Span> = store.Table(),
@@ -36,20 +36,27 @@ pub fn History.revision(self) -> Size { @span().latest }
 
 pub fn History.oldest_revision(self) -> Size { @span().forgotten }
 
-// Adds a change to the row with this key, which was `former` until now.
-pub fn History.record(edit self, key: K, take former: V) {
-  number = @revision() + 1
-  previous = @last_changes.get(key) else 0
-  var change = Change { key, former, previous, shortcut: previous, stride: 1 }
-  if @changes.get(previous) is some(near)
+// Adds a change to the row with this key, which was `former` until now. Returns the change's
+// number.
+pub fn History.record(edit self, key: K, take former: V, previous: Size) -> Size {
+  span = @span()
+  number = span.latest + 1
+  (shortcut, stride) = @shortcut_after(previous)
+  @changes.insert(number, Change { key, former, previous, shortcut, stride })
+  @spans.put(only_row, Span { ..span, latest: number })
+  number
+}
+
+// The shortcut and the stride for the change that follows `previous`. Two equal strides are joined.
+fn History.shortcut_after(self, previous: Size) -> (Size, Int) {
+  if previous > 0
+      and @changes.get(previous) is some(near)
       and @changes.get(near.shortcut) is some(far)
       and near.stride == far.stride {
-    change = Change { ..change, shortcut: far.shortcut, stride: 1 + near.stride + far.stride }
+    return (far.shortcut, 1 + near.stride + far.stride)
   }
 
-  @changes.insert(number, change)
-  @last_changes.put(key, number)
-  @spans.put(only_row, Span { ..@span(), latest: number })
+  (previous, 1)
 }
 
 // Forgets the oldest of the changes that only the revisions before this one need.
@@ -58,25 +65,18 @@ pub fn History.forget_some_before(edit self, revision: Size) {
   last = min(revision, span.forgotten + max_forgotten_at_once)
   if last <= span.forgotten { return }
 
-  for number in span.forgotten + 1..last + 1 {
-    key = @change(number).key
-    if @last_changes.get(key) == number { @last_changes.remove(key) }
-    @changes.remove(number)
-  }
-
+  for number in span.forgotten + 1..last + 1 { @changes.remove(number) }
   @spans.put(only_row, Span { ..span, forgotten: last })
 }
 
-// Returns what the row was at that revision, or none if it hasn't changed since.
-pub fn History.row_at(self, key: K, revision: Size) -> V? {
-  claim result == @former(key, revision)
+// Returns what a row was at that revision, or none if it hasn't changed since.
+pub fn History.row_at(self, last_change: Size, revision: Size) -> V? {
+  claim result == @former(last_change, revision)
 
-  if revision >= @revision() { return none }  // This is usual, and saves reading the disk.
-
-  var number = @last_changes.get(key) else 0
+  var number = last_change
   var row: V? = none
   while number > revision {
-    invariant (@former_from(number, revision) else row) == @former(key, revision)
+    invariant (@former(number, revision) else row) == @former(last_change, revision)
 
     change = @change(number)
     if change.previous >= number { panic("a change leads only to earlier ones") }
@@ -100,19 +100,14 @@ fn History.change(self, number: Int) -> Change<K, V> {
 
 // ## The terms of the claims
 
-pub spec fn History.former(self, key: K, revision: Int) -> V? {
-  if revision >= @revision() { return none }
-  @former_from(@last_changes.row(key) else 0, revision)
-}
-
 // What was replaced by the first change after `revision`, among this one and its key's earlier
 // ones.
-spec fn History.former_from(self, number: Size, revision: Int) -> V? {
+pub spec fn History.former(self, number: Size, revision: Int) -> V? {
   decreases number
 
   if number <= revision { return none }
   change = @changes.row(number) else return none
   earlier = if change.shortcut > revision { change.shortcut } else { change.previous }
   if earlier >= number { return none }
-  @former_from(earlier, revision) else change.former
+  @former(earlier, revision) else change.former
 }

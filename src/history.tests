@@ -1,52 +1,50 @@
 type Key = Int where 0 <= it <= 2
 
-// Each change writes its own number in the row, which starts as 0.
-fn expect_every_revision(keys: [Key]) {
-  var history = History<Int, Int>(), rows = [0; 3], copies: List<[Int; 3]> = [[0; 3]]
-  for index, key in keys {
-    history.record(key, rows[key])
-    rows[key] = index + 1
-    copies.push(rows)
-  }
+// Each row holds the number of its last change. `copies` has the rows at each revision.
+data Tracked {
+  history: History<Int, Size> = History(),
+  rows: [Size; 3] = [0; 3],
+  copies: List<[Size; 3]> = [[0; 3]],
+}
 
-  expect history.revision() == keys.size
-  for revision, expected in copies {
-    for key in 0..3 {
-      expect (history.row_at(key, revision) else rows[key]) == expected[key]
+fn Tracked.change(edit self, key: Key) {
+  @rows[key] = @history.record(key, @rows[key], @rows[key])
+  @copies.push(@rows)
+}
+
+fn Tracked.expect_revisions_from(self, oldest: Size) {
+  for revision in oldest..@copies.size {
+    for key, row in @rows {
+      expect (@history.row_at(row, revision) else row) == @copies[revision][key]
     }
   }
-}
-
-test "a history agrees with a copy of the table at each revision" (keys: List<Key>) {
-  expect_every_revision(keys)
-}
-
-test "a row that changed 100,000 times can be read at each revision, without walking them all" {
-  expect_every_revision(List.filled_by(100_000, i => Key(if i % 100 == 0 { 1 } else { 0 })))
 }
 
 type Step = change(Key) | forget(kept: Key)
 
-test "forgetting leaves the later revisions as they were, and in the end leaves no rows" (
+test "a history agrees with a copy of the table at each revision that it was told to keep" (
   steps: List<Step>,
 ) {
-  var whole = History<Int, Int>(), tidy = History<Int, Int>()
-  for index, step in steps {
+  var tracked = Tracked {}, oldest: Size = 0
+  for step in steps {
     match step {
-      :change(key) => {
-        whole.record(key, index)
-        tidy.record(key, index)
+      :change(key) => tracked.change(key)
+      :forget(kept) => {
+        oldest = max(oldest, tracked.history.revision() - 4 * kept)
+        tracked.history.forget_some_before(oldest)
       }
-      :forget(kept) => tidy.forget_some_before(max(tidy.revision() - 4 * kept, 0))
     }
 
-    for revision in tidy.oldest_revision()..=tidy.revision() {
-      for key in 0..3 {
-        expect tidy.row_at(key, revision) == whole.row_at(key, revision)
-      }
-    }
+    tracked.expect_revisions_from(oldest)
+    expect tracked.history.changes.size() == tracked.history.revision() - oldest
+  }
+}
+
+test "a row that changed 100,000 times can be read at each revision, without walking them all" {
+  var tracked = Tracked {}
+  for index in 0..100_000 {
+    tracked.change(if index % 100 == 0 { 1 } else { 0 })
   }
 
-  while tidy.oldest_revision() < tidy.revision() { tidy.forget_some_before(tidy.revision()) }
-  expect tidy.changes.size() == 0 and tidy.last_changes.size() == 0
+  tracked.expect_revisions_from(0)
 }

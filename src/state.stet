@@ -1,17 +1,10 @@
 // All that the broker saves.
 import server/saved_state
 import server/store
-import ./arrivals { Arrival, Arrivals, Correction }
-import ./history { History }
-import ./names { Name, Ring }
-import ./studbook { Parents, Studbook }
+import ./arrivals { Arrivals }
+import ./studbook { Studbook }
 
-pub type State {
-  pub studbook: Studbook = Studbook(),
-  pub arrivals: Arrivals = Arrivals(),
-  pub former_parents: History<Ring, Parents> = History(),
-  pub former_arrivals: History<Int, Arrival> = History(),
-}
+pub type State { pub studbook: Studbook = Studbook(), pub arrivals: Arrivals = Arrivals() }
 
 pub State is store.Tables
 
@@ -62,43 +55,20 @@ pub fn Version.common_with(self, other: Version) -> Version {
 pub fn State.version(self) -> Version {
   Version {
     arrivals: @arrivals.latest,
-    arrival_changes: @former_arrivals.revision(),
-    pedigree_changes: @former_parents.revision(),
+    arrival_changes: @arrivals.history.revision(),
+    pedigree_changes: @studbook.history.revision(),
   }
 }
 
 pub fn State.remembers_before(self, version: Version) -> Bool {
-  @former_arrivals.oldest_revision() < version.arrival_changes
-    or @former_parents.oldest_revision() < version.pedigree_changes
+  @arrivals.history.oldest_revision() < version.arrival_changes
+    or @studbook.history.oldest_revision() < version.pedigree_changes
 }
 
 pub fn State.forget_some_before(edit self, version: Version) {
-  @former_arrivals.forget_some_before(version.arrival_changes)
-  @former_parents.forget_some_before(version.pedigree_changes)
+  @arrivals.forget_some_before(version.arrival_changes)
+  @studbook.forget_some_before(version.pedigree_changes)
 }
-
-// ## Changes that keep what they replace
-
-pub fn State.publish(edit self, loft: Name, bird: Ring, parents: Parents) {
-  former = @studbook.parents(bird)
-  @studbook.publish(loft, bird, parents)
-  if parents != former { @former_parents.record(bird, former) }
-}
-
-pub fn State.correct(edit self, loft: Name, number: Int, correction: Correction) -> Arrival {
-  former = @arrivals.find(number)
-  corrected = @arrivals.correct(loft, number, correction)
-  if corrected != former { @former_arrivals.record(number, former) }
-  corrected
-}
-
-pub fn State.withdraw(edit self, loft: Name, number: Int, keeper: Name?) {
-  former = @arrivals.find(number)
-  @arrivals.withdraw(loft, number, keeper)
-  if not former.is_withdrawn { @former_arrivals.record(number, former) }
-}
-
-// ## A new broker meets the rules
 
 pub proof fn new_state_has_no_loop() { claim State {}.studbook.has_no_loop() }
 

@@ -2,6 +2,7 @@
 part proofs/assignment, proofs/generations, proofs/studbook
 
 import server/store
+import ./history { History }
 import ./names { Name, Ring }
 import ./refusal { Refusal }
 
@@ -23,7 +24,9 @@ fn Parents.known(self) -> List<Ring> {
 spec fn Parents.has(self, bird: Ring) -> Bool { @sire == bird or @dam == bird }
 
 // `loft` published it first or was assigned it, and is the only one that can correct it.
-pub data Pedigree { loft: Name, parents: Parents }
+// `last_change` is in the history. It's kept here so that tracing unchanged pedigrees reads no
+// disk.
+pub data Pedigree { loft: Name, parents: Parents, last_change: Size = 0 }
 
 data PedigreeIndexes { loft: store.Index<Name>, parent: store.Index<Ring> }
 
@@ -44,6 +47,7 @@ PedigreeIndexes is store.Indexes<Ring, Pedigree> {
 
 pub type Studbook {
   pedigrees: store.Table<Ring, Pedigree, store.InMemory, PedigreeIndexes> = store.Table(),
+  pub readonly history: History<Ring, Parents> = History(),
 }
 
 pub Studbook is store.Tables
@@ -57,6 +61,17 @@ pub fn Studbook.parents(self, bird: Ring) -> Parents {
   claim result == @recorded_parents(bird)
 
   @pedigrees.get(bird)?.parents else Parents {}
+}
+
+pub fn Studbook.parents_at(self, bird: Ring, revision: Size) -> Parents {
+  claim result == @recorded_parents_at(bird, revision)
+
+  pedigree = @pedigrees.get(bird) else return Parents {}
+  @history.row_at(pedigree.last_change, revision) else pedigree.parents
+}
+
+pub fn Studbook.forget_some_before(edit self, revision: Size) {
+  @history.forget_some_before(revision)
 }
 
 pub fn Studbook.children(self, bird: Ring) -> List<Ring> { @relatives(bird, :to_children) }
@@ -90,7 +105,10 @@ pub fn Studbook.publish(
   }
 
   claim (fails :over_quota) == (is_valid and not has_room and not fails :too_deep)
-  claim if succeeds { @pedigrees.row(bird) == Pedigree { loft: owner, parents } }
+  claim if succeeds {
+    @pedigrees.row(bird) is some(saved) and saved.loft == owner and saved.parents == parents
+  }
+
   claim if fails or loft != owner { identical(self, old self) }
   claim every other: Ring {
     other == bird or @pedigrees.row(other) == (old @pedigrees).row(other)
@@ -117,7 +135,8 @@ pub fn Studbook.publish(
     fail Refusal.over_quota
   }
 
-  @pedigrees.put(bird, Pedigree { loft, parents })
+  last_change = @history.record(bird, @parents(bird), @pedigrees.get(bird)?.last_change else 0)
+  @pedigrees.put(bird, Pedigree { loft, parents, last_change })
   proof no_loop_is_added(old self, self, bird)
   proof lines_are_as_foreseen(old self, self, bird, parents)
 }
@@ -235,6 +254,11 @@ fn Studbook.relatives(self, bird: Ring, direction: Direction) -> List<Ring> {
 
 pub spec fn Studbook.recorded_parents(self, bird: Ring) -> Parents {
   @pedigrees.row(bird)?.parents else Parents {}
+}
+
+pub spec fn Studbook.recorded_parents_at(self, bird: Ring, revision: Int) -> Parents {
+  pedigree = @pedigrees.row(bird) else return Parents {}
+  @history.former(pedigree.last_change, revision) else pedigree.parents
 }
 
 // A number of generations, which has no upper limit as an Int has.

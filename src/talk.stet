@@ -190,7 +190,7 @@ fn Session.respond(edit self, socket: net.Conn, club: Club, line: Str) -> Text {
     }
     :bird(bird, parents) => {
       loft = @loft else fail Refusal.login_needed
-      database.change(rules.no_caller(), (state, _) => state.publish(loft, bird, parents))
+      database.change(rules.no_caller(), (state, _) => state.studbook.publish(loft, bird, parents))
       "OK\n"
     }
     :assign(bird, word) => {
@@ -214,13 +214,18 @@ fn Session.respond(edit self, socket: net.Conn, club: Club, line: Str) -> Text {
     }
     :correct(number, correction) => {
       loft = @loft else fail Refusal.login_needed
-      arrival =
-        database.change(rules.no_caller(), (state, _) => state.correct(loft, number, correction))
+      arrival = database.change(
+        rules.no_caller(),
+        (state, _) => state.arrivals.correct(loft, number, correction),
+      )
       "OK arrival={number} speed={arrival.flight.speed_text()}\n"
     }
     :withdraw(number) => {
       loft = @loft else fail Refusal.login_needed
-      database.change(rules.no_caller(), (state, _) => state.withdraw(loft, number, club.keeper))
+      database.change(
+        rules.no_caller(),
+        (state, _) => state.arrivals.withdraw(loft, number, club.keeper),
+      )
       "OK\n"
     }
     :watch(kind, bloodline, minimum, after) => {
