@@ -1,6 +1,7 @@
 import tasks
 import ./families
 import ./flight { Flight }
+import ./follow { Follower }
 import ./names { Name, Ring }
 import ./studbook { Parents, Studbook }
 import ./talk
@@ -107,4 +108,11 @@ test "any batch fits in the memory that's allowed for a connection" (earlier: Ge
 
   batch = watch_of(longest_ring("HEN", 0)).next_batch(state)
   expect batch.text.size + room_beside_batch <= talk.options.memory_per_connection
+
+  // Swapping the oldest birds' parents gives a follower an update of each of those notices.
+  var follower = Follower(watch_of(longest_ring("HEN", 0)), state.version())
+  while follower.told != state.version() { _ = follower.next_batch(state) }
+  swapped = Parents { sire: longest_ring("HEN", 0), dam: longest_ring("COCK", 0) }
+  for sex in ["COCK", "HEN"] { state.studbook.publish("jan", longest_ring(sex, 1), swapped) }
+  expect follower.next_batch(state).size + room_beside_batch <= talk.options.memory_per_connection
 }

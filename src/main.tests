@@ -1012,6 +1012,32 @@ test "FOLLOW and WATCH share the limit of 100" {
   })
 }
 
+// The broker wrote these before it had corrections. Jan had published the arrivals of A, B and C
+// with the flight, and HEN as the dam of A and B.
+const old_files = embed "../test/old_data/"
+
+test "arrivals that an older broker saved can be corrected, withdrawn and followed" {
+  paths = old_files.map(file => "data/{file.0}")
+  files = List.filled_by(paths.size, i => (paths[i][..], old_files[i].1))
+  scenarios.run(main, settings: broker_settings(), files: files, () => {
+    log_in("jan", "jan")
+    expect matched(send("fan", "FOLLOW HEN 0 AFTER 0"), "arrival") == ["1", "2"]
+    expect brings("jan", "WITHDRAW 1") == "DROP watch=1 arrival=1"
+    expect send("jan", "CORRECT 2 Noyon 2026-05-30T09:00:00+02:00 150000")
+      == "OK arrival=2 speed=1250.000"
+    expect headings(receive("fan")) == ["UPDATE watch=1 arrival=2"]
+    expect headings(brings("jan", "BIRD C - HEN")) == ["MATCH watch=1 arrival=3"]
+
+    kill()
+    start([])
+    heard = send("again", "FOLLOW HEN 0 AFTER 0")
+    expect matched(heard, "arrival") == ["2", "3"]
+      and matched(heard, "race") == ["Noyon", "Bourges"]
+    log_in("els", "els")
+    expect send("els", arrival_of("D")) == "OK arrival=4 speed=1200.000"
+  })
+}
+
 // Reads until nothing more comes, and expects the list that a new watch gets. Both are watch 1.
 fn expect_true_list(fan: Str, heard_so_far: Str, watch: Str) {
   var followed = FancierList {}, watched = FancierList {}

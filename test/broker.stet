@@ -3,6 +3,7 @@
 import exec
 import net
 import settings
+import tasks
 import server/listener { Connection }
 
 pub const loft_names: List<Text> = ["jan", "els", "piet"]
@@ -58,6 +59,25 @@ pub fn Client.expect_close(edit self) {
 pub fn Client.request(edit self, line: Str, reply: Str = "OK") {
   @connection.send("{line}\n")
   @expect_line(reply)
+}
+
+// Reads a whole notice of that kind, and returns its arrival's number.
+pub fn Client.read_notice(edit self, kind: Str) -> Text {
+  line = @connection.read_line(16 << 10).utf8_lossy()
+  [word, _, arrival, ..] = line.words().list() else panic("expected {kind}, and got {line}")
+  if word != kind { panic("expected {kind}, and got {line}") }
+  while kind != "DROP" and @connection.read_line(16 << 10) != "END" {}
+  arrival.trim_prefix("arrival=")
+}
+
+// Sends `count` groups of the loft's requests over several connections. Each group keeps its order.
+pub fn send_all(loft_name: Str, count: Int, group: concurrent fn(Int) -> List<Text>) {
+  _ = tasks.map_index(16, worker => {
+    var loft = log_in(loft_name)
+    for index in worker..count by 16 {
+      for request in group(index) { loft.request(request) }
+    }
+  })
 }
 
 pub fn arrival_of(bird: Str, year: Int = 2026) -> Text {

@@ -32,5 +32,16 @@ fn main() {
     for part in [" arrival={number} ", "PATH 1/16384 ", "END"] { fan.expect_line(part) }
   }
 
+  // A follower traces each family in two versions.
+  count = broker.loft_names.size * families_per_loft
+  fan.request("FOLLOW HEN 0 AFTER 0")
+  for _ in 0..count { _ = fan.read_notice("MATCH") }
+  for loft in broker.loft_names {
+    broker.send_all(loft, families_per_loft, family => [
+      "BIRD {loft}-{family}-1 {loft}-{family}-3 {loft}-{family}-2",
+    ])
+  }
+
+  for _ in 0..count { _ = fan.read_notice("UPDATE") }
   broker.stop(process)
 }

@@ -42,6 +42,24 @@ fn try_widest_pedigree() {
   }
 }
 
+// Each correction changes the longest notice, or has the widest pedigree traced in two versions.
+fn try_following_both() {
+  var fans = List.filled_by(16, _ => connect()), jan = log_in("jan"), els = log_in("els")
+  for edit fan in fans {
+    for founder in [longest_ring("HEN", 0), "T99999"] {
+      fan.request("FOLLOW {founder} 0 AFTER 0")
+      _ = fan.read_notice("MATCH")
+    }
+  }
+
+  jan.request("BIRD {longest_ring("COCK", 1)} - -")
+  els.request("BIRD T1 T3 T2")
+  for edit fan in fans {
+    updated = List.filled_by(2, _ => fan.read_notice("UPDATE"))
+    if updated.sorted() != ["1", "2"] { panic("the updates were for {updated}") }
+  }
+}
+
 // Els has used up her quota on the widest pedigree.
 fn try_assigning_at_quota() {
   var jan = log_in("jan"), els = log_in("els"), keeper = log_in("piet")
@@ -81,6 +99,7 @@ fn main() {
   process = broker.start(memory: "256M")
   try_deepest_pedigree()
   try_widest_pedigree()
+  try_following_both()
   try_assigning_at_quota()
   try_long_catch_up()
   broker.stop(process)

@@ -1,0 +1,2 @@
+
+694640988 4409 16 2 3574
