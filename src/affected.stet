@@ -19,6 +19,10 @@ pub data Search {
 // Returns the first `limit` of those above number `after`, in order. It leaves out the arrivals
 // that came after the earlier version.
 pub fn Search.arrivals(edit self, after: Int, limit: Size) -> List<Int> {
+  claim if succeeds {
+    are_rising(result, after) and every number in result { number <= old @earlier.arrivals }
+  }
+
   @spend(@later.arrival_changes - @earlier.arrival_changes)
   var numbers =
     @state.arrivals.history.changed_keys(@earlier.arrival_changes, @later.arrival_changes)
@@ -91,4 +95,12 @@ fn Search.of_bloodline(edit self, birds: [Ring], version: Version) -> List<Ring>
 fn Search.spend(edit self, steps: Int) {
   if steps > @steps_left { fail OutOfSteps {} }
   @steps_left -= steps
+}
+
+// ## The terms of the claims
+
+pub spec fn are_rising(numbers: [Int], after: Int) -> Bool {
+  every later, number in numbers {
+    number > after and every earlier in 0..later { numbers[earlier] < number }
+  }
 }

@@ -73,6 +73,7 @@ pub fn Arrivals.record(edit self, arrival: Arrival, quota: Int = max_arrivals_pe
 
   claim if fails { identical(self, old self) }
   claim @keeps_all_of(old self)
+  claim if (old self).has_valid_history() { @keeps_past_of(old self) }
   claim if (old self).is_valid() {
     @is_valid()
       and succeeds == (is_repeat or (not is_clocked and has_room))
@@ -130,6 +131,7 @@ pub fn Arrivals.correct(edit self, loft: Name, number: Int, correction: Correcti
   claim if fails or @numbered(number) == former { identical(self, old self) }
   claim @alters_only(number, old self) and @keeps_clockings_of(old self)
   claim if (old self).is_valid() { @is_valid() }
+  claim if (old self).has_valid_history() { @keeps_past_of(old self) }
   claim every quota: Int {
     if (old self).is_within(quota) { @is_within(quota) }
   }
@@ -158,6 +160,7 @@ pub fn Arrivals.withdraw(edit self, loft: Name, number: Int, keeper: Name?) {
   claim if fails or @numbered(number) == former { identical(self, old self) }
   claim @alters_only(number, old self) and @keeps_clockings_of(old self)
   claim if (old self).is_valid() { @is_valid() }
+  claim if (old self).has_valid_history() { @keeps_past_of(old self) }
   claim every quota: Int {
     if (old self).is_within(quota) { @is_within(quota) }
   }
@@ -181,6 +184,23 @@ pub spec fn Arrivals.numbered(self, number: Int) -> Arrival? { @by_number.row(nu
 pub spec fn Arrivals.numbered_at(self, number: Int, revision: Int) -> Arrival? {
   if revision >= @history.revision() { return @numbered(number) }
   @history.former(@last_changes.row(number) else 0, revision) else @numbered(number)
+}
+
+pub spec fn Arrivals.has_valid_history(self) -> Bool {
+  @history.is_valid()
+    and every number: Int { (@last_changes.row(number) else 0) <= @history.revision() }
+}
+
+// At each earlier revision that isn't forgotten, the earlier arrivals read as they did.
+pub spec fn Arrivals.keeps_past_of(self, earlier: Arrivals) -> Bool {
+  @has_valid_history()
+    and @history.revision() >= earlier.history.revision()
+    and every number: Int, revision: Size {
+      if earlier.numbered(number) is not none
+          and @history.oldest_revision() <= revision <= earlier.history.revision() {
+        @numbered_at(number, revision) == earlier.numbered_at(number, revision)
+      }
+    }
 }
 
 // One loft clocked one bird in both, after the same release.

@@ -15,9 +15,7 @@ pub fn Edition.parents(self, bird: Ring) -> Parents {
   @state.studbook.parents_at(bird, version.pedigree_changes)
 }
 
-pub fn Edition.has_arrival(self, number: Int) -> Bool {
-  1 <= number <= (@version?.arrivals else @state.arrivals.latest)
-}
+pub fn Edition.latest_arrival(self) -> Size { @version?.arrivals else @state.arrivals.latest }
 
 pub fn Edition.arrival(self, number: Int) -> Arrival {
   claim result == @numbered(number)

@@ -80,13 +80,21 @@ fn has_room(bytes: Int, further_ancestors: Int) -> Bool {
 // Returns the notices of as many of these arrivals as one batch has room for, with none for each
 // that doesn't match, or that came after this edition.
 pub fn Watch.notice_texts(self, book: Edition, numbers: [Int]) -> List<Text?> {
+  claim min(numbers.size, 1) <= result.size <= numbers.size
+  claim every index, text in result { (text is not none) == @matches(book, numbers[index]) }
+
   var texts = List<Text?>(), bytes = 0
   var traced = Traced(), first_traced_size = 0
   while texts.size < numbers.size and has_room(bytes, traced.size - first_traced_size) {
     invariant is_traced_exactly(book, @bloodline, traced)
 
     number = numbers[texts.size]
-    notice = if book.has_arrival(number) { @notice_of(book, number, edit traced) } else { none }
+    notice = if 1 <= number <= book.latest_arrival() {
+      @notice_of(book, number, edit traced)
+    } else {
+      none
+    }
+
     text = notice?.text()
     bytes += text?.size else 0
     if texts.is_empty() { first_traced_size = traced.size }
@@ -98,7 +106,7 @@ pub fn Watch.notice_texts(self, book: Edition, numbers: [Int]) -> List<Text?> {
 
 // Returns none if the arrival with this number is withdrawn, or doesn't reach the watch's minimum.
 fn Watch.notice_of(self, book: Edition, number: Int, edit traced: Traced) -> Notice? {
-  proved require book.has_arrival(number)
+  proved require 1 <= number <= book.latest_arrival()
   proved require is_traced_exactly(book, @bloodline, traced)
   claim is_traced_exactly(book, @bloodline, traced)
   claim (result is not none) == @matches(book, number)
@@ -136,10 +144,10 @@ fn path_lines(family: Paths) -> Text {
 
 // ## The terms of the claims
 
-spec fn Watch.matches(self, book: Edition, number: Int) -> Bool {
+pub spec fn Watch.matches(self, book: Edition, number: Int) -> Bool {
   opaque
 
-  book.has_arrival(number)
+  1 <= number <= book.latest_arrival()
     and book.numbered(number) is some(arrival)
     and not arrival.is_withdrawn
     and has_minimum(book, @bloodline, arrival.bird, @minimum)

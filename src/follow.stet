@@ -25,6 +25,7 @@ pub type Follower {
   through: Size,
   search_budget: Int = 0,
 }
+  claim @watch.after <= @through
 
 // His list starts empty, as if no arrival had come since the watch's `after`.
 pub fn Follower.new(watch: Watch, now: Version) -> Follower {
@@ -32,8 +33,27 @@ pub fn Follower.new(watch: Watch, now: Version) -> Follower {
   Follower { watch, told, target: told, through: watch.after }
 }
 
+// An arrival's MATCH notice as it's on his list, and as it should be.
+data Comparison { number: Int, listed: Text?, matching: Text? }
+
 // Returns the next notices to send, and counts them as sent.
 pub fn Follower.next_batch(edit self, state: State, limit: Size = max_batch_arrivals) -> Text {
+  @compare_next(state, limit).map(comparison => comparison.notice(@watch.id)).join("")
+}
+
+fn Comparison.notice(self, watch_id: Int) -> Text {
+  if @listed == @matching { return "" }
+  notice = @matching else return "DROP watch={watch_id} arrival={@number}\n"
+  if @listed is none { notice } else { "UPDATE{notice.trim_prefix("MATCH")}" }
+}
+
+fn Follower.compare_next(edit self, state: State, limit: Size) -> List<Comparison> {
+  claim every index, comparison in result {
+    (comparison.listed is not none) == (old self).lists(state, comparison.number)
+      and (comparison.matching is not none) == @lists(state, comparison.number)
+      and every earlier in 0..index { result[earlier].number != comparison.number }
+  }
+
   if @told == @target {
     @target = state.version()
     @through = @watch.after
@@ -41,21 +61,24 @@ pub fn Follower.next_batch(edit self, state: State, limit: Size = max_batch_arri
   }
 
   numbers = @next_numbers(state, limit)
-  listed = @notices_at(state, @told, numbers)
-  matching = @notices_at(state, @target, numbers[..listed.size])
 
-  var text = ""
-  for index, notice in matching {
-    text.add(difference(@watch.id, numbers[index], listed[index], notice))
-    @through = numbers[index]
-  }
+  // One version is traced after the other, so this takes no more memory than a WATCH's batch.
+  listed = @watch.notice_texts(Edition { state, version: @told }, numbers)
+  matching = @watch.notice_texts(Edition { state, version: @target }, numbers[..listed.size])
 
+  if not matching.is_empty() { @through = numbers[matching.size - 1] }
   if matching.size == numbers.size and numbers.size < limit { @told = @target }
-  text
+  List.filled_by(matching.size, index => Comparison {
+    number: numbers[index],
+    listed: listed[index],
+    matching: matching[index],
+  })
 }
 
 // The next arrivals to compare. There are `limit` of them, unless they're the last of the pass.
 fn Follower.next_numbers(edit self, state: State, limit: Size) -> List<Int> {
+  claim affected.are_rising(result, @through)
+
   found = @search(state, limit) else return numbers_after(@through, @target.arrivals, limit)
   found + numbers_after(@told.arrivals, @target.arrivals, limit - found.size)
 }
@@ -86,13 +109,9 @@ fn numbers_after(after: Int, last: Int, limit: Int) -> List<Int> {
   List.filled_by(min(last - after, limit), index => after + 1 + index)
 }
 
-fn Follower.notices_at(self, state: State, version: Version, numbers: [Int]) -> List<Text?> {
-  @watch.notice_texts(Edition { state, version }, numbers)
-}
+// ## The terms of the claims
 
-// What to send of an arrival, given its MATCH notice as it's listed and as it should be.
-fn difference(watch_id: Int, number: Int, listed: Text?, matching: Text?) -> Text {
-  if listed == matching { return "" }
-  notice = matching else return "DROP watch={watch_id} arrival={number}\n"
-  if listed is none { notice } else { "UPDATE{notice.trim_prefix("MATCH")}" }
+spec fn Follower.lists(self, state: State, number: Int) -> Bool {
+  version = if number <= @through { @target } else { @told }
+  number > @watch.after and @watch.matches(Edition { state, version }, number)
 }

@@ -1,6 +1,8 @@
 // What a table's rows were before they were changed. It's on disk, so it takes no more memory
 // however far back it goes. The table's owner keeps the number of each row's last change, which is
 // 0 if there was none.
+part proofs/history
+
 import server/store
 
 // Other writers wait while changes are forgotten.
@@ -39,16 +41,38 @@ pub fn History.oldest_revision(self) -> Size { @span().forgotten }
 // Adds a change to the row with this key, which was `former` until now. Returns the change's
 // number.
 pub fn History.record(edit self, key: K, take former: V, previous: Size) -> Size {
+  claim result == @revision() and result == (old self).revision() + 1
+  claim @oldest_revision() == (old self).oldest_revision() and @keeps_past_of(old self)
+  claim if (old self).is_valid() and previous < result {
+    @is_valid() and every revision: Size {
+      if @oldest_revision() <= revision < result {
+        identical(
+          @former(result, revision),
+          some((old self).former(previous, revision) else old former),
+        )
+      }
+    }
+  }
+
   span = @span()
   number = span.latest + 1
   (shortcut, stride) = @shortcut_after(previous)
   @changes.insert(number, Change { key, former, previous, shortcut, stride })
   @spans.put(only_row, Span { ..span, latest: number })
+  proof @same_changes_keep_the_past(old self)
   number
 }
 
 // The shortcut and the stride for the change that follows `previous`. Two equal strides are joined.
 fn History.shortcut_after(self, previous: Size) -> (Size, Int) {
+  claim if @is_valid() {
+    result.0 <= previous and every revision: Size {
+      if @oldest_revision() <= revision < result.0 {
+        identical(@former(result.0, revision), @former(previous, revision))
+      }
+    }
+  }
+
   if previous > 0
       and @changes.get(previous) is some(near)
       and @changes.get(near.shortcut) is some(far)
@@ -61,12 +85,19 @@ fn History.shortcut_after(self, previous: Size) -> (Size, Int) {
 
 // Forgets the oldest of the changes that only the revisions before this one need.
 pub fn History.forget_some_before(edit self, revision: Size) {
+  claim @revision() == (old self).revision() and @keeps_past_of(old self)
+  claim (old self).oldest_revision()
+    <= @oldest_revision()
+    <= max(revision, (old self).oldest_revision())
+  claim if (old self).is_valid() { @is_valid() }
+
   span = @span()
-  last = min(revision, span.forgotten + max_forgotten_at_once)
+  last = min(min(revision, span.latest), span.forgotten + max_forgotten_at_once)
   if last <= span.forgotten { return }
 
   for number in span.forgotten + 1..last + 1 { @changes.remove(number) }
   @spans.put(only_row, Span { ..span, forgotten: last })
+  proof @same_changes_keep_the_past(old self)
 }
 
 // Returns what a row was at that revision, or none if it hasn't changed since.
@@ -99,6 +130,22 @@ fn History.change(self, number: Int) -> Change<K, V> {
 }
 
 // ## The terms of the claims
+
+// It has just the changes in its span, and each leads only to earlier ones.
+pub spec fn History.is_valid(self) -> Bool {
+  @oldest_revision() <= @revision() and every number: Int {
+    (@changes.row(number) is not none) == (@oldest_revision() < number <= @revision())
+      and if @changes.row(number) is some(change) { change.previous < number }
+  }
+}
+
+pub spec fn History.keeps_past_of(self, earlier: History<K, V>) -> Bool {
+  every number: Size, revision: Size {
+    if number <= earlier.revision() and revision >= @oldest_revision() {
+      identical(@former(number, revision), earlier.former(number, revision))
+    }
+  }
+}
 
 // What was replaced by the first change after `revision`, among this one and its key's earlier
 // ones.

@@ -18,15 +18,21 @@ import ./studbook
 import ./talk { Club }
 import ./visitors { Places, Visitors }
 
-// Only an assignment gives a pedigree to another loft, and only publishing changes its parents.
-// `respond` claims who may do each.
-claim before state.State.rules(was, now, _) inside talk.Session.respond {
-  (now.studbook.keeps_owners_of(was.studbook) or studbook.Studbook.assign called)
-    and (now.studbook.keeps_parents_of(was.studbook) or studbook.Studbook.publish called)
+// Only an assignment gives a pedigree to another loft. `respond` claims who may do each of these.
+claim before state.State.rules(was, now, _) inside talk.Session.respond,
+    bookmarks.keep_history_tidy {
+  now.studbook.keeps_owners_of(was.studbook) or studbook.Studbook.assign called
+}
+
+// Only publishing changes a pedigree's parents.
+claim before state.State.rules(was, now, _) inside talk.Session.respond,
+    bookmarks.keep_history_tidy {
+  now.studbook.keeps_parents_of(was.studbook) or studbook.Studbook.publish called
 }
 
 // Only a correction or a withdrawal alters an arrival.
-claim before state.State.rules(was, now, _) inside talk.Session.respond {
+claim before state.State.rules(was, now, _) inside talk.Session.respond,
+    bookmarks.keep_history_tidy {
   now.arrivals.keeps_all_of(was.arrivals)
     or arrivals.Arrivals.correct called
     or arrivals.Arrivals.withdraw called

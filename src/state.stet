@@ -23,6 +23,15 @@ pub State is saved_state.Stored {
     proved require after.arrivals.keeps_clockings_of(before.arrivals)
     proved require if before.arrivals.is_valid() { after.arrivals.is_valid() }
 
+    // It may not rewrite the past, which followers' lists are worked out from.
+    proved require if before.studbook.has_valid_history() {
+      after.studbook.keeps_past_of(before.studbook)
+    }
+
+    proved require if before.arrivals.has_valid_history() {
+      after.arrivals.keeps_past_of(before.arrivals)
+    }
+
     // It has to keep the limits too. The quota of pedigrees is claimed by Studbook's methods.
     proved require if before.studbook.has_no_loop() and before.studbook.has_no_long_line() {
       after.studbook.has_no_long_line()
@@ -73,6 +82,10 @@ pub fn State.forget_some_before(edit self, version: Version) {
 pub proof fn new_state_has_no_loop() { claim State {}.studbook.has_no_loop() }
 
 pub proof fn new_state_has_valid_arrivals() { claim State {}.arrivals.is_valid() }
+
+pub proof fn new_state_has_valid_history() {
+  claim State {}.studbook.has_valid_history() and State {}.arrivals.has_valid_history()
+}
 
 pub proof fn new_state_is_within_limits() {
   claim State {}.studbook.has_no_long_line()

@@ -71,7 +71,13 @@ pub fn Studbook.parents_at(self, bird: Ring, revision: Size) -> Parents {
 }
 
 pub fn Studbook.forget_some_before(edit self, revision: Size) {
+  claim @keeps_owners_of(old self) and @keeps_parents_of(old self)
+  claim if (old self).has_no_loop() { @has_no_loop() }
+  claim if (old self).has_no_long_line() { @has_no_long_line() }
+  claim if (old self).has_valid_history() { @keeps_past_of(old self) }
+
   @history.forget_some_before(revision)
+  proof same_parents_keep_it_sound(old self, self)
 }
 
 pub fn Studbook.children(self, bird: Ring) -> List<Ring> { @relatives(bird, :to_children) }
@@ -117,6 +123,7 @@ pub fn Studbook.publish(
   claim (fails :own_ancestor) == (is_change and loft == owner and makes_loop)
   claim if (old self).has_no_loop() { @has_no_loop() }
   claim if was_sound { @has_no_long_line() }
+  claim if (old self).has_valid_history() { @keeps_past_of(old self) }
   claim if (old self).is_within(quota) { @is_within(quota) }
 
   if @pedigrees.get(bird) is some(current) {
@@ -165,6 +172,7 @@ pub fn Studbook.assign(
   claim if (old self).has_no_loop() { @has_no_loop() }
   claim if (old self).has_no_long_line() { @has_no_long_line() }
   claim if (old self).is_within(quota) { @is_within(quota) }
+  claim if (old self).has_valid_history() { @keeps_past_of(old self) }
 
   pedigree = @pedigrees.get(bird) else fail Refusal.no_pedigree
   loft = recipient else fail Refusal.no_loft
@@ -259,6 +267,27 @@ pub spec fn Studbook.recorded_parents(self, bird: Ring) -> Parents {
 pub spec fn Studbook.recorded_parents_at(self, bird: Ring, revision: Int) -> Parents {
   pedigree = @pedigrees.row(bird) else return Parents {}
   @history.former(pedigree.last_change, revision) else pedigree.parents
+}
+
+pub spec fn Studbook.has_valid_history(self) -> Bool {
+  @history.is_valid() and every bird: Ring {
+    if @pedigrees.row(bird) is some(pedigree) { pedigree.last_change <= @history.revision() }
+  }
+}
+
+// Each earlier revision that isn't forgotten reads as it did, and the last of them reads as
+// `earlier` stood.
+pub spec fn Studbook.keeps_past_of(self, earlier: Studbook) -> Bool {
+  @has_valid_history()
+    and @history.revision() >= earlier.history.revision()
+    and every bird: Ring, revision: Size {
+      if @history.oldest_revision() <= revision <= earlier.history.revision() {
+        @recorded_parents_at(bird, revision) == earlier.recorded_parents_at(bird, revision)
+          and if revision == earlier.history.revision() {
+            @recorded_parents_at(bird, revision) == earlier.recorded_parents(bird)
+          }
+      }
+    }
 }
 
 // A number of generations, which has no upper limit as an Int has.
