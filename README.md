@@ -2,7 +2,8 @@
 
 A TCP broker that tells a fancier how the descendants of his best birds are flying. Lofts publish
 pedigrees and arrivals. A subscriber names an ancestor or a pair, and a minimum share of descent. He
-gets each matching arrival with its speed, its exact share and the family paths behind it.
+gets each matching arrival with its speed, its exact share and the family paths behind it, and can
+follow every correction.
 
 ## Running it
 
@@ -55,8 +56,11 @@ A request is one line of words, and gets one line back: `OK …`, or `ERR name e
 | `BIRD ring sire dam` | Publishes or corrects a pedigree. `-` is an unknown parent | `OK` |
 | `ASSIGN ring loft` | Gives a bird's pedigree to that loft. Only the keeper may | `OK` |
 | `ARRIVAL ring race released arrived metres` | Publishes an arrival. Times are RFC 3339 | `OK arrival=… speed=…` |
+| `CORRECT arrival race arrived metres` | Replaces those three in one of the loft's own arrivals, and puts it back if it's withdrawn | `OK arrival=… speed=…` |
+| `WITHDRAW arrival` | Makes an arrival match no watch. Its loft or the keeper may | `OK` |
 | `PEDIGREE ring` | Looks up a bird's parents | `OK sire=… dam=… loft=…` |
 | `WATCH ring[+ring] minimum [AFTER arrival]` | Subscribes to an ancestor or a pair | `OK watch=… after=…` |
+| `FOLLOW ring[+ring] minimum [AFTER arrival]` | Makes a watch that's also sent every correction | `OK watch=… after=…` |
 | `UNWATCH watch` | Ends one of the connection's watches | `OK` |
 
 - **Shares.** A minimum is any fraction from 0 to 1, and a share that equals it matches. `0` asks for
@@ -65,19 +69,43 @@ A request is one line of words, and gets one line back: `OK …`, or `ERR name e
 - **Notices** run from `MATCH` to `END`, and can come between any two replies. The speed is in metres
   a minute. The 64 paths with the largest shares are listed. If there are others, a line such as
   `MORE 3/8 paths=192` gives their total share and their number.
-- **Publish the pedigree first,** and then the arrival. A notice goes by the pedigrees that stand
-  when it's sent, so a live watch misses a bird whose pedigree comes later. Check an arrival before
-  you publish it, since it can't be corrected.
+- **Publish the pedigree first,** and then the arrival. `WATCH` looks at each arrival once, as it
+  and the pedigrees stand then, so it misses a bird whose pedigree comes later. `FOLLOW` doesn't.
+- **A wrong arrival.** `CORRECT` keeps its number, bird, loft and release. For a wrong ring or
+  release, withdraw it and publish another. A repeated `ARRIVAL` is compared with the arrival as it
+  now stands, and gets `ERR withdrawn` if that's withdrawn.
 - **A pedigree with the wrong loft.** Only the loft that has a pedigree can correct it, and at first
   that's the one that published it. The keeper can `ASSIGN` it to any loft in `LOFTS`, even from one
   that has left. It then counts against the new loft's quota, and not the old one's.
-- **Catching up.** A watch lasts as long as its connection. To go on where you left off, pass `AFTER`
-  the number of the last arrival that the old watch got whole, or else its `after`. Keep a number
-  for each watch, since one can be ahead of another. `AFTER 0` starts from the first arrival.
+- **Catching up.** A watch lasts as long as its connection. To go on where a `WATCH` left off, pass
+  `AFTER` the number of the last arrival that it got whole, or else its `after`. Keep a number for
+  each watch, since one can be ahead of another. `AFTER 0` starts from the first arrival.
 - **Retries.** A write gets `OK` once it's on disk. After `ERR down` or no reply, connect and send it
   again. A repeated arrival keeps its number, and isn't sent out twice.
 - **Limits.** A line has up to 1,024 bytes, and a connection up to 100 watches. A loft can have
   50,000 pedigrees and a million arrivals. No line of descent can go back over 250 generations.
+
+## Following
+
+`FOLLOW` keeps a fancier's list true, for all the arrivals numbered above its `after`. An arrival is
+on the list from its `MATCH` until its `DROP`. When an arrival is corrected or withdrawn, or any loft
+publishes or corrects the pedigree of its bird or of an ancestor, the watch is sent:
+
+| If the arrival | It gets |
+|-|-|
+| now matches, and isn't on the list | the usual `MATCH` notice |
+| is on the list and still matches, but its notice differs | the whole notice, with `UPDATE` for `MATCH` |
+| is on the list, and no longer matches | the one line `DROP watch=… arrival=…` |
+
+- These can come in any order of arrival numbers, but never inside another notice. Changes that the
+  watch hasn't caught up with may be merged, so one that's undone at once may send nothing.
+- A follower who closes his sending side gets the changes so far before he's disconnected.
+- **After losing your connection, start your list afresh.** Empty it, and follow again with `AFTER`
+  your old `after`, and not the last arrival that you got.
+
+The broker stores no lists. It keeps on disk what each change replaced, and clears that away every
+minute once no follower needs it. A correction that affects very many birds takes a follower up to
+about twice as long as starting afresh would.
 
 ## Room for the lofts
 
@@ -110,11 +138,19 @@ Proved of shares, paths and speeds:
 - The speed that's worked out is the distance over the time, to the nearest millimetre a minute.
 
 Proved of watches:
-- A watch works through the arrivals in batches. Each batch has a notice for every arrival in its
-  stretch that reaches the minimum, once each and in order, and for no other. It always moves on if
-  there's more. A share is compared with a minimum exactly, and a share of nothing reaches none.
+- A `WATCH` works through the arrivals in batches. Each batch has a notice for every arrival in its
+  stretch that reaches the minimum and isn't withdrawn, once each and in order, and for no other. It
+  always moves on if there's more. A share is compared with a minimum exactly, and a share of
+  nothing reaches none.
 - Each notice is made from the saved arrival, with that bird's share and paths. Printing it and
   sending it are only tested.
+
+Proved of followers:
+- No change rewrites the past. Until an earlier version is cleared away, its pedigrees and arrivals
+  read as they did.
+- For each arrival that a follower's batch compares, it's right about whether that was on his list,
+  and whether it belongs there afterwards. Choosing the arrivals to compare, turning a comparison
+  into `MATCH`, `UPDATE` or `DROP`, and keeping the versions that he needs, is only tested.
 
 Proved of what's saved:
 - No change makes a bird its own ancestor, or makes a line of over 250 generations. A pedigree is
@@ -124,8 +160,12 @@ Proved of what's saved:
 - Only an `ASSIGN` from the keeper's connection gives a pedigree to another loft. It moves just that
   bird's, to the loft that was named, which is one of the club's, and changes no parents. Reading
   `KEEPER` and `LOFTS`, and that the keeper and those lofts are recognized, is only tested.
-- No change loses, alters or renumbers an arrival, and the numbers have no gaps. A repeat gets its
-  old number and changes nothing. One with another race, arrival time or distance is refused.
+- No change loses or renumbers an arrival, or alters its bird, loft or release, and the numbers have
+  no gaps. A repeat gets its old number and changes nothing. It's refused if the arrival is
+  withdrawn, or now has another race, arrival time or distance.
+- Only a correction or a withdrawal alters an arrival, and it alters just the one. Only its own
+  loft's connection can correct it, and only that or the keeper's can withdraw it. Neither takes a
+  number or is refused for the quota, and one that leaves the arrival as it is changes nothing.
 - Publishing and assigning take no loft past its quotas, and are refused for one only if the loft
   has used it up. That they're exactly 50,000 and a million is only tested.
 - A pedigree or an arrival that breaks no rule is accepted, and a refused one changes nothing.
@@ -145,10 +185,13 @@ Checked as the broker runs, with a panic that ends the one connection:
 Only tested:
 - That a watch starts where it was asked to, and that a connection is sent each of its watches'
   batches in turn, also when they're far apart, its subscriber is slow, or lofts publish at once.
+- That a follower's list ends up as a new `WATCH` would give it, with no notice that doesn't fit the
+  list or doesn't change it, wherever the changes fall among his batches.
+- That arrivals which an older broker saved can be corrected, withdrawn and followed.
 - That confirmed writes survive crashes and power failures, and can be retried after them.
 - Reading requests, and printing replies and notices. Generated sessions are compared with a slow
   model that follows every line.
 - When a connection is closed, as after a failed login or in a shutdown, and its limits.
 - That a token is never sent back, logged or saved, and that other users can't open the saved files.
 - That there's memory for the deepest pedigree, the widest that one loft can publish, a catch-up
-  over many families, and subscribers who don't read.
+  over many families, subscribers who don't read, and followers with long lists.
