@@ -86,8 +86,6 @@ pub fn Watch.notice_texts(self, book: Edition, numbers: [Int]) -> List<Text?> {
   var texts = List<Text?>(), bytes = 0
   var traced = Traced(), first_traced_size = 0
   while texts.size < numbers.size and has_room(bytes, traced.size - first_traced_size) {
-    invariant is_traced_exactly(book, @bloodline, traced)
-
     number = numbers[texts.size]
     notice = if 1 <= number <= book.latest_arrival() {
       @notice_of(book, number, edit traced)

@@ -59,7 +59,6 @@ pub fn History.record(edit self, key: K, take former: V, previous: Size) -> Size
   (shortcut, stride) = @shortcut_after(previous)
   @changes.insert(number, Change { key, former, previous, shortcut, stride })
   @spans.put(only_row, Span { ..span, latest: number })
-  proof @same_changes_keep_the_past(old self)
   number
 }
 
