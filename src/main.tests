@@ -5,7 +5,6 @@ import server/scenarios {
   checkpoint, close, count_writes_containing, kill, main_host, power_loss, send_sigterm,
   set_disk_fault, start, wait, write_bytes, write_bytes_until,
 }
-import server/scenarios_disk
 import ./families { Bird, FancierList, Few, Mating, Model }
 import ./protocol { WatchKind }
 
@@ -1080,13 +1079,26 @@ test "a follower who stops reading partway through a change holds up nobody, and
   })
 }
 
-fn changes_kept() -> Int {
-  scenarios_disk.disk_store_rows().count(row => row.table.ends_with(".changes"))
+// Stops the broker, and looks in what it saved.
+fn left_history_behind() -> Bool {
+  send_sigterm()
+  main_host().run_function(() => {
+    {
+      with saved_state.Store = saved_state_disk.open_in(database, "data") {
+        saved = database.state()
+        saved.remembers_before(saved.version())
+      }
+    } catch failure {
+      panic("the data didn't open: {failure}")
+    }
+  })
 }
+
+type LaggingFan = stay_behind | catch_up | leave
 
 // The broker tidies up every minute, so it does so while the fan isn't reading.
 test "history is kept while a follower is behind, and cleared once he catches up or leaves" {
-  stays = each(true, false)
+  fan_does = each(LaggingFan.all)
   with_broker(() => {
     publish_inbred_family()
     fly("jan", "KID", 60)
@@ -1095,11 +1107,15 @@ test "history is kept while a follower is behind, and cleared once he catches up
     wait(30s)
     publish("jan", ["BIRD KID COCK-7 HEN-7", "WITHDRAW 60", "BIRD KID - HEN-0"])
     wait(40s)
-    expect changes_kept() == 3
 
-    if stays { expect_true_list("fan", "", "WATCH HEN-0 0 AFTER 0") } else { close("fan") }
-    wait(70s)
-    expect changes_kept() == 0
+    match fan_does {
+      :stay_behind => {}
+      :catch_up => expect_true_list("fan", "", "WATCH HEN-0 0 AFTER 0")
+      :leave => close("fan")
+    }
+
+    if fan_does is not :stay_behind { wait(70s) }
+    expect left_history_behind() == (fan_does is :stay_behind)
   })
 }
 
