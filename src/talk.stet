@@ -134,7 +134,14 @@ fn Session.move_bookmark(edit self) {
 fn Session.catch_up(edit self, edit connection: listener.Connection) {
   claim if succeeds {
     any saved_state.Database<State>.state(_) returned saved {
-      every watch in @watches { watch.has_reached(saved.version()) }
+      every watch in @watches {
+        match watch {
+          :watching(plain) => plain.after >= saved.arrivals.latest
+          :following(follower) => follower.told.arrivals >= saved.arrivals.latest
+            and follower.told.arrival_changes >= saved.arrivals.history.revision()
+            and follower.told.pedigree_changes >= saved.studbook.history.revision()
+        }
+      }
     }
   }
 
