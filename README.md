@@ -104,8 +104,8 @@ publishes or corrects the pedigree of its bird or of an ancestor, the watch is s
   your old `after`, and not the last arrival that you got.
 
 The broker stores no lists. It keeps on disk what each change replaced, and clears that away every
-minute once no follower needs it. A correction that affects very many birds takes a follower up to
-about twice as long as starting afresh would.
+minute once no follower needs it, so it grows while one stays behind. A correction that affects most
+of a long list takes about twice as long to send as the list did.
 
 ## Room for the lofts
 
