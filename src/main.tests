@@ -1295,7 +1295,7 @@ fn PlainBroker.act(edit self, action: Action) -> Text {
       // A follower starts his list afresh.
       heard = replace(edit @watches, [])
         .map(watch => @watch(watch.kind, watch.founders, watch.least, watch.after))
-      return heard.filter(notices => not notices.is_empty()).join("\n")
+      return (heard + [receive("fan")]).filter(notices => not notices.is_empty()).join("\n")
     }
   }
 
