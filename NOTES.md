@@ -1,8 +1,7 @@
 # Notes
 
 ## Open questions
-- Should a withdrawal by the keeper be final? Today the arrival's loft can undo it with `CORRECT`, as it can its own.
-- A repeat of a withdrawn arrival gets `withdrawn` "whatever its race, arrival time and distance". Does that cover ones that no arrival could have? Today those get `bad_race`, `bad_time`, `bad_distance` or `too_early` first, as any `ARRIVAL` does.
+- Should `RENAME` work when another loft has the pedigree of one of the bird's children? Today it gets `not_yours`. Changing that pedigree would break rule 6, and leaving it behind would break rule 14, and could break 15. So any loft can block a rename by naming the old ring as a parent, until it corrects that pedigree or the keeper assigns it.
 
 ## Rules that must always hold
 1. A share is exact. Each parent gives half, an ancestor on both sides counts through both, and an unknown parent gives nothing. No share is more than the whole.
@@ -18,6 +17,8 @@
 11. Only my loft can correct my arrival, and only my loft or the keeper can withdraw it.
 12. With `FOLLOW`, once changes stop and I've read what's sent, my list is exactly what a new `WATCH` from the same `after` would give me. I never get a `MATCH` for an arrival that's on it, or an `UPDATE` or `DROP` for one that isn't.
 13. Followers, reading or not, can't use up the broker's memory, however long their lists.
+14. A rename happens whole or not at all, even in a crash, and nobody sees half of one.
+15. After a rename, my bird and my young from it still have every line of descent that they had, under the new ring.
 
 ## Other rules
 - A ring, a race and a loft's name are each 1 to 32 ASCII letters, digits and `-_./`, and start with a letter or a digit. The broker doesn't start if a loft has any other name.
@@ -26,6 +27,7 @@
 - A pedigree belongs to the loft that first published it, until the keeper assigns it to another. It counts against the quota of the loft that has it.
 - Assigning a pedigree to the loft that has it is `OK` and changes nothing, even at the quota, so long as that loft is still in `LOFTS`. Apart from `ASSIGN` and `WITHDRAW`, the keeper is a loft like any other.
 - `ASSIGN` gets the first of these refusals that applies: `bad_arguments`, `bad_ring`, `login_needed`, `not_keeper`, `no_pedigree`, `no_loft`, `over_quota`.
+- After the refusals up to `ring_taken`, `RENAME` gets the first of these that applies: `not_yours` if another loft has a child's pedigree, `own_ancestor` if the new ring is among the bird's ancestors, `same_bird` if a child's other parent is the new ring, `too_deep` if it would join two lines into one of over 250 generations.
 - The 250 generations count across lofts, so one loft's pedigrees can get another's refused as `too_deep`. The keeper deals with a loft that abuses that.
 - A correction replaces both parents. Another loft may repeat a pedigree as it stands, which changes nothing.
 - A bird's sire and dam have to differ, as do the two birds of a pair. Sexes aren't checked otherwise.
@@ -33,7 +35,8 @@
 - For `WATCH`, the arrival and the pedigrees count as they stand when it's sent. What was already sent, or passed over, isn't sent again unless he asks for it.
 - A follower who is behind is first brought up to the moment when he began to catch up, and then gets what has changed since. So a slow one can get a `MATCH` for an arrival that has just been withdrawn, and its `DROP` later.
 - Any loft may report an arrival, under its own name. If two lofts report one flight, both are sent.
-- A loft has one arrival for each bird and release time. A second is compared with it as it now stands, and gets `withdrawn` if it's withdrawn, or else `conflict` if the race, time or distance differs.
+- A loft has one arrival for each bird and release time. A second is compared with it as it now stands, and gets `withdrawn` if it's withdrawn, or else `conflict` if the race, time or distance differs. One that's malformed or too early gets that refusal first.
+- A loft may undo the keeper's withdrawal by correcting the arrival.
 - `CORRECT` and `WITHDRAW` take no number and don't change the loft's count, so both work at the quota, and a withdrawn arrival still counts against it.
 - They get the first of these refusals that applies: `bad_arguments`, `bad_number`, `bad_race`, `bad_time`, `bad_distance`, `login_needed`, `no_arrival`, `not_yours`, `too_early`.
 - A bird has to arrive after its release, and fly 1 to 20,040,000 whole metres. Otherwise the loft is believed, even about a date in the future or an unlikely speed.
