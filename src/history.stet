@@ -1,6 +1,6 @@
 // What a table's rows were before they were changed. It's on disk, so it takes no more memory
 // however far back it goes. The table's owner keeps the number of each row's last change, which is
-// 0 if there was none.
+// 0 if there was none. Once a row is removed, that number is kept here.
 part proofs/history
 
 import server/store
@@ -16,11 +16,16 @@ const max_forgotten_at_once = 1_000
 data Change<K, V> { key: K, former: V, previous: Size, shortcut: Size, stride: Int }
   where shortcut <= previous
 
-// The changes after number `forgotten` are kept, up to number `latest`.
-data Span { forgotten: Size = 0, latest: Size = 0 }
+// The changes after number `forgotten` are kept, up to number `latest`. None after number
+// `last_removal` removed a row.
+data Span { forgotten: Size = 0, latest: Size = 0, last_removal: Size = 0 }
 
-pub type History<K: Key + Copy + Owned + store.Row, V: Copy + Owned + store.Row> {
+// The last change that removed a key's row.
+data Removal { number: Size }
+
+pub type History<K: store.SavedKey + Key + Copy + Owned + store.Row, V: Copy + Owned + store.Row> {
   changes: store.Table<Int, Change<K, V>, store.OnDisk> = store.Table(),
+  removals: store.Table<K, Removal, store.OnDisk> = store.Table(),
 
   // This is a table of one row, since writing a plain field would wake every subscriber.
   spans: store.Table<Int, Span> = store.Table(),
@@ -62,6 +67,20 @@ pub fn History.record(edit self, key: K, take former: V, previous: Size) -> Size
   number
 }
 
+// Adds a change that removes the row with this key.
+pub fn History.record_removal(edit self, key: K, take former: V, previous: Size) {
+  number = @record(key, former, previous)
+  @removals.put(key, Removal { number })
+  @spans.put(only_row, Span { ..@span(), last_removal: number })
+}
+
+// The number of the last change that removed this key's row, or 0 if none has since the revision.
+// It reads no disk unless some row has been removed since.
+pub fn History.removal_since(self, key: K, revision: Int) -> Size {
+  if @span().last_removal <= revision { return 0 }
+  if @removals.get(key) is some(removal) and removal.number > revision { removal.number } else { 0 }
+}
+
 // The shortcut and the stride for the change that follows `previous`. Two equal strides are joined.
 fn History.shortcut_after(self, previous: Size) -> (Size, Int) {
   claim if @is_valid() {
@@ -93,6 +112,10 @@ pub fn History.forget_some_before(edit self, revision: Size) {
   span = @span()
   last = min(min(revision, span.latest), span.forgotten + max_forgotten_at_once)
   if last <= span.forgotten { return }
+
+  for key in @changed_keys(span.forgotten, min(last, span.last_removal)) {
+    if @removals.get(key) is some(removal) and removal.number <= last { @removals.remove(key) }
+  }
 
   for number in span.forgotten + 1..last + 1 { @changes.remove(number) }
   @spans.put(only_row, Span { ..span, forgotten: last })
