@@ -1134,6 +1134,105 @@ test "whatever fails, a follower never hears of a withdrawal that's then lost" {
   })
 }
 
+// ## Renaming
+
+// Returns each bird's pedigree, or the name of its refusal.
+fn pedigrees(birds: [Str]) -> List<Text> { birds.map(bird => refusal("reader", "PEDIGREE {bird}")) }
+
+test "a rename moves a pedigree, mends the children's, and frees the old ring" {
+  with_broker(() => {
+    publish("jan", ["BIRD MUN COCK HEN", "BIRD KID - MUN", "BIRD SIS PA MUN"])
+    expect send("jan", "rename mun mum") == "OK"
+    expect pedigrees(["MUM", "KID", "SIS", "MUN"]) == [
+      "OK sire=COCK dam=HEN loft=jan",
+      "OK sire=- dam=MUM loft=jan",
+      "OK sire=PA dam=MUM loft=jan",
+      "no_pedigree",
+    ]
+
+    expect refusal("jan", "rename mun mum") == "no_pedigree"
+    expect send("els", "BIRD MUN A B") == "OK"
+    expect send("fan", "PEDIGREE MUN") == "OK sire=A dam=B loft=els"
+  })
+}
+
+test "every line runs through the new ring, and a watch keeps the old one" {
+  paths = ["1/4 KID sire DAD dam HEN", "1/8 KID dam MUM sire DAD dam HEN"]
+  with_broker(() => {
+    publish("fan", ["WATCH HEN 1/4", "WATCH DAF 0"])
+    publish("jan", ["BIRD DAF - HEN", "BIRD MUM DAF -", "BIRD KID DAF MUM", "RENAME DAF DAD"])
+    expect brings("jan", "ARRIVAL KID {the_flight}") == kid_notice("MATCH", "3/8", paths)
+  })
+}
+
+test "another loft's bird that named the new ring gains its lines" {
+  with_broker(() => {
+    publish("els", ["BIRD SOLD - MUM", "ARRIVAL SOLD {the_flight}"])
+    publish("jan", ["BIRD MUN - HEN", "RENAME MUN MUM"])
+    expect send("fan", "WATCH HEN 0 AFTER 0") == """
+      OK watch=1 after=0
+      MATCH watch=1 arrival=1 bird=SOLD loft=els race=Bourges arrived=2026-05-30T11:10:30.000Z metres=480250 speed=1296.221 share=1/4 paths=1
+      PATH 1/4 SOLD dam MUM dam HEN
+      END
+      """
+  })
+}
+
+test "arrivals keep the rings that they were published with" {
+  with_broker(() => {
+    publish("jan", ["BIRD KIT - HEN", "ARRIVAL KIT {the_flight}", "ARRIVAL KID {the_flight}"])
+    expect send("jan", "RENAME KIT KID") == "OK"
+    for (watch, expected) in [("HEN 0", "2 KID 1/2"), ("KIT 1", "1 KIT 1/1")] {
+      heard = send("fan", "WATCH {watch} AFTER 0")
+      fields = ["arrival", "bird", "share"].flat_map(field => matched(heard, field))
+      expect fields.join(" ") == expected
+    }
+  })
+}
+
+test "a rename gets the first refusal that applies, and changes nothing" {
+  with_broker(() => {
+    publish("jan", ["BIRD A - HEN", "BIRD B - HEN"])
+    publish("els", ["BIRD C - -"])
+    published = pedigrees(["A", "B", "C"])
+    for (connection, request, expected) in [
+      ("fan", "RENAME A", "bad_arguments"),
+      ("fan", "RENAME ? ? ?", "bad_arguments"),
+      ("fan", "RENAME A -", "bad_ring"),
+      ("fan", "RENAME ? ?", "bad_ring"),
+      ("fan", "RENAME A a", "same_bird"),
+      ("fan", "RENAME NONE B", "login_needed"),
+      ("els", "RENAME A B", "not_yours"),
+      ("piet", "RENAME A B", "not_yours"),
+      ("jan", "RENAME HEN B", "no_pedigree"),
+      ("jan", "RENAME A B", "ring_taken"),
+      ("jan", "RENAME A C", "ring_taken"),
+    ] {
+      reply = write_bytes(connection, "{request}\n", 10s)
+      expect reply.bytes().starts_with("ERR {expected} ") and not reply.is_closed()
+    }
+
+    expect pedigrees(["A", "B", "C"]) == published
+  })
+}
+
+test "a bird can't be renamed while another loft's pedigree names it" {
+  (loft, remedy) = each(("els", "BIRD SOLD - MUM"), ("piet", "ASSIGN SOLD jan"))
+  birds = ["MUN", "MUM", "KID", "SOLD"]
+  with_broker(() => {
+    publish("jan", ["BIRD MUN - HEN", "BIRD KID SOLD MUN", arrival_of("KID")])
+    publish("els", ["BIRD SOLD - MUN"])
+    published = pedigrees(birds)
+    expect refusal("jan", "RENAME MUN KID") == "ring_taken"
+    expect refusal("jan", "RENAME MUN MUM") == "not_yours"
+    expect pedigrees(birds) == published
+
+    publish(loft, [remedy])
+    expect send("jan", "RENAME MUN MUM") == "OK"
+    expect matched(send("fan", "WATCH HEN 0 AFTER 0"), "share") == ["3/8"]
+  })
+}
+
 // ## The whole broker against plain lists
 
 type Loft = jan | els | piet

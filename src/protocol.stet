@@ -16,6 +16,7 @@ pub type Request =
   | login(token: Text)
   | bird(bird: Ring, parents: Parents)
   | assign(bird: Ring, loft: Text)
+  | rename(old_ring: Ring, new_ring: Ring)
   | pedigree(bird: Ring)
   | arrival(bird: Ring, race: Name, flight: Flight)
   | correct(number: Int, correction: Correction)
@@ -39,6 +40,12 @@ pub fn parse(line: Str) -> Request {
     "ASSIGN" => {
       [bird, loft] = arguments else fail Refusal.bad_arguments
       :assign(parse_ring(bird), loft)
+    }
+    "RENAME" => {
+      [old_word, new_word] = arguments else fail Refusal.bad_arguments
+      (old_ring, new_ring) = (parse_ring(old_word), parse_ring(new_word))
+      if old_ring == new_ring { fail Refusal.same_bird }
+      :rename(old_ring, new_ring)
     }
     "PEDIGREE" => :pedigree(parse_ring(only_argument(arguments)))
     "ARRIVAL" => {

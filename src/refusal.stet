@@ -5,6 +5,7 @@ pub table Refusal | message: Str {
   bad_ring        | "a ring is up to 32 letters, digits and -_./ and starts with a letter or digit"
   same_bird       | "the two birds have to differ"
   no_pedigree     | "nobody has published that bird's pedigree"
+  ring_taken      | "the new ring already has a pedigree"
   own_ancestor    | "that would make the bird its own ancestor"
   not_yours       | "that pedigree or arrival belongs to another loft"
   login_needed    | "only a loft that has logged in can publish or change anything"

@@ -21,6 +21,13 @@ fn Parents.known(self) -> List<Ring> {
   [@sire, @dam].filter_map(parent => parent)
 }
 
+fn Parents.replacing(self, old_ring: Ring, new_ring: Ring) -> Parents {
+  Parents {
+    sire: if @sire == old_ring { new_ring } else { @sire },
+    dam: if @dam == old_ring { new_ring } else { @dam },
+  }
+}
+
 spec fn Parents.has(self, bird: Ring) -> Bool { @sire == bird or @dam == bird }
 
 // `loft` published it first or was assigned it, and is the only one that can correct it.
@@ -66,7 +73,10 @@ pub fn Studbook.parents(self, bird: Ring) -> Parents {
 pub fn Studbook.parents_at(self, bird: Ring, revision: Size) -> Parents {
   claim result == @recorded_parents_at(bird, revision)
 
-  pedigree = @pedigrees.get(bird) else return Parents {}
+  pedigree = @pedigrees.get(bird) else {
+    return @history.row_at(@history.removal_since(bird, revision), revision) else Parents {}
+  }
+
   @history.row_at(pedigree.last_change, revision) else pedigree.parents
 }
 
@@ -131,19 +141,14 @@ pub fn Studbook.publish(
     if current.loft != loft { fail Refusal.not_yours }
   }
 
-  var ruled_out = Set<Ring>()
-  if @search(parents.sire, bird, edit ruled_out) or @search(parents.dam, bird, edit ruled_out) {
-    fail Refusal.own_ancestor
-  }
-
+  if @would_loop(bird, parents) { fail Refusal.own_ancestor }
   if parents.sire is not none and parents.sire == parents.dam { fail Refusal.same_bird }
   if @longest_line(bird, parents) > max_generations { fail Refusal.too_deep }
   if not @pedigrees.has(bird) and @pedigrees.count_by(it => it.loft, loft) >= quota {
     fail Refusal.over_quota
   }
 
-  last_change = @history.record(bird, @parents(bird), @pedigrees.get(bird)?.last_change else 0)
-  @pedigrees.put(bird, Pedigree { loft, parents, last_change })
+  @save(loft, bird, parents)
   proof no_loop_is_added(old self, self, bird)
   proof lines_are_as_foreseen(old self, self, bird, parents)
 }
@@ -180,6 +185,48 @@ pub fn Studbook.assign(
   if @pedigrees.count_by(it => it.loft, loft) >= quota { fail Refusal.over_quota }
   @pedigrees.put(bird, Pedigree { ..pedigree, loft })
   proof same_parents_keep_it_sound(old self, self)
+}
+
+// Moves a pedigree to the new ring, and has the bird's children name that in place of the old one.
+// The new ring may have children of its own, whose lines then go on through the bird's parents.
+pub fn Studbook.rename(edit self, loft: Name, old_ring: Ring, new_ring: Ring) {
+  pedigree = @pedigrees.get(old_ring) else fail Refusal.no_pedigree
+  if pedigree.loft != loft { fail Refusal.not_yours }
+  if @pedigrees.has(new_ring) { fail Refusal.ring_taken }
+
+  // Another loft's pedigree can't be changed, and leaving it behind would cut the lines through it.
+  children = @children(old_ring)
+  if children.any(child => @pedigrees.get(child)?.loft != loft) { fail Refusal.not_yours }
+  if @would_loop(new_ring, pedigree.parents) { fail Refusal.own_ancestor }
+  if children.any(child => @parents(child).known().has(new_ring)) { fail Refusal.same_bird }
+  if @longest_line(new_ring, pedigree.parents) > max_generations { fail Refusal.too_deep }
+
+  @save(loft, new_ring, pedigree.parents)
+  for child in children {
+    @save(loft, child, @parents(child).replacing(old_ring, new_ring))
+  }
+
+  @remove(old_ring)
+}
+
+fn Studbook.save(edit self, loft: Name, bird: Ring, parents: Parents) {
+  last_change = @history.record(bird, @parents(bird), @last_change(bird))
+  @pedigrees.put(bird, Pedigree { loft, parents, last_change })
+}
+
+fn Studbook.remove(edit self, bird: Ring) {
+  @history.record_removal(bird, @parents(bird), @last_change(bird))
+  @pedigrees.remove(bird)
+}
+
+// A ring's history goes on from where it was, even if a rename has left it without a pedigree.
+fn Studbook.last_change(self, bird: Ring) -> Size {
+  @pedigrees.get(bird)?.last_change else @history.removal_since(bird, @history.oldest_revision())
+}
+
+fn Studbook.would_loop(self, bird: Ring, parents: Parents) -> Bool {
+  var ruled_out = Set<Ring>()
+  @search(parents.sire, bird, edit ruled_out) or @search(parents.dam, bird, edit ruled_out)
 }
 
 // Returns whether `target` is `start` or one of its ancestors. `ruled_out` has the birds that were

@@ -74,3 +74,35 @@ test "an assigned pedigree counts against its new loft's quota, and not its old 
   expect book.publish("piet", "C", Parents {}, quota: 1) fails :over_quota
   book.publish("jan", "C", Parents {}, quota: 1)
 }
+
+test "a rename works at the quota, and frees none of it" {
+  var book = Studbook()
+  book.publish("jan", "A", Parents {}, quota: 1)
+  book.rename("jan", "A", "B")
+  expect book.publish("jan", "A", Parents {}, quota: 1) fails :over_quota
+  book.publish("jan", "A", Parents {}, quota: 2)
+}
+
+test "a bird can't take the ring of its ancestor" {
+  var book = Studbook()
+  publish_line(edit book, "A", 3, each(Through.all))
+  expect book.rename("jan", "A-{each(1..=3)}", "A-0") fails :own_ancestor
+}
+
+test "a bird can't take the ring of its child's other parent" {
+  (bird, mate) = each(("COCK", "HEN"), ("HEN", "COCK"))
+  var book = Studbook()
+  book.publish("jan", bird, Parents {})
+  book.publish("jan", "KID", Parents { sire: "COCK", dam: "HEN" })
+  expect book.rename("jan", bird, mate) fails :same_bird
+}
+
+test "a rename can join two lines only within the limit" {
+  var book = Studbook()
+  publish_line(edit book, "A", 126, each(Through.all))
+  publish_line(edit book, "B", 125, each(Through.all))
+  expect book.rename("jan", "A-126", "B-0") fails :too_deep
+  book.rename("jan", "A-125", "B-0")
+  book.rename("jan", "B-0", "MIDDLE")
+  expect book.publish("jan", "YOUNGER", Parents { sire: "B-125" }) fails :too_deep
+}

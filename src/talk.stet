@@ -207,6 +207,14 @@ fn Session.respond(edit self, socket: net.Conn, club: Club, line: Str) -> Text {
       database.change(rules.no_caller(), (state, _) => state.studbook.assign(bird, recipient))
       "OK\n"
     }
+    :rename(old_ring, new_ring) => {
+      loft = @loft else fail Refusal.login_needed
+      database.change(
+        rules.no_caller(),
+        (state, _) => state.studbook.rename(loft, old_ring, new_ring),
+      )
+      "OK\n"
+    }
     :pedigree(bird) => {
       pedigree = database.state().studbook.pedigree(bird) else fail Refusal.no_pedigree
       sire = pedigree.parents.sire else unknown_parent
