@@ -92,6 +92,7 @@ pub type Few = Int where 1 <= it <= 4
 
 pub type Write =
   | breed(Mating)
+  | rename(old_bird: Bird, new_bird: Bird)
   | arrive(Bird, day: Few)
   | correct(number: Few, metres: Few)
   | withdraw(number: Few)
@@ -102,6 +103,7 @@ pub fn Write.apply(self, edit state: State) {
   {
     match self {
       :breed(mating) => state.studbook.publish("jan", mating.chick.ring(), mating.parents())
+      :rename(old_bird, new_bird) => state.studbook.rename("jan", old_bird.ring(), new_bird.ring())
       :arrive(bird, day) => {
         flight = Flight { released: Moment.epoch() + 24h * day, arrived, metres: 1 }
         _ = state.arrivals.record(Arrival { loft: "jan", bird: bird.ring(), race: "Pau", flight })

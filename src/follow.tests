@@ -35,7 +35,15 @@ fn flown_family() -> State {
   state
 }
 
-type Step = write(Write) | breed(Mating) | read_batch | give_up_search | catch_up
+type Step =
+  | write(Write)
+  | breed(Mating)
+  | rename(Bird)
+  | read_batch
+  | give_up_search
+  | forget
+  | catch_up
+
 type Eighths = Int where 0 <= it <= 4
 type After = Int where 0 <= it <= 7
 
@@ -54,6 +62,11 @@ test "wherever writes fall among his batches, a follower's list ends up as a new
     match step {
       :write(write) => write.apply(edit state)
       :breed(mating) => Write.breed(mating).apply(edit state)
+      :rename(bird) => {
+        // It takes the first ring that it can, which is often one that another bird has left.
+        for other in Bird.all.reversed() { Write.rename(bird, other).apply(edit state) }
+      }
+      :forget => state.forget_some_before(fancier.follower.told)
       :read_batch => fancier.read_batch(state)
       :give_up_search => fancier.follower.search_budget = 0
       :catch_up => fancier.expect_true_list(state)

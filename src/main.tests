@@ -1015,11 +1015,17 @@ test "FOLLOW and WATCH share the limit of 100" {
 // with the flight, and HEN as the dam of A and B.
 const old_files = embed "../test/old_data/"
 
-test "arrivals that an older broker saved can be corrected, withdrawn and followed" {
+fn with_old_data(scenario: fn()) {
   paths = old_files.map(file => "data/{file.0}")
   files = List.filled_by(paths.size, i => (paths[i][..], old_files[i].1))
   scenarios.run(main, settings: broker_settings(), files: files, () => {
     log_in("jan", "jan")
+    scenario()
+  })
+}
+
+test "arrivals that an older broker saved can be corrected, withdrawn and followed" {
+  with_old_data(() => {
     expect matched(send("fan", "FOLLOW HEN 0 AFTER 0"), "arrival") == ["1", "2"]
     expect brings("jan", "WITHDRAW 1") == "DROP watch=1 arrival=1"
     expect send("jan", "CORRECT 2 Noyon 2026-05-30T09:00:00+02:00 150000")
@@ -1233,6 +1239,89 @@ test "a bird can't be renamed while another loft's pedigree names it" {
   })
 }
 
+test "a follower hears of a rename as one change, and of the old ring's next pedigree" {
+  with_broker(() => {
+    publish("jan", ["BIRD MUN - HEN", "BIRD KID - MUN", "ARRIVAL KID {the_flight}"])
+    publish("fan", ["FOLLOW HEN 0 AFTER 0", "FOLLOW MUN 0 AFTER 0"])
+    expect brings("jan", "RENAME MUN MUM")
+      == kid_notice("UPDATE", "1/4", ["1/4 KID dam MUM dam HEN"]) + "\nDROP watch=2 arrival=1"
+    expect headings(brings("els", arrival_of("MUN"))) == ["MATCH watch=2 arrival=2"]
+    expect headings(brings("els", "BIRD MUN - HEN")) == ["MATCH watch=1 arrival=2"]
+  })
+}
+
+test "a pedigree that an older broker saved can be renamed" {
+  with_old_data(() => {
+    publish("fan", ["FOLLOW HEN 0 AFTER 0"])
+    expect headings(brings("jan", "RENAME A C"))
+      == ["DROP watch=1 arrival=1", "MATCH watch=1 arrival=3"]
+    kill()
+    start([])
+    expect pedigrees(["A", "C"]) == ["no_pedigree", "OK sire=- dam=HEN loft=jan"]
+  })
+}
+
+const mistyped_family: List<Str> = ["BIRD MUN - HEN", "BIRD KID - MUN", "BIRD SIS PA MUN"]
+
+// Returns the ring that the family's mother has, and expects every pedigree to agree.
+fn ring_of_mother() -> Text {
+  (ring, other) = if pedigrees(["MUN"]) == ["no_pedigree"] {
+    ("MUM", "MUN")
+  } else {
+    ("MUN", "MUM")
+  }
+
+  expect pedigrees([ring, other, "KID", "SIS"]) == [
+    "OK sire=- dam=HEN loft=jan",
+    "no_pedigree",
+    "OK sire=- dam={ring} loft=jan",
+    "OK sire=PA dam={ring} loft=jan",
+  ]
+
+  ring
+}
+
+test "whatever fails, a confirmed rename is kept, and no rename is half made" {
+  with_broker(() => {
+    publish("jan", mistyped_family)
+    reply = simulate(() => send("jan", "RENAME MUN MUM"))
+
+    is_renamed = ring_of_mother() == "MUM"
+    if reply == "OK" { expect is_renamed }
+
+    log_in("again", "jan")
+    expect refusal("again", "RENAME MUN MUM") == if is_renamed { "no_pedigree" } else { "OK" }
+    expect ring_of_mother() == "MUM"
+  })
+}
+
+test "a rename that races with another loft's child leaves it alone, and no fan sees half of it" {
+  with_broker(() => {
+    publish("jan", mistyped_family)
+    publish("jan", [arrival_of("KID"), arrival_of("SIS")])
+    requests = [
+      ("jan", "RENAME MUN MUM"),
+      ("els", "BIRD SOLD - MUN"),
+      ("fan", "WATCH HEN 0 AFTER 0"),
+    ]
+    replies = simulate(only: [], () => tasks.map(requests, it => refusal(it.0, it.1)))
+
+    ring = ring_of_mother()
+    expect replies[0] == if ring == "MUM" { "OK" } else { "not_yours" }
+    expect pedigrees(["SOLD"]) == ["OK sire=- dam=MUN loft=els"]
+    expect ["MUN", ring[..]].any(seen => replies[2].count(" dam {seen} dam HEN") == 2)
+  })
+}
+
+test "of two lofts that rename to one ring at once, just one gets it" {
+  with_broker(() => {
+    lofts = ["jan", "els"]
+    for loft in lofts { publish(loft, ["BIRD {loft} - -"]) }
+    replies = simulate(only: [], () => tasks.map(lofts, loft => refusal(loft, "RENAME {loft} NEW")))
+    expect replies.sorted() == ["OK", "ring_taken"]
+  })
+}
+
 // ## The whole broker against plain lists
 
 type Loft = jan | els | piet
@@ -1246,6 +1335,7 @@ table Least | sixty_fourths: Int {
 type Action =
   | breed(Loft, Mating)
   | assign(sender: Loft, Bird, recipient: Loft?)
+  | rename(Loft, old_bird: Bird, new_bird: Bird)
   | arrive(Loft, Bird)
   | correct(Loft, number: Few, is_further: Bool)
   | withdraw(Loft, number: Few)
@@ -1307,6 +1397,66 @@ fn PlainBroker.assign(edit self, sender: Loft, bird: Bird, recipient: Loft?) {
 
   for chick, owner in @owners {
     expect send(sender.name, "PEDIGREE {chick.ring()}").ends_with(" loft={owner.name}")
+  }
+}
+
+fn PlainBroker.current_matings(self) -> List<Mating> {
+  Bird.all.filter_map(bird => copy @model.matings.last_where(it => it.chick == bird))
+}
+
+// Whether the matings have a loop, which is so if some line has more birds than there are.
+fn has_loop(matings: [Mating]) -> Bool {
+  var birds: List<Bird?> = matings.map(it => some(it.chick))
+  for _ in Bird.all {
+    birds = matings.filter(it => birds.has(it.chick)).flat_map(it => [it.sire, it.dam])
+  }
+
+  birds.any(bird => bird is not none)
+}
+
+// Writes the new ring wherever the old one stood, and then looks at what that would make.
+fn PlainBroker.rename(edit self, loft: Loft, old_bird: Bird, new_bird: Bird) {
+  current = @current_matings()
+  renamed = current.map(it => Mating {
+    chick: if it.chick == old_bird { new_bird } else { it.chick },
+    sire: if it.sire == old_bird { new_bird } else { it.sire },
+    dam: if it.dam == old_bird { new_bird } else { it.dam },
+  })
+
+  reply = refusal(loft.name, "RENAME {old_bird.ring()} {new_bird.ring()}")
+  if old_bird == new_bird {
+    expect reply == "same_bird"
+  } else if not @owners.has(old_bird) {
+    expect reply == "no_pedigree"
+  } else if @owners[old_bird] != loft {
+    expect reply == "not_yours"
+  } else if @owners.has(new_bird) {
+    expect reply == "ring_taken"
+  } else if current.any(it => @owners[it.chick] != loft and not renamed.has(it)) {
+    expect reply == "not_yours"
+  } else if has_loop(renamed) {
+    expect reply == "own_ancestor"
+  } else if renamed.any(it => it.sire is not none and it.sire == it.dam) {
+    expect reply == "same_bird"
+  } else {
+    expect reply == "OK"
+    @model.matings = renamed
+    _ = @owners.swap_remove(old_bird)
+    @owners[new_bird] = loft
+  }
+
+  @expect_same_pedigrees(loft.name)
+}
+
+fn PlainBroker.expect_same_pedigrees(self, connection: Str) {
+  for bird in Bird.all {
+    shown = refusal(connection, "PEDIGREE {bird.ring()}")
+    if @model.matings.last_where(it => it.chick == bird) is some(mating) {
+      (sire, dam) = (mating.sire?.ring() else "-", mating.dam?.ring() else "-")
+      expect shown == "OK sire={sire} dam={dam} loft={@owners[bird].name}"
+    } else {
+      expect shown == "no_pedigree"
+    }
   }
 }
 
@@ -1373,6 +1523,7 @@ fn PlainBroker.act(edit self, action: Action) -> Text {
   match action {
     :breed(loft, mating) => @breed(loft, mating)
     :assign(sender, bird, recipient) => @assign(sender, bird, recipient)
+    :rename(loft, old_bird, new_bird) => @rename(loft, old_bird, new_bird)
     :arrive(loft, bird) => @arrive(loft, bird)
     :correct(loft, number, is_further) =>
       @correct(loft, number, if is_further { 130_000 } else { 120_000 })
@@ -1451,7 +1602,7 @@ const opening: List<Action> = [
   :arrive(:els, :e),
 ]
 
-test "the broker agrees with plain lists of pedigrees, arrivals and watches" (actions: Actions) {
+fn expect_agreement(actions: [Action]) {
   with_broker(() => {
     var plain = PlainBroker {}
     for action in opening + actions {
@@ -1461,4 +1612,24 @@ test "the broker agrees with plain lists of pedigrees, arrivals and watches" (ac
       expect heard.lines().sorted().join("\n") == plain.take_notices().lines().sorted().join("\n")
     }
   })
+}
+
+test "the broker agrees with plain lists of pedigrees, arrivals and watches" (actions: Actions) {
+  expect_agreement(actions)
+}
+
+type Renames = List<(Mating?, Bird, Bird)> where it.size <= 12
+
+// A rename from just any loft is nearly always refused, so here most pedigrees are one loft's.
+test "the broker agrees with the plain lists as a loft breeds and renames" (
+  owner_of_d: Loft,
+  renames: Renames,
+) {
+  var actions: List<Action> = [:assign(:piet, :d, owner_of_d), :arrive(:jan, :f)]
+  for (mating, old_bird, new_bird) in renames {
+    if mating is some(bred) { actions.push(:breed(:jan, bred)) }
+    actions.push(:rename(:jan, old_bird, new_bird))
+  }
+
+  expect_agreement(actions)
 }
