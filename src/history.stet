@@ -48,6 +48,7 @@ pub fn History.oldest_revision(self) -> Size { @span().forgotten }
 pub fn History.record(edit self, key: K, take former: V, previous: Size) -> Size {
   claim result == @revision() and result == (old self).revision() + 1
   claim @oldest_revision() == (old self).oldest_revision() and @keeps_past_of(old self)
+  claim @keeps_removals_of(old self)
   claim if (old self).is_valid() and previous < result {
     @is_valid() and every revision: Size {
       if @oldest_revision() <= revision < result {
@@ -77,6 +78,8 @@ pub fn History.record_removal(edit self, key: K, take former: V, previous: Size)
 // The number of the last change that removed this key's row, or 0 if none has since the revision.
 // It reads no disk unless some row has been removed since.
 pub fn History.removal_since(self, key: K, revision: Int) -> Size {
+  claim result == @recorded_removal(key, revision)
+
   if @span().last_removal <= revision { return 0 }
   if @removals.get(key) is some(removal) and removal.number > revision { removal.number } else { 0 }
 }
@@ -108,12 +111,18 @@ pub fn History.forget_some_before(edit self, revision: Size) {
     <= @oldest_revision()
     <= max(revision, (old self).oldest_revision())
   claim if (old self).is_valid() { @is_valid() }
+  claim @keeps_removals_of(old self)
 
   span = @span()
   last = min(min(revision, span.latest), span.forgotten + max_forgotten_at_once)
   if last <= span.forgotten { return }
 
   for key in @changed_keys(span.forgotten, min(last, span.last_removal)) {
+    invariant every other: K {
+      @removals.row(other) == (old @removals).row(other)
+        or (@removals.row(other) is none and ((old @removals).row(other)?.number else 0) <= last)
+    }
+
     if @removals.get(key) is some(removal) and removal.number <= last { @removals.remove(key) }
   }
 
@@ -153,18 +162,35 @@ fn History.change(self, number: Int) -> Change<K, V> {
 
 // ## The terms of the claims
 
-// It has just the changes in its span, and each leads only to earlier ones.
+// It has just the changes in its span, and each leads only to earlier ones. No removal comes after
+// the one that the span has as the last.
 pub spec fn History.is_valid(self) -> Bool {
-  @oldest_revision() <= @revision() and every number: Int {
-    (@changes.row(number) is not none) == (@oldest_revision() < number <= @revision())
-      and if @changes.row(number) is some(change) { change.previous < number }
-  }
+  @span().last_removal <= @revision()
+    and (every key: K { (@removals.row(key)?.number else 0) <= @span().last_removal })
+    and @oldest_revision() <= @revision()
+    and every number: Int {
+      (@changes.row(number) is not none) == (@oldest_revision() < number <= @revision())
+        and if @changes.row(number) is some(change) { change.previous < number }
+    }
 }
 
 pub spec fn History.keeps_past_of(self, earlier: History<K, V>) -> Bool {
   every number: Size, revision: Size {
     if number <= earlier.revision() and revision >= @oldest_revision() {
       identical(@former(number, revision), earlier.former(number, revision))
+    }
+  }
+}
+
+pub spec fn History.recorded_removal(self, key: K, revision: Int) -> Size {
+  number = @removals.row(key)?.number else 0
+  if min(number, @span().last_removal) > revision { number } else { 0 }
+}
+
+pub spec fn History.keeps_removals_of(self, earlier: History<K, V>) -> Bool {
+  every key: K, revision: Size {
+    if revision >= @oldest_revision() {
+      @recorded_removal(key, revision) == earlier.recorded_removal(key, revision)
     }
   }
 }

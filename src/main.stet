@@ -18,16 +18,21 @@ import ./studbook
 import ./talk { Club }
 import ./visitors { Places, Visitors }
 
-// Only an assignment gives a pedigree to another loft. `respond` claims who may do each of these.
+// Only an assignment gives a pedigree to another loft, and only a rename moves one to another ring.
+// `respond` claims who may do each of these.
 claim before state.State.rules(was, now, _) inside talk.Session.respond,
     bookmarks.keep_history_tidy {
-  now.studbook.keeps_owners_of(was.studbook) or studbook.Studbook.assign called
+  now.studbook.keeps_owners_of(was.studbook)
+    or studbook.Studbook.assign called
+    or studbook.Studbook.rename called
 }
 
-// Only publishing changes a pedigree's parents.
+// Only publishing or renaming changes a pedigree's parents.
 claim before state.State.rules(was, now, _) inside talk.Session.respond,
     bookmarks.keep_history_tidy {
-  now.studbook.keeps_parents_of(was.studbook) or studbook.Studbook.publish called
+  now.studbook.keeps_parents_of(was.studbook)
+    or studbook.Studbook.publish called
+    or studbook.Studbook.rename called
 }
 
 // Only a correction or a withdrawal alters an arrival.

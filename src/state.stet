@@ -2,6 +2,7 @@
 import server/saved_state
 import server/store
 import ./arrivals { Arrivals }
+import ./names { Ring }
 import ./studbook { Studbook }
 
 pub type State { pub studbook: Studbook = Studbook(), pub arrivals: Arrivals = Arrivals() }
@@ -15,9 +16,13 @@ pub State is saved_state.Stored {
     // Every change to the store has to prove that it makes no bird its own ancestor.
     proved require if before.studbook.has_no_loop() { after.studbook.has_no_loop() }
 
-    // It may not remove a pedigree. If it gives one to another loft, it may change no parents.
+    // It may not remove a pedigree, except by one whole rename. If it gives one to another loft, it
+    // may change no parents.
     proved require after.studbook.keeps_owners_of(before.studbook)
       or after.studbook.keeps_parents_of(before.studbook)
+      or any old_ring: Ring, new_ring: Ring {
+        after.studbook.is_renamed_from(before.studbook, old_ring, new_ring)
+      }
 
     // Nor may it lose an arrival, change its loft, bird or release, or count one twice.
     proved require after.arrivals.keeps_clockings_of(before.arrivals)

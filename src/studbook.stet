@@ -1,5 +1,5 @@
 // The published pedigrees. Only this module can change one.
-part proofs/assignment, proofs/generations, proofs/studbook
+part proofs/assignment, proofs/generations, proofs/renaming, proofs/studbook
 
 import server/store
 import ./history { History }
@@ -190,6 +190,43 @@ pub fn Studbook.assign(
 // Moves a pedigree to the new ring, and has the bird's children name that in place of the old one.
 // The new ring may have children of its own, whose lines then go on through the bird's parents.
 pub fn Studbook.rename(edit self, loft: Name, old_ring: Ring, new_ring: Ring) {
+  spec owner = (old @pedigrees).row(old_ring)?.loft
+  spec parents = (old self).recorded_parents(old_ring)
+  spec is_free = (old @pedigrees).row(new_ring) is none
+  spec makes_loop =
+    (old self).leads_to(parents.sire, new_ring) or (old self).leads_to(parents.dam, new_ring)
+  spec suits_children = every child: Ring {
+    if (old @pedigrees).row(child) is some(young) and young.parents.has(old_ring) {
+      young.loft == loft and not young.parents.has(new_ring)
+    }
+  }
+
+  spec is_valid = owner == loft and is_free and suits_children and not makes_loop
+  spec was_sound = (old self).has_no_loop() and (old self).has_no_long_line()
+
+  claim (fails :no_pedigree) == (owner is none)
+  claim (fails :ring_taken) == (owner == loft and not is_free)
+  claim is_valid == (succeeds or fails :too_deep)
+  claim if was_sound {
+    (fails :too_deep) == (is_valid and (old self).would_have_long_line(new_ring, parents))
+  }
+
+  // It happens whole or not at all, and no bird loses a line of descent.
+  claim if fails { identical(self, old self) }
+  claim if succeeds { @is_renamed_from(old self, old_ring, new_ring) }
+  claim if succeeds { @keeps_lines_of(old self, old_ring, new_ring) }
+
+  // No other loft's pedigree changes.
+  claim every bird: Ring {
+    if (old @pedigrees).row(bird) is some(theirs) and theirs.loft != loft {
+      @pedigrees.row(bird) == theirs
+    }
+  }
+
+  claim if (old self).has_no_loop() { @has_no_loop() }
+  claim if was_sound { @has_no_long_line() }
+  claim if (old self).has_valid_history() { @keeps_past_of(old self) }
+
   pedigree = @pedigrees.get(old_ring) else fail Refusal.no_pedigree
   if pedigree.loft != loft { fail Refusal.not_yours }
   if @pedigrees.has(new_ring) { fail Refusal.ring_taken }
@@ -202,19 +239,67 @@ pub fn Studbook.rename(edit self, loft: Name, old_ring: Ring, new_ring: Ring) {
   if @longest_line(new_ring, pedigree.parents) > max_generations { fail Refusal.too_deep }
 
   @save(loft, new_ring, pedigree.parents)
-  for child in children {
-    @save(loft, child, @parents(child).replacing(old_ring, new_ring))
+  proof no_loop_is_added(old self, self, new_ring)
+  proof lines_are_as_foreseen(old self, self, new_ring, parents)
+
+  spec twins = self
+  @move_children(loft, old_ring, new_ring)
+  proof past_is_still_kept(old self, twins, self)
+
+  spec moved = self
+  @remove(old_ring)
+  proof past_is_still_kept(old self, moved, self)
+  proof dropping_a_twin_keeps_it_sound(twins, self, old_ring, new_ring)
+  proof lines_are_renamed(old self, self, old_ring, new_ring)
+}
+
+fn Studbook.move_children(edit self, loft: Name, old_ring: Ring, new_ring: Ring) {
+  proved require every child: Ring {
+    if @recorded_parents(child).has(old_ring) { @pedigrees.row(child)?.loft == loft }
   }
 
-  @remove(old_ring)
+  claim every bird: Ring {
+    if (old self).recorded_parents(bird).has(old_ring) {
+      @has_pedigree(bird, loft, (old self).recorded_parents(bird).renamed(old_ring, new_ring))
+    } else {
+      @pedigrees.row(bird) == (old @pedigrees).row(bird)
+    }
+  }
+
+  claim @adds_to_past_of(old self)
+
+  children = @children(old_ring)
+  for done, child in children {
+    invariant every bird: Ring {
+      if children[..done].has(bird) {
+        @has_pedigree(bird, loft, (old self).recorded_parents(bird).renamed(old_ring, new_ring))
+      } else {
+        @pedigrees.row(bird) == (old @pedigrees).row(bird)
+      }
+    }
+
+    invariant @adds_to_past_of(old self)
+
+    prove (old self).recorded_parents(child).has(old_ring)
+    prove @pedigrees.row(child)?.loft == loft
+    spec so_far = self
+    @save(loft, child, @parents(child).replacing(old_ring, new_ring))
+    proof past_is_still_kept(old self, so_far, self)
+  }
 }
 
 fn Studbook.save(edit self, loft: Name, bird: Ring, parents: Parents) {
+  claim @has_pedigree(bird, loft, parents) and @pedigrees.differs_only_at(old @pedigrees, bird)
+  claim @adds_to_past_of(old self)
+
   last_change = @history.record(bird, @parents(bird), @last_change(bird))
   @pedigrees.put(bird, Pedigree { loft, parents, last_change })
 }
 
 fn Studbook.remove(edit self, bird: Ring) {
+  claim @pedigrees.row(bird) is none and @pedigrees.differs_only_at(old @pedigrees, bird)
+  claim @adds_to_past_of(old self)
+
   @history.record_removal(bird, @parents(bird), @last_change(bird))
   @pedigrees.remove(bird)
 }
@@ -225,6 +310,8 @@ fn Studbook.last_change(self, bird: Ring) -> Size {
 }
 
 fn Studbook.would_loop(self, bird: Ring, parents: Parents) -> Bool {
+  claim result == (@leads_to(parents.sire, bird) or @leads_to(parents.dam, bird))
+
   var ruled_out = Set<Ring>()
   @search(parents.sire, bird, edit ruled_out) or @search(parents.dam, bird, edit ruled_out)
 }
@@ -312,7 +399,10 @@ pub spec fn Studbook.recorded_parents(self, bird: Ring) -> Parents {
 }
 
 pub spec fn Studbook.recorded_parents_at(self, bird: Ring, revision: Int) -> Parents {
-  pedigree = @pedigrees.row(bird) else return Parents {}
+  pedigree = @pedigrees.row(bird) else {
+    return @history.former(@history.recorded_removal(bird, revision), revision) else Parents {}
+  }
+
   @history.former(pedigree.last_change, revision) else pedigree.parents
 }
 
@@ -335,6 +425,18 @@ pub spec fn Studbook.keeps_past_of(self, earlier: Studbook) -> Bool {
           }
       }
     }
+}
+
+// It keeps the past, and has forgotten none of it.
+spec fn Studbook.adds_to_past_of(self, earlier: Studbook) -> Bool {
+  opaque
+
+  @history.oldest_revision() == earlier.history.oldest_revision()
+    and if earlier.has_valid_history() { @keeps_past_of(earlier) }
+}
+
+spec fn Studbook.has_pedigree(self, bird: Ring, loft: Name, parents: Parents) -> Bool {
+  @pedigrees.row(bird) is some(saved) and saved.loft == loft and saved.parents == parents
 }
 
 // A number of generations, which has no upper limit as an Int has.
@@ -376,6 +478,58 @@ pub spec fn Studbook.keeps_owners_of(self, earlier: Studbook) -> Bool {
 pub spec fn Studbook.keeps_parents_of(self, earlier: Studbook) -> Bool {
   every bird: Ring {
     @pedigrees.row(bird)?.parents == earlier.pedigrees.row(bird)?.parents
+  }
+}
+
+spec fn renamed(bird: Ring?, old_ring: Ring, new_ring: Ring) -> Ring? {
+  if bird == old_ring { new_ring } else { bird }
+}
+
+spec fn Parents.renamed(self, old_ring: Ring, new_ring: Ring) -> Parents {
+  Parents { sire: renamed(@sire, old_ring, new_ring), dam: renamed(@dam, old_ring, new_ring) }
+}
+
+// The new ring had no pedigree, and now stands wherever the old one did. Nothing else differs.
+pub spec fn Studbook.is_renamed_from(
+  self,
+  earlier: Studbook,
+  old_ring: Ring,
+  new_ring: Ring,
+) -> Bool {
+  earlier.pedigrees.row(old_ring) is not none
+    and earlier.pedigrees.row(new_ring) is none
+    and @pedigrees.row(old_ring) is none
+    and every bird: Ring {
+      was = if bird == new_ring { old_ring } else { bird }
+      if bird != old_ring {
+        @pedigrees.row(bird)?.loft == earlier.pedigrees.row(was)?.loft
+          and @recorded_parents(bird) == earlier.recorded_parents(was).renamed(old_ring, new_ring)
+      }
+    }
+}
+
+type Side = sire | dam
+
+spec fn Parents.on(self, side: Side) -> Ring? {
+  if side is :sire { @sire } else { @dam }
+}
+
+// The bird that's reached by going from child to parent on each of these sides in turn.
+spec fn Studbook.ancestor_by(self, start: Ring?, sides: [Side]) -> Ring? {
+  decreases sides.size
+
+  bird = start else return none
+  side = sides.first() else return bird
+  @ancestor_by(@recorded_parents(bird).on(side), sides[1..])
+}
+
+// Each line that led to an ancestor still leads to that one, with the new ring for the old.
+spec fn Studbook.keeps_lines_of(self, earlier: Studbook, old_ring: Ring, new_ring: Ring) -> Bool {
+  every bird: Ring, sides: List<Side> {
+    if earlier.ancestor_by(bird, sides) is some(ancestor) {
+      @ancestor_by(renamed(bird, old_ring, new_ring), sides)
+        == renamed(ancestor, old_ring, new_ring)
+    }
   }
 }
 

@@ -172,15 +172,16 @@ fn Session.respond(edit self, socket: net.Conn, club: Club, line: Str) -> Text {
     outcome is :valid(name) and @loft is some(loft) and loft == name
   }
 
-  // It publishes, corrects and withdraws under that loft's name, and no other.
+  // It publishes, renames, corrects and withdraws under that loft's name, and no other.
   claim before studbook.Studbook.publish(loft: publisher) { old @loft == publisher }
+  claim before studbook.Studbook.rename(loft: renamer) { old @loft == renamer }
   claim before arrivals.Arrivals.record(arrival: recorded) { old @loft == recorded.loft }
   claim before arrivals.Arrivals.correct(loft: corrector) { old @loft == corrector }
   claim before arrivals.Arrivals.withdraw(loft: withdrawer, keeper: keeper) {
     old @loft == withdrawer and keeper == club.keeper
   }
 
-  // A pedigree moves only as the keeper asked, and only to a loft of the club.
+  // A pedigree changes lofts only as the keeper asked, and only to a loft of the club.
   claim before studbook.Studbook.assign { old @loft is not none and old @loft == club.keeper }
   claim before studbook.Studbook.assign(bird: moved, recipient: recipient) {
     any protocol.parse(_) returned :assign(asked, word) {
