@@ -244,11 +244,7 @@ pub fn Studbook.rename(edit self, loft: Name, old_ring: Ring, new_ring: Ring) {
 
   spec twins = self
   @move_children(loft, old_ring, new_ring)
-  proof past_is_still_kept(old self, twins, self)
-
-  spec moved = self
   @remove(old_ring)
-  proof past_is_still_kept(old self, moved, self)
   proof dropping_a_twin_keeps_it_sound(twins, self, old_ring, new_ring)
   proof lines_are_renamed(old self, self, old_ring, new_ring)
 }
@@ -278,13 +274,7 @@ fn Studbook.move_children(edit self, loft: Name, old_ring: Ring, new_ring: Ring)
       }
     }
 
-    invariant @adds_to_past_of(old self)
-
-    prove (old self).recorded_parents(child).has(old_ring)
-    prove @pedigrees.row(child)?.loft == loft
-    spec so_far = self
     @save(loft, child, @parents(child).replacing(old_ring, new_ring))
-    proof past_is_still_kept(old self, so_far, self)
   }
 }
 

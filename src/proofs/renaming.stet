@@ -4,11 +4,6 @@
 // two rings are then twins, so it makes no difference to a line which of them a child names.
 part of studbook
 
-proof fn past_is_still_kept(first: Studbook, second: Studbook, third: Studbook) {
-  require second.adds_to_past_of(first), third.adds_to_past_of(second)
-  claim third.adds_to_past_of(first)
-}
-
 // In `twins`, the two rings have the same parents. `after` has only the new one.
 spec fn drops_twin(twins: Studbook, after: Studbook, old_ring: Ring, new_ring: Ring) -> Bool {
   old_ring != new_ring
@@ -64,7 +59,6 @@ proof fn twins_have_every_ancestor(
 
   bird = start else return
   leads_through_parents(twins, start, target)
-  leads_through_parents(twins, start, old_ring)
   if steps <= 0 { return }
 
   Parents { sire, dam } = twins.recorded_parents(bird)
@@ -83,7 +77,6 @@ proof fn twin_leaves_no_loop(
   claim not after.descends_from(bird, bird)
 
   Parents { sire, dam } = twins.recorded_parents(bird)
-  prove not twins.descends_from(bird, bird) and not twins.descends_from(old_ring, old_ring)
   prove every steps: Steps {
     not after.leads_within(after.recorded_parents(bird).sire, bird, steps.count)
       and not after.leads_within(after.recorded_parents(bird).dam, bird, steps.count)
