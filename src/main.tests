@@ -1112,6 +1112,7 @@ test "history is kept while a follower is behind, and cleared once he catches up
     publish("other", ["FOLLOW STRAY 0"])
     wait(30s)
     publish("jan", ["BIRD KID COCK-7 HEN-7", "WITHDRAW 60", "BIRD KID - HEN-0"])
+    publish("jan", ["RENAME HEN-3 HEN-THREE"])
     wait(40s)
 
     match fan_does {

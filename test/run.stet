@@ -2,7 +2,7 @@
 import file_details
 import io
 import tasks
-import ./broker { arrival_of, connect, log_in, longest_ring }
+import ./broker { Client, arrival_of, connect, log_in, longest_ring }
 
 fn try_deepest_pedigree() {
   var loft = log_in("jan"), fan = connect()
@@ -42,9 +42,8 @@ fn try_widest_pedigree() {
   }
 }
 
-// Each correction changes the longest notice, or has the widest pedigree traced in two versions.
-fn try_following_both() {
-  var fans = List.filled_by(16, _ => connect()), jan = log_in("jan"), els = log_in("els")
+fn follow_both() -> List<Client> {
+  var fans = List.filled_by(16, _ => connect())
   for edit fan in fans {
     for founder in [longest_ring("HEN", 0), "T99999"] {
       fan.request("FOLLOW {founder} 0 AFTER 0")
@@ -52,12 +51,32 @@ fn try_following_both() {
     }
   }
 
-  jan.request("BIRD {longest_ring("COCK", 1)} - -")
-  els.request("BIRD T1 T3 T2")
+  fans
+}
+
+fn expect_both_updated(edit fans: List<Client>) {
   for edit fan in fans {
     updated = List.filled_by(2, _ => fan.read_notice("UPDATE"))
     if updated.sorted() != ["1", "2"] { panic("the updates were for {updated}") }
   }
+}
+
+// Each correction changes the longest notice, or has the widest pedigree traced in two versions.
+fn try_following_both() {
+  var fans = follow_both(), jan = log_in("jan"), els = log_in("els")
+  jan.request("BIRD {longest_ring("COCK", 1)} - -")
+  els.request("BIRD T1 T3 T2")
+  expect_both_updated(edit fans)
+}
+
+// The same two are renamed. After that, an earlier version's rings with no pedigree are looked up
+// on disk, and the widest has 50,000 of those.
+fn try_renaming_both() {
+  var fans = follow_both(), jan = log_in("jan"), els = log_in("els")
+  jan.request("RENAME {longest_ring("COCK", 250)} {longest_ring("HEN", 0)}", "ERR own_ancestor")
+  jan.request("RENAME {longest_ring("HEN", 1)} DAUGHTER")
+  els.request("RENAME T3 THIRD")
+  expect_both_updated(edit fans)
 }
 
 // Els has used up her quota on the widest pedigree.
@@ -100,6 +119,7 @@ fn main() {
   try_deepest_pedigree()
   try_widest_pedigree()
   try_following_both()
+  try_renaming_both()
   try_assigning_at_quota()
   try_long_catch_up()
   broker.stop(process)
