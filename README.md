@@ -54,6 +54,7 @@ A request is one line of words, and gets one line back: `OK …`, or `ERR name e
 |-|-|-|
 | `LOGIN token` | Lets the connection publish as a loft | `OK loft=…` |
 | `BIRD ring sire dam` | Publishes or corrects a pedigree. `-` is an unknown parent | `OK` |
+| `RENAME old new` | Moves one of the loft's pedigrees to a new ring, which the bird's children then name | `OK` |
 | `ASSIGN ring loft` | Gives a bird's pedigree to that loft. Only the keeper may | `OK` |
 | `ARRIVAL ring race released arrived metres` | Publishes an arrival. Times are RFC 3339 | `OK arrival=… speed=…` |
 | `CORRECT arrival race arrived metres` | Replaces those three in one of the loft's own arrivals, and puts it back if it's withdrawn | `OK arrival=… speed=…` |
@@ -81,15 +82,48 @@ A request is one line of words, and gets one line back: `OK …`, or `ERR name e
   `AFTER` the number of the last arrival that it got whole, or else its `after`. Keep a number for
   each watch, since one can be ahead of another. `AFTER 0` starts from the first arrival.
 - **Retries.** A write gets `OK` once it's on disk. After `ERR down` or no reply, connect and send it
-  again. A repeated arrival keeps its number, and isn't sent out twice.
+  again. A repeated arrival keeps its number, and isn't sent out twice. A repeated `RENAME` gets
+  `ERR no_pedigree` if the first was saved.
 - **Limits.** A line has up to 1,024 bytes, and a connection up to 100 watches. A loft can have
   50,000 pedigrees and a million arrivals. No line of descent can go back over 250 generations.
+
+## Mending a mistyped ring
+
+`RENAME old new` moves the old ring's pedigree to the new ring, with the same parents and loft. The
+bird's children name the new ring in place of the old, on the same side. It happens whole or not at
+all, and works at the quota.
+
+- The old ring then has no pedigree, and any loft may publish one for it.
+- The new ring may already have arrivals, or be named as a parent.
+- Arrivals keep the rings that they were published with, and watches keep the rings that they name.
+
+It gets the first of these refusals that applies:
+
+| Refusal | If |
+|-|-|
+| `bad_arguments`, `bad_ring` | it isn't given two rings |
+| `same_bird` | the two are the same, ignoring case |
+| `login_needed` | the connection hasn't logged in |
+| `no_pedigree` | the old ring has none |
+| `not_yours` | another loft has it. The keeper gets this too |
+| `ring_taken` | the new ring has a pedigree, whoever has that |
+| `not_yours` | another loft has the pedigree of one of the bird's children |
+| `own_ancestor` | the new ring is among the bird's ancestors |
+| `same_bird` | a child has the new ring as its other parent |
+| `too_deep` | it would make a line of over 250 generations |
+
+**A rename never changes another loft's pedigree.** If one names the old ring, ask that loft to
+correct it to the new ring, or the keeper to `ASSIGN` it to you, and then rename.
+
+Renaming a bird with 49,999 young takes about a second, while other requests wait. At 256 MB, two
+renames that large at once can run out of memory. That closes a loft's connection, and its rename
+changes nothing.
 
 ## Following
 
 `FOLLOW` keeps a fancier's list true, for all the arrivals numbered above its `after`. An arrival is
 on the list from its `MATCH` until its `DROP`. When an arrival is corrected or withdrawn, or any loft
-publishes or corrects the pedigree of its bird or of an ancestor, the watch is sent:
+publishes, corrects or renames the pedigree of its bird or of an ancestor, the watch is sent:
 
 | If the arrival | It gets |
 |-|-|
@@ -155,8 +189,12 @@ Proved of followers:
 Proved of what's saved:
 - No change makes a bird its own ancestor, or makes a line of over 250 generations. A pedigree is
   refused for either reason only if it would.
-- No change removes a pedigree, and only publishing changes its parents. Publishing changes only
-  that bird's pedigree, and never one that belongs to another loft.
+- Only a rename takes a pedigree from its ring, and only that or publishing changes its parents.
+  Neither changes one that belongs to another loft, and publishing changes only that bird's.
+- A rename puts the new ring wherever the old one stood in the pedigrees, and changes no other parent
+  and no loft. Every bird still has each line of descent that it had, under the new ring. A refused
+  one changes nothing, and one that breaks no rule is accepted. The order of its refusals, and that
+  it leaves the loft's quota as it was, is only tested.
 - Only an `ASSIGN` from the keeper's connection gives a pedigree to another loft. It moves just that
   bird's, to the loft that was named, which is one of the club's, and changes no parents. Reading
   `KEEPER` and `LOFTS`, and that the keeper and those lofts are recognized, is only tested.
@@ -170,7 +208,7 @@ Proved of what's saved:
   has used it up. That they're exactly 50,000 and a million is only tested.
 - A pedigree or an arrival that breaks no rule is accepted, and a refused one changes nothing.
 - A connection changes nothing until it has logged in, and becomes a loft's only when the library's
-  check of a token names that loft. It then publishes under that name and no other.
+  check of a token names that loft. It then publishes and renames under that name and no other.
 
 Proved of visitors:
 - No request but `LOGIN` is carried out unless the connection has logged in or holds a visitor's
@@ -187,11 +225,13 @@ Only tested:
   batches in turn, also when they're far apart, its subscriber is slow, or lofts publish at once.
 - That a follower's list ends up as a new `WATCH` would give it, with no notice that doesn't fit the
   list or doesn't change it, wherever the changes fall among his batches.
-- That arrivals which an older broker saved can be corrected, withdrawn and followed.
+- That arrivals which an older broker saved can be corrected, withdrawn and followed, and its
+  pedigrees renamed.
 - That confirmed writes survive crashes and power failures, and can be retried after them.
+- That no crash leaves half a rename, and no subscriber sees half of one.
 - Reading requests, and printing replies and notices. Generated sessions are compared with a slow
   model that follows every line.
 - When a connection is closed, as after a failed login or in a shutdown, and its limits.
 - That a token is never sent back, logged or saved, and that other users can't open the saved files.
 - That there's memory for the deepest pedigree, the widest that one loft can publish, a catch-up
-  over many families, subscribers who don't read, and followers with long lists.
+  over many families, subscribers who don't read, followers with long lists, and the largest rename.
