@@ -160,7 +160,12 @@ At 256 MB, that's 96 of 128.
 ## What's proved and what's tested
 
 The proofs take the store's tables and indexes to work as documented, and the saved data to be this
-broker's own. They cover the calls that finish, and don't rule out a panic.
+broker's own. They cover the requests that finish, and don't rule out a panic or running out of
+memory.
+
+Most of them are about what the broker does with a request once it's understood. Reading the line,
+passing on the rings, times and numbers that it gave, and printing and sending the answer are only
+tested.
 
 Proved of shares, paths and speeds:
 - The share that's worked out for a bird is exactly the bloodline's part of its full pedigree, with
@@ -176,15 +181,15 @@ Proved of watches:
   stretch that reaches the minimum and isn't withdrawn, once each and in order, and for no other. It
   always moves on if there's more. A share is compared with a minimum exactly, and a share of
   nothing reaches none.
-- Each notice is made from the saved arrival, with that bird's share and paths. Printing it and
-  sending it are only tested.
+- Each notice is made from the saved arrival, with that bird's share and paths.
 
 Proved of followers:
-- No change rewrites the past. Until an earlier version is cleared away, its pedigrees and arrivals
-  read as they did.
-- For each arrival that a follower's batch compares, it's right about whether that was on his list,
-  and whether it belongs there afterwards. Choosing the arrivals to compare, turning a comparison
-  into `MATCH`, `UPDATE` or `DROP`, and keeping the versions that he needs, is only tested.
+- The broker remembers exactly how the pedigrees and arrivals stood at each earlier moment, until it
+  clears that history away.
+- It finds a follower's news by comparing two such moments. For each arrival that it compares, it's
+  right about whether that matched his watch before, and whether it did afterwards. Choosing the
+  moments and the arrivals, writing the `MATCH`, `UPDATE` or `DROP`, and keeping the history that he
+  needs are only tested. So it isn't proved that his list ends up true.
 
 Proved of what's saved:
 - No change makes a bird its own ancestor, or makes a line of over 250 generations. A pedigree is
@@ -193,8 +198,8 @@ Proved of what's saved:
   Neither changes one that belongs to another loft, and publishing changes only that bird's.
 - A rename puts the new ring wherever the old one stood in the pedigrees, and changes no other parent
   and no loft. Every bird still has each line of descent that it had, under the new ring. A refused
-  one changes nothing, and one that breaks no rule is accepted. The order of its refusals, and that
-  it leaves the loft's quota as it was, is only tested.
+  rename changes nothing, and it's refused only for a reason in the table above. The order of its
+  refusals, and that the loft's count of pedigrees stays the same, are only tested.
 - Only an `ASSIGN` from the keeper's connection gives a pedigree to another loft. It moves just that
   bird's, to the loft that was named, which is one of the club's, and changes no parents. Reading
   `KEEPER` and `LOFTS`, and that the keeper and those lofts are recognized, is only tested.
@@ -207,8 +212,9 @@ Proved of what's saved:
 - Publishing and assigning take no loft past its quotas, and are refused for one only if the loft
   has used it up. That they're exactly 50,000 and a million is only tested.
 - A pedigree or an arrival that breaks no rule is accepted, and a refused one changes nothing.
-- A connection changes nothing until it has logged in, and becomes a loft's only when the library's
-  check of a token names that loft. It then publishes and renames under that name and no other.
+- A connection changes nothing until it has logged in as a loft, which takes a token check that names
+  that loft. It then publishes and renames under that name and no other. That only the loft's own
+  token passes the check is only tested.
 
 Proved of visitors:
 - No request but `LOGIN` is carried out unless the connection has logged in or holds a visitor's
@@ -229,9 +235,11 @@ Only tested:
   pedigrees renamed.
 - That confirmed writes survive crashes and power failures, and can be retried after them.
 - That no crash leaves half a rename, and no subscriber sees half of one.
-- Reading requests, and printing replies and notices. Generated sessions are compared with a slow
-  model that follows every line.
+- That whole sessions get the right replies and notices. Generated ones are compared with a slow
+  model that follows every line of descent.
 - When a connection is closed, as after a failed login or in a shutdown, and its limits.
 - That a token is never sent back, logged or saved, and that other users can't open the saved files.
 - That there's memory for the deepest pedigree, the widest that one loft can publish, a catch-up
   over many families, subscribers who don't read, followers with long lists, and the largest rename.
+  They aren't tested all together, and at 256 MB the largest rename can fail beside other load, as
+  [REVIEWS.md](REVIEWS.md) shows.
