@@ -59,3 +59,68 @@ README.md or NOTES.md allows each of these. I tried them, and each could hurt a 
 - The years 0 and 9999, a leap second, a microsecond's flight, huge numbers, malformed fractions, a
   1,000-digit denominator, bytes that aren't text, lines of 1,024 and 1,025 bytes, and a notice
   while a request is half sent.
+
+## 2027-01-08, a second review, at ca1875a
+
+One new bug. It loses no data, but a stranger can cause it at a club's size.
+
+### Bug: connections that have closed keep their visitors' places
+
+**Input.** Start a broker with `STET_MEMORY=256M`. Jan publishes 10,000 birds, in 25 generations of
+400, each with a random sire and dam from the generation before. He publishes 20,000 arrivals of
+random birds of the last four generations. Then a stranger does this 96 times: he connects, sends
+100 lines of `WATCH NOBODY 0 AFTER 0` in one write, and closes the socket without reading. That's a
+full close, and not just of the sending side. No pedigree names NOBODY. All 96 take him 3
+milliseconds. A fancier then connects once a minute, and sends `WATCH X 0`.
+
+**The right answer** is `OK watch=1 after=20000`, at least from his second try, since nobody else is
+connected. README.md says that a connection stops being a visitor when it ends, and rule 9 in
+NOTES.md says that a place that's given up can always be taken again. README.md warns of a flood
+only "while it lasts".
+
+**What it did.** The fancier got `BYE full` at every try for 21 minutes, until I stopped the broker.
+It kept a core busy for all that time. Lofts could still log in. Unlike the stranger in the first
+review, this one holds no connection, so there's nothing left to cut off.
+
+- With only 10 watches on each of 95 connections, and every `OK` read before they closed, it lasted
+  5 minutes. The other place was a fan's, who still got his notices.
+- At 2 GB, 766 such connections did the same for the 90 seconds that I looked. A fan at the same
+  address, as all are behind a TLS tunnel, waited 3 seconds for each notice, and not 1 millisecond.
+- One closed connection with 100 `FOLLOW NOBODY 0 AFTER 0` used 40 seconds of processor time.
+
+### For the owner to decide
+
+I tried each of these, and each could hurt a user.
+
+- **Sending a swap of two rings again undoes it.** Jan sends `RENAME A T`, `RENAME B A` and
+  `RENAME T B` together, and loses his connection before he reads the replies. If he sends them
+  again, as README.md says to after no reply, all three get `OK`, and the pedigrees are mixed up again.
+- **A loft can't take back what another reports of its bird.** Els's arrival for jan's bird goes to
+  the fans, and his `WITHDRAW` gets `not_yours`. NOTES.md allows this.
+- **After an older copy of the folder is restored, arrivals' numbers are used again.** A fan who had
+  got as far as 3 goes on with `AFTER 3`, and misses the new 2 and 3, with no warning. README.md says
+  nothing of backups.
+- **A slow reader is cut off as one who reads nothing.** In a long catch-up, a steady 2 KB a second
+  got a reset, and 4 KB didn't. That's the server library's way, but NOTES.md says "reads nothing".
+- **Many watches sent together get no reply for a long time.** With the club above and no other
+  client, the first `OK` for 100 `WATCH NOBODY 0 AFTER 0` took 21 seconds. For 10 it took 0.2.
+
+### Tried, with nothing wrong
+
+- A million arrivals from one loft at 256 MB. The next got `over_quota`, and a repeat, a correction
+  and a withdrawal worked. After a kill, `WATCH` and `FOLLOW` each gave the right ones, in order, in
+  about 4 seconds.
+- Each of that store's six table files cut in half, removed, or with one bit changed. The broker
+  refused to start, or a catch-up was complete, or it ended with `ERR down` between two notices.
+- Writes that fail, by a limit on file size. Each got `ERR down` and left nothing behind. Writing
+  worked again once the limit was lifted, and a follower got the retried arrival once.
+- Pedigrees until 256 MB was full, at about 930,000. New ones and arrivals then got `ERR down`, and
+  the broker started again after a kill.
+- Folders with 100,000 arrivals from killed builds of 8e082ac and 485e8c3, with 15 more kills as
+  this build started. The notices were the same, and a rename worked. The old builds then refused them.
+- SIGTERM, SIGINT, SIGHUP and SIGKILL while ten connections published. No confirmed arrival was lost.
+- A limit of 1,024 open files. Visitors got 336 places of 448, and lofts got the rest.
+- A race day with 250 followers, timed on a busy machine: 1,000 young, their arrivals, late pedigrees
+  and a rename each delayed the next notice by at most 11 seconds, and 2,000 corrections by 27.
+- A flight across the end of summer time, a repeat in another offset, times before 1970, offsets that
+  leave the years 0 to 9999, CRLF, tabs, a byte order mark, and odd or repeated tokens in `LOFTS`.
