@@ -93,3 +93,24 @@ pub fn Client.publish_deepest_pedigree(edit self) {
     for sex in ["COCK", "HEN"] { @request("BIRD {longest_ring(sex, generation)} {parents}") }
   }
 }
+
+// 10,000 birds in 25 generations, 20,000 arrivals of the youngest, and then one of LAST.
+pub fn publish_club() {
+  for generation in 1..=25 {
+    send_all("jan", 400, i => {
+      (older, sire) = ("G{generation - 1}", 2 * i % 400)
+      ["BIRD G{generation}-{i} {older}-{sire} {older}-{sire + 1}"]
+    })
+  }
+
+  for minute in 0..50 {
+    flight = "Noyon 2026-04-01T07:{minute.zero_pad(2)}:00Z 2026-04-01T09:00:00Z 150000"
+    send_all("jan", 400, i => ["ARRIVAL G25-{i} {flight}"])
+  }
+
+  var jan = log_in("jan")
+  jan.request(
+    "ARRIVAL LAST Bourges 2026-05-30T07:00:00+02:00 2026-05-30T13:10:30+02:00 480250",
+    "OK arrival=20001 ",
+  )
+}

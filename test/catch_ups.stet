@@ -1,0 +1,49 @@
+// Fans catch up on a club's whole season, in which there's nothing to send for a long time.
+import tasks
+import ./broker { Client, connect }
+
+const visitor_count = 96
+
+fn ask(requests: Str) -> Client {
+  var fan = connect()
+  fan.connection.send(requests)
+  fan
+}
+
+fn expect_watches(edit fan: Client, count: Int) {
+  for id in 1..=count { fan.expect_line("OK watch={id} after=0") }
+}
+
+fn is_every_place_free() -> Bool {
+  var fans = List.filled_by(visitor_count, _ => ask("WATCH X 0\n"))
+  for edit fan in fans {
+    reply = fan.connection.read_line(100) catch _ { return false }
+    if reply != "OK watch=1 after=20001" { return false }
+  }
+
+  true
+}
+
+// A connection's work is done by the task that holds its place, so the two end together.
+fn try_leaving(request: Str, count: Int, replies_read: Int) {
+  _ = tasks.map_index(visitor_count, _ => {
+    var stranger = ask("{request}\n".repeat(count))
+    expect_watches(edit stranger, replies_read)
+  })
+
+  closed = Clock.monotonic()
+  while not is_every_place_free() {
+    _ = tasks.sleep(1s)
+    if Clock.monotonic() - closed > 15s { panic("closed connections still hold places") }
+  }
+
+  _ = tasks.sleep(1s)  // The fans who looked for places give them up.
+}
+
+fn main() {
+  process = broker.start(memory: "256M")
+  broker.publish_club()
+  try_leaving("WATCH NOBODY 0 AFTER 0", 100, replies_read: 0)
+  try_leaving("FOLLOW NOBODY 0 AFTER 0", 10, replies_read: 10)
+  broker.stop(process)
+}
