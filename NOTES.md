@@ -19,6 +19,8 @@
 13. Followers, reading or not, can't use up the broker's memory, however long their lists.
 14. A rename happens whole or not at all, even in a crash, and nobody sees half of one.
 15. After a rename, my bird and my young from it still have every line of descent that they had, under the new ring.
+16. A connection that has closed soon holds no place, and costs no more work.
+17. If I close only my sending side and keep reading, I get every match so far.
 
 ## Other rules
 - A ring, a race and a loft's name are each 1 to 32 ASCII letters, digits and `-_./`, and start with a letter or a digit. The broker doesn't start if a loft has any other name.
@@ -49,5 +51,4 @@
 - A line that's begun has to end within 30 seconds, even on a connection with a watch. One that never ends isn't run.
 - When the broker ends a connection for its own reasons, it says `BYE idle`, `BYE too_long`, `BYE full` or `BYE shutdown`.
 - A subscriber who reads nothing for a minute while notices are backed up is disconnected, and can catch up later.
-- A subscriber who closes his sending side gets the matches so far, and is then disconnected.
 - A shutdown ends a catch-up between two notices, with `BYE shutdown`. A subscriber who can't take what's already being sent within two seconds is cut off without it.

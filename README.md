@@ -81,6 +81,12 @@ A request is one line of words, and gets one line back: `OK …`, or `ERR name e
 - **Catching up.** A watch lasts as long as its connection. To go on where a `WATCH` left off, pass
   `AFTER` the number of the last arrival that it got whole, or else its `after`. Keep a number for
   each watch, since one can be ahead of another. `AFTER 0` starts from the first arrival.
+- **Closing only your sending side,** as at the end of a pipe, gets you every reply and all the
+  matches so far, however long that takes. The broker then closes. Meanwhile it may send the line
+  `WAIT`, which means that your catch-up isn't over. That comes only after a second with nothing
+  sent, never inside a notice, and never while your sending side is open.
+- **Closing the connection** frees its place and ends its work within 15 seconds. Requests that
+  have no reply yet may not be carried out, so a loft should read its replies first.
 - **Retries.** A write gets `OK` once it's on disk. After `ERR down` or no reply, connect and send it
   again. A repeated arrival keeps its number, and isn't sent out twice. A repeated `RENAME` gets
   `ERR no_pedigree` if the first was saved.
@@ -237,6 +243,8 @@ Only tested:
 - That no crash leaves half a rename, and no subscriber sees half of one.
 - That whole sessions get the right replies and notices. Generated ones are compared with a slow
   model that follows every line of descent.
+- That a closed connection soon gives up its place and its work, even on a busy broker, and who is
+  sent `WAIT`.
 - When a connection is closed, as after a failed login or in a shutdown, and its limits.
 - That a token is never sent back, logged or saved, and that other users can't open the saved files.
 - That there's memory for the deepest pedigree, the widest that one loft can publish, a catch-up

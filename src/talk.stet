@@ -15,6 +15,7 @@ import ./descent { Bloodline }
 import ./feed { Watch }
 import ./follow { Follower }
 import ./names { Name }
+import ./probe { Probe }
 import ./protocol { WatchKind, unknown_parent }
 import ./refusal { Refusal }
 import ./share { Minimum }
@@ -48,11 +49,12 @@ type Session {
   watches: List<Subscription> = [],
   last_watch_id: Int = 0,
   bookmark: Bookmark? = none,
+  probe: Probe,
 }
   claim @loft is none or @visitor_place is none
 
 pub fn handle_connection(edit connection: listener.Connection, club: Club) {
-  var session = Session {}
+  var session = Session { probe: Probe() }
   session.converse(edit connection, club) catch error.Error(failure) {
     Log.line("the store failed: {failure}")
     connection.send("ERR down the broker's storage failed, so try again later\n")
@@ -77,6 +79,7 @@ fn Session.converse(edit self, edit connection: listener.Connection, club: Club)
     }
 
     connection.send(reply)
+    @probe.after_reply(edit connection)
   }
 }
 
@@ -108,7 +111,7 @@ fn Session.next_line(self, edit connection: listener.Connection) -> List<u8>? {
 fn Session.send_notices(edit self, edit connection: listener.Connection) {
   for edit watch in @watches {
     if not watch.is_behind(database.state()) { continue }
-    (text, next) = read_batch(watch)
+    (text, next) = @probe.during(edit connection, () => read_batch(watch))
     connection.send(text)
     connection.mark_idle()
     watch = next

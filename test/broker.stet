@@ -32,7 +32,12 @@ pub fn stop(process: exec.Child) {
   if exec.stop(process, :term, 10s) is not :exited(0) { panic("the broker didn't stop cleanly") }
 }
 
-pub type Client { pub socket: net.Conn, pub connection: Connection }
+pub type Client {
+  pub socket: net.Conn,
+  pub connection: Connection,
+  has_ended_input: Bool = false,
+  is_in_notice: Bool = false,
+}
 
 pub fn connect() -> Client {
   socket = net.connect("127.0.0.1", settings.port("PORT") else panic("PORT isn't set"))
@@ -46,14 +51,30 @@ pub fn log_in(loft: Str) -> Client {
   client
 }
 
+// Closes just the sending side.
+pub fn Client.end_input(edit self) {
+  Net.shutdown(@socket)
+  @has_ended_input = true
+}
+
+// Skips WAIT, but only where the broker may send it.
+pub fn Client.read_line(edit self) -> Text {
+  loop {
+    line = @connection.read_line(16 << 10).utf8_lossy()
+    if line == "WAIT" and @has_ended_input and not @is_in_notice { continue }
+    @is_in_notice = line.cut(' ').0 is "MATCH" | "UPDATE" | "PATH" | "MORE"
+    return line
+  }
+}
+
 pub fn Client.expect_line(edit self, part: Str) {
-  line = @connection.read_line(16 << 10).utf8_lossy()
+  line = @read_line()
   if not line.contains(part) { panic("expected {part}, and got {line}") }
 }
 
 pub fn Client.expect_close(edit self) {
-  line = @connection.read_line(16 << 10) catch :closed { return }
-  panic("expected the connection to close, and got {line.utf8_lossy()}")
+  line = @read_line() catch :closed { return }
+  panic("expected the connection to close, and got {line}")
 }
 
 pub fn Client.request(edit self, line: Str, reply: Str = "OK") {
@@ -63,10 +84,10 @@ pub fn Client.request(edit self, line: Str, reply: Str = "OK") {
 
 // Reads a whole notice of that kind, and returns its arrival's number.
 pub fn Client.read_notice(edit self, kind: Str) -> Text {
-  line = @connection.read_line(16 << 10).utf8_lossy()
+  line = @read_line()
   [word, _, arrival, ..] = line.words().list() else panic("expected {kind}, and got {line}")
   if word != kind { panic("expected {kind}, and got {line}") }
-  while kind != "DROP" and @connection.read_line(16 << 10) != "END" {}
+  while kind != "DROP" and @read_line() != "END" {}
   arrival.trim_prefix("arrival=")
 }
 

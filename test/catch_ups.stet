@@ -4,6 +4,9 @@ import ./broker { Client, connect }
 
 const visitor_count = 96
 
+const last_match = "arrival=20001 bird=LAST loft=jan race=Bourges arrived=2026-05-30T11:10:30.000Z"
+  + " metres=480250 speed=1296.221 share=1/1 paths=1"
+
 fn ask(requests: Str) -> Client {
   var fan = connect()
   fan.connection.send(requests)
@@ -17,7 +20,7 @@ fn expect_watches(edit fan: Client, count: Int) {
 fn is_every_place_free() -> Bool {
   var fans = List.filled_by(visitor_count, _ => ask("WATCH X 0\n"))
   for edit fan in fans {
-    reply = fan.connection.read_line(100) catch _ { return false }
+    reply = fan.read_line() catch _ { return false }
     if reply != "OK watch=1 after=20001" { return false }
   }
 
@@ -40,10 +43,32 @@ fn try_leaving(request: Str, count: Int, replies_read: Int) {
   _ = tasks.sleep(1s)  // The fans who looked for places give them up.
 }
 
+fn try_waiting_for_the_last(ends_input: Bool) {
+  var fan = ask("WATCH LAST 1 AFTER 0\nFOLLOW LAST 1 AFTER 0\n".repeat(10))
+  if ends_input { fan.end_input() }
+
+  var replies = 0, matched = Set<Int>()
+  while matched.size < 20 {
+    line = fan.read_line()
+    if line == "OK watch={replies + 1} after=0" {
+      replies += 1
+      continue
+    }
+
+    (watch, rest) = line.trim_prefix("MATCH watch=").cut(' ')
+    id = watch.to_int() else panic("expected a notice, and got {line}")
+    if id > replies or not matched.add(id) or rest != last_match { panic("didn't expect {line}") }
+    for part in ["PATH 1/1 LAST", "END"] { fan.expect_line(part) }
+  }
+
+  if ends_input { fan.expect_close() } else { fan.request("UNWATCH 1") }
+}
+
 fn main() {
   process = broker.start(memory: "256M")
   broker.publish_club()
   try_leaving("WATCH NOBODY 0 AFTER 0", 100, replies_read: 0)
   try_leaving("FOLLOW NOBODY 0 AFTER 0", 10, replies_read: 10)
+  for ends_input in [true, false] { try_waiting_for_the_last(ends_input) }
   broker.stop(process)
 }

@@ -30,7 +30,7 @@ fn main() {
     loft.request(if change % 2 == 0 { "BIRD KID COCK -" } else { "BIRD KID - -" })
   }
 
-  Net.shutdown(fan.socket)
+  fan.end_input()
   for _ in 0..arrival_count { _ = fan.read_notice("DROP") }
   fan.expect_close()
 

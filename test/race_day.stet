@@ -25,7 +25,7 @@ fn Fan.expect_drops(edit self, count: Int) {
 }
 
 fn Fan.expect_nothing_else(edit self) {
-  Net.shutdown(@client.socket)
+  @client.end_input()
   @client.expect_close()
 }
 
@@ -57,7 +57,7 @@ fn try_late_pedigrees(edit fans: List<Fan>) {
 fn try_giving_all_one_dam(edit fans: List<Fan>) {
   stalled = Clock.monotonic()
   send_all("jan", bird_count, bird => ["BIRD OLD-{bird} - H1"])
-  Net.shutdown(fans[1].client.socket)
+  fans[1].client.end_input()
   for edit fan in fans[1..] {
     fan.expect_drops(2_500)
     fan.expect_nothing_else()

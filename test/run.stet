@@ -99,7 +99,7 @@ fn try_long_catch_up() {
   var fan = connect()
   fan.request("WATCH VETERAN 1")
   fan.request("WATCH VETERAN 1 AFTER 0")
-  Net.shutdown(fan.socket)
+  fan.end_input()
 
   // The two arrivals before these are of other birds.
   for number in 3..=5_002 {

@@ -1,5 +1,4 @@
-// Shuts the built broker down while a subscriber on a slow link is far behind. A simulated client
-// can't close just its sending side.
+// Shuts the built broker down while a subscriber on a slow link is far behind.
 import tasks
 import ./broker { Client, arrival_of, connect, log_in, longest_ring }
 
@@ -9,9 +8,7 @@ const arrival_count = 200
 fn read_slowly_until_goodbye(edit fan: Client) {
   var previous = ""
   loop {
-    line = fan.connection.read_line(16 << 10).utf8_lossy() catch reason {
-      panic("expected a goodbye, and got {reason}")
-    }
+    line = fan.read_line() catch reason { panic("expected a goodbye, and got {reason}") }
 
     if line == "BYE shutdown" and previous == "END" { return fan.expect_close() }
     previous = line
@@ -28,7 +25,7 @@ fn main() {
   }
 
   fan.request("WATCH {longest_ring("HEN", 0)} 0 AFTER 0")
-  Net.shutdown(fan.socket)
+  fan.end_input()
   fan.expect_line("MATCH ")
   _ = tasks.all(() => read_slowly_until_goodbye(edit fan), () => broker.stop(process))
 }
