@@ -64,11 +64,24 @@ fn try_waiting_for_the_last(ends_input: Bool) {
   if ends_input { fan.expect_close() } else { fan.request("UNWATCH 1") }
 }
 
+fn try_watches_together(command: Str) {
+  sent = Clock.monotonic()
+  var fan = ask("{command} NOBODY 0 AFTER 0\n".repeat(100))
+  expect_watches(edit fan, 100)
+  if Clock.monotonic() - sent > 2s { panic("the replies took over two seconds") }
+  for id in 1..=100 { fan.connection.send("UNWATCH {id}\n") }
+  for _ in 1..=100 { fan.expect_line("OK") }
+}
+
 fn main() {
   process = broker.start(memory: "256M")
   broker.publish_club()
+  for command in ["WATCH", "FOLLOW"] { try_watches_together(command) }
   try_leaving("WATCH NOBODY 0 AFTER 0", 100, replies_read: 0)
-  try_leaving("FOLLOW NOBODY 0 AFTER 0", 10, replies_read: 10)
+  for count in [10, 100] {
+    try_leaving("FOLLOW NOBODY 0 AFTER 0", count, replies_read: count)
+  }
+
   for ends_input in [true, false] { try_waiting_for_the_last(ends_input) }
   broker.stop(process)
 }
