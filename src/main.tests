@@ -1070,6 +1070,40 @@ test "a fan gets every match, and WAIT only after his input has ended and a sile
   })
 }
 
+test "requests that are sent together wait for one batch at most, or a moment's worth" (
+  load: Load,
+  burst: Burst,
+) {
+  with_busy_broker(load, () => {
+    var caller = Caller(burst)
+    heard = caller.listen(load.delay + 200ms)
+    expect heard.count(it => is_reply(it.1)) == burst.requests().size
+    if not burst.asks.is_empty() { expect heard[0].0 < 100ms }
+  })
+}
+
+test "a client with many slow requests waiting still gets each notice within a second" (
+  kind: WatchKind,
+  watches: Repeats,
+  after: Tenths,
+) {
+  with_broker(() => {
+    publish("els", List.filled(watches, "{kind.name} HEN 1"))
+    set_disk_fault(:slow(50ms))
+    _ = write_bytes("els", List.filled_by(200, i => "BIRD KID-{i} - -\n").join(""), 100ms * after)
+    publish("jan", [arrival_of("HEN")])
+    expect matched(receive("els"), "watch") == List.filled_by(watches, i => "{i + 1}")
+    expect pedigrees(["KID-199"]) == ["no_pedigree"]
+  })
+}
+
+test "requests that are sent together don't go ahead of notices that take no time" {
+  with_broker(() => {
+    heard = send("jan", "WATCH HEN 1\n{arrival_of("HEN")}\nUNWATCH 1")
+    expect matched(heard, "arrival") == ["1"]
+  })
+}
+
 // ## Following
 
 // Returns what the fan is sent for a loft's request.
