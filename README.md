@@ -70,6 +70,9 @@ A request is one line of words, and gets one line back: `OK …`, or `ERR name e
 - **Notices** run from `MATCH` to `END`, and can come between any two replies. The speed is in metres
   a minute. The 64 paths with the largest shares are listed. If there are others, a line such as
   `MORE 3/8 paths=192` gives their total share and their number.
+- **Requests that are sent together** get their replies in order, without waiting for catch-ups to
+  end. A watch's `OK` comes before its first notice, and a client who keeps sending still gets his
+  notices.
 - **Publish the pedigree first,** and then the arrival. `WATCH` looks at each arrival once, as it
   and the pedigrees stand then, so it misses a bird whose pedigree comes later. `FOLLOW` doesn't.
 - **A wrong arrival.** `CORRECT` keeps its number, bird, loft and release. For a wrong ring or
@@ -245,6 +248,7 @@ Only tested:
   model that follows every line of descent.
 - That a closed connection soon gives up its place and its work, even on a busy broker, and who is
   sent `WAIT`.
+- That a connection's catch-ups don't hold up its replies for long, nor its requests its notices.
 - When a connection is closed, as after a failed login or in a shutdown, and its limits.
 - That a token is never sent back, logged or saved, and that other users can't open the saved files.
 - That there's memory for the deepest pedigree, the widest that one loft can publish, a catch-up

@@ -965,13 +965,13 @@ fn Burst.requests(self) -> List<Ask> { @asks.flat_map(it => List.filled(it.1, it
 
 fn Burst.text(self) -> Text {
   lines = @requests().map(ask => "{ask.line}\n").join("")
-  if @has_unfinished_line { "{lines}WAT" } else { lines }
+  if @has_unfinished_line { "{lines}PEDIGREE" } else { lines }
 }
 
 // Expects each request's reply in order, each watch's notice after its reply, and nothing else.
-fn Burst.expect_answers(self, heard: [Text]) {
+fn expect_answers(requests: [Ask], heard: [Text]) {
   var replies = List<Text>(), matching = List<Text>(), id = 0
-  for ask in @requests() {
+  for ask in requests {
     if ask is :look_up {
       replies.push("ERR no_pedigree nobody has published that bird's pedigree")
     } else {
@@ -1058,14 +1058,21 @@ test "a fan gets every match, and WAIT only after his input has ended and a sile
   ends_input: Bool,
 ) {
   with_busy_broker(load, () => {
-    var caller = Caller(burst)
-    if ends_input { Net.shutdown(caller.socket) }
-    heard = caller.listen(1s + load.delay * burst.requests().count(ask => ask is not :look_up))
+    var caller = Caller(burst), requests = burst.requests()
+    if ends_input {
+      Net.shutdown(caller.socket)
+    } else if burst.has_unfinished_line {
+      _ = tasks.sleep(20s)  // He has 30 seconds to end it.
+      _ = Net.write(caller.socket, " HEN\n")
+      requests.push(:look_up)
+    }
+
+    heard = caller.listen(1s + load.delay * requests.count(ask => ask is not :look_up))
     for (silence, line) in heard {
       if line == "WAIT" { expect ends_input and silence >= 1s }
     }
 
-    burst.expect_answers(heard.map(it => it.1).filter(line => line != "WAIT"))
+    expect_answers(requests, heard.map(it => it.1).filter(line => line != "WAIT"))
     if ends_input { expect caller.connection.read_line(1_000) fails :closed }
   })
 }

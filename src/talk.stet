@@ -22,6 +22,7 @@ import ./share { Minimum }
 import ./state { State, Version, database }
 import ./studbook
 import ./subscription { Subscription }
+import ./turns { Turns }
 import ./visitors { Place, Visitors }
 
 const max_line_size = 1_024
@@ -43,11 +44,18 @@ pub const options: listener.Options = listener.Options {
 // `keeper` is the one loft that may give a pedigree to another, or withdraw another's arrival.
 pub data Club { lofts: config.Tokens, keeper: Name? }
 
+// The watches that are each to have a batch, by their ids. Newer ones wait for the next round, so
+// that adding watches can't hold up the old ones.
+data Round { after: Int, through: Int }
+
+fn Round.has(self, watch: Subscription) -> Bool { @after < watch.id() <= @through }
+
 type Session {
   loft: Name? = none,
   visitor_place: Place? = none,
   watches: List<Subscription> = [],
   last_watch_id: Int = 0,
+  rest_of_round: Round? = none,
   bookmark: Bookmark? = none,
   probe: Probe,
 }
@@ -62,8 +70,10 @@ pub fn handle_connection(edit connection: listener.Connection, club: Club) {
 }
 
 fn Session.converse(edit self, edit connection: listener.Connection, club: Club) {
+  var turns = Turns()
   loop {
-    @send_notices(edit connection)
+    is_request_waiting = connection.buffered().has('\n')
+    turns.offer(is_request_waiting, deadline => @send_notices(edit connection, deadline))
     connection.idle_timeout = @idle_timeout()
     connection.mark_idle()  // A shutdown doesn't wait for a connection that is between requests.
     input = @next_line(edit connection) catch listener.EndReason(:closed) {
@@ -107,14 +117,22 @@ fn Session.next_line(self, edit connection: listener.Connection) -> List<u8>? {
   connection.read_line_or(max_line_size, news.key, () => news.is_due())
 }
 
-// Sends one batch for each watch that's behind.
-fn Session.send_notices(edit self, edit connection: listener.Connection) {
+// Sends one batch for each watch that's behind. If that passes the deadline, it leaves the rest of
+// the round for the next call.
+fn Session.send_notices(edit self, edit connection: listener.Connection, deadline: MonotonicTime?) {
+  round = @rest_of_round.take() else Round { after: 0, through: @last_watch_id }
   for edit watch in @watches {
-    if not watch.is_behind(database.state()) { continue }
+    if not round.has(watch) or not watch.is_behind(database.state()) { continue }
     (text, next) = @probe.during(edit connection, () => read_batch(watch))
     connection.send(text)
+    connection.flush()  // Otherwise it's held back while requests wait.
     connection.mark_idle()
     watch = next
+
+    if deadline is some(time) and Clock.monotonic() >= time {
+      @rest_of_round = Round { ..round, after: watch.id() }
+      break
+    }
   }
 
   @move_bookmark()
@@ -149,7 +167,9 @@ fn Session.catch_up(edit self, edit connection: listener.Connection) {
   }
 
   now = database.state().version()
-  while not @watches.all(watch => watch.has_reached(now)) { @send_notices(edit connection) }
+  while not @watches.all(watch => watch.has_reached(now)) {
+    @send_notices(edit connection, deadline: none)
+  }
 }
 
 // No batch is begun in a shutdown, so the goodbye follows the one that's being sent.

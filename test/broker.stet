@@ -92,10 +92,15 @@ pub fn Client.read_notice(edit self, kind: Str) -> Text {
 }
 
 // Sends `count` groups of the loft's requests over several connections. Each group keeps its order.
-pub fn send_all(loft_name: Str, count: Int, group: concurrent fn(Int) -> List<Text>) {
-  _ = tasks.map_index(16, worker => {
+pub fn send_all(
+  loft_name: Str,
+  count: Int,
+  connections: Int = 16,
+  group: concurrent fn(Int) -> List<Text>,
+) {
+  _ = tasks.map_index(connections, worker => {
     var loft = log_in(loft_name)
-    for index in worker..count by 16 {
+    for index in worker..count by connections {
       for request in group(index) { loft.request(request) }
     }
   })
@@ -117,17 +122,17 @@ pub fn Client.publish_deepest_pedigree(edit self) {
 
 // 10,000 birds in 25 generations, 20,000 arrivals of the youngest, and then one of LAST.
 pub fn publish_club() {
-  for generation in 1..=25 {
-    send_all("jan", 400, i => {
-      (older, sire) = ("G{generation - 1}", 2 * i % 400)
-      ["BIRD G{generation}-{i} {older}-{sire} {older}-{sire + 1}"]
-    })
-  }
+  // Every fifth generation comes last, so that most pedigrees have few relatives to be checked.
+  order = List.filled_by(25, older => older).sorted_by(older => older % 5 == 4)
+  send_all("jan", 10_000, connections: 50, index => {
+    (older, i) = (order[index / 400], index % 400)
+    ["BIRD G{older + 1}-{i} G{older}-{2 * i % 400} G{older}-{2 * i % 400 + 1}"]
+  })
 
-  for minute in 0..50 {
-    flight = "Noyon 2026-04-01T07:{minute.zero_pad(2)}:00Z 2026-04-01T09:00:00Z 150000"
-    send_all("jan", 400, i => ["ARRIVAL G25-{i} {flight}"])
-  }
+  send_all("jan", 20_000, connections: 50, index => {
+    released = "2026-04-01T07:{(index / 400).zero_pad(2)}:00Z"
+    ["ARRIVAL G25-{index % 400} Noyon {released} 2026-04-01T09:00:00Z 150000"]
+  })
 
   var jan = log_in("jan")
   jan.request(

@@ -1,6 +1,6 @@
 // Fans catch up on a club's whole season, in which there's nothing to send for a long time.
 import tasks
-import ./broker { Client, connect }
+import ./broker { Client, arrival_of, connect, log_in }
 
 const visitor_count = 96
 
@@ -73,6 +73,39 @@ fn try_watches_together(command: Str) {
   for _ in 1..=100 { fan.expect_line("OK") }
 }
 
+// Returns the time at which the notice came. The reply to his last request ends the reading.
+fn read_lookups(edit fan: Client) -> MonotonicTime {
+  var line = fan.read_line()
+  while line.starts_with("ERR no_pedigree ") { line = fan.read_line() }
+  if not line.starts_with("MATCH watch=1 arrival=20002 ") { panic("didn't expect {line}") }
+
+  heard = Clock.monotonic()
+  while fan.read_line() != "OK" {}
+  heard
+}
+
+fn try_endless_lookups() {
+  var fan = connect()
+  fan.request("WATCH KID 1")
+  socket = fan.socket.id()
+  began = Clock.monotonic()
+  (heard, _, published) = tasks.all(
+    () => read_lookups(edit fan),
+    () => {
+      while Clock.monotonic() - began < 4s { _ = Net.write(socket, "PEDIGREE KID\n".repeat(1_000)) }
+      _ = Net.write(socket, "UNWATCH 1\n")
+    },
+    () => {
+      var jan = log_in("jan")
+      _ = tasks.sleep(1s)
+      jan.request(arrival_of("KID"))
+      Clock.monotonic()
+    },
+  )
+
+  if heard - published > 1s or heard - began > 4s { panic("the notice waited for the lookups") }
+}
+
 fn main() {
   process = broker.start(memory: "256M")
   broker.publish_club()
@@ -83,5 +116,6 @@ fn main() {
   }
 
   for ends_input in [true, false] { try_waiting_for_the_last(ends_input) }
+  try_endless_lookups()  // This is last, since it saves an arrival.
   broker.stop(process)
 }
