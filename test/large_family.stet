@@ -1,0 +1,67 @@
+// A hen with up to a whole quota of young, whose loft renames her to and fro.
+import tasks
+import ./broker { Client, arrival_of, connect, log_in, longest_ring, send_all }
+
+pub type Family { loft: Text, client: Client, hen: Text, other_ring: Text, young: Int = 0 }
+
+fn ring(loft: Str, name: Str) -> Text {
+  "{loft.first_bytes(1)}{name}".upper_ascii().pad_end(32, 'X')
+}
+
+pub fn Family.new(loft: Str, young: Int) -> Family {
+  var family = Family {
+    loft,
+    client: log_in(loft),
+    hen: ring(loft, "HEM"),
+    other_ring: ring(loft, "HEN"),
+  }
+
+  family.client.request("BIRD {family.hen} - GD")
+  family.grow_to(young)
+  family
+}
+
+pub fn Family.grow_to(edit self, young: Int) {
+  parents = "{ring(@loft, "COCK")} {@hen}"
+  send_all(@loft, young - @young, i => ["BIRD {ring(@loft, "{@young + i}-")} {parents}"])
+  @young = young
+}
+
+// Expects the reply to be true of all the young, which are looked up on the same connection.
+pub fn Family.rename(edit self, may_lack_memory: Bool) {
+  @client.connection.send("RENAME {@hen} {@other_ring}\n")
+  reply = @client.read_line() catch reason { panic("the rename got no reply: {reason}") }
+  if reply == "OK" {
+    swap(edit @hen, edit @other_ring)
+  } else if not may_lack_memory or not reply.starts_with("ERR no_memory ") {
+    panic("the rename got {reply}")
+  }
+
+  @client.request("PEDIGREE {@hen}", "OK sire=- dam=GD loft={@loft}")
+  @client.request("PEDIGREE {@other_ring}", "ERR no_pedigree")
+  lookups = List.filled_by(@young, i => "PEDIGREE {ring(@loft, "{i}-")}\n")
+  for chunk in lookups.chunks(500) {
+    @client.connection.send(chunk.join(""))
+    for _ in chunk { @client.expect_line(" dam={@hen} ") }
+  }
+}
+
+pub fn Family.rename_five_times(edit self, may_lack_memory: Bool) {
+  for time in 0..5 {
+    if time > 0 { _ = tasks.sleep(2s) }
+    @rename(may_lack_memory)
+  }
+}
+
+// 90 visitors ask for the longest notices that there are, and don't read them.
+pub fn stall_visitors() -> List<Client> {
+  var els = log_in("els"), visitors = List.filled_by(90, _ => connect())
+  els.publish_deepest_pedigree()
+  for year in 2_000..2_040 { els.request(arrival_of(longest_ring("COCK", 250), year)) }
+  for edit visitor in visitors {
+    visitor.connection.send("WATCH {longest_ring("HEN", 0)} 0 AFTER 0\n")
+  }
+
+  _ = tasks.sleep(15s)
+  visitors
+}
