@@ -1,5 +1,7 @@
 // These tests run the real main on a simulated network, disk and clock.
 import net
+import runtime
+import sim
 import tasks
 import server/scenarios {
   checkpoint, close, count_writes_containing, kill, main_host, power_loss, send_sigterm,
@@ -1517,6 +1519,73 @@ test "of two lofts that rename to one ring at once, just one gets it" {
     for loft in lofts { publish(loft, ["BIRD {loft} - -"]) }
     replies = simulate(only: [], () => tasks.map(lofts, loft => refusal(loft, "RENAME {loft} NEW")))
     expect replies.sorted() == ["OK", "ring_taken"]
+  })
+}
+
+// ## Short of memory
+
+// A scene's process has no limit on memory, so here each connection has one.
+fn main_with_memory(bytes: Int) -> u8 {
+  options = listener.Options { ..talk.options, limits: tasks.Limits { memory: bytes } }
+  club = read_club() catch _ { return 2 }
+  var opened = saved_state_disk.open_in(database, "data") catch _ { return 1 }
+  with Visitors = Places(8), Bookmarks = Marks(), saved_state.Store = edit opened {
+    _ = database.upkeep().run(
+      () => listener.serve(
+        "127.0.0.1",
+        8090,
+        options,
+        _ => {},
+        connection => talk.handle_connection(edit connection, club),
+        talk.send_goodbye,
+      )
+    ) catch _ {
+      return 1
+    }
+  }
+
+  0
+}
+
+type Kilobytes = Int where 64 <= it <= 256
+type FamilySize = Int where 1 <= it <= 200
+
+test "wherever a rename runs out of memory, it gets a reply that's true" (
+  memory: Kilobytes,
+  young: FamilySize,
+) {
+  sim.allow_panics(1)
+  scenarios.run(() => main_with_memory(memory << 10), settings: broker_settings(), () => {
+    log_in("jan", "jan")
+    publish("jan", mistyped_family)
+    for i in 0..young { publish("jan", ["BIRD KID-{i} - MUN"]) }
+
+    reply = refusal("jan", "RENAME MUN MUM")
+    ring = ring_of_mother()
+    expect reply == if ring == "MUM" { "OK" } else { "no_memory" }
+    for i in 0..young {
+      expect send("jan", "PEDIGREE KID-{i}") == "OK sire=- dam={ring} loft=jan"
+    }
+  })
+}
+
+test "while the store has no memory to grow, a rename that adds data is refused until it has" {
+  longer = "MUM".pad_end(32, 'X')
+  with_broker(() => {
+    publish("jan", mistyped_family)
+    for i in 0..400 { publish("jan", ["BIRD KID-{i} - MUN"]) }
+    runtime.simulate_memory_shortage(true)
+    expect refusal("jan", "RENAME MUN {longer}") == "no_memory"
+    expect refusal("jan", "RENAME MUN KID") == "ring_taken"
+    expect refusal("els", "BIRD NEW - -") == "down"
+    expect ring_of_mother() == "MUN"
+
+    runtime.simulate_memory_shortage(false)
+    expect send("jan", "RENAME MUN {longer}") == "OK"
+
+    // A full disk isn't a lack of memory.
+    set_disk_fault(:full)
+    expect refusal("jan", "RENAME {longer} MUN") == "down"
   })
 }
 
