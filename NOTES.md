@@ -21,6 +21,7 @@
 15. After a rename, my bird and my young from it still have every line of descent that they had, under the new ring.
 16. A connection that has closed soon holds no place, and costs no more work.
 17. If I close only my sending side and keep reading, I get every match so far.
+18. A refused rename has changed nothing, whatever the reason.
 
 ## Other rules
 - A ring, a race and a loft's name are each 1 to 32 ASCII letters, digits and `-_./`, and start with a letter or a digit. The broker doesn't start if a loft has any other name.
@@ -30,6 +31,7 @@
 - Assigning a pedigree to the loft that has it is `OK` and changes nothing, even at the quota, so long as that loft is still in `LOFTS`. Apart from `ASSIGN` and `WITHDRAW`, the keeper is a loft like any other.
 - `ASSIGN` gets the first of these refusals that applies: `bad_arguments`, `bad_ring`, `login_needed`, `not_keeper`, `no_pedigree`, `no_loft`, `over_quota`.
 - After the refusals up to `ring_taken`, `RENAME` gets the first of these that applies: `not_yours` if another loft has a child's pedigree, `own_ancestor` if the new ring is among the bird's ancestors, `same_bird` if a child's other parent is the new ring, `too_deep` if it would join two lines into one of over 250 generations.
+- Only `RENAME` gets `no_memory`. Any other write that runs out of memory gets `ERR down`, and so does a rename if the broker can't be sure that it wasn't saved.
 - The 250 generations count across lofts, so one loft's pedigrees can get another's refused as `too_deep`. The keeper deals with a loft that abuses that.
 - A correction replaces both parents. Another loft may repeat a pedigree as it stands, which changes nothing.
 - A bird's sire and dam have to differ, as do the two birds of a pair. Sexes aren't checked otherwise.

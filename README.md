@@ -88,8 +88,9 @@ A request is one line of words, and gets one line back: `OK …`, or `ERR name e
   matches so far, however long that takes. The broker then closes. Meanwhile it may send the line
   `WAIT`, which means that your catch-up isn't over. That comes only after a second with nothing
   sent, never inside a notice, and never while your sending side is open.
-- **Closing the connection** frees its place and ends its work within 15 seconds. Requests that
-  have no reply yet may not be carried out, so a loft should read its replies first.
+- **Closing the connection** frees its place and ends its work within 15 seconds, though a write
+  that's under way is finished. Later requests may not be carried out, so a loft should read its
+  replies first.
 - **Retries.** A write gets `OK` once it's on disk. After `ERR down` or no reply, connect and send it
   again. A repeated arrival keeps its number, and isn't sent out twice. A repeated `RENAME` gets
   `ERR no_pedigree` if the first was saved.
@@ -120,13 +121,17 @@ It gets the first of these refusals that applies:
 | `own_ancestor` | the new ring is among the bird's ancestors |
 | `same_bird` | a child has the new ring as its other parent |
 | `too_deep` | it would make a line of over 250 generations |
+| `no_memory` | the broker runs out of memory as it checks or saves it |
 
 **A rename never changes another loft's pedigree.** If one names the old ring, ask that loft to
 correct it to the new ring, or the keeper to `ASSIGN` it to you, and then rename.
 
-Renaming a bird with 49,999 young takes about a second, while other requests wait. At 256 MB, two
-renames that large at once can run out of memory. That closes a loft's connection, and its rename
-changes nothing.
+Renaming a bird with 49,999 young takes about a second, while other requests wait. At 256 MB, one
+that large can get `no_memory` if the lofts are full or many subscribers aren't reading.
+
+**After `ERR no_memory`,** nothing has changed and your connection is still open. Send the rename
+again when the broker is quieter. If it's still refused, ask whoever runs the broker to restart it
+with more memory. `STET_MEMORY=512M` has room for the largest rename with three full lofts.
 
 ## Following
 
@@ -206,9 +211,10 @@ Proved of what's saved:
 - Only a rename takes a pedigree from its ring, and only that or publishing changes its parents.
   Neither changes one that belongs to another loft, and publishing changes only that bird's.
 - A rename puts the new ring wherever the old one stood in the pedigrees, and changes no other parent
-  and no loft. Every bird still has each line of descent that it had, under the new ring. A refused
-  rename changes nothing, and it's refused only for a reason in the table above. The order of its
-  refusals, and that the loft's count of pedigrees stays the same, are only tested.
+  and no loft. Every bird still has each line of descent that it had, under the new ring. Apart from
+  `no_memory`, a refused rename changes nothing, and it's refused only for a reason in the table
+  above. The order of its refusals, and that the loft's count of pedigrees stays the same, are only
+  tested.
 - Only an `ASSIGN` from the keeper's connection gives a pedigree to another loft. It moves just that
   bird's, to the loft that was named, which is one of the club's, and changes no parents. Reading
   `KEEPER` and `LOFTS`, and that the keeper and those lofts are recognized, is only tested.
@@ -253,5 +259,5 @@ Only tested:
 - That a token is never sent back, logged or saved, and that other users can't open the saved files.
 - That there's memory for the deepest pedigree, the widest that one loft can publish, a catch-up
   over many families, subscribers who don't read, followers with long lists, and the largest rename.
-  They aren't tested all together, and at 256 MB the largest rename can fail beside other load, as
-  [REVIEWS.md](REVIEWS.md) shows.
+  They aren't tested all together.
+- That a rename gets `no_memory` when memory runs out, and has then changed nothing.

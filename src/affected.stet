@@ -62,7 +62,7 @@ fn Search.birds(edit self) -> Set<Ring> {
 
 // Most new pedigrees are of birds that have done neither, and so needn't be traced.
 fn Search.has_flown_or_bred(edit self, bird: Ring) -> Bool {
-  @state.studbook.has_children(bird) or not @arrivals_of(bird).is_empty()
+  @state.studbook.child_count(bird) > 0 or not @arrivals_of(bird).is_empty()
 }
 
 // An index by bird would save asking each loft, but it makes a WATCH's catch-up about 15% slower.

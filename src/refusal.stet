@@ -15,6 +15,7 @@ pub table Refusal | message: Str {
   try_later       | "there have been too many wrong tokens from this address"
   too_deep        | "that would make a line of more than 250 generations"
   over_quota      | "the loft already has as many as it may"
+  no_memory       | "the broker has no memory for that rename now, so nothing was changed"
   bad_race        | "a race is up to 32 letters, digits and -_./ and starts with a letter or digit"
   bad_time        | "a time is written as 2026-05-30T07:00:00+02:00"
   bad_distance    | "a distance is a whole number of metres from 1 to 20040000"

@@ -92,9 +92,7 @@ pub fn Studbook.forget_some_before(edit self, revision: Size) {
 
 pub fn Studbook.children(self, bird: Ring) -> List<Ring> { @relatives(bird, :to_children) }
 
-pub fn Studbook.has_children(self, bird: Ring) -> Bool {
-  @pedigrees.count_by(it => it.parent, bird) > 0
-}
+pub fn Studbook.child_count(self, bird: Ring) -> Size { @pedigrees.count_by(it => it.parent, bird) }
 
 // Publishes a bird's pedigree, or corrects it. Any loft may repeat one as it stands, since a
 // bought bird's card shows pedigrees that its breeder may have published already.

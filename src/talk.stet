@@ -5,7 +5,6 @@ import net
 import server/auth_throttle
 import server/config
 import server/listener
-import server/rules
 import server/saved_state
 import server/slots
 import server/store
@@ -18,6 +17,7 @@ import ./names { Name }
 import ./probe { Probe }
 import ./protocol { WatchKind, unknown_parent }
 import ./refusal { Refusal }
+import ./saving { save }
 import ./share { Minimum }
 import ./state { State, Version, database }
 import ./studbook
@@ -221,21 +221,21 @@ fn Session.respond(edit self, socket: net.Conn, club: Club, line: Str) -> Text {
     }
     :bird(bird, parents) => {
       loft = @loft else fail Refusal.login_needed
-      database.change(rules.no_caller(), (state, _) => state.studbook.publish(loft, bird, parents))
+      save(state => state.studbook.publish(loft, bird, parents))
       "OK\n"
     }
     :assign(bird, word) => {
       loft = @loft else fail Refusal.login_needed
       if club.keeper != loft { fail Refusal.not_keeper }
       recipient = if club.lofts.has(word) { Name.of(word) } else { none }
-      database.change(rules.no_caller(), (state, _) => state.studbook.assign(bird, recipient))
+      save(state => state.studbook.assign(bird, recipient))
       "OK\n"
     }
     :rename(old_ring, new_ring) => {
       loft = @loft else fail Refusal.login_needed
-      database.change(
-        rules.no_caller(),
-        (state, _) => state.studbook.rename(loft, old_ring, new_ring),
+      saving.with_memory_to_rename(
+        old_ring,
+        () => save(state => state.studbook.rename(loft, old_ring, new_ring)),
       )
       "OK\n"
     }
@@ -248,23 +248,17 @@ fn Session.respond(edit self, socket: net.Conn, club: Club, line: Str) -> Text {
     :arrival(bird, race, flight) => {
       loft = @loft else fail Refusal.login_needed
       arrival = Arrival { loft, bird, race, flight }
-      number = database.change(rules.no_caller(), (state, _) => state.arrivals.record(arrival))
+      number = save(state => state.arrivals.record(arrival))
       "OK arrival={number} speed={flight.speed_text()}\n"
     }
     :correct(number, correction) => {
       loft = @loft else fail Refusal.login_needed
-      arrival = database.change(
-        rules.no_caller(),
-        (state, _) => state.arrivals.correct(loft, number, correction),
-      )
+      arrival = save(state => state.arrivals.correct(loft, number, correction))
       "OK arrival={number} speed={arrival.flight.speed_text()}\n"
     }
     :withdraw(number) => {
       loft = @loft else fail Refusal.login_needed
-      database.change(
-        rules.no_caller(),
-        (state, _) => state.arrivals.withdraw(loft, number, club.keeper),
-      )
+      save(state => state.arrivals.withdraw(loft, number, club.keeper))
       "OK\n"
     }
     :watch(kind, bloodline, minimum, after) => {
