@@ -1342,6 +1342,8 @@ test "whatever fails, a follower never hears of a withdrawal that's then lost" {
 
 // ## Renaming
 
+const not_yours = "ERR not_yours that pedigree or arrival belongs to another loft"
+
 // Returns each bird's pedigree, or the name of its refusal.
 fn pedigrees(birds: [Str]) -> List<Text> { birds.map(bird => refusal("reader", "PEDIGREE {bird}")) }
 
@@ -1436,6 +1438,22 @@ test "a bird can't be renamed while another loft's pedigree names it" {
     publish(loft, [remedy])
     expect send("jan", "RENAME MUN MUM") == "OK"
     expect matched(send("fan", "WATCH HEN 0 AFTER 0"), "share") == ["3/8"]
+  })
+}
+
+test "a blocked rename names the first child that's another loft's, and that loft" {
+  blocked = "ERR not_yours the pedigree of its child"
+  with_broker(() => {
+    publish("jan", ["BIRD MUN - HEN", "BIRD A - MUN"])
+    publish("els", ["BIRD S9 - MUN"])
+    publish("piet", ["BIRD s10 MUN -"])
+    expect send("jan", "RENAME MUN MUM") == "{blocked} S10 belongs to piet"
+    expect send("els", "RENAME MUN MUM") == not_yours
+
+    publish("piet", ["ASSIGN S10 jan"])
+    expect send("jan", "RENAME MUN MUM") == "{blocked} S9 belongs to els"
+    publish("els", ["BIRD S9 - MUM"])
+    expect send("jan", "RENAME MUN MUM") == "OK"
   })
 }
 
