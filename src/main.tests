@@ -1457,6 +1457,37 @@ test "a blocked rename names the first child that's another loft's, and that lof
   })
 }
 
+// Their order in ASCII differs from that of numbers, and from that in lower case.
+const odd_rings: List<Text> = ["s10", "S9", "S", "s_", "Sz", "S-1", "S.1", "S/1", "9", "a", "B"]
+
+type OddRing = Int where 0 <= it <= 10
+type Brood = List<(OddRing, Loft, Bool)> where it.size <= 8
+
+test "whoever has the children, a loft that asks each loft that it's told of can rename" (
+  brood: Brood,
+) {
+  with_broker(() => {
+    publish("jan", ["BIRD MUN - -"])
+    var owners = Map<Text, Loft>()
+    for (index, loft, is_sire) in brood {
+      ring = odd_rings[index]
+      if owners.has(ring.upper_ascii()) { continue }
+      owners[ring.upper_ascii()] = loft
+      publish(loft.name, ["BIRD {ring} {if is_sire { "MUN -" } else { "- MUN" }}"])
+    }
+
+    for child in owners.keys().sorted().filter(ring => owners[ring] is not :jan) {
+      owner = owners[child].name
+      expect send("jan", "RENAME MUN MUM")
+        == "ERR not_yours the pedigree of its child {child} belongs to {owner}"
+      expect send("jan", "BIRD {child} - MUM") == not_yours
+      publish(owner, ["BIRD {child} - MUM"])
+    }
+
+    expect send("jan", "RENAME MUN MUM") == "OK"
+  })
+}
+
 test "a follower hears of a rename as one change, and of the old ring's next pedigree" {
   with_broker(() => {
     publish("jan", ["BIRD MUN - HEN", "BIRD KID - MUN", "ARRIVAL KID {the_flight}"])
