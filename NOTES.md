@@ -1,7 +1,7 @@
 # Notes
 
 ## Open questions
-- Should `RENAME` work when another loft has the pedigree of one of the bird's children? Today it gets `not_yours`. Changing that pedigree would break rule 6, and leaving it behind would break rule 14, and could break 15. So any loft can block a rename by naming the old ring as a parent, until it corrects that pedigree or the keeper assigns it.
+None.
 
 ## Rules that must always hold
 1. A share is exact. Each parent gives half, an ancestor on both sides counts through both, and an unknown parent gives nothing. No share is more than the whole.

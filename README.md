@@ -123,8 +123,13 @@ It gets the first of these refusals that applies:
 | `too_deep` | it would make a line of over 250 generations |
 | `no_memory` | the broker runs out of memory as it checks or saves it |
 
-**A rename never changes another loft's pedigree.** If one names the old ring, ask that loft to
-correct it to the new ring, or the keeper to `ASSIGN` it to you, and then rename.
+**A rename never changes another loft's pedigree.** If one names the old ring, the refusal says
+whom to ask:
+
+    ERR not_yours the pedigree of its child SOLD belongs to els
+
+Ask that loft to correct it to the new ring, or the keeper to `ASSIGN` it to you, and then rename.
+Of several such children, it names the first, in the ASCII order of their upper-case rings.
 
 Renaming a bird with 49,999 young takes about a second, while other requests wait. At 256 MB, one
 that large can get `no_memory` if the lofts are full or many subscribers aren't reading.
@@ -215,6 +220,8 @@ Proved of what's saved:
   `no_memory`, a refused rename changes nothing, and it's refused only for a reason in the table
   above. The order of its refusals, and that the loft's count of pedigrees stays the same, are only
   tested.
+- If a rename is refused for a child, that's the bird's first child that another loft has, and the
+  loft that's named is the one that has it.
 - Only an `ASSIGN` from the keeper's connection gives a pedigree to another loft. It moves just that
   bird's, to the loft that was named, which is one of the club's, and changes no parents. Reading
   `KEEPER` and `LOFTS`, and that the keeper and those lofts are recognized, is only tested.

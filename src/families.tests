@@ -2,7 +2,6 @@
 import ./arrivals { Arrival, Correction }
 import ./flight { Flight }
 import ./names { Ring }
-import ./refusal { Refusal }
 import ./state { State }
 import ./studbook { Parents, Studbook }
 
@@ -113,7 +112,7 @@ pub fn Write.apply(self, edit state: State) {
       }
       :withdraw(number) => state.arrivals.withdraw("jan", number, none)
     }
-  } catch Refusal(_) {}
+  } catch _ {}
 }
 
 // What a fancier has been told of each arrival, by its watch and its number.

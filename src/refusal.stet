@@ -1,4 +1,7 @@
-// Why a request was refused. The client gets "ERR", the case's name and its message.
+// Why a request was refused.
+import ./names { Name, Ring }
+
+// The client gets "ERR", the case's name and its message.
 pub table Refusal | message: Str {
   unknown_command | "there's no such command"
   bad_arguments   | "the command has too few or too many words"
@@ -32,3 +35,10 @@ pub table Refusal | message: Str {
 // After an unknown command, the client may be speaking another protocol. After a failed login, its
 // next lines were meant for another loft than the connection's. So neither's later lines may run.
 pub fn Refusal.ends_connection(self) -> Bool { self is :unknown_command | :bad_token | :try_later }
+
+// A rename that another loft's pedigree blocks. It's a `not_yours` that says whom to ask.
+pub data ForeignChild { child: Ring, owner: Name }
+
+pub fn ForeignChild.message(self) -> Text {
+  "the pedigree of its child {@child} belongs to {@owner}"
+}

@@ -4,7 +4,7 @@ part proofs/assignment, proofs/generations, proofs/renaming, proofs/studbook
 import server/store
 import ./history { History }
 import ./names { Name, Ring }
-import ./refusal { Refusal }
+import ./refusal { ForeignChild, Refusal }
 
 // The most steps from child to parent in any one line. The sport is about 200 years old, and a
 // generation takes a year. This bounds every recursion over ancestors, and the size of a share.
@@ -209,6 +209,10 @@ pub fn Studbook.rename(edit self, loft: Name, old_ring: Ring, new_ring: Ring) {
     (fails :too_deep) == (is_valid and (old self).would_have_long_line(new_ring, parents))
   }
 
+  // If other lofts' pedigrees block it, the refusal names the first of them, and its loft.
+  claim (fails :not_yours) == (owner is not none and owner != loft)
+  claim if fails ForeignChild(blocker) { (old self).is_first_blocker(blocker, loft, old_ring) }
+
   // It happens whole or not at all, and no bird loses a line of descent.
   claim if fails { identical(self, old self) }
   claim if succeeds { @is_renamed_from(old self, old_ring, new_ring) }
@@ -231,7 +235,11 @@ pub fn Studbook.rename(edit self, loft: Name, old_ring: Ring, new_ring: Ring) {
 
   // Another loft's pedigree can't be changed, and leaving it behind would cut the lines through it.
   children = @children(old_ring)
-  if children.any(child => @pedigrees.get(child)?.loft != loft) { fail Refusal.not_yours }
+  if children.filter(child => @pedigrees.get(child)?.loft != loft).min() is some(child) {
+    theirs = @pedigrees.get(child) else panic("a child has a pedigree")
+    fail ForeignChild { child, owner: theirs.loft }
+  }
+
   if @would_loop(new_ring, pedigree.parents) { fail Refusal.own_ancestor }
   if children.any(child => @parents(child).known().has(new_ring)) { fail Refusal.same_bird }
   if @longest_line(new_ring, pedigree.parents) > max_generations { fail Refusal.too_deep }
@@ -492,6 +500,17 @@ pub spec fn Studbook.is_renamed_from(
       if bird != old_ring {
         @pedigrees.row(bird)?.loft == earlier.pedigrees.row(was)?.loft
           and @recorded_parents(bird) == earlier.recorded_parents(was).renamed(old_ring, new_ring)
+      }
+    }
+}
+
+spec fn Studbook.is_first_blocker(self, blocker: ForeignChild, loft: Name, bird: Ring) -> Bool {
+  @recorded_parents(blocker.child).has(bird)
+    and @pedigrees.row(blocker.child)?.loft == blocker.owner
+    and blocker.owner != loft
+    and every child: Ring {
+      if @recorded_parents(child).has(bird) and child < blocker.child {
+        @pedigrees.row(child)?.loft == loft
       }
     }
 }

@@ -16,7 +16,7 @@ import ./follow { Follower }
 import ./names { Name }
 import ./probe { Probe }
 import ./protocol { WatchKind, unknown_parent }
-import ./refusal { Refusal }
+import ./refusal { ForeignChild, Refusal }
 import ./saving { save }
 import ./share { Minimum }
 import ./state { State, Version, database }
@@ -236,7 +236,10 @@ fn Session.respond(edit self, socket: net.Conn, club: Club, line: Str) -> Text {
       saving.with_memory_to_rename(
         old_ring,
         () => save(state => state.studbook.rename(loft, old_ring, new_ring)),
-      )
+      ) catch ForeignChild(blocker) {
+        return "ERR {Refusal.not_yours.name} {blocker.message()}\n"
+      }
+
       "OK\n"
     }
     :pedigree(bird) => {
