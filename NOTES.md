@@ -10,7 +10,7 @@ None.
 4. The family paths that I'm sent are real, and they account for all of the share.
 5. The speed is the distance flown over the time that it took.
 6. Only the loft that has a pedigree can change its parents.
-7. What the broker has confirmed survives a crash, and sending it again doesn't count it twice.
+7. What the broker has confirmed survives a crash, and sending it again doesn't count it twice. For a `RENAME`, that holds if I send it alone, once every earlier request has its reply, wait for its own, and after no reply send just that one again.
 8. Only the keeper's `ASSIGN` moves a pedigree to another loft. It changes no bird's parents, and takes no loft past its quota.
 9. Visitors never hold more than three quarters of the connections, and a place that's given up can always be taken again.
 10. No arrival is lost or renumbered, or changes its bird, loft or release. Only `CORRECT` and `WITHDRAW` alter one.

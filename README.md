@@ -92,8 +92,8 @@ A request is one line of words, and gets one line back: `OK …`, or `ERR name e
   that's under way is finished. Later requests may not be carried out, so a loft should read its
   replies first.
 - **Retries.** A write gets `OK` once it's on disk. After `ERR down` or no reply, connect and send it
-  again. A repeated arrival keeps its number, and isn't sent out twice. A repeated `RENAME` gets
-  `ERR no_pedigree` if the first was saved.
+  again. A repeated arrival keeps its number, and isn't sent out twice. That isn't safe for a run of
+  requests with a `RENAME` among them, so send a rename alone, and repeat only it, as described below.
 - **Limits.** A line has up to 1,024 bytes, and a connection up to 100 watches. A loft can have
   50,000 pedigrees and a million arrivals. No line of descent can go back over 250 generations.
 
@@ -107,7 +107,13 @@ all, and works at the quota.
 - The new ring may already have arrivals, or be named as a parent.
 - Arrivals keep the rings that they were published with, and watches keep the rings that they name.
 
-It gets the first of these refusals that applies:
+**Send a `RENAME` alone,** once every earlier request has its reply, and wait for its own. After no
+reply or `ERR down`, send just that one again. It gets `ERR no_pedigree` if the first was saved.
+
+The broker can't tell several requests that are sent again from new ones. `RENAME A T`, `RENAME B A`
+and `RENAME T B` swap two rings, and sending all three again swaps them back, with three more `OK`s.
+
+A rename gets the first of these refusals that applies:
 
 | Refusal | If |
 |-|-|

@@ -1544,6 +1544,21 @@ test "whatever fails, a confirmed rename is kept, and no rename is half made" {
   })
 }
 
+const swap_of_rings: List<Str> = ["RENAME A T", "RENAME B A", "RENAME T B"]
+
+test "a swap survives sending each rename again by itself, and all three again swap it back" {
+  with_broker(() => {
+    publish("jan", ["BIRD A - HA", "BIRD B - HB"])
+    for request in swap_of_rings {
+      for reply in ["OK", "no_pedigree"] { expect refusal("jan", request) == reply }
+    }
+
+    expect pedigrees(["A", "B"]) == ["OK sire=- dam=HB loft=jan", "OK sire=- dam=HA loft=jan"]
+    publish("jan", swap_of_rings)
+    expect pedigrees(["A", "B"]) == ["OK sire=- dam=HA loft=jan", "OK sire=- dam=HB loft=jan"]
+  })
+}
+
 test "a rename that races with another loft's child leaves it alone, and no fan sees half of it" {
   with_broker(() => {
     publish("jan", mistyped_family)
