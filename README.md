@@ -92,8 +92,8 @@ A request is one line of words, and gets one line back: `OK …`, or `ERR name e
   that's under way is finished. Later requests may not be carried out, so a loft should read its
   replies first.
 - **Retries.** A write gets `OK` once it's on disk. After `ERR down` or no reply, connect and send it
-  again. A repeated arrival keeps its number, and isn't sent out twice. That isn't safe for a run of
-  requests with a `RENAME` among them, so send a rename alone, and repeat only it, as described below.
+  again. A repeated arrival keeps its number, and isn't sent out twice. But never repeat a run of
+  requests with a `RENAME` among them. Send a rename alone, and repeat only it, as described below.
 - **Limits.** A line has up to 1,024 bytes, and a connection up to 100 watches. A loft can have
   50,000 pedigrees and a million arrivals. No line of descent can go back over 250 generations.
 
@@ -222,11 +222,11 @@ Proved of what's saved:
 - Only a rename takes a pedigree from its ring, and only that or publishing changes its parents.
   Neither changes one that belongs to another loft, and publishing changes only that bird's.
 - A rename puts the new ring wherever the old one stood in the pedigrees, and changes no other parent
-  and no loft. Every bird still has each line of descent that it had, under the new ring. Apart from
-  `no_memory`, a refused rename changes nothing, and it's refused only for a reason in the table
-  above. The order of its refusals, and that the loft's count of pedigrees stays the same, are only
-  tested.
-- If a rename is refused for a child, that's the bird's first child that another loft has, and the
+  and no loft. Every bird still has each line of descent that it had, under the new ring. A refused
+  rename changes nothing, and it's refused only for a reason in the table above. That `no_memory`
+  changes nothing is only tested, as are the order of the refusals and that the loft's count of
+  pedigrees stays the same.
+- If a rename's refusal names a child, that's the bird's first child that another loft has, and the
   loft that's named is the one that has it.
 - Only an `ASSIGN` from the keeper's connection gives a pedigree to another loft. It moves just that
   bird's, to the loft that was named, which is one of the club's, and changes no parents. Reading
