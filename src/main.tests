@@ -10,45 +10,25 @@ import server/scenarios {
 import server/slots
 import ./families { Bird, FancierList, Few, Mating, Model }
 import ./protocol { WatchKind }
+import ./scenes/clients {
+  Loft, brings, expect_ok, expect_refusals, headings, log_in, matched, outcome, pedigrees, receive,
+  send,
+}
+import ./scenes/samples { arrival_of, fly, kid_notice, publish_inbred_family, the_fix, the_flight }
 
 with scenarios
 
-const loft_names: List<Text> = ["jan", "els", "piet"]
-
-fn token_of(loft: Str) -> Text { "{loft}-0123456789abcdef" }
-
 fn broker_settings() -> List<Text> {
-  tokens = loft_names.map(loft => "{loft}:{token_of(loft)}").join(",")
+  tokens = Loft.all.map(loft => "{loft.name}:{loft.token()}").join(",")
   ["LOFTS={tokens}", "KEEPER=piet", "--listen", "127.0.0.1:8090"]
 }
 
 // Starts the broker, with a connection for each loft, which has its name and is logged in.
 fn with_broker(scenario: fn()) {
   scenarios.run(main, settings: broker_settings(), () => {
-    for loft in loft_names { log_in(loft, loft) }
+    for loft in Loft.all { log_in(loft.name, loft) }
     scenario()
   })
-}
-
-fn log_in(connection: Str, loft: Str) {
-  expect send(connection, "LOGIN {token_of(loft)}") == "OK loft={loft}"
-}
-
-// Returns what has arrived on the named connection, or does within a second.
-fn receive(connection: Str) -> Text {
-  write_bytes(connection, "", 1s).bytes().utf8_lossy().trim_end()
-}
-
-// Sends a request on the named connection, which stays open, and returns what comes back.
-fn send(connection: Str, request: Str) -> Text {
-  write_bytes(connection, "{request}\n", 10s).bytes().utf8_lossy().trim_end()
-}
-
-// Returns the name of the error that a request gets, or the whole reply if it isn't an error.
-fn refusal(connection: Str, request: Str) -> Text {
-  reply = send(connection, request)
-  ["ERR", name, ..] = reply.words().list() else return reply
-  name
 }
 
 // ## Connections
@@ -63,14 +43,14 @@ test "a line that isn't a command closes the connection, and the lines after it 
 
 test "a line can have 1,024 bytes, and no more" {
   with_broker(() => {
-    expect refusal("fan", "PEDIGREE HEN".pad_end(1_024)) == "no_pedigree"
+    expect outcome("fan", "PEDIGREE HEN".pad_end(1_024)) == "no_pedigree"
     expect send("fan", "PEDIGREE HEN".pad_end(1_025)) == "BYE too_long"
   })
 }
 
 test "a shutdown says goodbye to an idle client" {
   with_broker(() => {
-    expect refusal("fan", "PEDIGREE HEN") == "no_pedigree"
+    expect outcome("fan", "PEDIGREE HEN") == "no_pedigree"
     since = checkpoint()
     send_sigterm()
     expect since.exit_codes() == [0]
@@ -101,30 +81,30 @@ test "a client for whom there's no room is told so" {
 
 test "publishing takes a login, and a wrong token closes the connection" {
   with_broker(() => {
-    expect refusal("fan", "BIRD KID COCK HEN") == "login_needed"
+    expect outcome("fan", "BIRD KID COCK HEN") == "login_needed"
 
     reply = write_bytes("jan", "LOGIN wrong\nBIRD KID COCK HEN\n", 5s)
     expect reply.bytes() == "ERR bad_token no loft has that token\n"
     expect reply.is_closed()
-    expect refusal("fan", "PEDIGREE KID") == "no_pedigree"
+    expect outcome("fan", "PEDIGREE KID") == "no_pedigree"
   })
 }
 
 test "after a second login, a connection publishes as that loft and no longer as the first" {
   with_broker(() => {
-    publish("jan", ["BIRD KID COCK HEN"])
-    log_in("jan", "els")
-    expect refusal("jan", "BIRD KID - -") == "not_yours"
-    publish("jan", ["BIRD HEN - -"])
+    expect_ok("jan", ["BIRD KID COCK HEN"])
+    log_in("jan", :els)
+    expect outcome("jan", "BIRD KID - -") == "not_yours"
+    expect_ok("jan", ["BIRD HEN - -"])
     expect send("fan", "PEDIGREE HEN") == "OK sire=- dam=- loft=els"
   })
 }
 
 test "a login with no token or an extra word closes the connection, as a wrong token does" {
-  login = each("LOGIN", "LOGIN els {token_of("els")}")
+  login = each("LOGIN", "LOGIN els {Loft.els.token()}")
   with_broker(() => {
     reply = write_bytes("jan", "{login}\nBIRD KID COCK HEN\n", 5s)
-    expect refusal("fan", "PEDIGREE KID") == "no_pedigree"
+    expect outcome("fan", "PEDIGREE KID") == "no_pedigree"
     expect reply.bytes() == "ERR bad_token no loft has that token\n"
     expect reply.is_closed()
   })
@@ -135,7 +115,7 @@ type LoginWords = List<LoginWord> where it.size <= 3
 
 test "what follows a login is published as its token's loft, or not at all" (words: LoginWords) {
   written = words.map(word => match word {
-    :token => token_of("els")
+    :token => Loft.els.token()
     :name => "els"
     :other(text) => text.replace("\n", " ")
   })
@@ -143,10 +123,10 @@ test "what follows a login is published as its token's loft, or not at all" (wor
   rest = written.join(" ")
   with_broker(() => {
     reply = write_bytes("jan", "LOGIN {rest}\nBIRD KID COCK HEN\n", 5s)
-    if rest.trim() == token_of("els") {
+    if rest.trim() == Loft.els.token() {
       expect send("fan", "PEDIGREE KID") == "OK sire=COCK dam=HEN loft=els"
     } else {
-      expect refusal("fan", "PEDIGREE KID") == "no_pedigree"
+      expect outcome("fan", "PEDIGREE KID") == "no_pedigree"
       expect reply.is_closed()
     }
   })
@@ -156,7 +136,7 @@ test "a connection is closed after a minute of silence, or a day if it's logged 
   (connection, allowed) = each(("fan", 1m), ("jan", 24h))
   with_broker(() => {
     // A watch that has ended doesn't keep the connection open.
-    publish(connection, ["WATCH HEN 1", "UNWATCH 1"])
+    expect_ok(connection, ["WATCH HEN 1", "UNWATCH 1"])
     wait(allowed - 5s, jumps: 4)
     expect not write_bytes(connection, "", 1s).is_closed()
 
@@ -168,7 +148,7 @@ test "a connection is closed after a minute of silence, or a day if it's logged 
 
 test "a line that's begun has 30 seconds to end, even on a connection with a watch" {
   with_broker(() => {
-    publish("fan", ["WATCH HEN 1"])
+    expect_ok("fan", ["WATCH HEN 1"])
     expect not write_bytes("fan", "PEDIGREE", 25s).is_closed()
     expect write_bytes("fan", " HEN", 10s).bytes() == "BYE idle\n"
   })
@@ -180,7 +160,7 @@ test "a request that's cut off by a lost connection isn't run" {
     _ = write_bytes("jan", arrival_of("KID").trim_suffix("000"), 1s)
     close("jan")
 
-    log_in("again", "jan")
+    log_in("again", :jan)
     expect send("again", arrival_of("KID")) == "OK arrival=1 speed=1200.000"
   })
 }
@@ -225,31 +205,31 @@ fn main_on_internet() -> u8 {
 
 test "after 30 wrong tokens a login has to wait, and that closes the connection too" {
   scenarios.run(main_on_internet, settings: broker_settings(), () => {
-    log_in("jan", "jan")
-    replies = tasks.map_index(30, i => refusal("guesser-{i}", "LOGIN wrong"))
+    log_in("jan", :jan)
+    replies = tasks.map_index(30, i => outcome("guesser-{i}", "LOGIN wrong"))
     expect replies == List.filled(30, "bad_token")
 
     reply = write_bytes("jan", "LOGIN wrong\nBIRD KID COCK HEN\n", 5s)
     expect reply.bytes()
       == "ERR try_later there have been too many wrong tokens from this address\n"
     expect reply.is_closed()
-    expect refusal("fan", "PEDIGREE KID") == "no_pedigree"
+    expect outcome("fan", "PEDIGREE KID") == "no_pedigree"
 
     // The guesser can't lock out a loft that shares his address.
-    log_in("again", "jan")
+    log_in("again", :jan)
   })
 }
 
 test "a token is never sent back, logged or saved, even from a mistyped login" {
-  token = token_of("jan")
+  token = Loft.jan.token()
   with_broker(() => {
     since = checkpoint()
     requests = ["LOGIN {token}", "LOGIN {token}x", "LOGIN jan {token}", "LOGON {token}", token]
     for index, request in requests { expect not send("typist-{index}", request).contains(token) }
 
-    publish("typist-0", ["BIRD KID COCK HEN", arrival_of("KID")])
+    expect_ok("typist-0", ["BIRD KID COCK HEN", arrival_of("KID")])
     set_disk_fault(:full)
-    expect refusal("typist-0", "BIRD KID - -") == "down"
+    expect outcome("typist-0", "BIRD KID - -") == "down"
 
     expect since.was_logged("the store failed") and not since.was_logged(token)
     expect count_writes_containing("Quievrain") > 0 and count_writes_containing(token) == 0
@@ -260,7 +240,7 @@ test "the broker doesn't start if a loft's name could break a notice" {
   with_broker(() => {
     send_sigterm()
     since = checkpoint()
-    start(["LOFTS=jan share=1:{token_of("jan")}"])
+    start(["LOFTS=jan share=1:{Loft.jan.token()}"])
     expect since.exit_codes() == [2]
     expect since.was_logged("a loft's name is one word")
   })
@@ -268,8 +248,8 @@ test "the broker doesn't start if a loft's name could break a notice" {
 
 test "the broker saves in the folder that --data names" {
   scenarios.run(main, settings: broker_settings() + ["--data", "club"], () => {
-    log_in("jan", "jan")
-    publish("jan", ["BIRD KID COCK HEN"])
+    log_in("jan", :jan)
+    expect_ok("jan", ["BIRD KID COCK HEN"])
     paths = main_host().edit_disk(disk => disk.files.keys())
     expect not paths.is_empty() and paths.all(path => path.starts_with("club/"))
   })
@@ -321,8 +301,8 @@ fn PlainRoom.act(edit self, client: Str, move: Move) {
     :watch => ("WATCH HEN 0", "OK watch=")
     :ask_in_vain => ("PEDIGREE ?", "ERR bad_ring ")
     :talk_nonsense => ("HELLO", "ERR unknown_command ")
-    :log_in => (" login {token_of("jan")}", "OK loft=jan")
-    :guess_token => ("LOGIN {token_of("nobody")}", "ERR bad_token ")
+    :log_in => (" login {Loft.jan.token()}", "OK loft=jan")
+    :guess_token => ("LOGIN nobody-0123456789abcdef", "ERR bad_token ")
     :hang_up => {
       _ = write_bytes(client, "", 100ms)  // He may not have connected yet.
       return @hang_up(client)
@@ -352,20 +332,20 @@ test "whoever came and went, visitors get just their three quarters, and lofts t
     for number in 0..connections { plain.act("fan-{number}", :watch) }
     for number in 0..connections { plain.act("loft-{number}", :log_in) }
     expect plain.roles.size == connections
-    for client, _ in plain.roles { expect refusal(client, "PEDIGREE HEN") == "no_pedigree" }
+    for client, _ in plain.roles { expect outcome(client, "PEDIGREE HEN") == "no_pedigree" }
   })
 }
 
 test "lofts get every free place, though they share a public address with the visitors" {
   scenarios.run(() => main_with_room(128, :public), settings: broker_settings(), () => {
-    for number in 0..96 { publish("fan-{number}", ["WATCH HEN 0"]) }
-    for number in 0..32 { log_in("loft-{number}", "jan") }
+    for number in 0..96 { expect_ok("fan-{number}", ["WATCH HEN 0"]) }
+    for number in 0..32 { log_in("loft-{number}", :jan) }
   })
 }
 
 test "of visitors who ask at once, just one gets the last place" {
   scenarios.run(() => main_with_room(8, :local), settings: broker_settings(), () => {
-    for number in 0..5 { publish("fan-{number}", ["WATCH HEN 0"]) }
+    for number in 0..5 { expect_ok("fan-{number}", ["WATCH HEN 0"]) }
     replies = simulate(only: [], () => tasks.map_index(3, i => send("late-{i}", "WATCH HEN 0")))
     expect replies.sorted() == ["BYE full", "BYE full", "OK watch=1 after=0"]
   })
@@ -377,7 +357,7 @@ test "another loft can repeat a pedigree, but can't change it or take it over" {
   with_broker(() => {
     expect send("jan", "BIRD KID COCK HEN") == "OK"
     expect send("els", "BIRD KID COCK HEN") == "OK"
-    expect refusal("els", "BIRD KID COCK OTHER") == "not_yours"
+    expect outcome("els", "BIRD KID COCK OTHER") == "not_yours"
     expect send("fan", "PEDIGREE KID") == "OK sire=COCK dam=HEN loft=jan"
   })
 }
@@ -394,7 +374,7 @@ test "a pedigree and its correction survive a power failure" {
 
 test "whatever fails, a confirmed correction is kept, and no correction is half made" {
   with_broker(() => {
-    publish("jan", ["BIRD KID COCK HEN"])
+    expect_ok("jan", ["BIRD KID COCK HEN"])
     reply = simulate(() => send("jan", "BIRD KID OTHER -"))
 
     shown = send("fan", "PEDIGREE KID")
@@ -402,7 +382,7 @@ test "whatever fails, a confirmed correction is kept, and no correction is half 
       expect shown == "OK sire=OTHER dam=- loft=jan"
     }
 
-    log_in("again", "jan")
+    log_in("again", :jan)
     expect send("again", "BIRD KID OTHER -") == "OK"
     expect send("fan", "PEDIGREE KID") == "OK sire=OTHER dam=- loft=jan"
   })
@@ -410,10 +390,10 @@ test "whatever fails, a confirmed correction is kept, and no correction is half 
 
 test "a malformed pedigree is refused, and the connection goes on" {
   with_broker(() => {
-    expect refusal("jan", "BIRD KID COCK") == "bad_arguments"
-    expect refusal("jan", "BIRD - COCK HEN") == "bad_ring"
-    expect refusal("jan", "BIRD KID hen HEN") == "same_bird"
-    expect refusal("jan", "PEDIGREE KID") == "no_pedigree"
+    expect outcome("jan", "BIRD KID COCK") == "bad_arguments"
+    expect outcome("jan", "BIRD - COCK HEN") == "bad_ring"
+    expect outcome("jan", "BIRD KID hen HEN") == "same_bird"
+    expect outcome("jan", "PEDIGREE KID") == "no_pedigree"
   })
 }
 
@@ -423,14 +403,15 @@ test "a pedigree that can't be saved isn't confirmed or shown" {
     reply = write_bytes("jan", "BIRD KID COCK HEN\nPEDIGREE KID\n", 10s)
     expect reply.bytes() == "ERR down the broker's storage failed, so try again later\n"
     expect reply.is_closed()
-    expect refusal("fan", "PEDIGREE KID") == "no_pedigree"
+    expect outcome("fan", "PEDIGREE KID") == "no_pedigree"
   })
 }
 
 test "of three pedigrees sent at once that would close a loop, just one is refused" {
   with_broker(() => {
     requests = ["BIRD A B -", "BIRD B - C", "BIRD C A -"]
-    replies = simulate(only: [], () => tasks.map_index(3, i => refusal(loft_names[i], requests[i])))
+    replies =
+      simulate(only: [], () => tasks.map_index(3, i => outcome(Loft.all[i].name, requests[i])))
     expect replies.sorted() == ["OK", "OK", "own_ancestor"]
   })
 }
@@ -439,16 +420,16 @@ test "of three pedigrees sent at once that would close a loop, just one is refus
 
 test "the keeper gets a pedigree back to its breeder, who alone can then correct it" {
   with_broker(() => {
-    publish("fan", ["WATCH HEN 1/4"])
-    publish("els", ["BIRD SOLD - WRONG"])
-    for loft in ["jan", "piet"] { expect refusal(loft, "BIRD SOLD - HEN") == "not_yours" }
+    expect_ok("fan", ["WATCH HEN 1/4"])
+    expect_ok("els", ["BIRD SOLD - WRONG"])
+    for loft in ["jan", "piet"] { expect outcome(loft, "BIRD SOLD - HEN") == "not_yours" }
 
     expect send("piet", "assign sold jan") == "OK"
     expect send("piet", "PEDIGREE SOLD") == "OK sire=- dam=WRONG loft=jan"
     expect send("jan", "BIRD SOLD - HEN") == "OK"
-    expect refusal("els", "BIRD SOLD - WRONG") == "not_yours"
+    expect outcome("els", "BIRD SOLD - WRONG") == "not_yours"
 
-    publish("els", [
+    expect_ok("els", [
       "ARRIVAL SOLD Bourges 2026-05-30T07:00:00+02:00 2026-05-30T13:10:30+02:00 480250",
     ])
     expect receive("fan") == """
@@ -461,8 +442,8 @@ test "the keeper gets a pedigree back to its breeder, who alone can then correct
 
 test "an assignment gets the first refusal that applies, and the connection goes on" {
   with_broker(() => {
-    publish("els", ["BIRD SOLD - WRONG"])
-    for (connection, request, expected) in [
+    expect_ok("els", ["BIRD SOLD - WRONG"])
+    expect_refusals([
       ("fan", "ASSIGN SOLD", "bad_arguments"),
       ("fan", "ASSIGN ? jan els", "bad_arguments"),
       ("fan", "ASSIGN ? jan", "bad_ring"),
@@ -472,32 +453,29 @@ test "an assignment gets the first refusal that applies, and the connection goes
       ("piet", "ASSIGN NONE nobody", "no_pedigree"),
       ("piet", "ASSIGN SOLD JAN", "no_loft"),
       ("piet", "ASSIGN SOLD ?", "no_loft"),
-    ] {
-      reply = write_bytes(connection, "{request}\n", 10s)
-      expect reply.bytes().starts_with("ERR {expected} ") and not reply.is_closed()
-    }
+    ])
 
-    log_in("piet", "jan")
-    expect refusal("piet", "ASSIGN SOLD jan") == "not_keeper"
+    log_in("piet", :jan)
+    expect outcome("piet", "ASSIGN SOLD jan") == "not_keeper"
     expect send("fan", "PEDIGREE SOLD") == "OK sire=- dam=WRONG loft=els"
   })
 }
 
 test "a pedigree can be taken from a loft that has left, and stays moved once there's no keeper" {
   with_broker(() => {
-    publish("els", ["BIRD SOLD - WRONG"])
+    expect_ok("els", ["BIRD SOLD - WRONG"])
     send_sigterm()
-    start(["LOFTS=jan:{token_of("jan")},piet:{token_of("piet")}"])
-    log_in("keeper", "piet")
-    expect refusal("keeper", "ASSIGN SOLD els") == "no_loft"
+    start(["LOFTS=jan:{Loft.jan.token()},piet:{Loft.piet.token()}"])
+    log_in("keeper", :piet)
+    expect outcome("keeper", "ASSIGN SOLD els") == "no_loft"
     expect send("keeper", "ASSIGN SOLD jan") == "OK"
 
     kill()
     start(["KEEPER="])
     expect send("fan", "PEDIGREE SOLD") == "OK sire=- dam=WRONG loft=jan"
-    expect refusal("fan", "ASSIGN SOLD piet") == "login_needed"
-    log_in("again", "piet")
-    expect refusal("again", "ASSIGN SOLD piet") == "not_keeper"
+    expect outcome("fan", "ASSIGN SOLD piet") == "login_needed"
+    log_in("again", :piet)
+    expect outcome("again", "ASSIGN SOLD piet") == "not_keeper"
   })
 }
 
@@ -506,9 +484,9 @@ test "there's no keeper if KEEPER isn't set" {
     main,
     settings: broker_settings().filter(it => not it.starts_with("KEEPER")),
     () => {
-      for loft in loft_names {
-        log_in(loft, loft)
-        expect refusal(loft, "ASSIGN SOLD jan") == "not_keeper"
+      for loft in Loft.all {
+        log_in(loft.name, loft)
+        expect outcome(loft.name, "ASSIGN SOLD jan") == "not_keeper"
       }
     },
   )
@@ -527,7 +505,7 @@ test "the broker doesn't start if the keeper isn't a loft" {
 
 test "whatever fails, a confirmed assignment is kept, and one can be sent again" {
   with_broker(() => {
-    publish("els", ["BIRD SOLD - WRONG"])
+    expect_ok("els", ["BIRD SOLD - WRONG"])
     reply = simulate(() => send("piet", "ASSIGN SOLD jan"))
 
     shown = send("fan", "PEDIGREE SOLD")
@@ -535,7 +513,7 @@ test "whatever fails, a confirmed assignment is kept, and one can be sent again"
       expect shown == "OK sire=- dam=WRONG loft=jan"
     }
 
-    log_in("again", "piet")
+    log_in("again", :piet)
     expect send("again", "ASSIGN SOLD jan") == "OK"
     expect send("fan", "PEDIGREE SOLD") == "OK sire=- dam=WRONG loft=jan"
   })
@@ -543,12 +521,12 @@ test "whatever fails, a confirmed assignment is kept, and one can be sent again"
 
 test "a correction that races with an assignment is either kept or refused" {
   with_broker(() => {
-    publish("els", ["BIRD SOLD - WRONG"])
+    expect_ok("els", ["BIRD SOLD - WRONG"])
     (assigned, corrected) = simulate(
       only: [],
       () => tasks.all(
         () => send("piet", "ASSIGN SOLD jan"),
-        () => refusal("els", "BIRD SOLD - HEN"),
+        () => outcome("els", "BIRD SOLD - HEN"),
       ),
     )
 
@@ -560,17 +538,12 @@ test "a correction that races with an assignment is either kept or refused" {
 
 // ## Arrivals
 
-// A flight of 100 minutes.
-fn arrival_of(bird: Str, metres: Int = 120_000) -> Text {
-  "ARRIVAL {bird} Quievrain 2026-05-03T08:00:00+02:00 2026-05-03T09:40:00+02:00 {metres}"
-}
-
 test "an arrival is numbered once, and a repeat can't change it" {
   with_broker(() => {
-    expect refusal("fan", arrival_of("KID")) == "login_needed"
+    expect outcome("fan", arrival_of("KID")) == "login_needed"
     expect send("jan", arrival_of("KID")) == "OK arrival=1 speed=1200.000"
     expect send("jan", arrival_of("kid")) == "OK arrival=1 speed=1200.000"
-    expect refusal("jan", arrival_of("KID", 130_000)) == "conflict"
+    expect outcome("jan", arrival_of("KID", 130_000)) == "conflict"
     expect send("jan", arrival_of("OTHER", 130_000)) == "OK arrival=2 speed=1300.000"
   })
 }
@@ -579,13 +552,13 @@ test "an arrival's times are kept to the microsecond, in whatever zone they're w
   request = "ARRIVAL HEN Pau 2026-05-03T08:00:00.000001+02:00 2026-05-03T09:40:00.000001+02:00 100"
   in_utc = "ARRIVAL HEN Pau 2026-05-03T06:00:00.000001Z 2026-05-03T07:40:00.000001Z 100"
   with_broker(() => {
-    publish("jan", [request])
+    expect_ok("jan", [request])
     power_loss()
     start([])
 
-    log_in("again", "jan")
+    log_in("again", :jan)
     expect send("again", in_utc) == "OK arrival=1 speed=1.000"
-    expect refusal("again", in_utc.replace("40:00.000001", "40:00.000002")) == "conflict"
+    expect outcome("again", in_utc.replace("40:00.000001", "40:00.000002")) == "conflict"
     expect send("again", in_utc.replace(".000001", ".000002")) == "OK arrival=2 speed=1.000"
     expect matched(send("fan", "WATCH HEN 1 AFTER 0"), "arrived")
       == ["2026-05-03T07:40:00.000001Z", "2026-05-03T07:40:00.000002Z"]
@@ -596,8 +569,8 @@ test "whatever fails, a confirmed arrival is kept, and a retry doesn't count twi
   with_broker(() => {
     reply = simulate(() => send("jan", arrival_of("KID")))
 
-    log_in("again", "jan")
-    if reply.starts_with("OK") { expect refusal("again", arrival_of("KID", 5)) == "conflict" }
+    log_in("again", :jan)
+    if reply.starts_with("OK") { expect outcome("again", arrival_of("KID", 5)) == "conflict" }
     expect send("again", arrival_of("KID")) == "OK arrival=1 speed=1200.000"
     expect send("again", arrival_of("NEXT")) == "OK arrival=2 speed=1200.000"
   })
@@ -605,20 +578,17 @@ test "whatever fails, a confirmed arrival is kept, and a retry doesn't count twi
 
 // ## Mending arrivals
 
-const the_flight = "Bourges 2026-05-30T07:00:00+02:00 2026-05-30T13:10:30+02:00 480250"
-const the_fix = "Bourges 2026-05-30T13:10:30+02:00 480250"
-
 test "a loft corrects a mistyped distance, and a repeat is compared with the correction" {
   with_broker(() => {
-    publish("fan", ["WATCH KID 1"])
-    publish("jan", ["ARRIVAL KID {the_flight}0"])
+    expect_ok("fan", ["WATCH KID 1"])
+    expect_ok("jan", ["ARRIVAL KID {the_flight}0"])
     expect matched(receive("fan"), "speed") == ["12962.213"]
 
     for _ in 0..2 {
       expect send("jan", "CORRECT 1 {the_fix}") == "OK arrival=1 speed=1296.221"
     }
 
-    expect refusal("jan", "ARRIVAL KID {the_flight}0") == "conflict"
+    expect outcome("jan", "ARRIVAL KID {the_flight}0") == "conflict"
     expect send("jan", "ARRIVAL KID {the_flight}") == "OK arrival=1 speed=1296.221"
     expect receive("fan") == ""
     expect matched(send("fan", "WATCH KID 1 AFTER 0"), "speed") == ["1296.221"]
@@ -628,8 +598,8 @@ test "a loft corrects a mistyped distance, and a repeat is compared with the cor
 test "mending an arrival gets the first refusal that applies, and the connection goes on" {
   at_release = "Bourges 2026-05-30T05:00:00Z"
   with_broker(() => {
-    publish("jan", ["ARRIVAL KID {the_flight}"])
-    for (connection, request, expected) in [
+    expect_ok("jan", ["ARRIVAL KID {the_flight}"])
+    expect_refusals([
       ("fan", "WITHDRAW", "bad_arguments"),
       ("fan", "WITHDRAW x", "bad_number"),
       ("fan", "WITHDRAW 9", "login_needed"),
@@ -647,10 +617,7 @@ test "mending an arrival gets the first refusal that applies, and the connection
       ("els", "CORRECT 1 {at_release} 5", "not_yours"),
       ("piet", "CORRECT 1 {at_release} 5", "not_yours"),
       ("jan", "CORRECT 1 {at_release} 5", "too_early"),
-    ] {
-      reply = write_bytes(connection, "{request}\n", 10s)
-      expect reply.bytes().starts_with("ERR {expected} ") and not reply.is_closed()
-    }
+    ])
 
     expect matched(send("fan", "WATCH KID 1 AFTER 0"), "speed") == ["1296.221"]
   })
@@ -658,13 +625,13 @@ test "mending an arrival gets the first refusal that applies, and the connection
 
 test "whatever fails, an arrival's confirmed correction is kept, and can be sent again" {
   with_broker(() => {
-    publish("jan", ["ARRIVAL KID {the_flight}0"])
+    expect_ok("jan", ["ARRIVAL KID {the_flight}0"])
     reply = simulate(() => send("jan", "CORRECT 1 {the_fix}"))
 
     shown = matched(send("fan", "WATCH KID 1 AFTER 0"), "metres")
     if reply.starts_with("OK") or shown != ["4802500"] { expect shown == ["480250"] }
 
-    log_in("again", "jan")
+    log_in("again", :jan)
     expect send("again", "CORRECT 1 {the_fix}") == "OK arrival=1 speed=1296.221"
     expect send("again", "ARRIVAL NEXT {the_flight}") == "OK arrival=2 speed=1296.221"
   })
@@ -673,10 +640,10 @@ test "whatever fails, an arrival's confirmed correction is kept, and can be sent
 test "a withdrawn arrival matches no watch and can't be repeated, until it's corrected" {
   withdrawer = each("jan", "piet")
   with_broker(() => {
-    publish("jan", ["ARRIVAL KID {the_flight}"])
+    expect_ok("jan", ["ARRIVAL KID {the_flight}"])
     for loft in [withdrawer, "jan"] { expect send(loft, "WITHDRAW 1") == "OK" }
     for flight in [the_flight, "Pau 2026-05-30T05:00:00Z 2026-05-30T06:00:00Z 5"] {
-      expect refusal("jan", "ARRIVAL KID {flight}") == "withdrawn"
+      expect outcome("jan", "ARRIVAL KID {flight}") == "withdrawn"
     }
 
     expect send("fan", "WATCH KID 1 AFTER 0") == "OK watch=1 after=0"
@@ -687,40 +654,23 @@ test "a withdrawn arrival matches no watch and can't be repeated, until it's cor
 
 test "whatever fails, a confirmed withdrawal is kept, and can be sent again" {
   with_broker(() => {
-    publish("jan", [arrival_of("KID")])
+    expect_ok("jan", [arrival_of("KID")])
     reply = simulate(() => send("piet", "WITHDRAW 1"))
 
-    log_in("again", "jan")
-    if reply == "OK" { expect refusal("again", arrival_of("KID")) == "withdrawn" }
+    log_in("again", :jan)
+    if reply == "OK" { expect outcome("again", arrival_of("KID")) == "withdrawn" }
     expect send("again", "WITHDRAW 1") == "OK"
-    expect refusal("again", arrival_of("KID")) == "withdrawn"
+    expect outcome("again", arrival_of("KID")) == "withdrawn"
   })
 }
 
 // ## Watches
 
-fn publish(loft: Str, requests: [Str]) {
-  for request in requests { expect send(loft, request).starts_with("OK") }
-}
-
-// Returns one field of each MATCH line in the text.
-fn matched(text: Str, field: Str) -> List<Text> {
-  var values = List<Text>()
-  for line in text.lines() {
-    if not line.starts_with("MATCH ") { continue }
-    for word in line.words() {
-      if word.strip_prefix("{field}=") is some(value) { values.push(value) }
-    }
-  }
-
-  values
-}
-
 test "a fancier hears how his hen's descendant flew in another loft" {
   with_broker(() => {
     expect send("fan", "WATCH hen 1/4") == "OK watch=1 after=0"
-    publish("jan", ["BIRD SON COCK HEN", "BIRD DAUGHTER - HEN"])
-    publish("els", ["BIRD NIECE - DAUGHTER", "BIRD KID SON NIECE", arrival_of("KID")])
+    expect_ok("jan", ["BIRD SON COCK HEN", "BIRD DAUGHTER - HEN"])
+    expect_ok("els", ["BIRD NIECE - DAUGHTER", "BIRD KID SON NIECE", arrival_of("KID")])
     expect receive("fan") == """
       MATCH watch=1 arrival=1 bird=KID loft=els race=Quievrain arrived=2026-05-03T07:40:00.000Z metres=120000 speed=1200.000 share=3/8 paths=2
       PATH 1/4 KID sire SON dam HEN
@@ -733,12 +683,12 @@ test "a fancier hears how his hen's descendant flew in another loft" {
 
 test "each watch hears of just the later arrivals that reach its minimum" {
   with_broker(() => {
-    publish("jan", ["BIRD SON COCK HEN", "BIRD GRANDSON SON -", arrival_of("HEN")])
+    expect_ok("jan", ["BIRD SON COCK HEN", "BIRD GRANDSON SON -", arrival_of("HEN")])
     expect send("half", "WATCH HEN 1/2") == "OK watch=1 after=1"
-    publish("any", ["WATCH HEN 0"])
-    publish("pair", ["WATCH COCK+HEN 1/2"])
+    expect_ok("any", ["WATCH HEN 0"])
+    expect_ok("pair", ["WATCH COCK+HEN 1/2"])
 
-    publish("els", [arrival_of("GRANDSON"), arrival_of("STRAY"), arrival_of("SON")])
+    expect_ok("els", [arrival_of("GRANDSON"), arrival_of("STRAY"), arrival_of("SON")])
     expect matched(receive("half"), "bird") == ["SON"]
     expect matched(receive("any"), "bird") == ["GRANDSON", "SON"]
     expect matched(receive("pair"), "share") == ["1/2", "1/1"]
@@ -747,16 +697,16 @@ test "each watch hears of just the later arrivals that reach its minimum" {
 
 test "a correction changes the share of a descendant's later arrivals, unless it's refused" {
   with_broker(() => {
-    publish("fan", ["WATCH HEN 0"])
-    publish("jan", [
+    expect_ok("fan", ["WATCH HEN 0"])
+    expect_ok("jan", [
       "BIRD SON - HEN",
       "BIRD A SON -",
       "BIRD B SON -",
       "BIRD C SON -",
       arrival_of("A"),
     ])
-    expect refusal("jan", "BIRD SON A -") == "own_ancestor"
-    publish("jan", [arrival_of("B"), "BIRD AUNT - HEN", "BIRD SON - AUNT", arrival_of("C")])
+    expect outcome("jan", "BIRD SON A -") == "own_ancestor"
+    expect_ok("jan", [arrival_of("B"), "BIRD AUNT - HEN", "BIRD SON - AUNT", arrival_of("C")])
     expect matched(receive("fan"), "share") == ["1/4", "1/4", "1/8"]
   })
 }
@@ -764,13 +714,13 @@ test "a correction changes the share of a descendant's later arrivals, unless it
 test "a watch lasts through silence, and ends with UNWATCH" {
   is_loft = each(false, true)
   with_broker(() => {
-    if is_loft { log_in("fan", "els") }
-    publish("fan", ["WATCH HEN 1", "WATCH HEN 0", "WATCH HEN+COCK 0", "UNWATCH 2"])
-    expect refusal("fan", "UNWATCH 2") == "no_watch"
+    if is_loft { log_in("fan", :els) }
+    expect_ok("fan", ["WATCH HEN 1", "WATCH HEN 0", "WATCH HEN+COCK 0", "UNWATCH 2"])
+    expect outcome("fan", "UNWATCH 2") == "no_watch"
     wait(48h, jumps: 4)
 
-    log_in("later", "jan")
-    publish("later", [arrival_of("HEN")])
+    log_in("later", :jan)
+    expect_ok("later", [arrival_of("HEN")])
     expect matched(receive("fan"), "watch") == ["1", "3"]
     send_sigterm()
     expect receive("fan") == "BYE shutdown"
@@ -780,17 +730,17 @@ test "a watch lasts through silence, and ends with UNWATCH" {
 test "a connection can have 100 watches, and no more" {
   with_broker(() => {
     expect send("fan", "WATCH HEN 0\n".repeat(100).trim_end()).ends_with("OK watch=100 after=0")
-    expect refusal("fan", "WATCH HEN 0") == "many_watches"
+    expect outcome("fan", "WATCH HEN 0") == "many_watches"
 
     // Ending one makes room for another, which gets a number that no watch has had.
-    publish("fan", ["UNWATCH 7"])
+    expect_ok("fan", ["UNWATCH 7"])
     expect send("fan", "WATCH HEN 0") == "OK watch=101 after=0"
   })
 }
 
 test "when lofts publish and repeat at once, a new watch hears of each arrival after its start" {
   with_broker(() => {
-    log_in("jan-again", "jan")
+    log_in("jan-again", :jan)
     (_, first_reply) = simulate(
       only: [],
       () => tasks.all(
@@ -807,7 +757,7 @@ test "when lofts publish and repeat at once, a new watch hears of each arrival a
 
 test "whatever fails, a subscriber never hears of an arrival that's then lost" {
   with_broker(() => {
-    publish("fan", ["WATCH HEN 1"])
+    expect_ok("fan", ["WATCH HEN 1"])
     heard = simulate(() => {
       _ = send("jan", arrival_of("HEN"))
       receive("fan")
@@ -821,18 +771,18 @@ test "whatever fails, a subscriber never hears of an arrival that's then lost" {
 
 test "a subscriber goes on from where he was after a power failure, by the latest pedigrees" {
   with_broker(() => {
-    publish("jan", ["BIRD SON - HEN", arrival_of("HEN"), arrival_of("SON"), arrival_of("LATE")])
-    publish("jan", ["BIRD LATE SON -"])
+    expect_ok("jan", ["BIRD SON - HEN", arrival_of("HEN"), arrival_of("SON"), arrival_of("LATE")])
+    expect_ok("jan", ["BIRD LATE SON -"])
     power_loss()
     start([])
 
-    expect refusal("fan", "WATCH HEN 0 AFTER 4") == "no_arrival"
+    expect outcome("fan", "WATCH HEN 0 AFTER 4") == "no_arrival"
     missed = send("fan", "WATCH HEN 0 AFTER 1")
     expect missed.starts_with("OK watch=1 after=1\n")
     expect matched(missed, "bird") == ["SON", "LATE"]
 
-    log_in("again", "els")
-    publish("again", [arrival_of("SON")])
+    log_in("again", :els)
+    expect_ok("again", [arrival_of("SON")])
     expect matched(receive("fan"), "arrival") == ["4"]
   })
 }
@@ -846,21 +796,13 @@ fn receive_through(connection: Str, number: Int) -> Text {
   reply.bytes().utf8_lossy()
 }
 
-// A child of COCK-7 and HEN-7 has 128 paths to HEN-0, so its notice is long.
-fn publish_inbred_family() {
-  for generation in 1..=7 {
-    parents = "COCK-{generation - 1} HEN-{generation - 1}"
-    publish("jan", ["BIRD COCK-{generation} {parents}", "BIRD HEN-{generation} {parents}"])
-  }
-}
-
 test "a subscriber who stops reading for a while holds up nobody, and misses nothing" {
   with_broker(() => {
     publish_inbred_family()
-    for fan in ["slow", "quick"] { publish(fan, ["WATCH HEN-0 0"]) }
+    for fan in ["slow", "quick"] { expect_ok(fan, ["WATCH HEN-0 0"]) }
     var heard = ""
     for number in 1..=30 {
-      publish("jan", ["BIRD KID-{number} COCK-7 HEN-7", arrival_of("KID-{number}")])
+      expect_ok("jan", ["BIRD KID-{number} COCK-7 HEN-7", arrival_of("KID-{number}")])
       heard.add(receive_through("quick", number))
     }
 
@@ -870,22 +812,12 @@ test "a subscriber who stops reading for a while holds up nobody, and misses not
   })
 }
 
-// Publishes arrivals of the bird, a year apart, without waiting for each reply.
-fn fly(loft: Str, bird: Str, count: Int) {
-  requests = List.filled_by(count, i => arrival_of(bird).replace("2026", "{1_000 + i}") + "\n")
-  replies = write_bytes_until(loft, requests.join(""), 60s, so_far => {
-    so_far.bytes().count(byte => byte == '\n') == count
-  })
-
-  expect replies.bytes().utf8_lossy().count("OK arrival=") == count
-}
-
 // The strays fill more than two batches, so the old watch needs several turns with no new arrival.
 test "a watch that's far behind catches up beside one that's up to date" {
   with_broker(() => {
-    publish("jan", [arrival_of("HEN")])
+    expect_ok("jan", [arrival_of("HEN")])
     fly("jan", "STRAY", 520)
-    publish("els", [arrival_of("HEN")])
+    expect_ok("els", [arrival_of("HEN")])
 
     (requests, behind) =
       each(("WATCH HEN 1\nWATCH HEN 1 AFTER 0", "2"), ("WATCH HEN 1 AFTER 0\nWATCH HEN 1", "1"))
@@ -893,7 +825,7 @@ test "a watch that's far behind catches up beside one that's up to date" {
     expect matched(missed, "arrival") == ["1", "522"]
     expect matched(missed, "watch") == [behind, behind]
 
-    publish("piet", [arrival_of("HEN")])
+    expect_ok("piet", [arrival_of("HEN")])
     news = receive("fan")
     expect matched(news, "arrival") == ["523", "523"]
     expect matched(news, "watch") == ["1", "2"]
@@ -903,8 +835,8 @@ test "a watch that's far behind catches up beside one that's up to date" {
 test "a subscriber who reads nothing for a minute is disconnected, and can catch up" {
   with_broker(() => {
     publish_inbred_family()
-    publish("jan", ["BIRD KID COCK-7 HEN-7"])
-    for fan in ["slow", "stalled"] { publish(fan, ["WATCH HEN-0 0"]) }
+    expect_ok("jan", ["BIRD KID COCK-7 HEN-7"])
+    for fan in ["slow", "stalled"] { expect_ok(fan, ["WATCH HEN-0 0"]) }
     fly("jan", "KID", 30)
 
     wait(50s)
@@ -943,8 +875,8 @@ fn main_under(load: Load) -> u8 {
 // Arrival 1 is HEN's.
 fn with_busy_broker(load: Load, scenario: fn()) {
   scenarios.run(() => main_under(load), settings: broker_settings(), () => {
-    log_in("jan", "jan")
-    publish("jan", [arrival_of("HEN")])
+    log_in("jan", :jan)
+    expect_ok("jan", [arrival_of("HEN")])
     scenario()
   })
 }
@@ -1097,10 +1029,10 @@ test "a client with many slow requests waiting still gets each notice within a s
   after: Tenths,
 ) {
   with_broker(() => {
-    publish("els", List.filled(watches, "{kind.name} HEN 1"))
+    expect_ok("els", List.filled(watches, "{kind.name} HEN 1"))
     set_disk_fault(:slow(50ms))
     _ = write_bytes("els", List.filled_by(200, i => "BIRD KID-{i} - -\n").join(""), 100ms * after)
-    publish("jan", [arrival_of("HEN")])
+    expect_ok("jan", [arrival_of("HEN")])
     expect matched(receive("els"), "watch") == List.filled_by(watches, i => "{i + 1}")
     expect pedigrees(["KID-199"]) == ["no_pedigree"]
   })
@@ -1115,27 +1047,6 @@ test "requests that are sent together don't go ahead of notices that take no tim
 
 // ## Following
 
-// Returns what the fan is sent for a loft's request.
-fn brings(loft: Str, request: Str) -> Text {
-  publish(loft, [request])
-  receive("fan")
-}
-
-// Returns the kind, the watch and the arrival of each notice in the text.
-fn headings(text: Str) -> List<Text> {
-  text.lines()
-    .filter(line => line.contains(" arrival="))
-    .map(line => line.words().list()[..3].join(" "))
-}
-
-// Watch 1's notice of arrival 1, which is KID's with the flight.
-fn kid_notice(kind: Str, share: Str, paths: [Str]) -> Text {
-  "{kind} watch=1 arrival=1 bird=KID loft=jan race=Bourges arrived=2026-05-30T11:10:30.000Z"
-    + " metres=480250 speed=1296.221 share={share} paths={paths.size}\n"
-    + paths.map(path => "PATH {path}\n").join("")
-    + "END"
-}
-
 test "FOLLOW hears of an arrival's correction, and WATCH doesn't" {
   with_broker(() => {
     expect send("fan", "FOLLOW HEN 1/4") == "OK watch=1 after=0"
@@ -1147,7 +1058,7 @@ test "FOLLOW hears of an arrival's correction, and WATCH doesn't" {
 
     expect brings("jan", "CORRECT 1 {the_fix}") == kid_notice("UPDATE", "1/2", ["1/2 KID dam HEN"])
     expect brings("jan", "CORRECT 1 {the_fix}") == ""
-    expect refusal("jan", "ARRIVAL KID {the_flight}0") == "conflict"
+    expect outcome("jan", "ARRIVAL KID {the_flight}0") == "conflict"
     expect brings("jan", "ARRIVAL KID {the_flight}") == ""
   })
 }
@@ -1155,7 +1066,7 @@ test "FOLLOW hears of an arrival's correction, and WATCH doesn't" {
 test "any loft's pedigree can add an arrival to a list, change it or drop it" {
   (by_sire, by_dam) = ("1/4 KID sire COCK dam HEN", "1/4 KID dam MUM dam HEN")
   with_broker(() => {
-    publish("fan", ["follow hen 1/4"])
+    expect_ok("fan", ["follow hen 1/4"])
     expect brings("jan", "ARRIVAL KID {the_flight}") == ""
     expect brings("jan", "BIRD KID COCK MUM") == ""
     expect brings("els", "BIRD MUM - HEN") == kid_notice("MATCH", "1/4", [by_dam])
@@ -1172,14 +1083,14 @@ test "any loft's pedigree can add an arrival to a list, change it or drop it" {
 
 test "a changed path is an update, but only above the watch's start and until UNWATCH" {
   with_broker(() => {
-    publish("fan", ["FOLLOW COCK+HEN 1/2"])
+    expect_ok("fan", ["FOLLOW COCK+HEN 1/2"])
     expect brings("jan", "BIRD KID - HEN") == ""
     expect brings("jan", "ARRIVAL KID {the_flight}")
       == kid_notice("MATCH", "1/2", ["1/2 KID dam HEN"])
     expect send("second", "FOLLOW COCK+HEN 1/2") == "OK watch=1 after=1"
     expect brings("jan", "BIRD KID COCK -") == kid_notice("UPDATE", "1/2", ["1/2 KID sire COCK"])
 
-    expect refusal("jan", "BIRD COCK KID -") == "own_ancestor"
+    expect outcome("jan", "BIRD COCK KID -") == "own_ancestor"
     expect brings("piet", "ASSIGN KID els") == ""
     expect send("fan", "UNWATCH 1") == "OK"
     expect brings("jan", "WITHDRAW 1") == ""
@@ -1189,7 +1100,7 @@ test "a changed path is an update, but only above the watch's start and until UN
 
 test "a withdrawn arrival is dropped, and only a follower hears that it's put back" {
   with_broker(() => {
-    publish("fan", ["FOLLOW KID 1"])
+    expect_ok("fan", ["FOLLOW KID 1"])
     expect brings("jan", "ARRIVAL KID {the_flight}") == kid_notice("MATCH", "1/1", ["1/1 KID"])
     expect brings("piet", "WITHDRAW 1") == "DROP watch=1 arrival=1"
     expect brings("jan", "WITHDRAW 1") == ""
@@ -1205,7 +1116,7 @@ test "FOLLOW and WATCH share the limit of 100" {
     expect send("fan", "WATCH HEN 0\n".repeat(99) + "FOLLOW HEN 0")
       .ends_with("OK watch=100 after=0")
     for command in ["WATCH", "FOLLOW"] {
-      expect refusal("fan", "{command} HEN 0") == "many_watches"
+      expect outcome("fan", "{command} HEN 0") == "many_watches"
     }
   })
 }
@@ -1218,7 +1129,7 @@ fn with_old_data(scenario: fn()) {
   paths = old_files.map(file => "data/{file.0}")
   files = List.filled_by(paths.size, i => (paths[i][..], old_files[i].1))
   scenarios.run(main, settings: broker_settings(), files: files, () => {
-    log_in("jan", "jan")
+    log_in("jan", :jan)
     scenario()
   })
 }
@@ -1237,7 +1148,7 @@ test "arrivals that an older broker saved can be corrected, withdrawn and follow
     heard = send("again", "FOLLOW HEN 0 AFTER 0")
     expect matched(heard, "arrival") == ["2", "3"]
       and matched(heard, "race") == ["Noyon", "Bourges"]
-    log_in("els", "els")
+    log_in("els", :els)
     expect send("els", arrival_of("D")) == "OK arrival=4 speed=1200.000"
   })
 }
@@ -1252,7 +1163,7 @@ fn expect_true_list(fan: Str, heard_so_far: Str, watch: Str) {
 
 test "when lofts mend at once as a follower starts, his list ends up true" {
   with_broker(() => {
-    publish("jan", ["BIRD KID COCK MUM", "BIRD SIB - HEN", arrival_of("KID"), arrival_of("SIB")])
+    expect_ok("jan", ["BIRD KID COCK MUM", "BIRD SIB - HEN", arrival_of("KID"), arrival_of("SIB")])
     requests = [
       "CORRECT 1 {the_fix}\nCORRECT 2 {the_fix}",
       "BIRD MUM - HEN\n{arrival_of("MUM")}",
@@ -1261,7 +1172,7 @@ test "when lofts mend at once as a follower starts, his list ends up true" {
     (_, first_reply) = simulate(
       only: [],
       () => tasks.all(
-        () => tasks.map_index(3, i => send(loft_names[i], requests[i])),
+        () => tasks.map_index(3, i => send(Loft.all[i].name, requests[i])),
         () => send("fan", "FOLLOW HEN 0 AFTER 0"),
       ),
     )
@@ -1274,12 +1185,12 @@ test "when lofts mend at once as a follower starts, his list ends up true" {
 test "a follower who stops reading partway through a change holds up nobody, and ends up true" {
   with_broker(() => {
     publish_inbred_family()
-    publish("fan", ["FOLLOW HEN-0 0"])
+    expect_ok("fan", ["FOLLOW HEN-0 0"])
     fly("jan", "KID", 60)
 
     // The first of these brings several batches, which is more than the simulated network holds.
-    publish("jan", ["BIRD KID COCK-7 HEN-7", "WITHDRAW 1", "WITHDRAW 60", "BIRD KID - HEN-7"])
-    publish("jan", ["CORRECT 59 {the_fix}", arrival_of("HEN-3"), "BIRD HEN-7 - HEN-0"])
+    expect_ok("jan", ["BIRD KID COCK-7 HEN-7", "WITHDRAW 1", "WITHDRAW 60", "BIRD KID - HEN-7"])
+    expect_ok("jan", ["CORRECT 59 {the_fix}", arrival_of("HEN-3"), "BIRD HEN-7 - HEN-0"])
     expect_true_list("fan", "", "WATCH HEN-0 0 AFTER 0")
   })
 }
@@ -1307,11 +1218,11 @@ test "history is kept while a follower is behind, and cleared once he catches up
   with_broker(() => {
     publish_inbred_family()
     fly("jan", "KID", 60)
-    publish("fan", ["FOLLOW HEN-0 0 AFTER 0", "FOLLOW STRAY 0"])
-    publish("other", ["FOLLOW STRAY 0"])
+    expect_ok("fan", ["FOLLOW HEN-0 0 AFTER 0", "FOLLOW STRAY 0"])
+    expect_ok("other", ["FOLLOW STRAY 0"])
     wait(30s)
-    publish("jan", ["BIRD KID COCK-7 HEN-7", "WITHDRAW 60", "BIRD KID - HEN-0"])
-    publish("jan", ["RENAME HEN-3 HEN-THREE"])
+    expect_ok("jan", ["BIRD KID COCK-7 HEN-7", "WITHDRAW 60", "BIRD KID - HEN-0"])
+    expect_ok("jan", ["RENAME HEN-3 HEN-THREE"])
     wait(40s)
 
     match fan_does {
@@ -1327,8 +1238,8 @@ test "history is kept while a follower is behind, and cleared once he catches up
 
 test "whatever fails, a follower never hears of a withdrawal that's then lost" {
   with_broker(() => {
-    publish("jan", [arrival_of("HEN")])
-    publish("fan", ["FOLLOW HEN 1 AFTER 0"])
+    expect_ok("jan", [arrival_of("HEN")])
+    expect_ok("fan", ["FOLLOW HEN 1 AFTER 0"])
     heard = simulate(() => {
       _ = send("jan", "WITHDRAW 1")
       receive("fan")
@@ -1344,12 +1255,9 @@ test "whatever fails, a follower never hears of a withdrawal that's then lost" {
 
 const not_yours = "ERR not_yours that pedigree or arrival belongs to another loft"
 
-// Returns each bird's pedigree, or the name of its refusal.
-fn pedigrees(birds: [Str]) -> List<Text> { birds.map(bird => refusal("reader", "PEDIGREE {bird}")) }
-
 test "a rename moves a pedigree, mends the children's, and frees the old ring" {
   with_broker(() => {
-    publish("jan", ["BIRD MUN COCK HEN", "BIRD KID - MUN", "BIRD SIS PA MUN"])
+    expect_ok("jan", ["BIRD MUN COCK HEN", "BIRD KID - MUN", "BIRD SIS PA MUN"])
     expect send("jan", "rename mun mum") == "OK"
     expect pedigrees(["MUM", "KID", "SIS", "MUN"]) == [
       "OK sire=COCK dam=HEN loft=jan",
@@ -1358,7 +1266,7 @@ test "a rename moves a pedigree, mends the children's, and frees the old ring" {
       "no_pedigree",
     ]
 
-    expect refusal("jan", "rename mun mum") == "no_pedigree"
+    expect outcome("jan", "rename mun mum") == "no_pedigree"
     expect send("els", "BIRD MUN A B") == "OK"
     expect send("fan", "PEDIGREE MUN") == "OK sire=A dam=B loft=els"
   })
@@ -1367,16 +1275,16 @@ test "a rename moves a pedigree, mends the children's, and frees the old ring" {
 test "every line runs through the new ring, and a watch keeps the old one" {
   paths = ["1/4 KID sire DAD dam HEN", "1/8 KID dam MUM sire DAD dam HEN"]
   with_broker(() => {
-    publish("fan", ["WATCH HEN 1/4", "WATCH DAF 0"])
-    publish("jan", ["BIRD DAF - HEN", "BIRD MUM DAF -", "BIRD KID DAF MUM", "RENAME DAF DAD"])
+    expect_ok("fan", ["WATCH HEN 1/4", "WATCH DAF 0"])
+    expect_ok("jan", ["BIRD DAF - HEN", "BIRD MUM DAF -", "BIRD KID DAF MUM", "RENAME DAF DAD"])
     expect brings("jan", "ARRIVAL KID {the_flight}") == kid_notice("MATCH", "3/8", paths)
   })
 }
 
 test "another loft's bird that named the new ring gains its lines" {
   with_broker(() => {
-    publish("els", ["BIRD SOLD - MUM", "ARRIVAL SOLD {the_flight}"])
-    publish("jan", ["BIRD MUN - HEN", "RENAME MUN MUM"])
+    expect_ok("els", ["BIRD SOLD - MUM", "ARRIVAL SOLD {the_flight}"])
+    expect_ok("jan", ["BIRD MUN - HEN", "RENAME MUN MUM"])
     expect send("fan", "WATCH HEN 0 AFTER 0") == """
       OK watch=1 after=0
       MATCH watch=1 arrival=1 bird=SOLD loft=els race=Bourges arrived=2026-05-30T11:10:30.000Z metres=480250 speed=1296.221 share=1/4 paths=1
@@ -1388,7 +1296,7 @@ test "another loft's bird that named the new ring gains its lines" {
 
 test "arrivals keep the rings that they were published with" {
   with_broker(() => {
-    publish("jan", ["BIRD KIT - HEN", "ARRIVAL KIT {the_flight}", "ARRIVAL KID {the_flight}"])
+    expect_ok("jan", ["BIRD KIT - HEN", "ARRIVAL KIT {the_flight}", "ARRIVAL KID {the_flight}"])
     expect send("jan", "RENAME KIT KID") == "OK"
     for (watch, expected) in [("HEN 0", "2 KID 1/2"), ("KIT 1", "1 KIT 1/1")] {
       heard = send("fan", "WATCH {watch} AFTER 0")
@@ -1400,10 +1308,10 @@ test "arrivals keep the rings that they were published with" {
 
 test "a rename gets the first refusal that applies, and changes nothing" {
   with_broker(() => {
-    publish("jan", ["BIRD A - HEN", "BIRD B - HEN"])
-    publish("els", ["BIRD C - -"])
+    expect_ok("jan", ["BIRD A - HEN", "BIRD B - HEN"])
+    expect_ok("els", ["BIRD C - -"])
     published = pedigrees(["A", "B", "C"])
-    for (connection, request, expected) in [
+    expect_refusals([
       ("fan", "RENAME A", "bad_arguments"),
       ("fan", "RENAME ? ? ?", "bad_arguments"),
       ("fan", "RENAME A -", "bad_ring"),
@@ -1415,10 +1323,7 @@ test "a rename gets the first refusal that applies, and changes nothing" {
       ("jan", "RENAME HEN B", "no_pedigree"),
       ("jan", "RENAME A B", "ring_taken"),
       ("jan", "RENAME A C", "ring_taken"),
-    ] {
-      reply = write_bytes(connection, "{request}\n", 10s)
-      expect reply.bytes().starts_with("ERR {expected} ") and not reply.is_closed()
-    }
+    ])
 
     expect pedigrees(["A", "B", "C"]) == published
   })
@@ -1428,14 +1333,14 @@ test "a bird can't be renamed while another loft's pedigree names it" {
   (loft, remedy) = each(("els", "BIRD SOLD - MUM"), ("piet", "ASSIGN SOLD jan"))
   birds = ["MUN", "MUM", "KID", "SOLD"]
   with_broker(() => {
-    publish("jan", ["BIRD MUN - HEN", "BIRD KID SOLD MUN", arrival_of("KID")])
-    publish("els", ["BIRD SOLD - MUN"])
+    expect_ok("jan", ["BIRD MUN - HEN", "BIRD KID SOLD MUN", arrival_of("KID")])
+    expect_ok("els", ["BIRD SOLD - MUN"])
     published = pedigrees(birds)
-    expect refusal("jan", "RENAME MUN KID") == "ring_taken"
-    expect refusal("jan", "RENAME MUN MUM") == "not_yours"
+    expect outcome("jan", "RENAME MUN KID") == "ring_taken"
+    expect outcome("jan", "RENAME MUN MUM") == "not_yours"
     expect pedigrees(birds) == published
 
-    publish(loft, [remedy])
+    expect_ok(loft, [remedy])
     expect send("jan", "RENAME MUN MUM") == "OK"
     expect matched(send("fan", "WATCH HEN 0 AFTER 0"), "share") == ["3/8"]
   })
@@ -1444,15 +1349,15 @@ test "a bird can't be renamed while another loft's pedigree names it" {
 test "a blocked rename names the first child that's another loft's, and that loft" {
   blocked = "ERR not_yours the pedigree of its child"
   with_broker(() => {
-    publish("jan", ["BIRD MUN - HEN", "BIRD A - MUN"])
-    publish("els", ["BIRD S9 - MUN"])
-    publish("piet", ["BIRD s10 MUN -"])
+    expect_ok("jan", ["BIRD MUN - HEN", "BIRD A - MUN"])
+    expect_ok("els", ["BIRD S9 - MUN"])
+    expect_ok("piet", ["BIRD s10 MUN -"])
     expect send("jan", "RENAME MUN MUM") == "{blocked} S10 belongs to piet"
     expect send("els", "RENAME MUN MUM") == not_yours
 
-    publish("piet", ["ASSIGN S10 jan"])
+    expect_ok("piet", ["ASSIGN S10 jan"])
     expect send("jan", "RENAME MUN MUM") == "{blocked} S9 belongs to els"
-    publish("els", ["BIRD S9 - MUM"])
+    expect_ok("els", ["BIRD S9 - MUM"])
     expect send("jan", "RENAME MUN MUM") == "OK"
   })
 }
@@ -1467,13 +1372,13 @@ test "whoever has the children, a loft that asks each loft that it's told of can
   brood: Brood,
 ) {
   with_broker(() => {
-    publish("jan", ["BIRD MUN - -"])
+    expect_ok("jan", ["BIRD MUN - -"])
     var owners = Map<Text, Loft>()
     for (index, loft, is_sire) in brood {
       ring = odd_rings[index]
       if owners.has(ring.upper_ascii()) { continue }
       owners[ring.upper_ascii()] = loft
-      publish(loft.name, ["BIRD {ring} {if is_sire { "MUN -" } else { "- MUN" }}"])
+      expect_ok(loft.name, ["BIRD {ring} {if is_sire { "MUN -" } else { "- MUN" }}"])
     }
 
     for child in owners.keys().sorted().filter(ring => owners[ring] is not :jan) {
@@ -1481,7 +1386,7 @@ test "whoever has the children, a loft that asks each loft that it's told of can
       expect send("jan", "RENAME MUN MUM")
         == "ERR not_yours the pedigree of its child {child} belongs to {owner}"
       expect send("jan", "BIRD {child} - MUM") == not_yours
-      publish(owner, ["BIRD {child} - MUM"])
+      expect_ok(owner, ["BIRD {child} - MUM"])
     }
 
     expect send("jan", "RENAME MUN MUM") == "OK"
@@ -1490,8 +1395,8 @@ test "whoever has the children, a loft that asks each loft that it's told of can
 
 test "a follower hears of a rename as one change, and of the old ring's next pedigree" {
   with_broker(() => {
-    publish("jan", ["BIRD MUN - HEN", "BIRD KID - MUN", "ARRIVAL KID {the_flight}"])
-    publish("fan", ["FOLLOW HEN 0 AFTER 0", "FOLLOW MUN 0 AFTER 0"])
+    expect_ok("jan", ["BIRD MUN - HEN", "BIRD KID - MUN", "ARRIVAL KID {the_flight}"])
+    expect_ok("fan", ["FOLLOW HEN 0 AFTER 0", "FOLLOW MUN 0 AFTER 0"])
     expect brings("jan", "RENAME MUN MUM")
       == kid_notice("UPDATE", "1/4", ["1/4 KID dam MUM dam HEN"]) + "\nDROP watch=2 arrival=1"
     expect headings(brings("els", arrival_of("MUN"))) == ["MATCH watch=2 arrival=2"]
@@ -1501,7 +1406,7 @@ test "a follower hears of a rename as one change, and of the old ring's next ped
 
 test "a pedigree that an older broker saved can be renamed" {
   with_old_data(() => {
-    publish("fan", ["FOLLOW HEN 0 AFTER 0"])
+    expect_ok("fan", ["FOLLOW HEN 0 AFTER 0"])
     expect headings(brings("jan", "RENAME A C"))
       == ["DROP watch=1 arrival=1", "MATCH watch=1 arrival=3"]
     kill()
@@ -1532,14 +1437,14 @@ fn ring_of_mother() -> Text {
 
 test "whatever fails, a confirmed rename is kept, and no rename is half made" {
   with_broker(() => {
-    publish("jan", mistyped_family)
+    expect_ok("jan", mistyped_family)
     reply = simulate(() => send("jan", "RENAME MUN MUM"))
 
     is_renamed = ring_of_mother() == "MUM"
     if reply == "OK" { expect is_renamed }
 
-    log_in("again", "jan")
-    expect refusal("again", "RENAME MUN MUM") == if is_renamed { "no_pedigree" } else { "OK" }
+    log_in("again", :jan)
+    expect outcome("again", "RENAME MUN MUM") == if is_renamed { "no_pedigree" } else { "OK" }
     expect ring_of_mother() == "MUM"
   })
 }
@@ -1548,27 +1453,27 @@ const swap_of_rings: List<Str> = ["RENAME A T", "RENAME B A", "RENAME T B"]
 
 test "a swap survives sending each rename again by itself, and all three again swap it back" {
   with_broker(() => {
-    publish("jan", ["BIRD A - HA", "BIRD B - HB"])
+    expect_ok("jan", ["BIRD A - HA", "BIRD B - HB"])
     for request in swap_of_rings {
-      for reply in ["OK", "no_pedigree"] { expect refusal("jan", request) == reply }
+      for reply in ["OK", "no_pedigree"] { expect outcome("jan", request) == reply }
     }
 
     expect pedigrees(["A", "B"]) == ["OK sire=- dam=HB loft=jan", "OK sire=- dam=HA loft=jan"]
-    publish("jan", swap_of_rings)
+    expect_ok("jan", swap_of_rings)
     expect pedigrees(["A", "B"]) == ["OK sire=- dam=HA loft=jan", "OK sire=- dam=HB loft=jan"]
   })
 }
 
 test "a rename that races with another loft's child leaves it alone, and no fan sees half of it" {
   with_broker(() => {
-    publish("jan", mistyped_family)
-    publish("jan", [arrival_of("KID"), arrival_of("SIS")])
+    expect_ok("jan", mistyped_family)
+    expect_ok("jan", [arrival_of("KID"), arrival_of("SIS")])
     requests = [
       ("jan", "RENAME MUN MUM"),
       ("els", "BIRD SOLD - MUN"),
       ("fan", "WATCH HEN 0 AFTER 0"),
     ]
-    replies = simulate(only: [], () => tasks.map(requests, it => refusal(it.0, it.1)))
+    replies = simulate(only: [], () => tasks.map(requests, it => outcome(it.0, it.1)))
 
     ring = ring_of_mother()
     expect replies[0] == if ring == "MUM" { "OK" } else { "not_yours" }
@@ -1580,8 +1485,8 @@ test "a rename that races with another loft's child leaves it alone, and no fan 
 test "of two lofts that rename to one ring at once, just one gets it" {
   with_broker(() => {
     lofts = ["jan", "els"]
-    for loft in lofts { publish(loft, ["BIRD {loft} - -"]) }
-    replies = simulate(only: [], () => tasks.map(lofts, loft => refusal(loft, "RENAME {loft} NEW")))
+    for loft in lofts { expect_ok(loft, ["BIRD {loft} - -"]) }
+    replies = simulate(only: [], () => tasks.map(lofts, loft => outcome(loft, "RENAME {loft} NEW")))
     expect replies.sorted() == ["OK", "ring_taken"]
   })
 }
@@ -1620,11 +1525,11 @@ test "wherever a rename runs out of memory, it gets a reply that's true" (
 ) {
   sim.allow_panics(1)
   scenarios.run(() => main_with_memory(memory << 10), settings: broker_settings(), () => {
-    log_in("jan", "jan")
-    publish("jan", mistyped_family)
-    for i in 0..young { publish("jan", ["BIRD KID-{i} - MUN"]) }
+    log_in("jan", :jan)
+    expect_ok("jan", mistyped_family)
+    for i in 0..young { expect_ok("jan", ["BIRD KID-{i} - MUN"]) }
 
-    reply = refusal("jan", "RENAME MUN MUM")
+    reply = outcome("jan", "RENAME MUN MUM")
     ring = ring_of_mother()
     expect reply == if ring == "MUM" { "OK" } else { "no_memory" }
     for i in 0..young {
@@ -1636,12 +1541,12 @@ test "wherever a rename runs out of memory, it gets a reply that's true" (
 test "while the store has no memory to grow, a rename that adds data is refused until it has" {
   longer = "MUM".pad_end(32, 'X')
   with_broker(() => {
-    publish("jan", mistyped_family)
-    for i in 0..400 { publish("jan", ["BIRD KID-{i} - MUN"]) }
+    expect_ok("jan", mistyped_family)
+    for i in 0..400 { expect_ok("jan", ["BIRD KID-{i} - MUN"]) }
     runtime.simulate_memory_shortage(true)
-    expect refusal("jan", "RENAME MUN {longer}") == "no_memory"
-    expect refusal("jan", "RENAME MUN KID") == "ring_taken"
-    expect refusal("els", "BIRD NEW - -") == "down"
+    expect outcome("jan", "RENAME MUN {longer}") == "no_memory"
+    expect outcome("jan", "RENAME MUN KID") == "ring_taken"
+    expect outcome("els", "BIRD NEW - -") == "down"
     expect ring_of_mother() == "MUN"
 
     runtime.simulate_memory_shortage(false)
@@ -1649,13 +1554,11 @@ test "while the store has no memory to grow, a rename that adds data is refused 
 
     // A full disk isn't a lack of memory.
     set_disk_fault(:full)
-    expect refusal("jan", "RENAME {longer} MUN") == "down"
+    expect outcome("jan", "RENAME {longer} MUN") == "down"
   })
 }
 
 // ## The whole broker against plain lists
-
-type Loft = jan | els | piet
 
 table Least | sixty_fourths: Int {
   anything  | 0
@@ -1697,7 +1600,7 @@ data PlainBroker {
 
 fn PlainBroker.breed(edit self, loft: Loft, mating: Mating) {
   Mating { chick, sire, dam } = mating
-  reply = refusal(loft.name, "BIRD {chick.ring()} {sire?.ring() else "-"} {dam?.ring() else "-"}")
+  reply = outcome(loft.name, "BIRD {chick.ring()} {sire?.ring() else "-"} {dam?.ring() else "-"}")
   if @model.matings.last_where(it => it.chick == chick) == mating {
     expect reply == "OK"
   } else if (@owners.get(chick) else loft) != loft {
@@ -1714,7 +1617,7 @@ fn PlainBroker.breed(edit self, loft: Loft, mating: Mating) {
 }
 
 fn PlainBroker.assign(edit self, sender: Loft, bird: Bird, recipient: Loft?) {
-  reply = refusal(sender.name, "ASSIGN {bird.ring()} {recipient?.name else "nobody"}")
+  reply = outcome(sender.name, "ASSIGN {bird.ring()} {recipient?.name else "nobody"}")
   if sender is not :piet {
     expect reply == "not_keeper"
   } else if not @owners.has(bird) {
@@ -1754,7 +1657,7 @@ fn PlainBroker.rename(edit self, loft: Loft, old_bird: Bird, new_bird: Bird) {
     dam: if it.dam == old_bird { new_bird } else { it.dam },
   })
 
-  reply = refusal(loft.name, "RENAME {old_bird.ring()} {new_bird.ring()}")
+  reply = outcome(loft.name, "RENAME {old_bird.ring()} {new_bird.ring()}")
   if old_bird == new_bird {
     expect reply == "same_bird"
   } else if not @owners.has(old_bird) {
@@ -1781,7 +1684,7 @@ fn PlainBroker.rename(edit self, loft: Loft, old_bird: Bird, new_bird: Bird) {
 
 fn PlainBroker.expect_same_pedigrees(self, connection: Str) {
   for bird in Bird.all {
-    shown = refusal(connection, "PEDIGREE {bird.ring()}")
+    shown = outcome(connection, "PEDIGREE {bird.ring()}")
     if @model.matings.last_where(it => it.chick == bird) is some(mating) {
       (sire, dam) = (mating.sire?.ring() else "-", mating.dam?.ring() else "-")
       expect shown == "OK sire={sire} dam={dam} loft={@owners[bird].name}"
@@ -1792,7 +1695,7 @@ fn PlainBroker.expect_same_pedigrees(self, connection: Str) {
 }
 
 fn PlainBroker.correct(edit self, loft: Loft, number: Int, metres: Int) {
-  reply = refusal(loft.name, "CORRECT {number} Quievrain 2026-05-03T07:40:00Z {metres}")
+  reply = outcome(loft.name, "CORRECT {number} Quievrain 2026-05-03T07:40:00Z {metres}")
   if number > @arrivals.size {
     expect reply == "no_arrival"
   } else if @arrivals[number - 1].0 != loft {
@@ -1805,7 +1708,7 @@ fn PlainBroker.correct(edit self, loft: Loft, number: Int, metres: Int) {
 }
 
 fn PlainBroker.withdraw(edit self, loft: Loft, number: Int) {
-  reply = refusal(loft.name, "WITHDRAW {number}")
+  reply = outcome(loft.name, "WITHDRAW {number}")
   if number > @arrivals.size {
     expect reply == "no_arrival"
   } else if @arrivals[number - 1].0 != loft and loft is not :piet {
@@ -1819,7 +1722,7 @@ fn PlainBroker.withdraw(edit self, loft: Loft, number: Int) {
 fn PlainBroker.arrive(edit self, loft: Loft, bird: Bird) {
   _ = @arrivals.push_unique((loft, bird))
   number = (@arrivals.find((loft, bird)) else panic("it was just added")) + 1
-  reply = refusal(loft.name, arrival_of(bird.ring()))
+  reply = outcome(loft.name, arrival_of(bird.ring()))
   if @withdrawn.has(number) {
     expect reply == "withdrawn"
   } else if (@corrected_metres.get(number) else 120_000) != 120_000 {
@@ -1870,7 +1773,7 @@ fn PlainBroker.act(edit self, action: Action) -> Text {
       power_loss()
       start([])
       for connection in ["fan", "jan", "els", "piet"] { close(connection) }
-      for loft in Loft.all { log_in(loft.name, loft.name) }
+      for loft in Loft.all { log_in(loft.name, loft) }
       @last_watch_id = 0
 
       // A follower starts his list afresh.
