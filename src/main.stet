@@ -68,14 +68,7 @@ fn read_club() -> Club {
   Club { lofts, keeper: Name.of(keeper) }
 }
 
-fn serve(address: net.Address, connections: Size, club: Club) {
-  // A lower limit for each address would shut out a loft that shares one with many visitors.
-  listening = listener.Options {
-    ..talk.options,
-    max_connections: connections,
-    max_per_address: connections,
-  }
-
+fn serve(address: net.Address, listening: listener.Options, club: Club) {
   has_listened = listener.serve(
     address.host,
     address.port,
@@ -88,16 +81,25 @@ fn serve(address: net.Address, connections: Size, club: Club) {
   if not has_listened { tasks.quit(1) }
 }
 
-fn run_broker(connections: Size) {
+fn run_broker(limits: listener.Options) {
   system.private_file_modes()  // so that this machine's other users can't read what it saves
   options = cli.read<Options>("broker")
   club = read_club()
   folder: Path = options.data?.path() else "data"
+
+  // A lower limit for each address would shut out a loft that shares one with many visitors.
+  connections = limits.effective_max_connections()
+  listening = listener.Options {
+    ..limits,
+    max_connections: connections,
+    max_per_address: connections,
+  }
+
   with Visitors = Places(connections),
       Bookmarks = Marks(),
       saved_state.Store = saved_state_disk.open_in(database, folder) {
-    database.upkeep().run(() => serve(options.listen, connections, club))
+    database.upkeep().run(() => serve(options.listen, listening, club))
   }
 }
 
-fn main() { run_broker(talk.options.effective_max_connections()) }
+fn main() { run_broker(talk.options) }

@@ -14,6 +14,7 @@ import ./scenes/clients {
   Loft, brings, expect_ok, expect_refusals, headings, log_in, matched, outcome, pedigrees, receive,
   send,
 }
+import ./scenes/public_network { PublicNetwork }
 import ./scenes/samples { arrival_of, fly, kid_notice, publish_inbred_family, the_fix, the_flight }
 
 with scenarios
@@ -29,6 +30,27 @@ fn with_broker(scenario: fn()) {
     for loft in Loft.all { log_in(loft.name, loft) }
     scenario()
   })
+}
+
+// All the clients share one address, as they do behind a tunnel.
+type SharedAddress = local | public
+
+// What main does, but with other limits on the connections.
+fn main_with(limits: listener.Options, address: SharedAddress = :local) -> u8 {
+  {
+    match address {
+      :local => run_broker(limits)
+      :public => with Net = PublicNetwork {} { run_broker(limits) }
+    }
+  } catch _ {
+    return 1
+  }
+
+  0
+}
+
+fn room_for(connections: Int) -> listener.Options {
+  listener.Options { ..talk.options, max_connections: connections }
 }
 
 // ## Connections
@@ -58,24 +80,13 @@ test "a shutdown says goodbye to an idle client" {
   })
 }
 
-// A listener that ends its connections as the broker does, and has room for just one.
-fn main_with_one_slot() -> u8 {
-  options = listener.Options { ..talk.options, max_connections: 1, evict_when_full: :never }
-  has_listened = listener.serve(
-    "127.0.0.1",
-    8090,
-    options,
-    _ => {},
-    connection => { _ = connection.read_line(10) },
-    talk.send_goodbye,
-  )
-  if has_listened { 0 } else { 1 }
-}
-
+// A login needs no visitor's place, so only the lack of a connection can refuse it.
 test "a client for whom there's no room is told so" {
-  scenarios.run(main_with_one_slot, settings: broker_settings(), () => {
+  request = each("PEDIGREE HEN", "LOGIN {Loft.jan.token()}")
+  limits = listener.Options { ..room_for(1), evict_when_full: :never }
+  scenarios.run(() => main_with(limits), settings: broker_settings(), () => {
     expect receive("first") == ""
-    expect send("second", "PEDIGREE HEN") == "BYE full"
+    expect send("second", request) == "BYE full"
   })
 }
 
@@ -165,46 +176,8 @@ test "a request that's cut off by a lost connection isn't run" {
   })
 }
 
-// Wrong tokens are only counted for an address on the Internet, and a scenario's clients are local.
-data PublicNetwork {}
-
-PublicNetwork is Net {
-  fn peer_key(self, _socket: net.Conn) -> net.PeerKey? {
-    net.PeerKey { network: 1, subnet: 1, is_public: true }
-  }
-
-  forward listen,
-    listen_as,
-    accept,
-    connect,
-    connect_public,
-    read,
-    write,
-    write_pieces,
-    write_counted,
-    read_some,
-    peek,
-    write_some,
-    wait_for_any,
-    wait_for_close,
-    bytes_written,
-    unacked_bytes,
-    cancel_on_close,
-    shutdown,
-    cancel_holder,
-    close,
-    reset_on_close,
-    is_open,
-    keep_open,
-    attach_to_task
-}
-
-fn main_on_internet() -> u8 {
-  with Net = PublicNetwork {} { main() }
-}
-
 test "after 30 wrong tokens a login has to wait, and that closes the connection too" {
-  scenarios.run(main_on_internet, settings: broker_settings(), () => {
+  scenarios.run(() => main_with(talk.options, :public), settings: broker_settings(), () => {
     log_in("jan", :jan)
     replies = tasks.map_index(30, i => outcome("guesser-{i}", "LOGIN wrong"))
     expect replies == List.filled(30, "bad_token")
@@ -259,22 +232,6 @@ test "the broker saves in the folder that --data names" {
 
 type ConnectionCount = Int where 1 <= it <= 9
 
-// All the clients share one address, as they do behind a tunnel.
-type SharedAddress = local | public
-
-fn main_with_room(connections: Int, address: SharedAddress) -> u8 {
-  {
-    match address {
-      :local => run_broker(connections)
-      :public => with Net = PublicNetwork {} { run_broker(connections) }
-    }
-  } catch _ {
-    return 1
-  }
-
-  0
-}
-
 type Move = watch | ask_in_vain | talk_nonsense | log_in | guess_token | hang_up
 type ClientNumber = Int where 0 <= it <= 9
 type Moves = List<(ClientNumber, Move)> where it.size <= 30
@@ -326,25 +283,29 @@ test "whoever came and went, visitors get just their three quarters, and lofts t
   address: SharedAddress,
   moves: Moves,
 ) {
-  scenarios.run(() => main_with_room(connections, address), settings: broker_settings(), () => {
-    var plain = PlainRoom { connections }
-    for (number, move) in moves { plain.act("client-{number}", move) }
-    for number in 0..connections { plain.act("fan-{number}", :watch) }
-    for number in 0..connections { plain.act("loft-{number}", :log_in) }
-    expect plain.roles.size == connections
-    for client, _ in plain.roles { expect outcome(client, "PEDIGREE HEN") == "no_pedigree" }
-  })
+  scenarios.run(
+    () => main_with(room_for(connections), address),
+    settings: broker_settings(),
+    () => {
+      var plain = PlainRoom { connections }
+      for (number, move) in moves { plain.act("client-{number}", move) }
+      for number in 0..connections { plain.act("fan-{number}", :watch) }
+      for number in 0..connections { plain.act("loft-{number}", :log_in) }
+      expect plain.roles.size == connections
+      for client, _ in plain.roles { expect outcome(client, "PEDIGREE HEN") == "no_pedigree" }
+    },
+  )
 }
 
 test "lofts get every free place, though they share a public address with the visitors" {
-  scenarios.run(() => main_with_room(128, :public), settings: broker_settings(), () => {
+  scenarios.run(() => main_with(room_for(128), :public), settings: broker_settings(), () => {
     for number in 0..96 { expect_ok("fan-{number}", ["WATCH HEN 0"]) }
     for number in 0..32 { log_in("loft-{number}", :jan) }
   })
 }
 
 test "of visitors who ask at once, just one gets the last place" {
-  scenarios.run(() => main_with_room(8, :local), settings: broker_settings(), () => {
+  scenarios.run(() => main_with(room_for(8)), settings: broker_settings(), () => {
     for number in 0..5 { expect_ok("fan-{number}", ["WATCH HEN 0"]) }
     replies = simulate(only: [], () => tasks.map_index(3, i => send("late-{i}", "WATCH HEN 0")))
     expect replies.sorted() == ["BYE full", "BYE full", "OK watch=1 after=0"]
@@ -862,7 +823,7 @@ table Load | delay: Duration {
 // are places for three visitors.
 fn main_under(load: Load) -> u8 {
   tasks.cancel_when(
-    () => main_with_room(4, :local),
+    () => main_with(room_for(4)),
     () => {
       _ = tasks.map_index(4, _ => {
         while slots.run_when_free("batches", () => 4, forever, () => tasks.sleep(load.delay))
@@ -1493,29 +1454,6 @@ test "of two lofts that rename to one ring at once, just one gets it" {
 
 // ## Short of memory
 
-// A scene's process has no limit on memory, so here each connection has one.
-fn main_with_memory(bytes: Int) -> u8 {
-  options = listener.Options { ..talk.options, limits: tasks.Limits { memory: bytes } }
-  club = read_club() catch _ { return 2 }
-  var opened = saved_state_disk.open_in(database, "data") catch _ { return 1 }
-  with Visitors = Places(8), Bookmarks = Marks(), saved_state.Store = edit opened {
-    _ = database.upkeep().run(
-      () => listener.serve(
-        "127.0.0.1",
-        8090,
-        options,
-        _ => {},
-        connection => talk.handle_connection(edit connection, club),
-        talk.send_goodbye,
-      )
-    ) catch _ {
-      return 1
-    }
-  }
-
-  0
-}
-
 type Kilobytes = Int where 64 <= it <= 256
 type FamilySize = Int where 1 <= it <= 200
 
@@ -1524,7 +1462,10 @@ test "wherever a rename runs out of memory, it gets a reply that's true" (
   young: FamilySize,
 ) {
   sim.allow_panics(1)
-  scenarios.run(() => main_with_memory(memory << 10), settings: broker_settings(), () => {
+
+  // A scene's process has no limit on memory, so here each connection has one.
+  limits = listener.Options { ..room_for(8), limits: tasks.Limits { memory: memory << 10 } }
+  scenarios.run(() => main_with(limits), settings: broker_settings(), () => {
     log_in("jan", :jan)
     expect_ok("jan", mistyped_family)
     for i in 0..young { expect_ok("jan", ["BIRD KID-{i} - MUN"]) }
