@@ -1,9 +1,10 @@
-// These tests run the real main on a simulated network, disk and clock.
+// A scene runs the real broker on a simulated network, disk and clock. This file has the ways to
+// start one, and the tests of starting. The other scenes are in scenes/.
 import runtime
 import sim
 import server/scenarios {
-  checkpoint, close, count_writes_containing, kill, main_host, power_loss, send_sigterm,
-  set_disk_fault, start, wait, write_bytes, write_bytes_until,
+  checkpoint, close, kill, main_host, power_loss, send_sigterm, set_disk_fault, start, wait,
+  write_bytes, write_bytes_until,
 }
 import server/slots
 import ./families { FancierList }
@@ -17,24 +18,43 @@ import ./scenes/samples { arrival_of, fly, kid_notice, publish_inbred_family, th
 
 with scenarios
 
-fn broker_settings() -> List<Text> {
+pub fn broker_settings() -> List<Text> {
   tokens = Loft.all.map(loft => "{loft.name}:{loft.token()}").join(",")
   ["LOFTS={tokens}", "KEEPER=piet", "--listen", "127.0.0.1:8090"]
 }
 
 // Starts the broker, with a connection for each loft, which has its name and is logged in.
 pub fn with_broker(scenario: fn()) {
-  scenarios.run(main, settings: broker_settings(), () => {
+  with_settings(broker_settings(), () => {
     for loft in Loft.all { log_in(loft.name, loft) }
     scenario()
   })
 }
 
+// Starts it with nobody connected.
+pub fn with_settings(given: [Text], scenario: fn()) {
+  scenarios.run(main, settings: given, scenario)
+}
+
+// The broker wrote these before it had corrections. Jan had published the arrivals of A, B and C
+// with the flight, and HEN as the dam of A and B.
+const old_files = embed "../test/old_data/"
+
+// Starts it on those files, with just jan logged in.
+pub fn with_old_data(scenario: fn()) {
+  paths = old_files.map(file => "data/{file.0}")
+  files = List.filled_by(paths.size, i => (paths[i][..], old_files[i].1))
+  scenarios.run(main, settings: broker_settings(), files: files, () => {
+    log_in("jan", :jan)
+    scenario()
+  })
+}
+
 // All the clients share one address, as they do behind a tunnel.
-type SharedAddress = local | public
+pub type SharedAddress = local | public
 
 // What main does, but with other limits on the connections.
-fn main_with(limits: listener.Options, address: SharedAddress = :local) -> u8 {
+pub fn main_with(limits: listener.Options, address: SharedAddress) -> u8 {
   {
     match address {
       :local => run_broker(limits)
@@ -47,164 +67,13 @@ fn main_with(limits: listener.Options, address: SharedAddress = :local) -> u8 {
   0
 }
 
-fn room_for(connections: Int) -> listener.Options {
+pub fn room_for(connections: Int) -> listener.Options {
   listener.Options { ..talk.options, max_connections: connections }
 }
 
-// ## Connections
-
-test "a line that isn't a command closes the connection, and the lines after it aren't run" {
-  with_broker(() => {
-    reply = write_bytes("stranger", "HELLO\nPEDIGREE HEN\n", 1s)
-    expect reply.bytes() == "ERR unknown_command there's no such command\n"
-    expect reply.is_closed()
-  })
-}
-
-test "a line can have 1,024 bytes, and no more" {
-  with_broker(() => {
-    expect outcome("fan", "PEDIGREE HEN".pad_end(1_024)) == "no_pedigree"
-    expect send("fan", "PEDIGREE HEN".pad_end(1_025)) == "BYE too_long"
-  })
-}
-
-test "a shutdown says goodbye to an idle client" {
-  with_broker(() => {
-    expect outcome("fan", "PEDIGREE HEN") == "no_pedigree"
-    since = checkpoint()
-    send_sigterm()
-    expect since.exit_codes() == [0]
-    expect receive("fan") == "BYE shutdown"
-  })
-}
-
-// A login needs no visitor's place, so only the lack of a connection can refuse it.
-test "a client for whom there's no room is told so" {
-  request = each("PEDIGREE HEN", "LOGIN {Loft.jan.token()}")
-  limits = listener.Options { ..room_for(1), evict_when_full: :never }
-  scenarios.run(() => main_with(limits), settings: broker_settings(), () => {
-    expect receive("first") == ""
-    expect send("second", request) == "BYE full"
-  })
-}
-
-test "publishing takes a login, and a wrong token closes the connection" {
-  with_broker(() => {
-    expect outcome("fan", "BIRD KID COCK HEN") == "login_needed"
-
-    reply = write_bytes("jan", "LOGIN wrong\nBIRD KID COCK HEN\n", 5s)
-    expect reply.bytes() == "ERR bad_token no loft has that token\n"
-    expect reply.is_closed()
-    expect outcome("fan", "PEDIGREE KID") == "no_pedigree"
-  })
-}
-
-test "after a second login, a connection publishes as that loft and no longer as the first" {
-  with_broker(() => {
-    expect_ok("jan", ["BIRD KID COCK HEN"])
-    log_in("jan", :els)
-    expect outcome("jan", "BIRD KID - -") == "not_yours"
-    expect_ok("jan", ["BIRD HEN - -"])
-    expect send("fan", "PEDIGREE HEN") == "OK sire=- dam=- loft=els"
-  })
-}
-
-test "a login with no token or an extra word closes the connection, as a wrong token does" {
-  login = each("LOGIN", "LOGIN els {Loft.els.token()}")
-  with_broker(() => {
-    reply = write_bytes("jan", "{login}\nBIRD KID COCK HEN\n", 5s)
-    expect outcome("fan", "PEDIGREE KID") == "no_pedigree"
-    expect reply.bytes() == "ERR bad_token no loft has that token\n"
-    expect reply.is_closed()
-  })
-}
-
-type LoginWord = token | name | other(Text)
-type LoginWords = List<LoginWord> where it.size <= 3
-
-test "what follows a login is published as its token's loft, or not at all" (words: LoginWords) {
-  written = words.map(word => match word {
-    :token => Loft.els.token()
-    :name => "els"
-    :other(text) => text.replace("\n", " ")
-  })
-
-  rest = written.join(" ")
-  with_broker(() => {
-    reply = write_bytes("jan", "LOGIN {rest}\nBIRD KID COCK HEN\n", 5s)
-    if rest.trim() == Loft.els.token() {
-      expect send("fan", "PEDIGREE KID") == "OK sire=COCK dam=HEN loft=els"
-    } else {
-      expect outcome("fan", "PEDIGREE KID") == "no_pedigree"
-      expect reply.is_closed()
-    }
-  })
-}
-
-test "a connection is closed after a minute of silence, or a day if it's logged in" {
-  (connection, allowed) = each(("fan", 1m), ("jan", 24h))
-  with_broker(() => {
-    // A watch that has ended doesn't keep the connection open.
-    expect_ok(connection, ["WATCH HEN 1", "UNWATCH 1"])
-    wait(allowed - 5s, jumps: 4)
-    expect not write_bytes(connection, "", 1s).is_closed()
-
-    reply = write_bytes(connection, "", 10s)
-    expect reply.bytes() == "BYE idle\n"
-    expect reply.is_closed()
-  })
-}
-
-test "a line that's begun has 30 seconds to end, even on a connection with a watch" {
-  with_broker(() => {
-    expect_ok("fan", ["WATCH HEN 1"])
-    expect not write_bytes("fan", "PEDIGREE", 25s).is_closed()
-    expect write_bytes("fan", " HEN", 10s).bytes() == "BYE idle\n"
-  })
-}
-
-// Half of a distance is still a distance.
-test "a request that's cut off by a lost connection isn't run" {
-  with_broker(() => {
-    _ = write_bytes("jan", arrival_of("KID").trim_suffix("000"), 1s)
-    close("jan")
-
-    log_in("again", :jan)
-    expect send("again", arrival_of("KID")) == "OK arrival=1 speed=1200.000"
-  })
-}
-
-test "after 30 wrong tokens a login has to wait, and that closes the connection too" {
-  scenarios.run(() => main_with(talk.options, :public), settings: broker_settings(), () => {
-    log_in("jan", :jan)
-    replies = tasks.map_index(30, i => outcome("guesser-{i}", "LOGIN wrong"))
-    expect replies == List.filled(30, "bad_token")
-
-    reply = write_bytes("jan", "LOGIN wrong\nBIRD KID COCK HEN\n", 5s)
-    expect reply.bytes()
-      == "ERR try_later there have been too many wrong tokens from this address\n"
-    expect reply.is_closed()
-    expect outcome("fan", "PEDIGREE KID") == "no_pedigree"
-
-    // The guesser can't lock out a loft that shares his address.
-    log_in("again", :jan)
-  })
-}
-
-test "a token is never sent back, logged or saved, even from a mistyped login" {
-  token = Loft.jan.token()
-  with_broker(() => {
-    since = checkpoint()
-    requests = ["LOGIN {token}", "LOGIN {token}x", "LOGIN jan {token}", "LOGON {token}", token]
-    for index, request in requests { expect not send("typist-{index}", request).contains(token) }
-
-    expect_ok("typist-0", ["BIRD KID COCK HEN", arrival_of("KID")])
-    set_disk_fault(:full)
-    expect outcome("typist-0", "BIRD KID - -") == "down"
-
-    expect since.was_logged("the store failed") and not since.was_logged(token)
-    expect count_writes_containing("Quievrain") > 0 and count_writes_containing(token) == 0
-  })
+// Starts the broker with those limits, and with nobody connected.
+pub fn with_limits(limits: listener.Options, address: SharedAddress, scenario: fn()) {
+  scenarios.run(() => main_with(limits, address), settings: broker_settings(), scenario)
 }
 
 test "the broker doesn't start if a loft's name could break a notice" {
@@ -218,7 +87,7 @@ test "the broker doesn't start if a loft's name could break a notice" {
 }
 
 test "the broker saves in the folder that --data names" {
-  scenarios.run(main, settings: broker_settings() + ["--data", "club"], () => {
+  with_settings(broker_settings() + ["--data", "club"], () => {
     log_in("jan", :jan)
     expect_ok("jan", ["BIRD KID COCK HEN"])
     paths = main_host().edit_disk(disk => disk.files.keys())
@@ -226,87 +95,14 @@ test "the broker saves in the folder that --data names" {
   })
 }
 
-// ## Room for the lofts
-
-type ConnectionCount = Int where 1 <= it <= 9
-
-type Move = watch | ask_in_vain | talk_nonsense | log_in | guess_token | hang_up
-type ClientNumber = Int where 0 <= it <= 9
-type Moves = List<(ClientNumber, Move)> where it.size <= 30
-type Role = visitor | loft
-
-data PlainRoom { connections: Int, roles: Map<Text, Role> = Map() }
-
-fn PlainRoom.admits(self, client: Str, move: Move) -> Bool {
-  if @roles.has(client) { return true }
-  if @roles.size == @connections { return false }
-  visitors = @roles.count((_, role) => role is :visitor)
-  move is :log_in | :guess_token or 4 * (visitors + 1) <= 3 * @connections
-}
-
-fn PlainRoom.hang_up(edit self, client: Str) {
-  close(client)
-  wait(100ms)
-  _ = @roles.swap_remove(client)
-}
-
-// Makes the move here and on the real broker.
-fn PlainRoom.act(edit self, client: Str, move: Move) {
-  (request, answer) = match move {
-    :watch => ("WATCH HEN 0", "OK watch=")
-    :ask_in_vain => ("PEDIGREE ?", "ERR bad_ring ")
-    :talk_nonsense => ("HELLO", "ERR unknown_command ")
-    :log_in => (" login {Loft.jan.token()}", "OK loft=jan")
-    :guess_token => ("LOGIN nobody-0123456789abcdef", "ERR bad_token ")
-    :hang_up => {
-      _ = write_bytes(client, "", 100ms)  // He may not have connected yet.
-      return @hang_up(client)
-    }
-  }
-
-  reply = write_bytes(client, "{request}\n", 1s)
-  if not @admits(client, move) {
-    expect reply.bytes() == "BYE full\n" and reply.is_closed()
-    return @hang_up(client)
-  }
-
-  expect reply.bytes().utf8_lossy().starts_with(answer)
-  expect reply.is_closed() == (move is :talk_nonsense | :guess_token)
-  if reply.is_closed() { return @hang_up(client) }
-  @roles[client] = if move is :log_in { :loft } else { @roles.get(client) else :visitor }
-}
-
-test "whoever came and went, visitors get just their three quarters, and lofts the rest" (
-  connections: ConnectionCount,
-  address: SharedAddress,
-  moves: Moves,
-) {
-  scenarios.run(
-    () => main_with(room_for(connections), address),
-    settings: broker_settings(),
-    () => {
-      var plain = PlainRoom { connections }
-      for (number, move) in moves { plain.act("client-{number}", move) }
-      for number in 0..connections { plain.act("fan-{number}", :watch) }
-      for number in 0..connections { plain.act("loft-{number}", :log_in) }
-      expect plain.roles.size == connections
-      for client, _ in plain.roles { expect outcome(client, "PEDIGREE HEN") == "no_pedigree" }
-    },
-  )
-}
-
-test "lofts get every free place, though they share a public address with the visitors" {
-  scenarios.run(() => main_with(room_for(128), :public), settings: broker_settings(), () => {
-    for number in 0..96 { expect_ok("fan-{number}", ["WATCH HEN 0"]) }
-    for number in 0..32 { log_in("loft-{number}", :jan) }
-  })
-}
-
-test "of visitors who ask at once, just one gets the last place" {
-  scenarios.run(() => main_with(room_for(8)), settings: broker_settings(), () => {
-    for number in 0..5 { expect_ok("fan-{number}", ["WATCH HEN 0"]) }
-    replies = simulate(only: [], () => tasks.map_index(3, i => send("late-{i}", "WATCH HEN 0")))
-    expect replies.sorted() == ["BYE full", "BYE full", "OK watch=1 after=0"]
+test "the broker doesn't start if the keeper isn't a loft" {
+  name = each("nobody", "PIET", "piet,jan", "?")
+  with_broker(() => {
+    send_sigterm()
+    since = checkpoint()
+    start(["KEEPER={name}"])
+    expect since.exit_codes() == [2]
+    expect since.was_logged("KEEPER")
   })
 }
 
@@ -439,26 +235,11 @@ test "a pedigree can be taken from a loft that has left, and stays moved once th
 }
 
 test "there's no keeper if KEEPER isn't set" {
-  scenarios.run(
-    main,
-    settings: broker_settings().filter(it => not it.starts_with("KEEPER")),
-    () => {
-      for loft in Loft.all {
-        log_in(loft.name, loft)
-        expect outcome(loft.name, "ASSIGN SOLD jan") == "not_keeper"
-      }
-    },
-  )
-}
-
-test "the broker doesn't start if the keeper isn't a loft" {
-  name = each("nobody", "PIET", "piet,jan", "?")
-  with_broker(() => {
-    send_sigterm()
-    since = checkpoint()
-    start(["KEEPER={name}"])
-    expect since.exit_codes() == [2]
-    expect since.was_logged("KEEPER")
+  with_settings(broker_settings().filter(it => not it.starts_with("KEEPER")), () => {
+    for loft in Loft.all {
+      log_in(loft.name, loft)
+      expect outcome(loft.name, "ASSIGN SOLD jan") == "not_keeper"
+    }
   })
 }
 
@@ -821,7 +602,7 @@ table Load | delay: Duration {
 // are places for three visitors.
 fn main_under(load: Load) -> u8 {
   tasks.cancel_when(
-    () => main_with(room_for(4)),
+    () => main_with(room_for(4), :local),
     () => {
       _ = tasks.map_index(4, _ => {
         while slots.run_when_free("batches", () => 4, forever, () => tasks.sleep(load.delay))
@@ -1077,19 +858,6 @@ test "FOLLOW and WATCH share the limit of 100" {
     for command in ["WATCH", "FOLLOW"] {
       expect outcome("fan", "{command} HEN 0") == "many_watches"
     }
-  })
-}
-
-// The broker wrote these before it had corrections. Jan had published the arrivals of A, B and C
-// with the flight, and HEN as the dam of A and B.
-const old_files = embed "../test/old_data/"
-
-fn with_old_data(scenario: fn()) {
-  paths = old_files.map(file => "data/{file.0}")
-  files = List.filled_by(paths.size, i => (paths[i][..], old_files[i].1))
-  scenarios.run(main, settings: broker_settings(), files: files, () => {
-    log_in("jan", :jan)
-    scenario()
   })
 }
 
@@ -1463,7 +1231,7 @@ test "wherever a rename runs out of memory, it gets a reply that's true" (
 
   // A scene's process has no limit on memory, so here each connection has one.
   limits = listener.Options { ..room_for(8), limits: tasks.Limits { memory: memory << 10 } }
-  scenarios.run(() => main_with(limits), settings: broker_settings(), () => {
+  with_limits(limits, :local, () => {
     log_in("jan", :jan)
     expect_ok("jan", mistyped_family)
     for i in 0..young { expect_ok("jan", ["BIRD KID-{i} - MUN"]) }
