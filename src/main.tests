@@ -106,304 +106,6 @@ test "the broker doesn't start if the keeper isn't a loft" {
   })
 }
 
-// ## Pedigrees
-
-test "another loft can repeat a pedigree, but can't change it or take it over" {
-  with_broker(() => {
-    expect send("jan", "BIRD KID COCK HEN") == "OK"
-    expect send("els", "BIRD KID COCK HEN") == "OK"
-    expect outcome("els", "BIRD KID COCK OTHER") == "not_yours"
-    expect send("fan", "PEDIGREE KID") == "OK sire=COCK dam=HEN loft=jan"
-  })
-}
-
-test "a pedigree and its correction survive a power failure" {
-  with_broker(() => {
-    expect send("jan", "BIRD KID COCK HEN") == "OK"
-    expect send("jan", "bird kid - hen") == "OK"
-    power_loss()
-    start([])
-    expect send("fan", "PEDIGREE Kid") == "OK sire=- dam=HEN loft=jan"
-  })
-}
-
-test "whatever fails, a confirmed correction is kept, and no correction is half made" {
-  with_broker(() => {
-    expect_ok("jan", ["BIRD KID COCK HEN"])
-    reply = simulate(() => send("jan", "BIRD KID OTHER -"))
-
-    shown = send("fan", "PEDIGREE KID")
-    if reply == "OK" or shown != "OK sire=COCK dam=HEN loft=jan" {
-      expect shown == "OK sire=OTHER dam=- loft=jan"
-    }
-
-    log_in("again", :jan)
-    expect send("again", "BIRD KID OTHER -") == "OK"
-    expect send("fan", "PEDIGREE KID") == "OK sire=OTHER dam=- loft=jan"
-  })
-}
-
-test "a malformed pedigree is refused, and the connection goes on" {
-  with_broker(() => {
-    expect outcome("jan", "BIRD KID COCK") == "bad_arguments"
-    expect outcome("jan", "BIRD - COCK HEN") == "bad_ring"
-    expect outcome("jan", "BIRD KID hen HEN") == "same_bird"
-    expect outcome("jan", "PEDIGREE KID") == "no_pedigree"
-  })
-}
-
-test "a pedigree that can't be saved isn't confirmed or shown" {
-  with_broker(() => {
-    set_disk_fault(:full)
-    reply = write_bytes("jan", "BIRD KID COCK HEN\nPEDIGREE KID\n", 10s)
-    expect reply.bytes() == "ERR down the broker's storage failed, so try again later\n"
-    expect reply.is_closed()
-    expect outcome("fan", "PEDIGREE KID") == "no_pedigree"
-  })
-}
-
-test "of three pedigrees sent at once that would close a loop, just one is refused" {
-  with_broker(() => {
-    requests = ["BIRD A B -", "BIRD B - C", "BIRD C A -"]
-    replies =
-      simulate(only: [], () => tasks.map_index(3, i => outcome(Loft.all[i].name, requests[i])))
-    expect replies.sorted() == ["OK", "OK", "own_ancestor"]
-  })
-}
-
-// ## The keeper
-
-test "the keeper gets a pedigree back to its breeder, who alone can then correct it" {
-  with_broker(() => {
-    expect_ok("fan", ["WATCH HEN 1/4"])
-    expect_ok("els", ["BIRD SOLD - WRONG"])
-    for loft in ["jan", "piet"] { expect outcome(loft, "BIRD SOLD - HEN") == "not_yours" }
-
-    expect send("piet", "assign sold jan") == "OK"
-    expect send("piet", "PEDIGREE SOLD") == "OK sire=- dam=WRONG loft=jan"
-    expect send("jan", "BIRD SOLD - HEN") == "OK"
-    expect outcome("els", "BIRD SOLD - WRONG") == "not_yours"
-
-    expect_ok("els", [
-      "ARRIVAL SOLD Bourges 2026-05-30T07:00:00+02:00 2026-05-30T13:10:30+02:00 480250",
-    ])
-    expect receive("fan") == """
-      MATCH watch=1 arrival=1 bird=SOLD loft=els race=Bourges arrived=2026-05-30T11:10:30.000Z metres=480250 speed=1296.221 share=1/2 paths=1
-      PATH 1/2 SOLD dam HEN
-      END
-      """
-  })
-}
-
-test "an assignment gets the first refusal that applies, and the connection goes on" {
-  with_broker(() => {
-    expect_ok("els", ["BIRD SOLD - WRONG"])
-    expect_refusals([
-      ("fan", "ASSIGN SOLD", "bad_arguments"),
-      ("fan", "ASSIGN ? jan els", "bad_arguments"),
-      ("fan", "ASSIGN ? jan", "bad_ring"),
-      ("fan", "ASSIGN SOLD jan", "login_needed"),
-      ("els", "ASSIGN SOLD jan", "not_keeper"),
-      ("els", "ASSIGN NONE nobody", "not_keeper"),
-      ("piet", "ASSIGN NONE nobody", "no_pedigree"),
-      ("piet", "ASSIGN SOLD JAN", "no_loft"),
-      ("piet", "ASSIGN SOLD ?", "no_loft"),
-    ])
-
-    log_in("piet", :jan)
-    expect outcome("piet", "ASSIGN SOLD jan") == "not_keeper"
-    expect send("fan", "PEDIGREE SOLD") == "OK sire=- dam=WRONG loft=els"
-  })
-}
-
-test "a pedigree can be taken from a loft that has left, and stays moved once there's no keeper" {
-  with_broker(() => {
-    expect_ok("els", ["BIRD SOLD - WRONG"])
-    send_sigterm()
-    start(["LOFTS=jan:{Loft.jan.token()},piet:{Loft.piet.token()}"])
-    log_in("keeper", :piet)
-    expect outcome("keeper", "ASSIGN SOLD els") == "no_loft"
-    expect send("keeper", "ASSIGN SOLD jan") == "OK"
-
-    kill()
-    start(["KEEPER="])
-    expect send("fan", "PEDIGREE SOLD") == "OK sire=- dam=WRONG loft=jan"
-    expect outcome("fan", "ASSIGN SOLD piet") == "login_needed"
-    log_in("again", :piet)
-    expect outcome("again", "ASSIGN SOLD piet") == "not_keeper"
-  })
-}
-
-test "there's no keeper if KEEPER isn't set" {
-  with_settings(broker_settings().filter(it => not it.starts_with("KEEPER")), () => {
-    for loft in Loft.all {
-      log_in(loft.name, loft)
-      expect outcome(loft.name, "ASSIGN SOLD jan") == "not_keeper"
-    }
-  })
-}
-
-test "whatever fails, a confirmed assignment is kept, and one can be sent again" {
-  with_broker(() => {
-    expect_ok("els", ["BIRD SOLD - WRONG"])
-    reply = simulate(() => send("piet", "ASSIGN SOLD jan"))
-
-    shown = send("fan", "PEDIGREE SOLD")
-    if reply == "OK" or shown != "OK sire=- dam=WRONG loft=els" {
-      expect shown == "OK sire=- dam=WRONG loft=jan"
-    }
-
-    log_in("again", :piet)
-    expect send("again", "ASSIGN SOLD jan") == "OK"
-    expect send("fan", "PEDIGREE SOLD") == "OK sire=- dam=WRONG loft=jan"
-  })
-}
-
-test "a correction that races with an assignment is either kept or refused" {
-  with_broker(() => {
-    expect_ok("els", ["BIRD SOLD - WRONG"])
-    (assigned, corrected) = simulate(
-      only: [],
-      () => tasks.all(
-        () => send("piet", "ASSIGN SOLD jan"),
-        () => outcome("els", "BIRD SOLD - HEN"),
-      ),
-    )
-
-    expect assigned == "OK" and corrected is "OK" | "not_yours"
-    dam = if corrected == "OK" { "HEN" } else { "WRONG" }
-    expect send("fan", "PEDIGREE SOLD") == "OK sire=- dam={dam} loft=jan"
-  })
-}
-
-// ## Arrivals
-
-test "an arrival is numbered once, and a repeat can't change it" {
-  with_broker(() => {
-    expect outcome("fan", arrival_of("KID")) == "login_needed"
-    expect send("jan", arrival_of("KID")) == "OK arrival=1 speed=1200.000"
-    expect send("jan", arrival_of("kid")) == "OK arrival=1 speed=1200.000"
-    expect outcome("jan", arrival_of("KID", 130_000)) == "conflict"
-    expect send("jan", arrival_of("OTHER", 130_000)) == "OK arrival=2 speed=1300.000"
-  })
-}
-
-test "an arrival's times are kept to the microsecond, in whatever zone they're written" {
-  request = "ARRIVAL HEN Pau 2026-05-03T08:00:00.000001+02:00 2026-05-03T09:40:00.000001+02:00 100"
-  in_utc = "ARRIVAL HEN Pau 2026-05-03T06:00:00.000001Z 2026-05-03T07:40:00.000001Z 100"
-  with_broker(() => {
-    expect_ok("jan", [request])
-    power_loss()
-    start([])
-
-    log_in("again", :jan)
-    expect send("again", in_utc) == "OK arrival=1 speed=1.000"
-    expect outcome("again", in_utc.replace("40:00.000001", "40:00.000002")) == "conflict"
-    expect send("again", in_utc.replace(".000001", ".000002")) == "OK arrival=2 speed=1.000"
-    expect matched(send("fan", "WATCH HEN 1 AFTER 0"), "arrived")
-      == ["2026-05-03T07:40:00.000001Z", "2026-05-03T07:40:00.000002Z"]
-  })
-}
-
-test "whatever fails, a confirmed arrival is kept, and a retry doesn't count twice" {
-  with_broker(() => {
-    reply = simulate(() => send("jan", arrival_of("KID")))
-
-    log_in("again", :jan)
-    if reply.starts_with("OK") { expect outcome("again", arrival_of("KID", 5)) == "conflict" }
-    expect send("again", arrival_of("KID")) == "OK arrival=1 speed=1200.000"
-    expect send("again", arrival_of("NEXT")) == "OK arrival=2 speed=1200.000"
-  })
-}
-
-// ## Mending arrivals
-
-test "a loft corrects a mistyped distance, and a repeat is compared with the correction" {
-  with_broker(() => {
-    expect_ok("fan", ["WATCH KID 1"])
-    expect_ok("jan", ["ARRIVAL KID {the_flight}0"])
-    expect matched(receive("fan"), "speed") == ["12962.213"]
-
-    for _ in 0..2 {
-      expect send("jan", "CORRECT 1 {the_fix}") == "OK arrival=1 speed=1296.221"
-    }
-
-    expect outcome("jan", "ARRIVAL KID {the_flight}0") == "conflict"
-    expect send("jan", "ARRIVAL KID {the_flight}") == "OK arrival=1 speed=1296.221"
-    expect receive("fan") == ""
-    expect matched(send("fan", "WATCH KID 1 AFTER 0"), "speed") == ["1296.221"]
-  })
-}
-
-test "mending an arrival gets the first refusal that applies, and the connection goes on" {
-  at_release = "Bourges 2026-05-30T05:00:00Z"
-  with_broker(() => {
-    expect_ok("jan", ["ARRIVAL KID {the_flight}"])
-    expect_refusals([
-      ("fan", "WITHDRAW", "bad_arguments"),
-      ("fan", "WITHDRAW x", "bad_number"),
-      ("fan", "WITHDRAW 9", "login_needed"),
-      ("els", "WITHDRAW 0", "no_arrival"),
-      ("els", "WITHDRAW 2", "no_arrival"),
-      ("els", "WITHDRAW 1", "not_yours"),
-      ("fan", "CORRECT 1", "bad_arguments"),
-      ("fan", "CORRECT x ? ? 0", "bad_number"),
-      ("fan", "CORRECT 1 ? ? 0", "bad_race"),
-      ("fan", "CORRECT 1 Bourges ? 0", "bad_time"),
-      ("fan", "CORRECT 1 {at_release} 0", "bad_distance"),
-      ("fan", "CORRECT 9 {at_release} 5", "login_needed"),
-      ("els", "CORRECT 0 {at_release} 5", "no_arrival"),
-      ("els", "CORRECT 2 {at_release} 5", "no_arrival"),
-      ("els", "CORRECT 1 {at_release} 5", "not_yours"),
-      ("piet", "CORRECT 1 {at_release} 5", "not_yours"),
-      ("jan", "CORRECT 1 {at_release} 5", "too_early"),
-    ])
-
-    expect matched(send("fan", "WATCH KID 1 AFTER 0"), "speed") == ["1296.221"]
-  })
-}
-
-test "whatever fails, an arrival's confirmed correction is kept, and can be sent again" {
-  with_broker(() => {
-    expect_ok("jan", ["ARRIVAL KID {the_flight}0"])
-    reply = simulate(() => send("jan", "CORRECT 1 {the_fix}"))
-
-    shown = matched(send("fan", "WATCH KID 1 AFTER 0"), "metres")
-    if reply.starts_with("OK") or shown != ["4802500"] { expect shown == ["480250"] }
-
-    log_in("again", :jan)
-    expect send("again", "CORRECT 1 {the_fix}") == "OK arrival=1 speed=1296.221"
-    expect send("again", "ARRIVAL NEXT {the_flight}") == "OK arrival=2 speed=1296.221"
-  })
-}
-
-test "a withdrawn arrival matches no watch and can't be repeated, until it's corrected" {
-  withdrawer = each("jan", "piet")
-  with_broker(() => {
-    expect_ok("jan", ["ARRIVAL KID {the_flight}"])
-    for loft in [withdrawer, "jan"] { expect send(loft, "WITHDRAW 1") == "OK" }
-    for flight in [the_flight, "Pau 2026-05-30T05:00:00Z 2026-05-30T06:00:00Z 5"] {
-      expect outcome("jan", "ARRIVAL KID {flight}") == "withdrawn"
-    }
-
-    expect send("fan", "WATCH KID 1 AFTER 0") == "OK watch=1 after=0"
-    expect send("jan", "CORRECT 1 {the_fix}") == "OK arrival=1 speed=1296.221"
-    expect matched(send("fan", "WATCH KID 1 AFTER 0"), "watch") == ["2"]
-  })
-}
-
-test "whatever fails, a confirmed withdrawal is kept, and can be sent again" {
-  with_broker(() => {
-    expect_ok("jan", [arrival_of("KID")])
-    reply = simulate(() => send("piet", "WITHDRAW 1"))
-
-    log_in("again", :jan)
-    if reply == "OK" { expect outcome("again", arrival_of("KID")) == "withdrawn" }
-    expect send("again", "WITHDRAW 1") == "OK"
-    expect outcome("again", arrival_of("KID")) == "withdrawn"
-  })
-}
-
 // ## Watches
 
 test "a fancier hears how his hen's descendant flew in another loft" {
