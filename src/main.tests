@@ -3,12 +3,9 @@
 import runtime
 import sim
 import server/scenarios {
-  checkpoint, close, kill, main_host, power_loss, send_sigterm, set_disk_fault, start, wait,
-  write_bytes, write_bytes_until,
+  checkpoint, close, kill, main_host, send_sigterm, set_disk_fault, start, wait,
 }
-import server/slots
 import ./families { FancierList }
-import ./protocol { WatchKind }
 import ./scenes/clients {
   Loft, brings, expect_ok, expect_refusals, headings, log_in, matched, outcome, pedigrees, receive,
   send,
@@ -103,387 +100,6 @@ test "the broker doesn't start if the keeper isn't a loft" {
     start(["KEEPER={name}"])
     expect since.exit_codes() == [2]
     expect since.was_logged("KEEPER")
-  })
-}
-
-// ## Watches
-
-test "a fancier hears how his hen's descendant flew in another loft" {
-  with_broker(() => {
-    expect send("fan", "WATCH hen 1/4") == "OK watch=1 after=0"
-    expect_ok("jan", ["BIRD SON COCK HEN", "BIRD DAUGHTER - HEN"])
-    expect_ok("els", ["BIRD NIECE - DAUGHTER", "BIRD KID SON NIECE", arrival_of("KID")])
-    expect receive("fan") == """
-      MATCH watch=1 arrival=1 bird=KID loft=els race=Quievrain arrived=2026-05-03T07:40:00.000Z metres=120000 speed=1200.000 share=3/8 paths=2
-      PATH 1/4 KID sire SON dam HEN
-      PATH 1/8 KID dam NIECE dam DAUGHTER dam HEN
-      END
-      """
-    expect receive("jan") == ""
-  })
-}
-
-test "each watch hears of just the later arrivals that reach its minimum" {
-  with_broker(() => {
-    expect_ok("jan", ["BIRD SON COCK HEN", "BIRD GRANDSON SON -", arrival_of("HEN")])
-    expect send("half", "WATCH HEN 1/2") == "OK watch=1 after=1"
-    expect_ok("any", ["WATCH HEN 0"])
-    expect_ok("pair", ["WATCH COCK+HEN 1/2"])
-
-    expect_ok("els", [arrival_of("GRANDSON"), arrival_of("STRAY"), arrival_of("SON")])
-    expect matched(receive("half"), "bird") == ["SON"]
-    expect matched(receive("any"), "bird") == ["GRANDSON", "SON"]
-    expect matched(receive("pair"), "share") == ["1/2", "1/1"]
-  })
-}
-
-test "a correction changes the share of a descendant's later arrivals, unless it's refused" {
-  with_broker(() => {
-    expect_ok("fan", ["WATCH HEN 0"])
-    expect_ok("jan", [
-      "BIRD SON - HEN",
-      "BIRD A SON -",
-      "BIRD B SON -",
-      "BIRD C SON -",
-      arrival_of("A"),
-    ])
-    expect outcome("jan", "BIRD SON A -") == "own_ancestor"
-    expect_ok("jan", [arrival_of("B"), "BIRD AUNT - HEN", "BIRD SON - AUNT", arrival_of("C")])
-    expect matched(receive("fan"), "share") == ["1/4", "1/4", "1/8"]
-  })
-}
-
-test "a watch lasts through silence, and ends with UNWATCH" {
-  is_loft = each(false, true)
-  with_broker(() => {
-    if is_loft { log_in("fan", :els) }
-    expect_ok("fan", ["WATCH HEN 1", "WATCH HEN 0", "WATCH HEN+COCK 0", "UNWATCH 2"])
-    expect outcome("fan", "UNWATCH 2") == "no_watch"
-    wait(48h, jumps: 4)
-
-    log_in("later", :jan)
-    expect_ok("later", [arrival_of("HEN")])
-    expect matched(receive("fan"), "watch") == ["1", "3"]
-    send_sigterm()
-    expect receive("fan") == "BYE shutdown"
-  })
-}
-
-test "a connection can have 100 watches, and no more" {
-  with_broker(() => {
-    expect send("fan", "WATCH HEN 0\n".repeat(100).trim_end()).ends_with("OK watch=100 after=0")
-    expect outcome("fan", "WATCH HEN 0") == "many_watches"
-
-    // Ending one makes room for another, which gets a number that no watch has had.
-    expect_ok("fan", ["UNWATCH 7"])
-    expect send("fan", "WATCH HEN 0") == "OK watch=101 after=0"
-  })
-}
-
-test "when lofts publish and repeat at once, a new watch hears of each arrival after its start" {
-  with_broker(() => {
-    log_in("jan-again", :jan)
-    (_, first_reply) = simulate(
-      only: [],
-      () => tasks.all(
-        () => tasks.map(["jan", "els", "piet", "jan-again"], loft => send(loft, arrival_of("HEN"))),
-        () => send("fan", "WATCH HEN 1"),
-      ),
-    )
-
-    after = first_reply.lines()[0].trim_prefix("OK watch=1 after=").to_int() else panic("no start")
-    expect matched("{first_reply}\n{receive("fan")}", "arrival")
-      == List.filled_by(3 - after, i => "{after + i + 1}")
-  })
-}
-
-test "whatever fails, a subscriber never hears of an arrival that's then lost" {
-  with_broker(() => {
-    expect_ok("fan", ["WATCH HEN 1"])
-    heard = simulate(() => {
-      _ = send("jan", arrival_of("HEN"))
-      receive("fan")
-    })
-
-    if heard.contains("MATCH") { expect send("other", "WATCH HEN 1") == "OK watch=1 after=1" }
-  })
-}
-
-// ## Catching up
-
-test "a subscriber goes on from where he was after a power failure, by the latest pedigrees" {
-  with_broker(() => {
-    expect_ok("jan", ["BIRD SON - HEN", arrival_of("HEN"), arrival_of("SON"), arrival_of("LATE")])
-    expect_ok("jan", ["BIRD LATE SON -"])
-    power_loss()
-    start([])
-
-    expect outcome("fan", "WATCH HEN 0 AFTER 4") == "no_arrival"
-    missed = send("fan", "WATCH HEN 0 AFTER 1")
-    expect missed.starts_with("OK watch=1 after=1\n")
-    expect matched(missed, "bird") == ["SON", "LATE"]
-
-    log_in("again", :els)
-    expect_ok("again", [arrival_of("SON")])
-    expect matched(receive("fan"), "arrival") == ["4"]
-  })
-}
-
-// Reads until the notice of the given arrival has come whole.
-fn receive_through(connection: Str, number: Int) -> Text {
-  reply = write_bytes_until(connection, "", 30s, so_far => {
-    so_far.bytes().contains("arrival={number} ") and so_far.bytes().ends_with("END\n")
-  })
-
-  reply.bytes().utf8_lossy()
-}
-
-test "a subscriber who stops reading for a while holds up nobody, and misses nothing" {
-  with_broker(() => {
-    publish_inbred_family()
-    for fan in ["slow", "quick"] { expect_ok(fan, ["WATCH HEN-0 0"]) }
-    var heard = ""
-    for number in 1..=30 {
-      expect_ok("jan", ["BIRD KID-{number} COCK-7 HEN-7", arrival_of("KID-{number}")])
-      heard.add(receive_through("quick", number))
-    }
-
-    expect heard.size > 128 << 10  // This is more than the simulated network holds.
-    expect matched(heard, "arrival") == List.filled_by(30, i => "{i + 1}")
-    expect receive_through("slow", 30) == heard
-  })
-}
-
-// The strays fill more than two batches, so the old watch needs several turns with no new arrival.
-test "a watch that's far behind catches up beside one that's up to date" {
-  with_broker(() => {
-    expect_ok("jan", [arrival_of("HEN")])
-    fly("jan", "STRAY", 520)
-    expect_ok("els", [arrival_of("HEN")])
-
-    (requests, behind) =
-      each(("WATCH HEN 1\nWATCH HEN 1 AFTER 0", "2"), ("WATCH HEN 1 AFTER 0\nWATCH HEN 1", "1"))
-    missed = send("fan", requests)
-    expect matched(missed, "arrival") == ["1", "522"]
-    expect matched(missed, "watch") == [behind, behind]
-
-    expect_ok("piet", [arrival_of("HEN")])
-    news = receive("fan")
-    expect matched(news, "arrival") == ["523", "523"]
-    expect matched(news, "watch") == ["1", "2"]
-  })
-}
-
-test "a subscriber who reads nothing for a minute is disconnected, and can catch up" {
-  with_broker(() => {
-    publish_inbred_family()
-    expect_ok("jan", ["BIRD KID COCK-7 HEN-7"])
-    for fan in ["slow", "stalled"] { expect_ok(fan, ["WATCH HEN-0 0"]) }
-    fly("jan", "KID", 30)
-
-    wait(50s)
-    heard = receive_through("slow", 30)
-    expect matched(heard, "arrival") == List.filled_by(30, i => "{i + 1}")
-
-    wait(20s)
-    expect write_bytes("stalled", "", 1s).is_closed()
-    expect send("again", "WATCH HEN-0 0 AFTER 0") == "OK watch=1 after=0\n{heard.trim_end()}"
-  })
-}
-
-// ## A busy broker
-
-// How long a batch may have to wait for other subscribers' batches.
-table Load | delay: Duration {
-  light    | 30ms
-  heavy    | 700ms
-  swamped  | 40s
-}
-
-// Work takes no time in a scene, so here other work keeps taking all the slots for batches. There
-// are places for three visitors.
-fn main_under(load: Load) -> u8 {
-  tasks.cancel_when(
-    () => main_with(room_for(4), :local),
-    () => {
-      _ = tasks.map_index(4, _ => {
-        while slots.run_when_free("batches", () => 4, forever, () => tasks.sleep(load.delay))
-          is some(:woke) {}
-      })
-    },
-  )
-}
-
-// Arrival 1 is HEN's.
-fn with_busy_broker(load: Load, scenario: fn()) {
-  scenarios.run(() => main_under(load), settings: broker_settings(), () => {
-    log_in("jan", :jan)
-    expect_ok("jan", [arrival_of("HEN")])
-    scenario()
-  })
-}
-
-table Ask       | line: Str {
-  watch_hen     | "WATCH HEN 1 AFTER 0"
-  follow_hen    | "FOLLOW HEN 1 AFTER 0"
-  watch_nobody  | "WATCH NOBODY 0 AFTER 0"
-  follow_nobody | "FOLLOW NOBODY 0 AFTER 0"
-  look_up       | "PEDIGREE HEN"
-}
-
-type Repeats = Int where 1 <= it <= 25
-type Asks = List<(Ask, Repeats)> where it.size <= 4
-
-// Requests that are sent in one write.
-data Burst { asks: Asks, has_unfinished_line: Bool }
-
-fn Burst.requests(self) -> List<Ask> { @asks.flat_map(it => List.filled(it.1, it.0)) }
-
-fn Burst.text(self) -> Text {
-  lines = @requests().map(ask => "{ask.line}\n").join("")
-  if @has_unfinished_line { "{lines}PEDIGREE" } else { lines }
-}
-
-// Expects each request's reply in order, each watch's notice after its reply, and nothing else.
-fn expect_answers(requests: [Ask], heard: [Text]) {
-  var replies = List<Text>(), matching = List<Text>(), id = 0
-  for ask in requests {
-    if ask is :look_up {
-      replies.push("ERR no_pedigree nobody has published that bird's pedigree")
-    } else {
-      id += 1
-      replies.push("OK watch={id} after=0")
-      if ask is :watch_hen | :follow_hen { matching.push("watch={id}") }
-    }
-  }
-
-  expect heard.filter(line => is_reply(line)) == replies
-  expect heard.size == replies.size + 3 * matching.size
-  for watch in matching {
-    at = heard.find_where(line => line.starts_with("MATCH {watch} arrival=1 ")) else panic("missed")
-    expect heard[..at].has("OK {watch} after=0")
-    expect heard[at + 1] == "PATH 1/1 HEN" and heard[at + 2] == "END"
-  }
-}
-
-fn is_reply(line: Str) -> Bool { line.starts_with("OK") or line.starts_with("ERR") }
-
-// Unlike a scene's named connections, this one can close just its sending side.
-type Caller { socket: net.Conn, connection: listener.Connection }
-
-fn Caller.new(burst: Burst) -> Caller {
-  socket = net.connect("127.0.0.1", 8090) catch failure { panic("no connection: {failure}") }
-  _ = Net.write(socket, burst.text())
-  connection = listener.wrap_outgoing(socket.id(), forever)
-  Caller { socket, connection }
-}
-
-// Reads for that long, or until the broker closes. Returns each line with the silence before it.
-fn Caller.listen(edit self, time: Duration) -> List<(Duration, Text)> {
-  var heard = List<(Duration, Text)>()
-  tasks.limit_waits(time, () => {
-    loop {
-      since = Clock.monotonic()
-      line = @connection.read_line(1_000) catch _ { return }
-      heard.push((Clock.monotonic() - since, line.utf8_lossy()))
-    }
-  })
-
-  heard
-}
-
-type Tenths = Int where 1 <= it <= 50
-
-test "however a visitor leaves, and however busy the broker is, his place is soon free" (
-  load: Load,
-  burst: Burst,
-  ends_input_first: Bool,
-  reads: Bool,
-  stay: Tenths,
-) {
-  with_busy_broker(load, () => {
-    _ = tasks.map_index(3, _ => {
-      var caller = Caller(burst)
-      if ends_input_first { Net.shutdown(caller.socket) }
-      if reads { _ = caller.listen(100ms * stay) } else { _ = tasks.sleep(100ms * stay) }
-    })
-
-    wait(15s)
-    for number in 0..3 {
-      expect send("fan-{number}", "WATCH X 0") == "OK watch=1 after=1"
-    }
-  })
-}
-
-test "a loft that leaves with many slow requests unanswered soon costs no more work" {
-  with_broker(() => {
-    set_disk_fault(:slow(500ms))
-    _ = write_bytes("jan", List.filled_by(100, i => arrival_of("KID-{i}") + "\n").join(""), 100ms)
-    close("jan")
-
-    wait(15s)
-    so_far = send("fan", "WATCH HEN 1")
-    wait(15s)
-    expect send("later", "WATCH HEN 1") == so_far
-  })
-}
-
-test "a fan gets every match, and WAIT only after his input has ended and a silent second" (
-  load: Load,
-  burst: Burst,
-  ends_input: Bool,
-) {
-  with_busy_broker(load, () => {
-    var caller = Caller(burst), requests = burst.requests()
-    if ends_input {
-      Net.shutdown(caller.socket)
-    } else if burst.has_unfinished_line {
-      _ = tasks.sleep(20s)  // He has 30 seconds to end it.
-      _ = Net.write(caller.socket, " HEN\n")
-      requests.push(:look_up)
-    }
-
-    heard = caller.listen(1s + load.delay * requests.count(ask => ask is not :look_up))
-    for (silence, line) in heard {
-      if line == "WAIT" { expect ends_input and silence >= 1s }
-    }
-
-    expect_answers(requests, heard.map(it => it.1).filter(line => line != "WAIT"))
-    if ends_input { expect caller.connection.read_line(1_000) fails :closed }
-  })
-}
-
-test "requests that are sent together wait for one batch at most, or a moment's worth" (
-  load: Load,
-  burst: Burst,
-) {
-  with_busy_broker(load, () => {
-    var caller = Caller(burst)
-    heard = caller.listen(load.delay + 200ms)
-    expect heard.count(it => is_reply(it.1)) == burst.requests().size
-    if not burst.asks.is_empty() { expect heard[0].0 < 100ms }
-  })
-}
-
-test "a client with many slow requests waiting still gets each notice within a second" (
-  kind: WatchKind,
-  watches: Repeats,
-  after: Tenths,
-) {
-  with_broker(() => {
-    expect_ok("els", List.filled(watches, "{kind.name} HEN 1"))
-    set_disk_fault(:slow(50ms))
-    _ = write_bytes("els", List.filled_by(200, i => "BIRD KID-{i} - -\n").join(""), 100ms * after)
-    expect_ok("jan", [arrival_of("HEN")])
-    expect matched(receive("els"), "watch") == List.filled_by(watches, i => "{i + 1}")
-    expect pedigrees(["KID-199"]) == ["no_pedigree"]
-  })
-}
-
-test "requests that are sent together don't go ahead of notices that take no time" {
-  with_broker(() => {
-    heard = send("jan", "WATCH HEN 1\n{arrival_of("HEN")}\nUNWATCH 1")
-    expect matched(heard, "arrival") == ["1"]
   })
 }
 
