@@ -1,5 +1,5 @@
 // Publishing, correcting and withdrawing arrivals.
-import server/scenarios { power_loss, start }
+import server/scenarios { main_host, power_loss, send_sigterm, start }
 import ../main { with_broker }
 import ./clients { expect_ok, expect_refusals, log_in, matched, outcome, receive, send }
 import ./samples { arrival_of, the_fix, the_flight }
@@ -41,6 +41,24 @@ test "whatever fails, a confirmed arrival is kept, and a retry doesn't count twi
     if reply.starts_with("OK") { expect outcome("again", arrival_of("KID", 5)) == "conflict" }
     expect send("again", arrival_of("KID")) == "OK arrival=1 speed=1200.000"
     expect send("again", arrival_of("NEXT")) == "OK arrival=2 speed=1200.000"
+  })
+}
+
+test "after an older copy of the folder is restored, arrivals' numbers are used again" {
+  with_broker(() => {
+    expect_ok("jan", ["ARRIVAL A {the_flight}"])
+    send_sigterm()
+    backup = main_host().edit_disk(disk => copy disk.files)
+    start([])
+    log_in("later", :jan)
+    expect send("later", "ARRIVAL B {the_flight}") == "OK arrival=2 speed=1296.221"
+
+    send_sigterm()
+    main_host().edit_disk(disk => { disk.files = backup })
+    start([])
+    expect outcome("fan", "WATCH C 1 AFTER 2") == "no_arrival"
+    log_in("restored", :jan)
+    expect send("restored", "ARRIVAL C {the_flight}") == "OK arrival=2 speed=1296.221"
   })
 }
 

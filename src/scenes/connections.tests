@@ -22,6 +22,13 @@ test "a line can have 1,024 bytes, and no more" {
   })
 }
 
+test "a request can have tabs, extra spaces and CR LF, and a reply ends with just LF" {
+  with_broker(() => {
+    reply = write_bytes("jan", "bird\tkid  -\then\r\nPEDIGREE KID\r\n", 10s)
+    expect reply.bytes() == "OK\nOK sire=- dam=HEN loft=jan\n"
+  })
+}
+
 test "a shutdown says goodbye to an idle client" {
   with_broker(() => {
     expect outcome("fan", "PEDIGREE HEN") == "no_pedigree"

@@ -75,6 +75,43 @@ test "a withdrawn arrival is dropped, and only a follower hears that it's put ba
   })
 }
 
+test "an update lists the paths afresh, and has no MORE once they all fit" {
+  with_broker(() => {
+    publish_inbred_family()
+    expect_ok("fan", ["FOLLOW HEN-0 1/4"])
+    expect brings("jan", "BIRD KID COCK-7 HEN-7") == ""
+
+    first = brings("jan", "ARRIVAL KID {the_flight}")
+    listed = first.lines()
+    expect listed[0].starts_with("MATCH ") and listed[0].ends_with(" share=1/2 paths=128")
+    expect listed[1..65].all(line => line.starts_with("PATH 1/256 KID "))
+    expect listed[65..] == ["MORE 1/4 paths=64", "END"]
+
+    second = brings("jan", "BIRD HEN-1 COCK-0 -")
+    updated = second.lines()
+    expect updated[0].starts_with("UPDATE ") and updated[0].ends_with(" share=1/4 paths=64")
+    for line in updated[1..65] {
+      expect line.starts_with("PATH 1/256 KID ") and line.ends_with(" sire COCK-1 dam HEN-0")
+    }
+
+    expect updated[65..] == ["END"]
+  })
+}
+
+test "a bird's own loft can't withdraw another loft's report of it, but the keeper can" {
+  with_broker(() => {
+    expect_ok("jan", ["BIRD KID - HEN"])
+    expect_ok("fan", ["FOLLOW HEN 0"])
+    expect matched(brings("els", "ARRIVAL KID {the_flight}"), "loft") == ["els"]
+
+    expect send("jan", "WITHDRAW 1")
+      == "ERR not_yours that pedigree or arrival belongs to another loft"
+    expect receive("fan") == ""
+    expect send("piet", "WITHDRAW 1") == "OK"
+    expect receive("fan") == "DROP watch=1 arrival=1"
+  })
+}
+
 test "FOLLOW and WATCH share the limit of 100" {
   with_broker(() => {
     expect send("fan", "WATCH HEN 0\n".repeat(99) + "FOLLOW HEN 0")

@@ -53,6 +53,25 @@ test "another loft's bird that named the new ring gains its lines" {
   })
 }
 
+test "a rename to a parent's ring joins the two birds' young, and renaming back doesn't part them" {
+  requests = ["BIRD A1 - HEN", "BIRD A2 - A1", "BIRD B2 - B1", "RENAME A1 B1", "RENAME B1 A1"]
+  with_broker(() => {
+    for request in requests { expect send("jan", request) == "OK" }
+    for shown in pedigrees(["A2", "B2"]) { expect shown == "OK sire=- dam=A1 loft=jan" }
+  })
+}
+
+test "a mistyped parent can be renamed once it has a pedigree" {
+  with_broker(() => {
+    expect_ok("jan", ["BIRD KID - HEM"])
+    expect outcome("jan", "RENAME HEM HEN") == "no_pedigree"
+
+    expect_ok("jan", ["BIRD HEM - -"])
+    expect send("jan", "RENAME HEM HEN") == "OK"
+    expect pedigrees(["KID", "HEN"]) == ["OK sire=- dam=HEN loft=jan", "OK sire=- dam=- loft=jan"]
+  })
+}
+
 test "arrivals keep the rings that they were published with" {
   with_broker(() => {
     expect_ok("jan", ["BIRD KIT - HEN", "ARRIVAL KIT {the_flight}", "ARRIVAL KID {the_flight}"])
