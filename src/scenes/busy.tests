@@ -1,13 +1,12 @@
 // How replies and notices take turns, and how a client's leaving is noticed, when work is slow.
-import net
 import tasks
-import server/listener
 import server/scenarios { close, set_disk_fault, wait, write_bytes }
 import server/slots
 import ../main { broker_settings, main_with, room_for, with_broker }
 import ../protocol { WatchKind }
+import ./caller { Caller }
 import ./clients { expect_ok, log_in, matched, pedigrees, receive, send }
-import ./samples { arrival_of }
+import ./samples { arrival_of, fly }
 
 with scenarios
 
@@ -86,30 +85,6 @@ fn expect_answers(requests: [Ask], heard: [Text]) {
 
 fn is_reply(line: Str) -> Bool { line.starts_with("OK") or line.starts_with("ERR") }
 
-// Unlike a scene's named connections, this one can close just its sending side.
-type Caller { socket: net.Conn, connection: listener.Connection }
-
-fn Caller.new(burst: Burst) -> Caller {
-  socket = net.connect("127.0.0.1", 8090) catch failure { panic("no connection: {failure}") }
-  _ = Net.write(socket, burst.text())
-  connection = listener.wrap_outgoing(socket.id(), forever)
-  Caller { socket, connection }
-}
-
-// Reads for that long, or until the broker closes. Returns each line with the silence before it.
-fn Caller.listen(edit self, time: Duration) -> List<(Duration, Text)> {
-  var heard = List<(Duration, Text)>()
-  tasks.limit_waits(time, () => {
-    loop {
-      since = Clock.monotonic()
-      line = @connection.read_line(1_000) catch _ { return }
-      heard.push((Clock.monotonic() - since, line.utf8_lossy()))
-    }
-  })
-
-  heard
-}
-
 type Tenths = Int where 1 <= it <= 50
 
 test "however a visitor leaves, and however busy the broker is, his place is soon free" (
@@ -121,7 +96,7 @@ test "however a visitor leaves, and however busy the broker is, his place is soo
 ) {
   with_busy_broker(load, () => {
     _ = tasks.map_index(3, _ => {
-      var caller = Caller(burst)
+      var caller = Caller(burst.text())
       if ends_input_first { Net.shutdown(caller.socket) }
       if reads { _ = caller.listen(100ms * stay) } else { _ = tasks.sleep(100ms * stay) }
     })
@@ -152,7 +127,7 @@ test "a fan gets every match, and WAIT only after his input has ended and a sile
   ends_input: Bool,
 ) {
   with_busy_broker(load, () => {
-    var caller = Caller(burst), requests = burst.requests()
+    var caller = Caller(burst.text()), requests = burst.requests()
     if ends_input {
       Net.shutdown(caller.socket)
     } else if burst.has_unfinished_line {
@@ -176,7 +151,7 @@ test "requests that are sent together wait for one batch at most, or a moment's 
   burst: Burst,
 ) {
   with_busy_broker(load, () => {
-    var caller = Caller(burst)
+    var caller = Caller(burst.text())
     heard = caller.listen(load.delay + 200ms)
     expect heard.count(it => is_reply(it.1)) == burst.requests().size
     if not burst.asks.is_empty() { expect heard[0].0 < 100ms }
@@ -195,6 +170,18 @@ test "a client with many slow requests waiting still gets each notice within a s
     expect_ok("jan", [arrival_of("HEN")])
     expect matched(receive("els"), "watch") == List.filled_by(watches, i => "{i + 1}")
     expect pedigrees(["KID-199"]) == ["no_pedigree"]
+  })
+}
+
+// Each old watch has ten batches to go, and each batch uses up the notices' turn.
+test "a later watch gets its turn while the earlier ones are still catching up" {
+  with_busy_broker(:heavy, () => {
+    fly("jan", "STRAY", 2_500)
+    var fan = Caller("WATCH NOBODY 0 AFTER 0\n".repeat(2) + "WATCH KID 1\n")
+    wait(1s)
+
+    expect_ok("jan", [arrival_of("KID")])
+    expect fan.listen(5s).any(it => it.1.starts_with("MATCH watch=3 arrival=2502 "))
   })
 }
 

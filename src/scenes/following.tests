@@ -6,6 +6,7 @@ import server/scenarios { close, kill, main_host, send_sigterm, start, wait }
 import ../families { FancierList }
 import ../main { with_broker, with_old_data }
 import ../state { database }
+import ./caller { Caller }
 import ./clients { Loft, brings, expect_ok, headings, log_in, matched, outcome, receive, send }
 import ./samples { arrival_of, fly, kid_notice, publish_inbred_family, the_fix, the_flight }
 
@@ -221,6 +222,27 @@ test "history is kept while a follower is behind, and cleared once he catches up
 
     if fan_does is not :stay_behind { wait(70s) }
     expect left_history_behind() == (fan_does is :stay_behind)
+  })
+}
+
+// The broker tidies up during the pause, when watch 1 is up to date and watch 2 is partway through.
+test "a connection keeps the history for whichever of its followers is furthest behind" {
+  with_broker(() => {
+    started = Clock.monotonic()
+    publish_inbred_family()
+    fly("jan", "KID", 100)
+    var fan = Caller("FOLLOW STRAY 0\nFOLLOW HEN-0 0 AFTER 0\n")
+    wait(30s - (Clock.monotonic() - started))
+    expect_ok("jan", ["BIRD KID COCK-7 HEN-7"])
+
+    var heard = fan.read_notices(30)
+    wait(40s)
+    heard.add(fan.read_notices(70))
+    expect headings(heard) == List.filled_by(100, i => "MATCH watch=2 arrival={i + 1}")
+    expect heard.count(" share=1/2 paths=128\n") == 100
+
+    _ = Net.write(fan.socket, "UNWATCH 1\n")
+    expect fan.listen(1s).map(it => it.1) == ["OK"]
   })
 }
 
