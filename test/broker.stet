@@ -112,14 +112,6 @@ pub fn arrival_of(bird: Str, year: Int = 2026) -> Text {
 
 pub fn longest_ring(sex: Str, generation: Int) -> Text { "{sex}-{generation}".pad_end(32, 'X') }
 
-// Brother is mated to sister for 250 generations, which makes 2^249 paths to the first hen.
-pub fn Client.publish_deepest_pedigree(edit self) {
-  for generation in 1..=250 {
-    parents = "{longest_ring("COCK", generation - 1)} {longest_ring("HEN", generation - 1)}"
-    for sex in ["COCK", "HEN"] { @request("BIRD {longest_ring(sex, generation)} {parents}") }
-  }
-}
-
 // 10,000 birds in 25 generations, 20,000 arrivals of the youngest, and then one of LAST.
 pub fn publish_club() {
   // Every fifth generation comes last, so that most pedigrees have few relatives to be checked.

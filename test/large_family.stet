@@ -1,6 +1,7 @@
 // A hen with up to a whole quota of young, whose loft renames her to and fro.
 import tasks
-import ./broker { Client, arrival_of, connect, log_in, longest_ring, send_all }
+import ./broker { Client, arrival_of, connect, log_in, send_all }
+import ./deepest
 
 pub type Family { loft: Text, client: Client, hen: Text, other_ring: Text, young: Int = 0 }
 
@@ -56,11 +57,8 @@ pub fn Family.rename_five_times(edit self, may_lack_memory: Bool) {
 // 90 visitors ask for the longest notices that there are, and don't read them.
 pub fn stall_visitors() -> List<Client> {
   var els = log_in("els"), visitors = List.filled_by(90, _ => connect())
-  els.publish_deepest_pedigree()
-  for year in 2_000..2_040 { els.request(arrival_of(longest_ring("COCK", 250), year)) }
-  for edit visitor in visitors {
-    visitor.connection.send("WATCH {longest_ring("HEN", 0)} 0 AFTER 0\n")
-  }
+  deepest.publish(edit els, arrivals: 40)
+  for edit visitor in visitors { visitor.connection.send("{deepest.catch_up_request}\n") }
 
   _ = tasks.sleep(15s)
   visitors

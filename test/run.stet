@@ -2,23 +2,17 @@
 import file_details
 import io
 import tasks
-import ./broker { Client, arrival_of, connect, log_in, longest_ring }
+import ./broker { Client, arrival_of, connect, log_in }
+import ./deepest
 
 fn try_deepest_pedigree() {
   var loft = log_in("jan"), fan = connect()
-  loft.publish_deepest_pedigree()
+  deepest.publish(edit loft, arrivals: 0)
+  loft.request("BIRD CHICK {deepest.youngest} -", "ERR too_deep")
 
-  youngest = longest_ring("COCK", 250)
-  loft.request("BIRD CHICK {youngest} -", "ERR too_deep")
-  fan.request("WATCH {longest_ring("HEN", 0)} 1/2")
-  loft.request(arrival_of(youngest))
-
-  fan.expect_line(
-    "share=1/2 paths=904625697166532776746648320380374280103671755200316906558262375061821325312"
-  )
-  for _ in 0..64 { fan.expect_line("PATH ") }
-  fan.expect_line("MORE ")
-  fan.expect_line("END")
+  fan.request("WATCH {deepest.first_hen} 1/2")
+  loft.request(arrival_of(deepest.youngest))
+  deepest.expect_notice(edit fan, 1)
 }
 
 // A loft spends its whole quota on one bird's ancestors, and many subscribers trace them at once.
@@ -45,7 +39,7 @@ fn try_widest_pedigree() {
 fn follow_both() -> List<Client> {
   var fans = List.filled_by(16, _ => connect())
   for edit fan in fans {
-    for founder in [longest_ring("HEN", 0), "T99999"] {
+    for founder in [deepest.first_hen, "T99999"] {
       fan.request("FOLLOW {founder} 0 AFTER 0")
       _ = fan.read_notice("MATCH")
     }
@@ -64,7 +58,7 @@ fn expect_both_updated(edit fans: List<Client>) {
 // Each correction changes the longest notice, or has the widest pedigree traced in two versions.
 fn try_following_both() {
   var fans = follow_both(), jan = log_in("jan"), els = log_in("els")
-  jan.request("BIRD {longest_ring("COCK", 1)} - -")
+  jan.request("BIRD {deepest.ring("COCK", 1)} - -")
   els.request("BIRD T1 T3 T2")
   expect_both_updated(edit fans)
 }
@@ -73,8 +67,8 @@ fn try_following_both() {
 // on disk, and the widest has 50,000 of those.
 fn try_renaming_both() {
   var fans = follow_both(), jan = log_in("jan"), els = log_in("els")
-  jan.request("RENAME {longest_ring("COCK", 250)} {longest_ring("HEN", 0)}", "ERR own_ancestor")
-  jan.request("RENAME {longest_ring("HEN", 1)} DAUGHTER")
+  jan.request("RENAME {deepest.youngest} {deepest.first_hen}", "ERR own_ancestor")
+  jan.request("RENAME {deepest.ring("HEN", 1)} DAUGHTER")
   els.request("RENAME T3 THIRD")
   expect_both_updated(edit fans)
 }

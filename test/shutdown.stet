@@ -1,6 +1,7 @@
 // Shuts the built broker down while a subscriber on a slow link is far behind.
 import tasks
-import ./broker { Client, arrival_of, connect, log_in, longest_ring }
+import ./broker { Client, connect, log_in }
+import ./deepest
 
 // Each has a notice of 600 KB, so together they take far longer to read than a shutdown waits.
 const arrival_count = 200
@@ -19,12 +20,9 @@ fn read_slowly_until_goodbye(edit fan: Client) {
 fn main() {
   process = broker.start(memory: "256M")
   var loft = log_in("jan"), fan = connect()
-  loft.publish_deepest_pedigree()
-  for year in 2_000..2_000 + arrival_count {
-    loft.request(arrival_of(longest_ring("COCK", 250), year))
-  }
+  deepest.publish(edit loft, arrival_count)
 
-  fan.request("WATCH {longest_ring("HEN", 0)} 0 AFTER 0")
+  fan.request(deepest.catch_up_request)
   fan.end_input()
   fan.expect_line("MATCH ")
   _ = tasks.all(() => read_slowly_until_goodbye(edit fan), () => broker.stop(process))
