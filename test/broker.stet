@@ -110,8 +110,6 @@ pub fn arrival_of(bird: Str, year: Int = 2026) -> Text {
   "ARRIVAL {bird} Noyon {year}-05-03T08:00:00Z {year}-05-03T11:00:00Z 220000"
 }
 
-pub fn longest_ring(sex: Str, generation: Int) -> Text { "{sex}-{generation}".pad_end(32, 'X') }
-
 // 10,000 birds in 25 generations, 20,000 arrivals of the youngest, and then one of LAST.
 pub fn publish_club() {
   // Every fifth generation comes last, so that most pedigrees have few relatives to be checked.

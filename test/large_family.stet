@@ -3,7 +3,16 @@ import tasks
 import ./broker { Client, arrival_of, connect, log_in, send_all }
 import ./deepest
 
-pub type Family { loft: Text, client: Client, hen: Text, other_ring: Text, young: Int = 0 }
+// Every family's hen has this dam.
+pub const granddam = "GD"
+
+pub type Family {
+  loft: Text,
+  client: Client,
+  pub readonly hen: Text,
+  other_ring: Text,
+  young: Int = 0,
+}
 
 fn ring(loft: Str, name: Str) -> Text {
   "{loft.first_bytes(1)}{name}".upper_ascii().pad_end(32, 'X')
@@ -17,19 +26,24 @@ pub fn Family.new(loft: Str, young: Int) -> Family {
     other_ring: ring(loft, "HEN"),
   }
 
-  family.client.request("BIRD {family.hen} - GD")
+  family.client.request("BIRD {family.hen} - {granddam}")
   family.grow_to(young)
   family
 }
 
+fn Family.cock(self) -> Text { ring(@loft, "COCK") }
+
+pub fn Family.child(self, index: Int) -> Text { ring(@loft, "{index}-") }
+
 pub fn Family.grow_to(edit self, young: Int) {
-  parents = "{ring(@loft, "COCK")} {@hen}"
-  send_all(@loft, young - @young, i => ["BIRD {ring(@loft, "{@young + i}-")} {parents}"])
+  parents = "{@cock()} {@hen}"
+  send_all(@loft, young - @young, i => ["BIRD {@child(@young + i)} {parents}"])
   @young = young
 }
 
-// Expects the reply to be true of all the young, which are looked up on the same connection.
-pub fn Family.rename(edit self, may_lack_memory: Bool) {
+pub fn Family.reconnect(edit self) { @client = log_in(@loft) }
+
+pub fn Family.send_rename(edit self, may_lack_memory: Bool) {
   @client.connection.send("RENAME {@hen} {@other_ring}\n")
   reply = @client.read_line() catch reason { panic("the rename got no reply: {reason}") }
   if reply == "OK" {
@@ -37,14 +51,25 @@ pub fn Family.rename(edit self, may_lack_memory: Bool) {
   } else if not may_lack_memory or not reply.starts_with("ERR no_memory ") {
     panic("the rename got {reply}")
   }
+}
 
-  @client.request("PEDIGREE {@hen}", "OK sire=- dam=GD loft={@loft}")
+// Expects the hen and all her young to have the ring that was last confirmed.
+pub fn Family.expect_pedigrees(edit self) {
+  @client.request("PEDIGREE {@hen}", "OK sire=- dam={granddam} loft={@loft}")
   @client.request("PEDIGREE {@other_ring}", "ERR no_pedigree")
-  lookups = List.filled_by(@young, i => "PEDIGREE {ring(@loft, "{i}-")}\n")
+
+  expected = "OK sire={@cock()} dam={@hen} loft={@loft}"
+  lookups = List.filled_by(@young, i => "PEDIGREE {@child(i)}\n")
   for chunk in lookups.chunks(500) {
     @client.connection.send(chunk.join(""))
-    for _ in chunk { @client.expect_line(" dam={@hen} ") }
+    for _ in chunk { @client.expect_line(expected) }
   }
+}
+
+// Expects the reply to be true of all the young, which are looked up on the same connection.
+pub fn Family.rename(edit self, may_lack_memory: Bool) {
+  @send_rename(may_lack_memory)
+  @expect_pedigrees()
 }
 
 pub fn Family.rename_five_times(edit self, may_lack_memory: Bool) {

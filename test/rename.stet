@@ -1,15 +1,17 @@
 // A loft at its quota renames birds with many young, and the broker is killed after each rename.
 import exec
-import ./broker { arrival_of, connect, log_in, longest_ring, send_all }
+import ./broker { arrival_of, connect, log_in, send_all }
+import ./large_family { Family, granddam }
 
 const memory: Setting = "256M"
 
-fn restart(process: exec.Child) -> exec.Child {
+fn kill_and_restart(process: exec.Child) -> exec.Child {
   if exec.stop(process, :kill, 10s) is not :killed(_) { panic("the broker wasn't killed") }
   broker.start(memory)
 }
 
-fn rename_large_family() {
+// Jan fills his quota, and 2,500 of his birds are MUN's young.
+fn rename_at_quota() {
   var jan = log_in("jan")
   jan.request("BIRD MUN - HEN")
   send_all("jan", 49_999, i => ["BIRD J{i + 1} - {if i < 2_500 { "MUN" } else { "-" }}"])
@@ -19,7 +21,7 @@ fn rename_large_family() {
   if Clock.monotonic() - sent > 10s { panic("the rename took over ten seconds") }
 }
 
-fn expect_large_family() {
+fn expect_renamed_at_quota() {
   var jan = log_in("jan"), els = log_in("els")
   jan.request("PEDIGREE MUM", "OK sire=- dam=HEN loft=jan")
   for number in 1..=2_500 {
@@ -31,39 +33,27 @@ fn expect_large_family() {
   els.request("BIRD MUN - -")
 }
 
-const cock = longest_ring("COCK", 0)
-const mistyped_hen = longest_ring("HEM", 0)
-const hen = longest_ring("HEN", 0)
-
-// All the rest of the loft's pedigrees are the hen's young, and a fan follows her dam.
-fn rename_largest_family() {
-  var piet = log_in("piet")
-  piet.request("BIRD {mistyped_hen} - GRANDDAM")
-  send_all("piet", 49_999, i => ["BIRD {longest_ring("KID", i)} {cock} {mistyped_hen}"])
-  piet.request(arrival_of(longest_ring("KID", 0)))
-
-  var fan = connect()
-  fan.request("FOLLOW GRANDDAM 0 AFTER 0")
+fn rename_while_followed(edit family: Family) {
+  var piet = log_in("piet"), fan = connect()
+  piet.request(arrival_of(family.child(0)))
+  fan.request("FOLLOW {granddam} 0 AFTER 0")
   _ = fan.read_notice("MATCH")
-  piet.request("RENAME {mistyped_hen} {hen}")
-  for part in ["UPDATE", "dam {hen} dam GRANDDAM", "END"] { fan.expect_line(part) }
-}
 
-fn expect_largest_family() {
-  var fan = connect()
-  for i in 0..49_999 {
-    fan.request("PEDIGREE {longest_ring("KID", i)}", "OK sire={cock} dam={hen} loft=piet")
-  }
+  family.send_rename(may_lack_memory: false)
+  for part in ["UPDATE", "dam {family.hen} dam {granddam}", "END"] { fan.expect_line(part) }
 }
 
 fn main() {
   var process = broker.start(memory)
-  rename_large_family()
-  process = restart(process)
-  expect_large_family()
+  rename_at_quota()
+  process = kill_and_restart(process)
+  expect_renamed_at_quota()
 
-  rename_largest_family()
-  process = restart(process)
-  expect_largest_family()
+  // The largest rename has to fit in memory beside that one full loft.
+  var largest = Family("piet", young: 49_999)
+  rename_while_followed(edit largest)
+  process = kill_and_restart(process)
+  largest.reconnect()
+  largest.expect_pedigrees()
   broker.stop(process)
 }
