@@ -9,10 +9,10 @@ import server/listener { Connection }
 pub const loft_names: List<Text> = ["jan", "els", "piet"]
 const lofts = "jan:jan-0123456789abcdef,els:els-0123456789abcdef,piet:piet-0123456789abcdef"
 
-pub fn start(memory: Setting) -> exec.Child {
+pub fn start(memory: Setting, folder: Path = "data") -> exec.Child {
   program = Env.get("PROGRAM") else panic("PROGRAM isn't set")
   port = settings.port("PORT") else panic("PORT isn't set")
-  command = exec.any_program(program, ["--listen", "127.0.0.1:{port}"])
+  command = exec.any_program(program, ["--listen", "127.0.0.1:{port}", "--data", "{folder}"])
   options = exec.Start {
     output: :pipe,
     error: :inherit,
@@ -30,6 +30,13 @@ pub fn start(memory: Setting) -> exec.Child {
 
 pub fn stop(process: exec.Child) {
   if exec.stop(process, :term, 10s) is not :exited(0) { panic("the broker didn't stop cleanly") }
+}
+
+// Runs the scenario on a broker with 256 MB. `folder` has to be one that the script hasn't used.
+pub fn with_fresh_broker<E>(folder: Path, scenario: fn() fails E) {
+  process = start(memory: "256M", folder: folder)
+  scenario()
+  stop(process)
 }
 
 pub type Client {

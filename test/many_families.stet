@@ -1,18 +1,15 @@
 // Catches up on the arrivals of many unrelated families, whose pedigrees the broker has room for.
 // It has no room to trace them all at once.
-import tasks
-import ./broker { arrival_of, connect, log_in }
+import ./broker { arrival_of, connect, log_in, send_all }
 
 const families_per_loft = 5
 const pedigrees_per_family = 10_000
 
 // Publishes the ancestors of `family`-1, and its arrival. One of the oldest is HEN's daughter.
 fn publish_family(loft_name: Str, family: Str) {
-  _ = tasks.map_index(20, worker => {
-    var loft = log_in(loft_name)
-    for number in worker + 1..pedigrees_per_family by 20 {
-      loft.request("BIRD {family}-{number} {family}-{2 * number} {family}-{2 * number + 1}")
-    }
+  send_all(loft_name, pedigrees_per_family - 1, connections: 20, index => {
+    number = index + 1
+    ["BIRD {family}-{number} {family}-{2 * number} {family}-{2 * number + 1}"]
   })
 
   var loft = log_in(loft_name)
@@ -37,7 +34,7 @@ fn main() {
   fan.request("FOLLOW HEN 0 AFTER 0")
   for _ in 0..count { _ = fan.read_notice("MATCH") }
   for loft in broker.loft_names {
-    broker.send_all(loft, families_per_loft, family => [
+    send_all(loft, families_per_loft, family => [
       "BIRD {loft}-{family}-1 {loft}-{family}-3 {loft}-{family}-2",
     ])
   }

@@ -1,6 +1,6 @@
 // Crowds the built broker with visitors. At 256 MB it has 128 connections, and they may hold 96.
 import tasks
-import ./broker { Client, connect, log_in }
+import ./broker { Client, connect, log_in, with_fresh_broker }
 
 fn watch_hen() -> Client {
   var visitor = connect()
@@ -60,14 +60,8 @@ fn try_unfinished_lines() {
   for edit visitor in visitors { visitor.request("UNWATCH 1") }
 }
 
-fn with_broker<E>(scenario: fn() fails E) {
-  process = broker.start(memory: "256M")
-  scenario()
-  broker.stop(process)
-}
-
 fn main() {
-  with_broker(try_giving_up_places)
-  with_broker(try_unfinished_lines)
-  with_broker(try_race_day)  // This is last, since it saves an arrival.
+  with_fresh_broker("race_day", try_race_day)
+  with_fresh_broker("giving_up", try_giving_up_places)
+  with_fresh_broker("unfinished", try_unfinished_lines)
 }
