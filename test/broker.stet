@@ -113,6 +113,8 @@ pub fn send_all(
   })
 }
 
+pub const the_flight = "Bourges 2026-05-30T07:00:00+02:00 2026-05-30T13:10:30+02:00 480250"
+
 pub fn arrival_of(bird: Str, year: Int = 2026) -> Text {
   "ARRIVAL {bird} Noyon {year}-05-03T08:00:00Z {year}-05-03T11:00:00Z 220000"
 }
@@ -132,8 +134,5 @@ pub fn publish_club() {
   })
 
   var jan = log_in("jan")
-  jan.request(
-    "ARRIVAL LAST Bourges 2026-05-30T07:00:00+02:00 2026-05-30T13:10:30+02:00 480250",
-    "OK arrival=20001 ",
-  )
+  jan.request("ARRIVAL LAST {the_flight}", "OK arrival=20001 ")
 }

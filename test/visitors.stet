@@ -20,7 +20,7 @@ fn try_race_day() {
 
   var jan = log_in("jan")
   jan.request("BIRD KID - HEN")
-  jan.request("ARRIVAL KID Bourges 2026-05-30T07:00:00+02:00 2026-05-30T13:10:30+02:00 480250")
+  jan.request("ARRIVAL KID {broker.the_flight}")
   for edit visitor in visitors {
     for part in ["speed=1296.221 share=1/2", "PATH 1/2 KID dam HEN", "END"] {
       visitor.expect_line(part)
