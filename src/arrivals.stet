@@ -115,7 +115,7 @@ pub fn Arrivals.correct(edit self, loft: Name, number: Int, correction: Correcti
   spec former = (old self).numbered(number)
 
   claim (fails :no_arrival) == (former is none)
-  claim (fails :not_yours) == (former is some(arrival) and arrival.loft != loft)
+  claim (fails :not_yours(none)) == (former is some(arrival) and arrival.loft != loft)
   claim succeeds
     == (former is some(arrival)
       and arrival.loft == loft
@@ -137,7 +137,7 @@ pub fn Arrivals.correct(edit self, loft: Name, number: Int, correction: Correcti
   }
 
   arrival = @by_number.get(number) else fail Refusal.no_arrival
-  if arrival.loft != loft { fail Refusal.not_yours }
+  if arrival.loft != loft { fail Refusal.not_yours(none) }
 
   Correction { race, arrived, metres } = correction
   if arrived <= arrival.flight.released { fail Refusal.too_early }
@@ -166,7 +166,7 @@ pub fn Arrivals.withdraw(edit self, loft: Name, number: Int, keeper: Name?) {
   }
 
   arrival = @by_number.get(number) else fail Refusal.no_arrival
-  if arrival.loft != loft and keeper != loft { fail Refusal.not_yours }
+  if arrival.loft != loft and keeper != loft { fail Refusal.not_yours(none) }
   @replace(number, arrival, Arrival { ..arrival, is_withdrawn: true })
 }
 

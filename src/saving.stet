@@ -4,7 +4,7 @@ import tasks
 import server/rules
 import server/slots
 import ./names { Ring }
-import ./refusal { ForeignChild, Refusal }
+import ./refusal { Refusal }
 import ./state { State, database }
 import ./studbook { Pedigree }
 
@@ -22,7 +22,7 @@ pub fn save<T: Copy + Owned, E: Copy + Owned>(change: concurrent fn(edit State) 
 }
 
 // Runs a rename of this bird. If memory runs out, it's refused, but only if it surely wasn't saved.
-pub fn with_memory_to_rename(bird: Ring, rename: fn() fails Refusal | ForeignChild | error.Error) {
+pub fn with_memory_to_rename(bird: Ring, rename: fn() fails Refusal | error.Error) {
   young = database.state().studbook.child_count(bird)
   slots.run_when_free_by_size("renames", young, max_young_at_once, forever, () => {
     pedigree = database.state().studbook.pedigree(bird)

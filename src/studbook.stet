@@ -136,7 +136,7 @@ pub fn Studbook.publish(
 
   if @pedigrees.get(bird) is some(current) {
     if current.parents == parents { return }
-    if current.loft != loft { fail Refusal.not_yours }
+    if current.loft != loft { fail Refusal.not_yours(none) }
   }
 
   if @would_loop(bird, parents) { fail Refusal.own_ancestor }
@@ -210,8 +210,8 @@ pub fn Studbook.rename(edit self, loft: Name, old_ring: Ring, new_ring: Ring) {
   }
 
   // If other lofts' pedigrees block it, the refusal names the first of them, and its loft.
-  claim (fails :not_yours) == (owner is not none and owner != loft)
-  claim if fails ForeignChild(blocker) { (old self).is_first_blocker(blocker, loft, old_ring) }
+  claim (fails :not_yours(none)) == (owner is not none and owner != loft)
+  claim if fails :not_yours(some(blocker)) { (old self).is_first_blocker(blocker, loft, old_ring) }
 
   // It happens whole or not at all, and no bird loses a line of descent.
   claim if fails { identical(self, old self) }
@@ -230,14 +230,14 @@ pub fn Studbook.rename(edit self, loft: Name, old_ring: Ring, new_ring: Ring) {
   claim if (old self).has_valid_history() { @keeps_past_of(old self) }
 
   pedigree = @pedigrees.get(old_ring) else fail Refusal.no_pedigree
-  if pedigree.loft != loft { fail Refusal.not_yours }
+  if pedigree.loft != loft { fail Refusal.not_yours(none) }
   if @pedigrees.has(new_ring) { fail Refusal.ring_taken }
 
   // Another loft's pedigree can't be changed, and leaving it behind would cut the lines through it.
   children = @children(old_ring)
   if children.filter(child => @pedigrees.get(child)?.loft != loft).min() is some(child) {
     theirs = @pedigrees.get(child) else panic("a child has a pedigree")
-    fail ForeignChild { child, owner: theirs.loft }
+    fail Refusal.not_yours(ForeignChild { child, owner: theirs.loft })
   }
 
   if @would_loop(new_ring, pedigree.parents) { fail Refusal.own_ancestor }

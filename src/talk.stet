@@ -16,7 +16,7 @@ import ./follow { Follower }
 import ./names { Name }
 import ./probe { Probe }
 import ./protocol { WatchKind, unknown_parent }
-import ./refusal { ForeignChild, Refusal }
+import ./refusal { Refusal }
 import ./saving { save }
 import ./share { Minimum }
 import ./state { State, Version, database }
@@ -83,9 +83,8 @@ fn Session.converse(edit self, edit connection: listener.Connection, club: Club)
     line = (input else continue).utf8_lossy()
     if not protocol.is_login(line) { @admit() }
     reply = @respond(connection.socket, club, line) catch Refusal(refusal) {
-      complaint = "ERR {refusal.name} {refusal.message}\n"
-      if refusal.ends_connection() { return connection.send(complaint) }
-      complaint
+      if refusal.ends_connection() { return connection.send(refusal.reply()) }
+      refusal.reply()
     }
 
     connection.send(reply)
@@ -236,10 +235,7 @@ fn Session.respond(edit self, socket: net.Conn, club: Club, line: Str) -> Text {
       saving.with_memory_to_rename(
         old_ring,
         () => save(state => state.studbook.rename(loft, old_ring, new_ring)),
-      ) catch ForeignChild(blocker) {
-        return "ERR {Refusal.not_yours.name} {blocker.message()}\n"
-      }
-
+      )
       "OK\n"
     }
     :pedigree(bird) => {
