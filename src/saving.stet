@@ -3,7 +3,7 @@ import error
 import tasks
 import server/rules
 import server/slots
-import ./names { Ring }
+import ./names { Name, Ring }
 import ./refusal { Refusal }
 import ./state { State, database }
 import ./studbook { Pedigree }
@@ -21,19 +21,31 @@ pub fn save<T: Copy + Owned, E: Copy + Owned>(change: concurrent fn(edit State) 
   }
 }
 
-// Runs a rename of this bird. If memory runs out, it's refused, but only if it surely wasn't saved.
-pub fn with_memory_to_rename(bird: Ring, rename: fn() fails Refusal | error.Error) {
-  young = database.state().studbook.child_count(bird)
-  slots.run_when_free_by_size("renames", young, max_young_at_once, forever, () => {
-    pedigree = database.state().studbook.pedigree(bird)
-    rename() catch error.Error(failure) {
-      if failure.cause is :no_memory and (failure.had_no_effect() or still_has(bird, pedigree)) {
-        fail Refusal.no_memory
-      }
+pub fn save_rename(loft: Name, old_ring: Ring, new_ring: Ring) {
+  queue_by_family_size(old_ring, () => {
+    refuse_if_out_of_memory(old_ring, () => {
+      save(state => state.studbook.rename(loft, old_ring, new_ring))
+    })
+  })
+}
 
-      fail failure
+// Runs a rename of this bird once there's room for its young beside those of other renames.
+fn queue_by_family_size(bird: Ring, rename: fn() fails Refusal | error.Error) {
+  young = database.state().studbook.child_count(bird)
+  slots.run_when_free_by_size("renames", young, max_young_at_once, forever, rename)
+    else fail error.stopped("the rename was canceled")
+}
+
+// Runs a rename of this bird. If memory runs out, it's refused, but only if it surely wasn't saved.
+fn refuse_if_out_of_memory(bird: Ring, rename: fn() fails Refusal | error.Error) {
+  pedigree = database.state().studbook.pedigree(bird)
+  rename() catch error.Error(failure) {
+    if failure.cause is :no_memory and (failure.had_no_effect() or still_has(bird, pedigree)) {
+      fail Refusal.no_memory
     }
-  }) else fail error.stopped("the rename was canceled")
+
+    fail failure
+  }
 }
 
 // This reads in a change, since that comes after any that's still on its way to the disk. A

@@ -12,7 +12,7 @@ test "a rename that was saved before memory ran out isn't called refused" {
   with saved_state.Store = saved_state_disk.open_in(database, "data") {
     save(state => state.studbook.publish("jan", "A", Parents {}))
     attempt = {
-      with_memory_to_rename("A", () => {
+      refuse_if_out_of_memory("A", () => {
         if stop is not :before_saving { save(state => state.studbook.rename("jan", "A", "B")) }
         if stop is :after_the_old_ring_is_back {
           save(state => state.studbook.publish("jan", "A", Parents {}))

@@ -17,7 +17,7 @@ import ./names { Name }
 import ./probe { Probe }
 import ./protocol { WatchKind, unknown_parent }
 import ./refusal { Refusal }
-import ./saving { save }
+import ./saving { save, save_rename }
 import ./share { Minimum }
 import ./state { State, Version, database }
 import ./studbook
@@ -232,10 +232,7 @@ fn Session.respond(edit self, socket: net.Conn, club: Club, line: Str) -> Text {
     }
     :rename(old_ring, new_ring) => {
       loft = @loft else fail Refusal.login_needed
-      saving.with_memory_to_rename(
-        old_ring,
-        () => save(state => state.studbook.rename(loft, old_ring, new_ring)),
-      )
+      save_rename(loft, old_ring, new_ring)
       "OK\n"
     }
     :pedigree(bird) => {
