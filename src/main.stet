@@ -10,12 +10,13 @@ import server/config
 import server/listener
 import server/saved_state
 import server/saved_state_disk
+import ./access { Club }
 import ./arrivals
 import ./bookmarks { Bookmarks, Marks }
 import ./names { Name }
 import ./state { database }
 import ./studbook
-import ./talk { Club }
+import ./talk
 import ./visitors { Places, Visitors }
 
 // Only an assignment gives a pedigree to another loft, and only a rename moves one to another ring.

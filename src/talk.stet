@@ -3,11 +3,11 @@
 import error
 import net
 import server/auth_throttle
-import server/config
 import server/listener
 import server/saved_state
 import server/slots
 import server/store
+import ./access { Access, Club }
 import ./arrivals { Arrival }
 import ./bookmarks { Bookmark, Bookmarks }
 import ./descent { Bloodline }
@@ -23,7 +23,6 @@ import ./state { State, Version, database }
 import ./studbook
 import ./subscription { Subscription }
 import ./turns { Turns }
-import ./visitors { Place, Visitors }
 
 const max_line_size = 1_024
 const max_watches = 100
@@ -41,9 +40,6 @@ pub const options: listener.Options = listener.Options {
   memory_per_connection: 1 << 20,
 }
 
-// `keeper` is the one loft that may give a pedigree to another, or withdraw another's arrival.
-pub data Club { lofts: config.Tokens, keeper: Name? }
-
 // The watches that are each to have a batch, by their ids. Newer ones wait for the next round, so
 // that adding watches can't hold up the old ones.
 data Round { after: Int, through: Int }
@@ -51,15 +47,13 @@ data Round { after: Int, through: Int }
 fn Round.has(self, watch: Subscription) -> Bool { @after < watch.id() <= @through }
 
 type Session {
-  loft: Name? = none,
-  visitor_place: Place? = none,
+  access: Access = Access(),
   watches: List<Subscription> = [],
   last_watch_id: Int = 0,
   rest_of_round: Round? = none,
   bookmark: Bookmark? = none,
   probe: Probe,
 }
-  claim @loft is none or @visitor_place is none
 
 pub fn handle_connection(edit connection: listener.Connection, club: Club) {
   var session = Session { probe: Probe() }
@@ -81,7 +75,7 @@ fn Session.converse(edit self, edit connection: listener.Connection, club: Club)
     }
 
     line = (input else continue).utf8_lossy()
-    if not protocol.is_login(line) { @admit() }
+    if not protocol.is_login(line) { @access.admit() }
     reply = @respond(connection.socket, club, line) catch Refusal(refusal) {
       if refusal.ends_connection() { return connection.send(refusal.reply()) }
       refusal.reply()
@@ -92,17 +86,11 @@ fn Session.converse(edit self, edit connection: listener.Connection, club: Club)
   }
 }
 
-// Makes the connection a visitor, unless it's one already or a loft's.
-fn Session.admit(edit self) {
-  if @loft is not none or @visitor_place is not none { return }
-  @visitor_place = Visitors.take_place() else fail listener.EndReason.full
-}
-
 // A subscriber may only listen, and a loft may wait all day for its next bird.
 fn Session.idle_timeout(self) -> Duration {
   if not @watches.is_empty() {
     forever
-  } else if @loft is not none {
+  } else if @access.loft is not none {
     24h
   } else {
     options.idle_timeout
@@ -185,26 +173,30 @@ fn read_batch(watch: Subscription) -> (Text, Subscription) {
 }
 
 fn Session.respond(edit self, socket: net.Conn, club: Club, line: Str) -> Text {
-  proved require @loft is not none or @visitor_place is not none or protocol.is_login(line)
+  proved require @access.is_admitted() or protocol.is_login(line)
 
   // Nothing is saved without a login, and a connection is a loft's only if it gave that loft's
   // token.
-  claim if old @loft is none { saved_state.Database.change never called }
-  claim @loft == old @loft or any auth_throttle.verify_token_text(_, _, _) returned outcome {
-    outcome is :valid(name) and @loft is some(loft) and loft == name
-  }
+  claim if old @access.loft is none { saved_state.Database.change never called }
+  claim @access.loft == old @access.loft
+    or any auth_throttle.verify_token_text(_, _, _) returned outcome {
+      outcome is :valid(name) and @access.loft is some(loft) and loft == name
+    }
 
   // It publishes, renames, corrects and withdraws under that loft's name, and no other.
-  claim before studbook.Studbook.publish(loft: publisher) { old @loft == publisher }
-  claim before studbook.Studbook.rename(loft: renamer) { old @loft == renamer }
-  claim before arrivals.Arrivals.record(arrival: recorded) { old @loft == recorded.loft }
-  claim before arrivals.Arrivals.correct(loft: corrector) { old @loft == corrector }
+  claim before studbook.Studbook.publish(loft: publisher) { old @access.loft == publisher }
+  claim before studbook.Studbook.rename(loft: renamer) { old @access.loft == renamer }
+  claim before arrivals.Arrivals.record(arrival: recorded) { old @access.loft == recorded.loft }
+  claim before arrivals.Arrivals.correct(loft: corrector) { old @access.loft == corrector }
   claim before arrivals.Arrivals.withdraw(loft: withdrawer, keeper: keeper) {
-    old @loft == withdrawer and keeper == club.keeper
+    old @access.loft == withdrawer and keeper == club.keeper
   }
 
   // A pedigree changes lofts only as the keeper asked, and only to a loft of the club.
-  claim before studbook.Studbook.assign { old @loft is not none and old @loft == club.keeper }
+  claim before studbook.Studbook.assign {
+    old @access.loft is not none and old @access.loft == club.keeper
+  }
+
   claim before studbook.Studbook.assign(bird: moved, recipient: recipient) {
     any protocol.parse(_) returned :assign(asked, word) {
       moved == asked and if recipient is some(name) { name == word and club.lofts.has(name) }
@@ -213,25 +205,23 @@ fn Session.respond(edit self, socket: net.Conn, club: Club, line: Str) -> Text {
 
   match protocol.parse(line) {
     :login(token) => {
-      loft = identify_loft(socket, token, club.lofts)
-      @loft = loft
-      @visitor_place = none
+      loft = @access.log_in(socket, token, club)
       "OK loft={loft}\n"
     }
     :bird(bird, parents) => {
-      loft = @loft else fail Refusal.login_needed
+      loft = @access.require_loft()
       save(state => state.studbook.publish(loft, bird, parents))
       "OK\n"
     }
     :assign(bird, word) => {
-      loft = @loft else fail Refusal.login_needed
+      loft = @access.require_loft()
       if club.keeper != loft { fail Refusal.not_keeper }
       recipient = if club.lofts.has(word) { Name.of(word) } else { none }
       save(state => state.studbook.assign(bird, recipient))
       "OK\n"
     }
     :rename(old_ring, new_ring) => {
-      loft = @loft else fail Refusal.login_needed
+      loft = @access.require_loft()
       save_rename(loft, old_ring, new_ring)
       "OK\n"
     }
@@ -242,18 +232,18 @@ fn Session.respond(edit self, socket: net.Conn, club: Club, line: Str) -> Text {
       "OK sire={sire} dam={dam} loft={pedigree.loft}\n"
     }
     :arrival(bird, race, flight) => {
-      loft = @loft else fail Refusal.login_needed
+      loft = @access.require_loft()
       arrival = Arrival { loft, bird, race, flight }
       number = save(state => state.arrivals.record(arrival))
       "OK arrival={number} speed={flight.speed_text()}\n"
     }
     :correct(number, correction) => {
-      loft = @loft else fail Refusal.login_needed
+      loft = @access.require_loft()
       arrival = save(state => state.arrivals.correct(loft, number, correction))
       "OK arrival={number} speed={arrival.flight.speed_text()}\n"
     }
     :withdraw(number) => {
-      loft = @loft else fail Refusal.login_needed
+      loft = @access.require_loft()
       save(state => state.arrivals.withdraw(loft, number, club.keeper))
       "OK\n"
     }
@@ -290,14 +280,6 @@ fn Session.add_watch(
 
   @move_bookmark()  // This has to come before any wait, or `now` could be forgotten.
   watch
-}
-
-fn identify_loft(socket: net.Conn, token: Str, lofts: config.Tokens) -> Name {
-  match auth_throttle.verify_token_text(socket, token, lofts) {
-    :valid(name) => Name.of(name) else panic("main checks every loft's name")
-    :invalid => fail Refusal.bad_token
-    :try_later => fail Refusal.try_later
-  }
 }
 
 pub fn send_goodbye(socket: net.Conn, reason: listener.EndReason) {
