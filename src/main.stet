@@ -13,6 +13,7 @@ import server/saved_state_disk
 import ./access { Club }
 import ./arrivals
 import ./bookmarks { Bookmarks, Marks }
+import ./commands
 import ./names { Name }
 import ./state { database }
 import ./studbook
@@ -21,24 +22,21 @@ import ./visitors { Places, Visitors }
 
 // Only an assignment gives a pedigree to another loft, and only a rename moves one to another ring.
 // `respond` claims who may do each of these.
-claim before state.State.rules(was, now, _) inside talk.Session.respond,
-    bookmarks.keep_history_tidy {
+claim before state.State.rules(was, now, _) inside commands.respond, bookmarks.keep_history_tidy {
   now.studbook.keeps_owners_of(was.studbook)
     or studbook.Studbook.assign called
     or studbook.Studbook.rename called
 }
 
 // Only publishing or renaming changes a pedigree's parents.
-claim before state.State.rules(was, now, _) inside talk.Session.respond,
-    bookmarks.keep_history_tidy {
+claim before state.State.rules(was, now, _) inside commands.respond, bookmarks.keep_history_tidy {
   now.studbook.keeps_parents_of(was.studbook)
     or studbook.Studbook.publish called
     or studbook.Studbook.rename called
 }
 
 // Only a correction or a withdrawal alters an arrival.
-claim before state.State.rules(was, now, _) inside talk.Session.respond,
-    bookmarks.keep_history_tidy {
+claim before state.State.rules(was, now, _) inside commands.respond, bookmarks.keep_history_tidy {
   now.arrivals.keeps_all_of(was.arrivals)
     or arrivals.Arrivals.correct called
     or arrivals.Arrivals.withdraw called

@@ -1,19 +1,13 @@
-// Handles one connection. A write is confirmed only once it's on disk, and a read sees only what's
-// on disk.
+// Runs one connection, from its first line to its goodbye.
 import error
 import net
-import server/auth_throttle
 import server/listener
-import server/saved_state
 import ./access { Access, Club }
-import ./arrivals { Arrival }
-import ./names { Name }
+import ./commands { respond }
 import ./probe { Probe }
-import ./protocol { unknown_parent }
+import ./protocol
 import ./refusal { Refusal }
-import ./saving { save, save_rename }
 import ./state { database }
-import ./studbook
 import ./watchlist { Watchlist }
 
 const max_line_size = 1_024
@@ -27,42 +21,47 @@ pub const options: listener.Options = listener.Options {
   memory_per_connection: 1 << 20,
 }
 
-type Session { access: Access = Access(), watchlist: Watchlist, probe: Probe }
-
 pub fn handle_connection(edit connection: listener.Connection, club: Club) {
-  var session = Session { watchlist: Watchlist(), probe: Probe() }
-  session.converse(edit connection, club) catch error.Error(failure) {
+  var access = Access()  // A visitor keeps his place until even the last line is sent.
+  converse(edit connection, edit access, club) catch error.Error(failure) {
     Log.line("the store failed: {failure}")
     connection.send("ERR down the broker's storage failed, so try again later\n")
   }
 }
 
-fn Session.converse(edit self, edit connection: listener.Connection, club: Club) {
+fn converse(edit connection: listener.Connection, edit access: Access, club: Club) {
+  var watchlist = Watchlist(), probe = Probe()
   loop {
-    @watchlist.send_notices(edit connection, edit @probe)
-    connection.idle_timeout = @idle_timeout()
+    watchlist.send_notices(edit connection, edit probe)
+    connection.idle_timeout = idle_timeout(access, watchlist)
     connection.mark_idle()  // A shutdown doesn't wait for a connection that is between requests.
-    input = @next_line(edit connection) catch listener.EndReason(:closed) {
-      return @watchlist.catch_up(edit connection, edit @probe)
+    input = next_line(edit connection, watchlist) catch listener.EndReason(:closed) {
+      return watchlist.catch_up(edit connection, edit probe)
     }
 
     line = (input else continue).utf8_lossy()
-    if not protocol.is_login(line) { @access.admit() }
-    reply = @respond(connection.socket, club, line) catch Refusal(refusal) {
+    if not protocol.is_login(line) { access.admit() }
+    reply = respond(
+      line,
+      edit access,
+      edit watchlist,
+      connection.socket,
+      club,
+    ) catch Refusal(refusal) {
       if refusal.ends_connection() { return connection.send(refusal.reply()) }
       refusal.reply()
     }
 
     connection.send(reply)
-    @probe.after_reply(edit connection)
+    probe.after_reply(edit connection)
   }
 }
 
 // A subscriber may only listen, and a loft may wait all day for its next bird.
-fn Session.idle_timeout(self) -> Duration {
-  if not @watchlist.is_empty() {
+fn idle_timeout(access: Access, watchlist: Watchlist) -> Duration {
+  if not watchlist.is_empty() {
     forever
-  } else if @access.loft is not none {
+  } else if access.loft is not none {
     24h
   } else {
     options.idle_timeout
@@ -70,96 +69,10 @@ fn Session.idle_timeout(self) -> Duration {
 }
 
 // Returns none if, before a line comes, there's a write that a watch hasn't looked at.
-fn Session.next_line(self, edit connection: listener.Connection) -> List<u8>? {
-  if @watchlist.is_empty() { return connection.read_line(max_line_size) }
-  news = database.watch(state => @watchlist.is_behind(state))
+fn next_line(edit connection: listener.Connection, watchlist: Watchlist) -> List<u8>? {
+  if watchlist.is_empty() { return connection.read_line(max_line_size) }
+  news = database.watch(state => watchlist.is_behind(state))
   connection.read_line_or(max_line_size, news.key, () => news.is_due())
-}
-
-fn Session.respond(edit self, socket: net.Conn, club: Club, line: Str) -> Text {
-  proved require @access.is_admitted() or protocol.is_login(line)
-
-  // Nothing is saved without a login, and a connection is a loft's only if it gave that loft's
-  // token.
-  claim if old @access.loft is none { saved_state.Database.change never called }
-  claim @access.loft == old @access.loft
-    or any auth_throttle.verify_token_text(_, _, _) returned outcome {
-      outcome is :valid(name) and @access.loft is some(loft) and loft == name
-    }
-
-  // It publishes, renames, corrects and withdraws under that loft's name, and no other.
-  claim before studbook.Studbook.publish(loft: publisher) { old @access.loft == publisher }
-  claim before studbook.Studbook.rename(loft: renamer) { old @access.loft == renamer }
-  claim before arrivals.Arrivals.record(arrival: recorded) { old @access.loft == recorded.loft }
-  claim before arrivals.Arrivals.correct(loft: corrector) { old @access.loft == corrector }
-  claim before arrivals.Arrivals.withdraw(loft: withdrawer, keeper: keeper) {
-    old @access.loft == withdrawer and keeper == club.keeper
-  }
-
-  // A pedigree changes lofts only as the keeper asked, and only to a loft of the club.
-  claim before studbook.Studbook.assign {
-    old @access.loft is not none and old @access.loft == club.keeper
-  }
-
-  claim before studbook.Studbook.assign(bird: moved, recipient: recipient) {
-    any protocol.parse(_) returned :assign(asked, word) {
-      moved == asked and if recipient is some(name) { name == word and club.lofts.has(name) }
-    }
-  }
-
-  match protocol.parse(line) {
-    :login(token) => {
-      loft = @access.log_in(socket, token, club)
-      "OK loft={loft}\n"
-    }
-    :bird(bird, parents) => {
-      loft = @access.require_loft()
-      save(state => state.studbook.publish(loft, bird, parents))
-      "OK\n"
-    }
-    :assign(bird, word) => {
-      loft = @access.require_loft()
-      if club.keeper != loft { fail Refusal.not_keeper }
-      recipient = if club.lofts.has(word) { Name.of(word) } else { none }
-      save(state => state.studbook.assign(bird, recipient))
-      "OK\n"
-    }
-    :rename(old_ring, new_ring) => {
-      loft = @access.require_loft()
-      save_rename(loft, old_ring, new_ring)
-      "OK\n"
-    }
-    :pedigree(bird) => {
-      pedigree = database.state().studbook.pedigree(bird) else fail Refusal.no_pedigree
-      sire = pedigree.parents.sire else unknown_parent
-      dam = pedigree.parents.dam else unknown_parent
-      "OK sire={sire} dam={dam} loft={pedigree.loft}\n"
-    }
-    :arrival(bird, race, flight) => {
-      loft = @access.require_loft()
-      arrival = Arrival { loft, bird, race, flight }
-      number = save(state => state.arrivals.record(arrival))
-      "OK arrival={number} speed={flight.speed_text()}\n"
-    }
-    :correct(number, correction) => {
-      loft = @access.require_loft()
-      arrival = save(state => state.arrivals.correct(loft, number, correction))
-      "OK arrival={number} speed={arrival.flight.speed_text()}\n"
-    }
-    :withdraw(number) => {
-      loft = @access.require_loft()
-      save(state => state.arrivals.withdraw(loft, number, club.keeper))
-      "OK\n"
-    }
-    :watch(kind, bloodline, minimum, after) => {
-      watch = @watchlist.add(kind, bloodline, minimum, after)
-      "OK watch={watch.id} after={watch.after}\n"
-    }
-    :unwatch(id) => {
-      @watchlist.remove(id)
-      "OK\n"
-    }
-  }
 }
 
 pub fn send_goodbye(socket: net.Conn, reason: listener.EndReason) {
