@@ -1,5 +1,5 @@
 // The published pedigrees. Only this module can change one.
-part proofs/assignment, proofs/generations, proofs/renaming, proofs/studbook
+part proofs/same_parents, proofs/generations, proofs/renaming, proofs/loops
 
 import server/store
 import ./history { History }
@@ -146,7 +146,7 @@ pub fn Studbook.publish(
     fail Refusal.over_quota
   }
 
-  @save(loft, bird, parents)
+  @set_pedigree(loft, bird, parents)
   proof no_loop_is_added(old self, self, bird)
   proof lines_are_as_foreseen(old self, self, bird, parents)
 }
@@ -244,13 +244,13 @@ pub fn Studbook.rename(edit self, loft: Name, old_ring: Ring, new_ring: Ring) {
   if children.any(child => @parents(child).known().has(new_ring)) { fail Refusal.same_bird }
   if @longest_line(new_ring, pedigree.parents) > max_generations { fail Refusal.too_deep }
 
-  @save(loft, new_ring, pedigree.parents)
+  @set_pedigree(loft, new_ring, pedigree.parents)
   proof no_loop_is_added(old self, self, new_ring)
   proof lines_are_as_foreseen(old self, self, new_ring, parents)
 
   spec twins = self
   @move_children(loft, old_ring, new_ring)
-  @remove(old_ring)
+  @remove_pedigree(old_ring)
   proof dropping_a_twin_keeps_it_sound(twins, self, old_ring, new_ring)
   proof lines_are_renamed(old self, self, old_ring, new_ring)
 }
@@ -280,11 +280,11 @@ fn Studbook.move_children(edit self, loft: Name, old_ring: Ring, new_ring: Ring)
       }
     }
 
-    @save(loft, child, @parents(child).replacing(old_ring, new_ring))
+    @set_pedigree(loft, child, @parents(child).replacing(old_ring, new_ring))
   }
 }
 
-fn Studbook.save(edit self, loft: Name, bird: Ring, parents: Parents) {
+fn Studbook.set_pedigree(edit self, loft: Name, bird: Ring, parents: Parents) {
   claim @has_pedigree(bird, loft, parents) and @pedigrees.differs_only_at(old @pedigrees, bird)
   claim @adds_to_past_of(old self)
 
@@ -292,7 +292,7 @@ fn Studbook.save(edit self, loft: Name, bird: Ring, parents: Parents) {
   @pedigrees.put(bird, Pedigree { loft, parents, last_change })
 }
 
-fn Studbook.remove(edit self, bird: Ring) {
+fn Studbook.remove_pedigree(edit self, bird: Ring) {
   claim @pedigrees.row(bird) is none and @pedigrees.differs_only_at(old @pedigrees, bird)
   claim @adds_to_past_of(old self)
 

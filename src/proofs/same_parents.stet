@@ -1,4 +1,5 @@
-// Why giving a pedigree to another loft makes no loop and no long line.
+// Why a change that alters no parents, such as assigning a pedigree or forgetting some history,
+// makes no loop and no long line.
 part of studbook
 
 proof fn same_parents_lead_alike(
