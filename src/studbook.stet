@@ -1,14 +1,11 @@
 // The published pedigrees. Only this module can change one.
-part proofs/same_parents, proofs/generations, proofs/renaming, proofs/loops
+part studbook/generations, studbook/loops
+part proofs/generations, proofs/loops, proofs/renaming, proofs/same_parents
 
 import server/store
 import ./history { History }
 import ./names { Name, Ring }
 import ./refusal { ForeignChild, Refusal }
-
-// The most steps from child to parent in any one line. The sport is about 200 years old, and a
-// generation takes a year. This bounds every recursion over ancestors, and the size of a share.
-pub const max_generations = 250
 
 const max_pedigrees_per_loft = 50_000
 
@@ -305,89 +302,6 @@ fn Studbook.last_change(self, bird: Ring) -> Size {
   @pedigrees.get(bird)?.last_change else @history.removal_since(bird, @history.oldest_revision())
 }
 
-fn Studbook.would_loop(self, bird: Ring, parents: Parents) -> Bool {
-  claim result == (@leads_to(parents.sire, bird) or @leads_to(parents.dam, bird))
-
-  var ruled_out = Set<Ring>()
-  @search(parents.sire, bird, edit ruled_out) or @search(parents.dam, bird, edit ruled_out)
-}
-
-// Returns whether `target` is `start` or one of its ancestors. `ruled_out` has the birds that were
-// searched already, since an inbred bird has far more lines than ancestors.
-fn Studbook.search(self, start: Ring?, target: Ring, edit ruled_out: Set<Ring>) -> Bool {
-  proved require every bird in ruled_out { not @leads_to(bird, target) }
-  claim every bird in ruled_out { not @leads_to(bird, target) }
-  claim result == @leads_to(start, target)
-
-  proof leads_through_parents(self, start, target)
-  bird = start else return false
-  if bird == target { return true }
-  if ruled_out.has(bird) { return false }
-
-  Parents { sire, dam } = @parents(bird)
-
-  // allow(may-not-terminate): a saved studbook has no loop, as state.stet proves.
-  if @search(sire, target, edit ruled_out) or @search(dam, target, edit ruled_out) { return true }
-  ruled_out.add(bird)
-  false
-}
-
-// ## The length of a line
-
-type Direction = to_parents | to_children
-
-// How many steps the longest line through `bird` would have, if these were its parents. They
-// mustn't make a loop.
-fn Studbook.longest_line(self, bird: Ring, parents: Parents) -> Int {
-  proved require not @leads_to(parents.sire, bird), not @leads_to(parents.dam, bird)
-  claim if @has_no_loop() and @has_no_long_line() {
-    (result > 250) == @would_have_long_line(bird, parents)
-  }
-
-  var above = Map<Ring, Int>(), below = Map<Ring, Int>()
-  back = @generations(parents.known(), :to_parents, edit above)
-  forward = @generations(@relatives(bird, :to_children), :to_children, edit below)
-  proof long_line_passes_the_bird(self, bird, parents, back, forward)
-  back + forward
-}
-
-// How many generations there are from `birds` on, including their own.
-fn Studbook.generations(
-  self,
-  birds: [Ring],
-  direction: Direction,
-  edit counted: Map<Ring, Int>,
-) -> Int {
-  proved require @is_counted_exactly(direction, counted)
-  claim @is_counted_exactly(direction, counted)
-  claim @has_generations(birds, direction, result)
-
-  var most = 0
-  for bird in birds {
-    invariant @is_counted_exactly(direction, counted)
-
-    if not counted.has(bird) {
-      // allow(may-not-terminate): a saved studbook has no loop, as state.stet proves.
-      further = @generations(@relatives(bird, direction), direction, edit counted)
-      prove @is_longest(bird, direction, further)
-      counted[bird] = further + 1
-    }
-
-    most = max(most, counted[bird])
-  }
-
-  most
-}
-
-fn Studbook.relatives(self, bird: Ring, direction: Direction) -> List<Ring> {
-  claim every other: Ring { result.has(other) == @is_step(bird, direction, other) }
-
-  match direction {
-    :to_parents => @parents(bird).known()
-    :to_children => @pedigrees.all_with_key(it => it.parent, bird).keys()
-  }
-}
-
 // ## The terms of the claims
 
 pub spec fn Studbook.recorded_parents(self, bird: Ring) -> Parents {
@@ -437,31 +351,6 @@ spec fn Studbook.has_pedigree(self, bird: Ring, loft: Name, parents: Parents) ->
 
 // A number of generations, which has no upper limit as an Int has.
 pub spec data Steps { count: Int }
-
-// `target` is `start`, or is its ancestor no more than `steps` generations back.
-spec fn Studbook.leads_within(self, start: Ring?, target: Ring, steps: Int) -> Bool {
-  decreases max(steps, 0)
-
-  bird = start else return false
-  if bird == target { return true }
-  if steps <= 0 { return false }
-  @leads_within(@recorded_parents(bird).sire, target, steps - 1)
-    or @leads_within(@recorded_parents(bird).dam, target, steps - 1)
-}
-
-spec fn Studbook.leads_to(self, start: Ring?, target: Ring) -> Bool {
-  any steps: Steps { @leads_within(start, target, steps.count) }
-}
-
-spec fn Studbook.descends_from(self, bird: Ring, ancestor: Ring) -> Bool {
-  @leads_to(@recorded_parents(bird).sire, ancestor)
-    or @leads_to(@recorded_parents(bird).dam, ancestor)
-}
-
-// No bird is its own ancestor.
-pub spec fn Studbook.has_no_loop(self) -> Bool {
-  every bird: Ring { not @descends_from(bird, bird) }
-}
 
 // Each of the earlier pedigrees is still there, and belongs to the same loft.
 pub spec fn Studbook.keeps_owners_of(self, earlier: Studbook) -> Bool {
@@ -538,49 +427,6 @@ spec fn Studbook.keeps_lines_of(self, earlier: Studbook, old_ring: Ring, new_rin
         == renamed(ancestor, old_ring, new_ring)
     }
   }
-}
-
-spec fn Studbook.is_step(self, start: Ring, direction: Direction, next: Ring) -> Bool {
-  match direction {
-    :to_parents => @recorded_parents(start).has(next)
-    :to_children => @recorded_parents(next).has(start)
-  }
-}
-
-// Some line goes on from `start` for this many steps.
-spec fn Studbook.has_line(self, start: Ring, direction: Direction, steps: Int) -> Bool {
-  decreases max(steps, 0)
-
-  if steps <= 0 { return true }
-  any next: Ring {
-    @is_step(start, direction, next) and @has_line(next, direction, steps - 1)
-  }
-}
-
-// No line goes back over 250 generations.
-pub spec fn Studbook.has_no_long_line(self) -> Bool {
-  every bird: Ring { not @has_line(bird, :to_parents, 251) }
-}
-
-// Some line would go back from `start` for this many steps, if `changed` had these parents.
-spec fn Studbook.would_have_line(
-  self,
-  changed: Ring,
-  parents: Parents,
-  start: Ring?,
-  steps: Int,
-) -> Bool {
-  decreases max(steps, 0)
-
-  bird = start else return false
-  if steps <= 0 { return true }
-  Parents { sire, dam } = if bird == changed { parents } else { @recorded_parents(bird) }
-  @would_have_line(changed, parents, sire, steps - 1)
-    or @would_have_line(changed, parents, dam, steps - 1)
-}
-
-spec fn Studbook.would_have_long_line(self, changed: Ring, parents: Parents) -> Bool {
-  any bird: Ring { @would_have_line(changed, parents, bird, 251) }
 }
 
 spec fn Studbook.count_of(self, loft: Name) -> Int {
