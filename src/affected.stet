@@ -78,11 +78,11 @@ fn Search.arrivals_of(edit self, bird: Ring) -> List<Int> {
 }
 
 fn Search.of_bloodline(edit self, birds: [Ring], version: Version) -> List<Ring> {
-  book = Edition { state: @state, version }
+  edition = Edition { state: @state, version }
   var related = List<Ring>(), traced = Traced()
   for bird in birds {
     size_before = traced.size
-    if trace_back(book, @bloodline, bird, edit traced).shortest_path is not none {
+    if trace_back(edition, @bloodline, bird, edit traced).shortest_path is not none {
       related.push(bird)
     }
 

@@ -52,15 +52,15 @@ pub type Traced = Map<Ring, Descent>
 
 // Adds up every line from `start` back to a founder. An unknown parent is a `start` of none.
 pub fn trace_back(
-  book: Edition,
+  edition: Edition,
   bloodline: Bloodline,
   start: Ring?,
   edit traced: Traced,
 ) -> Descent {
-  proved require is_traced_exactly(book, bloodline, traced)
-  claim is_traced_exactly(book, bloodline, traced)
-  claim is_exact_share(book, bloodline, start, result.share)
-  claim has_exact_paths(book, bloodline, start, result)
+  proved require is_traced_exactly(edition, bloodline, traced)
+  claim is_traced_exactly(edition, bloodline, traced)
+  claim is_exact_share(edition, bloodline, start, result.share)
+  claim has_exact_paths(edition, bloodline, start, result)
 
   bird = start else return Descent.unrelated()
   if traced.get(bird) is some(known) { return known }
@@ -69,13 +69,13 @@ pub fn trace_back(
   descent = if bloodline.has_founder(bird) {
     Descent.of_founder()
   } else {
-    parents = book.parents(bird)
+    parents = edition.parents(bird)
 
     // allow(may-not-terminate): a saved studbook has no loop, as state.stet proves.
-    sire = trace_back(book, bloodline, parents.sire, edit traced)
-    dam = trace_back(book, bloodline, parents.dam, edit traced)
+    sire = trace_back(edition, bloodline, parents.sire, edit traced)
+    dam = trace_back(edition, bloodline, parents.dam, edit traced)
     child = Descent.of_child(sire, dam)
-    proof child_share_is_exact(book, bloodline, bird, child.share, sire.share, dam.share)
+    proof child_share_is_exact(edition, bloodline, bird, child.share, sire.share, dam.share)
     child
   }
 
@@ -89,7 +89,7 @@ pub fn trace_back(
 // counts those that are a founder's, or lie behind one. It follows each line separately, so an
 // ancestor on both sides counts through both.
 pub spec fn bloodline_places(
-  book: Edition,
+  edition: Edition,
   bloodline: Bloodline,
   start: Ring?,
   generation: Int,
@@ -99,73 +99,73 @@ pub spec fn bloodline_places(
   bird = start else return 0
   if bloodline.has_founder(bird) { return power(2, generation) }
   if generation <= 0 { return 0 }
-  bloodline_places(book, bloodline, book.recorded_parents(bird).sire, generation - 1)
-    + bloodline_places(book, bloodline, book.recorded_parents(bird).dam, generation - 1)
+  bloodline_places(edition, bloodline, edition.recorded_parents(bird).sire, generation - 1)
+    + bloodline_places(edition, bloodline, edition.recorded_parents(bird).dam, generation - 1)
 }
 
 // `fraction` is the bloodline's part of the places, however much further back one looks.
 pub spec fn is_exact_share(
-  book: Edition,
+  edition: Edition,
   bloodline: Bloodline,
   start: Ring?,
   fraction: Share,
 ) -> Bool {
   every back: Steps {
     if back.count >= fraction.halvings {
-      fraction.places(back.count) == bloodline_places(book, bloodline, start, back.count)
+      fraction.places(back.count) == bloodline_places(edition, bloodline, start, back.count)
     }
   }
 }
 
 // How many paths of no more than `steps` steps lead from `start` to the first founder on their way.
-pub spec fn paths_within(book: Edition, bloodline: Bloodline, start: Ring?, steps: Int) -> Int {
+pub spec fn paths_within(edition: Edition, bloodline: Bloodline, start: Ring?, steps: Int) -> Int {
   decreases max(steps + 1, 0)
   claim result >= 0
 
   bird = start else return 0
   if steps < 0 { return 0 }
   if bloodline.has_founder(bird) { return 1 }
-  paths_within(book, bloodline, book.recorded_parents(bird).sire, steps - 1)
-    + paths_within(book, bloodline, book.recorded_parents(bird).dam, steps - 1)
+  paths_within(edition, bloodline, edition.recorded_parents(bird).sire, steps - 1)
+    + paths_within(edition, bloodline, edition.recorded_parents(bird).dam, steps - 1)
 }
 
 // `descent` has the number of paths, however much further back one looks, and the shortest's
 // length.
 pub spec fn has_exact_paths(
-  book: Edition,
+  edition: Edition,
   bloodline: Bloodline,
   start: Ring?,
   descent: Descent,
 ) -> Bool {
   (every back: Steps {
     if back.count >= descent.share.halvings {
-      descent.path_count.value() == paths_within(book, bloodline, start, back.count)
+      descent.path_count.value() == paths_within(edition, bloodline, start, back.count)
     }
-  }) and is_shortest_path(book, bloodline, start, descent.shortest_path)
+  }) and is_shortest_path(edition, bloodline, start, descent.shortest_path)
 }
 
 pub spec fn is_shortest_path(
-  book: Edition,
+  edition: Edition,
   bloodline: Bloodline,
   start: Ring?,
   shortest: Size?,
 ) -> Bool {
   every back: Steps {
-    (paths_within(book, bloodline, start, back.count) > 0)
+    (paths_within(edition, bloodline, start, back.count) > 0)
       == (shortest is some(steps) and steps <= back.count)
   }
 }
 
-pub spec fn is_traced_exactly(book: Edition, bloodline: Bloodline, traced: Traced) -> Bool {
+pub spec fn is_traced_exactly(edition: Edition, bloodline: Bloodline, traced: Traced) -> Bool {
   every bird, descent in traced {
-    is_exact_share(book, bloodline, bird, descent.share)
-      and has_exact_paths(book, bloodline, bird, descent)
+    is_exact_share(edition, bloodline, bird, descent.share)
+      and has_exact_paths(edition, bloodline, bird, descent)
   }
 }
 
 // The places that the paths of up to `longest` steps fill. Each step halves a path's part.
 spec fn places_of_paths(
-  book: Edition,
+  edition: Edition,
   bloodline: Bloodline,
   bird: Ring,
   generation: Int,
@@ -174,21 +174,21 @@ spec fn places_of_paths(
   decreases max(longest + 1, 0)
 
   if longest < 0 { return 0 }
-  count =
-    paths_within(book, bloodline, bird, longest) - paths_within(book, bloodline, bird, longest - 1)
+  count = paths_within(edition, bloodline, bird, longest)
+    - paths_within(edition, bloodline, bird, longest - 1)
   count * power(2, generation - longest)
-    + places_of_paths(book, bloodline, bird, generation, longest - 1)
+    + places_of_paths(edition, bloodline, bird, generation, longest - 1)
 }
 
 // The paths that are counted account for all of the share.
 pub proof fn share_is_sum_of_paths(
-  book: Edition,
+  edition: Edition,
   bloodline: Bloodline,
   bird: Ring,
   generation: Size,
 ) {
-  claim bloodline_places(book, bloodline, bird, generation)
-    == places_of_paths(book, bloodline, bird, generation, generation)
+  claim bloodline_places(edition, bloodline, bird, generation)
+    == places_of_paths(edition, bloodline, bird, generation, generation)
 
-  paths_fill_places(book, bloodline, bird, generation, generation)
+  paths_fill_places(edition, bloodline, bird, generation, generation)
 }

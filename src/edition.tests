@@ -8,13 +8,13 @@ test "an edition reads as the state did at its version" (writes: List<Write>) {
   }
 
   for earlier in copies {
-    book = Edition { state, version: earlier.version() }
+    edition = Edition { state, version: earlier.version() }
     for bird in Bird.all {
-      expect book.parents(bird.ring()) == earlier.studbook.parents(bird.ring())
+      expect edition.parents(bird.ring()) == earlier.studbook.parents(bird.ring())
     }
 
     for number in 1..=earlier.arrivals.latest {
-      expect book.arrival(number) == earlier.arrivals.at(number)
+      expect edition.arrival(number) == earlier.arrivals.at(number)
     }
   }
 }

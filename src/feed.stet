@@ -50,7 +50,7 @@ pub fn Watch.next_batch(self, state: State) -> Batch {
   claim every notice in result.notices { notice.is_true(self, current) }
   claim result.text == result.notices.flat_map(notice => notice.text().bytes)
 
-  book = Edition { state }
+  edition = Edition { state }
   last = min(state.arrivals.latest, @after + max_batch_arrivals)
   var notices: ProofOnly<List<Notice>> = proof_only([])
   var text = "", number = @after
@@ -59,10 +59,10 @@ pub fn Watch.next_batch(self, state: State) -> Batch {
   var traced = Traced(), first_traced_size = 0
   while number < last and has_room(text.size, traced.size - first_traced_size) {
     // What was traced for one arrival is still exact for the next.
-    invariant is_traced_exactly(book, @bloodline, traced)
+    invariant is_traced_exactly(edition, @bloodline, traced)
 
     number += 1
-    if @notice_of(book, number, edit traced) is some(notice) {
+    if @notice_of(edition, number, edit traced) is some(notice) {
       text.add(notice.text())
       notices = proof_only(notices + [notice])
     }
@@ -79,16 +79,16 @@ fn has_room(bytes: Int, further_ancestors: Int) -> Bool {
 
 // Returns the notices of as many of these arrivals as one batch has room for, with none for each
 // that doesn't match, or that came after this edition.
-pub fn Watch.notice_texts(self, book: Edition, numbers: [Int]) -> List<Text?> {
+pub fn Watch.notice_texts(self, edition: Edition, numbers: [Int]) -> List<Text?> {
   claim min(numbers.size, 1) <= result.size <= numbers.size
-  claim every index, text in result { (text is not none) == @matches(book, numbers[index]) }
+  claim every index, text in result { (text is not none) == @matches(edition, numbers[index]) }
 
   var texts = List<Text?>(), bytes = 0
   var traced = Traced(), first_traced_size = 0
   while texts.size < numbers.size and has_room(bytes, traced.size - first_traced_size) {
     number = numbers[texts.size]
-    notice = if 1 <= number <= book.latest_arrival() {
-      @notice_of(book, number, edit traced)
+    notice = if 1 <= number <= edition.latest_arrival() {
+      @notice_of(edition, number, edit traced)
     } else {
       none
     }
@@ -103,21 +103,21 @@ pub fn Watch.notice_texts(self, book: Edition, numbers: [Int]) -> List<Text?> {
 }
 
 // Returns none if the arrival with this number is withdrawn, or doesn't reach the watch's minimum.
-fn Watch.notice_of(self, book: Edition, number: Int, edit traced: Traced) -> Notice? {
-  proved require 1 <= number <= book.latest_arrival()
-  proved require is_traced_exactly(book, @bloodline, traced)
-  claim is_traced_exactly(book, @bloodline, traced)
-  claim (result is not none) == @matches(book, number)
-  claim if result is some(notice) { notice.number == number and notice.is_true(self, book) }
+fn Watch.notice_of(self, edition: Edition, number: Int, edit traced: Traced) -> Notice? {
+  proved require 1 <= number <= edition.latest_arrival()
+  proved require is_traced_exactly(edition, @bloodline, traced)
+  claim is_traced_exactly(edition, @bloodline, traced)
+  claim (result is not none) == @matches(edition, number)
+  claim if result is some(notice) { notice.number == number and notice.is_true(self, edition) }
 
-  arrival = book.arrival(number)
+  arrival = edition.arrival(number)
   if arrival.is_withdrawn { return none }
 
-  descent = trace_back(book, @bloodline, arrival.bird, edit traced)
-  proof exact_share_decides(book, @bloodline, arrival.bird, descent.share, @minimum)
+  descent = trace_back(edition, @bloodline, arrival.bird, edit traced)
+  proof exact_share_decides(edition, @bloodline, arrival.bird, descent.share, @minimum)
   if not descent.share.reaches(@minimum) { return none }
 
-  family = paths.behind(book, @bloodline, traced, arrival.bird)
+  family = paths.behind(edition, @bloodline, traced, arrival.bird)
   Notice { watch_id: @id, number, arrival, descent, family }
 }
 
@@ -142,21 +142,21 @@ fn path_lines(family: Paths) -> Text {
 
 // ## The terms of the claims
 
-pub spec fn Watch.matches(self, book: Edition, number: Int) -> Bool {
+pub spec fn Watch.matches(self, edition: Edition, number: Int) -> Bool {
   opaque
 
-  1 <= number <= book.latest_arrival()
-    and book.numbered(number) is some(arrival)
+  1 <= number <= edition.latest_arrival()
+    and edition.numbered(number) is some(arrival)
     and not arrival.is_withdrawn
-    and has_minimum(book, @bloodline, arrival.bird, @minimum)
+    and has_minimum(edition, @bloodline, arrival.bird, @minimum)
 }
 
 // Far enough back, the bloodline has some of the places in the bird's pedigree, and at least the
 // minimum part of them.
-spec fn has_minimum(book: Edition, bloodline: Bloodline, bird: Ring, minimum: Minimum) -> Bool {
+spec fn has_minimum(edition: Edition, bloodline: Bloodline, bird: Ring, minimum: Minimum) -> Bool {
   any back: Steps {
     back.count >= 0
-      and is_enough(bloodline_places(book, bloodline, bird, back.count), back.count, minimum)
+      and is_enough(bloodline_places(edition, bloodline, bird, back.count), back.count, minimum)
   }
 }
 
@@ -165,15 +165,15 @@ spec fn is_enough(places: Int, generation: Int, minimum: Minimum) -> Bool {
     and places * minimum.denominator.value() >= minimum.numerator.value() * power(2, generation)
 }
 
-spec fn Notice.is_true(self, watch: Watch, book: Edition) -> Bool {
+spec fn Notice.is_true(self, watch: Watch, edition: Edition) -> Bool {
   opaque
 
   (bloodline, bird) = (watch.bloodline, @arrival.bird)
   @watch_id == watch.id
-    and @arrival == book.numbered(@number)
-    and is_exact_share(book, bloodline, bird, @descent.share)
-    and has_exact_paths(book, bloodline, bird, @descent)
-    and @family.are_real(book, bloodline, bird)
-    and @family.are_largest(book, bloodline, bird, 64)
-    and @family.add_up(book, bloodline, bird)
+    and @arrival == edition.numbered(@number)
+    and is_exact_share(edition, bloodline, bird, @descent.share)
+    and has_exact_paths(edition, bloodline, bird, @descent)
+    and @family.are_real(edition, bloodline, bird)
+    and @family.are_largest(edition, bloodline, bird, 64)
+    and @family.add_up(edition, bloodline, bird)
 }

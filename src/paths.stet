@@ -26,24 +26,29 @@ pub data Paths { listed: List<FamilyPath>, unlisted_count: Nat, unlisted_share: 
 data Branch { route: Text, tip: Ring, steps: Size, steps_left: Size, sides: ProofOnly<List<Side>> }
 
 // A bird, and what has been traced of its ancestors.
-type Family { book: read Edition, bloodline: read Bloodline, traced: read Traced, bird: read Ring }
-  claim is_traced_exactly(@book, @bloodline, @traced)
+type Family {
+  edition: read Edition,
+  bloodline: read Bloodline,
+  traced: read Traced,
+  bird: read Ring,
+}
+  claim is_traced_exactly(@edition, @bloodline, @traced)
 
 // Returns the paths of a bird that has been traced. The listed ones have the largest share first.
 pub fn behind(
-  book: Edition,
+  edition: Edition,
   bloodline: Bloodline,
   traced: Traced,
   bird: Ring,
   limit: Size = max_listed_paths,
 ) -> Paths {
-  proved require is_traced_exactly(book, bloodline, traced)
-  claim result.are_real(book, bloodline, bird)
-  claim result.add_up(book, bloodline, bird)
-  claim result.are_largest(book, bloodline, bird, limit)
+  proved require is_traced_exactly(edition, bloodline, traced)
+  claim result.are_real(edition, bloodline, bird)
+  claim result.add_up(edition, bloodline, bird)
+  claim result.are_largest(edition, bloodline, bird, limit)
 
   whole = traced[bird]
-  branches = Family { book, bloodline, traced, bird }.shortest_branches(limit)
+  branches = Family { edition, bloodline, traced, bird }.shortest_branches(limit)
   listed = branches.map(branch => FamilyPath {
     route: branch.route,
     share: Share.of_path(branch.steps),
@@ -79,7 +84,7 @@ fn Family.shortest_branches(self, limit: Size) -> List<Branch> {
   claim is_shortest_first(result) and result.size <= limit
   claim every back: Steps {
     result.count(branch => branch.steps <= back.count)
-      == min(limit, paths_within(@book, @bloodline, @bird, back.count))
+      == min(limit, paths_within(@edition, @bloodline, @bird, back.count))
   }
 
   steps_left = @traced[@bird].shortest_path else return []
@@ -97,7 +102,7 @@ fn Family.shortest_branches(self, limit: Size) -> List<Branch> {
   }
 
   prove every branch in branches { @bloodline.has_founder(branch.tip) } by {
-    founder_needs_no_steps(@book, @bloodline, branch.tip, branch.steps_left)
+    founder_needs_no_steps(@edition, @bloodline, branch.tip, branch.steps_left)
   }
 
   proof whole_branches_are_paths(self, branches[..min(limit, branches.size)], limit)
@@ -129,8 +134,8 @@ fn Family.grow(self, branch: Branch) -> List<Branch> {
 
   if branch.steps_left == 0 { return [branch] }
 
-  proof founder_needs_no_steps(@book, @bloodline, branch.tip, branch.steps_left)
-  parents = @book.parents(branch.tip)
+  proof founder_needs_no_steps(@edition, @bloodline, branch.tip, branch.steps_left)
+  parents = @edition.parents(branch.tip)
   var grown = List<Branch>()
   if branch.step_to(:sire, parents.sire, @traced) is some(twig) { grown.push(twig) }
   if branch.step_to(:dam, parents.dam, @traced) is some(twig) { grown.push(twig) }
@@ -153,31 +158,31 @@ fn Branch.step_to(self, side: Side, parent: Ring?, traced: Traced) -> Branch? {
 // ## The terms of the claims
 
 // Where these turns lead from `bird`. It's none if they go past a founder or to an unknown parent.
-spec fn end_of(book: Edition, bloodline: Bloodline, bird: Ring, sides: [Side]) -> Ring? {
+spec fn end_of(edition: Edition, bloodline: Bloodline, bird: Ring, sides: [Side]) -> Ring? {
   side = sides.last() else return bird
-  child = end_of(book, bloodline, bird, sides[..sides.size - 1]) else return none
+  child = end_of(edition, bloodline, bird, sides[..sides.size - 1]) else return none
   if bloodline.has_founder(child) { return none }
   match side {
-    :sire => book.recorded_parents(child).sire
-    :dam => book.recorded_parents(child).dam
+    :sire => edition.recorded_parents(child).sire
+    :dam => edition.recorded_parents(child).dam
   }
 }
 
 // The bird's ring, and then each turn with the ring that it leads to.
-spec fn route_of(book: Edition, bloodline: Bloodline, bird: Ring, sides: [Side]) -> [u8] {
+spec fn route_of(edition: Edition, bloodline: Bloodline, bird: Ring, sides: [Side]) -> [u8] {
   side = sides.last() else return bird.bytes
-  parent = end_of(book, bloodline, bird, sides) else return []
+  parent = end_of(edition, bloodline, bird, sides) else return []
   turn = if side is :sire { " sire " } else { " dam " }
-  route_of(book, bloodline, bird, sides[..sides.size - 1]) + turn.bytes + parent.bytes
+  route_of(edition, bloodline, bird, sides[..sides.size - 1]) + turn.bytes + parent.bytes
 }
 
 // Each listed path follows the pedigrees to a founder, and is halved at each step. None comes
 // twice.
-pub spec fn Paths.are_real(self, book: Edition, bloodline: Bloodline, bird: Ring) -> Bool {
+pub spec fn Paths.are_real(self, edition: Edition, bloodline: Bloodline, bird: Ring) -> Bool {
   every index, path in @listed {
-    end_of(book, bloodline, bird, path.sides) is some(end)
+    end_of(edition, bloodline, bird, path.sides) is some(end)
       and bloodline.has_founder(end)
-      and path.route == route_of(book, bloodline, bird, path.sides)
+      and path.route == route_of(edition, bloodline, bird, path.sides)
       and path.share.numerator.value() == 1
       and path.share.halvings == path.sides.size
       and every earlier in 0..index { @listed[earlier].sides != path.sides }
@@ -185,12 +190,12 @@ pub spec fn Paths.are_real(self, book: Edition, bloodline: Bloodline, bird: Ring
 }
 
 // The listed paths and the rest come to the bird's number of paths, and to all of its share.
-pub spec fn Paths.add_up(self, book: Edition, bloodline: Bloodline, bird: Ring) -> Bool {
+pub spec fn Paths.add_up(self, edition: Edition, bloodline: Bloodline, bird: Ring) -> Bool {
   every back: Steps {
     if back.count >= @unlisted_share.halvings {
-      @listed.size + @unlisted_count.value() == paths_within(book, bloodline, bird, back.count)
+      @listed.size + @unlisted_count.value() == paths_within(edition, bloodline, bird, back.count)
         and @listed.sum(path => path.share.places(back.count)) + @unlisted_share.places(back.count)
-          == bloodline_places(book, bloodline, bird, back.count)
+          == bloodline_places(edition, bloodline, bird, back.count)
     }
   }
 }
@@ -198,7 +203,7 @@ pub spec fn Paths.add_up(self, book: Edition, bloodline: Bloodline, bird: Ring) 
 // The listed paths are the `limit` shortest, or all that there are, with the shortest first.
 pub spec fn Paths.are_largest(
   self,
-  book: Edition,
+  edition: Edition,
   bloodline: Bloodline,
   bird: Ring,
   limit: Int,
@@ -208,6 +213,6 @@ pub spec fn Paths.are_largest(
   })
     and every back: Steps {
       @listed.count(path => path.share.halvings <= back.count)
-        == min(limit, paths_within(book, bloodline, bird, back.count))
+        == min(limit, paths_within(edition, bloodline, bird, back.count))
     }
 }

@@ -2,7 +2,7 @@
 part of feed
 
 proof fn enough_stays_enough(
-  book: Edition,
+  edition: Edition,
   bloodline: Bloodline,
   bird: Ring,
   minimum: Minimum,
@@ -11,13 +11,13 @@ proof fn enough_stays_enough(
 ) {
   decreases max(far - near, 0)
   claim if 0 <= near <= far
-      and is_enough(bloodline_places(book, bloodline, bird, near), near, minimum) {
-    is_enough(bloodline_places(book, bloodline, bird, far), far, minimum)
+      and is_enough(bloodline_places(edition, bloodline, bird, near), near, minimum) {
+    is_enough(bloodline_places(edition, bloodline, bird, far), far, minimum)
   }
 
   if near < 0 or far <= near { return }
-  descent.places_double(book, bloodline, bird, far - 1)
-  enough_stays_enough(book, bloodline, bird, minimum, near, far - 1)
+  descent.places_double(edition, bloodline, bird, far - 1)
+  enough_stays_enough(edition, bloodline, bird, minimum, near, far - 1)
 }
 
 proof fn any_generation_decides(fraction: Share, minimum: Minimum, generation: Int) {
@@ -30,25 +30,25 @@ proof fn any_generation_decides(fraction: Share, minimum: Minimum, generation: I
 }
 
 proof fn exact_share_decides(
-  book: Edition,
+  edition: Edition,
   bloodline: Bloodline,
   bird: Ring,
   fraction: Share,
   minimum: Minimum,
 ) {
-  require is_exact_share(book, bloodline, bird, fraction)
+  require is_exact_share(edition, bloodline, bird, fraction)
 
   spec reaches = is_enough(fraction.numerator.value(), fraction.halvings, minimum)
-  claim reaches == has_minimum(book, bloodline, bird, minimum)
+  claim reaches == has_minimum(edition, bloodline, bird, minimum)
 
   prove every back: Steps {
     if back.count >= 0
-        and is_enough(bloodline_places(book, bloodline, bird, back.count), back.count, minimum) {
+        and is_enough(bloodline_places(edition, bloodline, bird, back.count), back.count, minimum) {
       reaches
     }
   } by {
     enough_stays_enough(
-      book,
+      edition,
       bloodline,
       bird,
       minimum,

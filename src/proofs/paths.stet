@@ -2,18 +2,18 @@
 part of paths
 
 spec fn Family.has_branch(self, branch: Branch) -> Bool {
-  end_of(@book, @bloodline, @bird, branch.sides) == branch.tip
-    and branch.route == route_of(@book, @bloodline, @bird, branch.sides)
+  end_of(@edition, @bloodline, @bird, branch.sides) == branch.tip
+    and branch.route == route_of(@edition, @bloodline, @bird, branch.sides)
     and branch.steps == branch.sides.size
-    and is_shortest_path(@book, @bloodline, branch.tip, branch.steps_left)
+    and is_shortest_path(@edition, @bloodline, branch.tip, branch.steps_left)
 }
 
 spec fn Family.has_branches(self, branches: [Branch]) -> Bool {
   are_apart(branches) and every branch in branches { @has_branch(branch) }
 }
 
-proof fn founder_needs_no_steps(book: Edition, bloodline: Bloodline, bird: Ring, steps: Size) {
-  claim if is_shortest_path(book, bloodline, bird, steps) {
+proof fn founder_needs_no_steps(edition: Edition, bloodline: Bloodline, bird: Ring, steps: Size) {
+  claim if is_shortest_path(edition, bloodline, bird, steps) {
     bloodline.has_founder(bird) == (steps == 0)
   }
 }
@@ -63,7 +63,7 @@ proof fn rest_shrinks(smaller: Share, rest: Share, whole: Share, listed: [Family
 
 // How many paths of no more than `steps` steps these branches can grow into.
 spec fn Family.paths_through(self, branches: [Branch], steps: Int) -> Int {
-  branches.sum(branch => paths_within(@book, @bloodline, branch.tip, steps - branch.steps))
+  branches.sum(branch => paths_within(@edition, @bloodline, branch.tip, steps - branch.steps))
 }
 
 spec fn Family.lead_to_as_many(self, grown: [Branch], branches: [Branch]) -> Bool {
@@ -76,7 +76,7 @@ spec fn Family.lead_to_as_many(self, grown: [Branch], branches: [Branch]) -> Boo
 spec fn Family.has_enough(self, branches: [Branch], limit: Int) -> Bool {
   every back: Steps {
     min(limit, @paths_through(branches, back.count))
-      == min(limit, paths_within(@book, @bloodline, @bird, back.count))
+      == min(limit, paths_within(@edition, @bloodline, @bird, back.count))
   }
 }
 
@@ -106,6 +106,6 @@ proof fn whole_branches_are_paths(family: Family, branches: [Branch], limit: Siz
   require family.has_enough(branches, limit), branches.size <= limit
   claim every back: Steps {
     branches.count(branch => branch.steps <= back.count)
-      == min(limit, paths_within(family.book, family.bloodline, family.bird, back.count))
+      == min(limit, paths_within(family.edition, family.bloodline, family.bird, back.count))
   }
 }
