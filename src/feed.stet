@@ -7,6 +7,7 @@ part proofs/feed
 import big { power }
 import time
 import ./arrivals { Arrival }
+import ./budget { Budget, max_batch_arrivals }
 import ./descent {
   Bloodline, Descent, Traced, bloodline_places, has_exact_paths, is_exact_share, is_traced_exactly,
   trace_back,
@@ -17,14 +18,6 @@ import ./paths { Paths }
 import ./share { Minimum, Share }
 import ./state { State }
 import ./studbook { Steps }
-
-// A batch ends at either limit, so that the subscriber's other watches and commands get a turn.
-pub const max_batch_arrivals = 256
-const max_batch_bytes = 64 << 10
-
-// It also ends once it holds this many ancestors besides those of its first arrival. Those don't
-// count, so that the birds of one huge family can still share the work of tracing it.
-const max_further_ancestors = 50_000
 
 // The arrivals up to number `after` have been dealt with.
 pub data Watch { id: Int, bloodline: Bloodline, minimum: Minimum, after: Size }
@@ -56,25 +49,22 @@ pub fn Watch.next_batch(self, state: State) -> Batch {
   var text = "", number = @after
 
   // This can't outlast the batch, since a pedigree may be corrected before the next one.
-  var traced = Traced(), first_traced_size = 0
-  while number < last and has_room(text.size, traced.size - first_traced_size) {
+  var traced = Traced(), budget = Budget()
+  while number < last and budget.has_room() {
     // What was traced for one arrival is still exact for the next.
     invariant is_traced_exactly(edition, @bloodline, traced)
 
     number += 1
+    size_before = text.size
     if @notice_of(edition, number, edit traced) is some(notice) {
       text.add(notice.text())
       notices = proof_only(notices + [notice])
     }
 
-    if number == @after + 1 { first_traced_size = traced.size }
+    budget.count_arrival(text.size - size_before, traced.size)
   }
 
   Batch { notices, text, through: number }
-}
-
-fn has_room(bytes: Int, further_ancestors: Int) -> Bool {
-  bytes < max_batch_bytes and further_ancestors < max_further_ancestors
 }
 
 // Returns the notices of as many of these arrivals as one batch has room for, with none for each
@@ -83,9 +73,9 @@ pub fn Watch.notice_texts(self, edition: Edition, numbers: [Int]) -> List<Text?>
   claim min(numbers.size, 1) <= result.size <= numbers.size
   claim every index, text in result { (text is not none) == @matches(edition, numbers[index]) }
 
-  var texts = List<Text?>(), bytes = 0
-  var traced = Traced(), first_traced_size = 0
-  while texts.size < numbers.size and has_room(bytes, traced.size - first_traced_size) {
+  var texts = List<Text?>()
+  var traced = Traced(), budget = Budget()
+  while texts.size < numbers.size and budget.has_room() {
     number = numbers[texts.size]
     notice = if 1 <= number <= edition.latest_arrival() {
       @notice_of(edition, number, edit traced)
@@ -94,8 +84,7 @@ pub fn Watch.notice_texts(self, edition: Edition, numbers: [Int]) -> List<Text?>
     }
 
     text = notice?.text()
-    bytes += text?.size else 0
-    if texts.is_empty() { first_traced_size = traced.size }
+    budget.count_arrival(text?.size else 0, traced.size)
     texts.push(text)
   }
 

@@ -5,8 +5,9 @@
 // of the two in order of number. So a follower takes the same memory however long his list is, and
 // however far behind he is.
 import ./affected { OutOfSteps, Search }
+import ./budget { max_batch_arrivals }
 import ./edition { Edition }
-import ./feed { Watch, max_batch_arrivals }
+import ./feed { Watch }
 import ./state { State, Version }
 
 // There's no room to keep what a search finds, so each batch searches again. A pass gives that up
