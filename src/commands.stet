@@ -94,8 +94,8 @@ pub fn respond(
       "OK\n"
     }
     :watch(kind, bloodline, minimum, after) => {
-      watch = watchlist.add(kind, bloodline, minimum, after)
-      "OK watch={watch.id} after={watch.after}\n"
+      (id, start) = watchlist.add(kind, bloodline, minimum, after)
+      "OK watch={id} after={start}\n"
     }
     :unwatch(id) => {
       watchlist.remove(id)

@@ -1,6 +1,6 @@
 // Picks out the arrivals that a subscriber watches for, and writes his notices.
 //
-// A watch is a position in the saved arrivals, and not a queue. So a slow subscriber holds up
+// A watch has a position in the saved arrivals, and not a queue. So a slow subscriber holds up
 // nobody, takes no more memory than a quick one, and misses nothing.
 part proofs/feed
 
@@ -19,8 +19,8 @@ import ./share { Minimum, Share }
 import ./state { State }
 import ./studbook { Steps }
 
-// The arrivals up to number `after` have been dealt with.
-pub data Watch { id: Int, bloodline: Bloodline, minimum: Minimum, after: Size }
+// What a subscriber has asked to hear of, by WATCH or by FOLLOW.
+pub data Watch { id: Int, bloodline: Bloodline, minimum: Minimum }
 
 // All that a subscriber is told of one arrival.
 pub data Notice { watch_id: Int, number: Int, arrival: Arrival, descent: Descent, family: Paths }
@@ -29,24 +29,25 @@ pub data Notice { watch_id: Int, number: Int, arrival: Arrival, descent: Descent
 // as.
 pub data Batch { notices: ProofOnly<List<Notice>>, text: Text, through: Size }
 
-pub fn Watch.next_batch(self, state: State) -> Batch {
+// Returns the batch that goes on from arrival number `after`.
+pub fn Watch.next_batch(self, state: State, after: Size) -> Batch {
   spec current = Edition { state }
 
-  claim if @after < state.arrivals.latest {
-    @after < result.through <= state.arrivals.latest
+  claim if after < state.arrivals.latest {
+    after < result.through <= state.arrivals.latest
   } else {
-    result.through == @after
+    result.through == after
   }
 
   claim result.notices.map(notice => notice.number)
-    == range_list(@after + 1, result.through + 1).filter(number => @matches(current, number))
+    == range_list(after + 1, result.through + 1).filter(number => @matches(current, number))
   claim every notice in result.notices { notice.is_true(self, current) }
   claim result.text == result.notices.flat_map(notice => notice.text().bytes)
 
   edition = Edition { state }
-  last = min(state.arrivals.latest, @after + max_batch_arrivals)
+  last = min(state.arrivals.latest, after + max_batch_arrivals)
   var notices: ProofOnly<List<Notice>> = proof_only([])
-  var text = "", number = @after
+  var text = "", number = after
 
   // This can't outlast the batch, since a pedigree may be corrected before the next one.
   var traced = Traced(), budget = Budget()

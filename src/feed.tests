@@ -17,14 +17,14 @@ fn fly(edit state: State, bird: Ring, count: Int) {
 
 fn watch_of(ancestor: Ring) -> Watch {
   minimum = Minimum.parse("0") else panic("0 is a minimum")
-  Watch { id: 1, bloodline: :ancestor(ancestor), minimum, after: 0 }
+  Watch { id: 1, bloodline: :ancestor(ancestor), minimum }
 }
 
 test "a notice lists 64 paths, and adds up the rest" {
   var state = State { studbook: families.inbred_book(9) }
   fly(edit state, "COCK-9", 1)
 
-  batch = watch_of("HEN-0").next_batch(state)
+  batch = watch_of("HEN-0").next_batch(state, after: 0)
   lines = batch.text.lines()
   expect lines[0].ends_with(" share=1/2 paths=256")
   expect lines[1..65].all(line => line.starts_with("PATH 1/512 COCK-9 "))
@@ -37,14 +37,15 @@ test "no arrival is skipped or repeated between batches" {
   var state = State { studbook: families.inbred_book(7) }
   fly(edit state, bird, count)
 
-  var watch = watch_of("HEN-0"), heard = List<Text>(), batches = 0
-  while watch.after < count {
-    batch = watch.next_batch(state)
+  watch = watch_of("HEN-0")
+  var after = 0, heard = List<Text>(), batches = 0
+  while after < count {
+    batch = watch.next_batch(state, after)
     for word in batch.text.words() {
       if word.starts_with("arrival=") { heard.push(word) }
     }
 
-    watch.after = batch.through
+    after = batch.through
     batches += 1
   }
 
@@ -73,11 +74,12 @@ test "a batch's memory doesn't grow with the number of arrivals that a watch is 
   }
 
   limits = tasks.Limits { memory: 20 << 20 }
-  var watch = watch_of("HEN-0")
-  while watch.after < state.arrivals.latest {
-    through = tasks.isolated(limits: limits, () => watch.next_batch(state).through)
-    expect through > watch.after
-    watch.after = through
+  watch = watch_of("HEN-0")
+  var after = 0
+  while after < state.arrivals.latest {
+    through = tasks.isolated(limits: limits, () => watch.next_batch(state, after).through)
+    expect through > after
+    after = through
   }
 }
 
@@ -106,11 +108,11 @@ test "any batch fits in the memory that's allowed for a connection" (earlier: Ge
   for generation in earlier { fly(edit state, longest_ring("HEN", generation), 1) }
   fly(edit state, longest_ring("COCK", 250), 1)
 
-  batch = watch_of(longest_ring("HEN", 0)).next_batch(state)
+  batch = watch_of(longest_ring("HEN", 0)).next_batch(state, after: 0)
   expect batch.text.size + room_beside_batch <= talk.options.memory_per_connection
 
   // Swapping the oldest birds' parents gives a follower an update of each of those notices.
-  var follower = Follower(watch_of(longest_ring("HEN", 0)), state.version())
+  var follower = Follower(watch_of(longest_ring("HEN", 0)), 0, state.version())
   while follower.told != state.version() { _ = follower.next_batch(state) }
   swapped = Parents { sire: longest_ring("HEN", 0), dam: longest_ring("COCK", 0) }
   for sex in ["COCK", "HEN"] { state.studbook.publish("jan", longest_ring(sex, 1), swapped) }

@@ -18,20 +18,21 @@ const min_search_budget = 1_000
 const max_search_steps = 50_000
 
 // The list is as of `target` for the arrivals up to number `through`, and as of `told` for the
-// rest. Between passes, the two versions are the same. The watch's `after` never moves.
+// rest. Between passes, the two versions are the same. It never has those up to number `start`.
 pub type Follower {
   pub readonly watch: Watch,
+  start: Size,
   pub readonly told: Version,
   target: Version,
   through: Size,
   search_budget: Int = 0,
 }
-  claim @watch.after <= @through
+  claim @start <= @through
 
-// His list starts empty, as if no arrival had come since the watch's `after`.
-pub fn Follower.new(watch: Watch, now: Version) -> Follower {
-  told = Version { ..now, arrivals: watch.after }
-  Follower { watch, told, target: told, through: watch.after }
+// His list starts empty, as if no arrival had come since number `start`.
+pub fn Follower.new(watch: Watch, start: Size, now: Version) -> Follower {
+  told = Version { ..now, arrivals: start }
+  Follower { watch, start, told, target: told, through: start }
 }
 
 // An arrival's MATCH notice as it's on his list, and as it should be.
@@ -57,8 +58,8 @@ fn Follower.compare_next(edit self, state: State, limit: Size) -> List<Compariso
 
   if @told == @target {
     @target = state.version()
-    @through = @watch.after
-    @search_budget = max(@told.arrivals - @watch.after, min_search_budget)
+    @through = @start
+    @search_budget = max(@told.arrivals - @start, min_search_budget)
   }
 
   numbers = @next_numbers(state, limit)
@@ -114,5 +115,5 @@ fn numbers_after(after: Int, last: Int, limit: Int) -> List<Int> {
 
 spec fn Follower.lists(self, state: State, number: Int) -> Bool {
   version = if number <= @through { @target } else { @told }
-  number > @watch.after and @watch.matches(Edition { state, version }, number)
+  number > @start and @watch.matches(Edition { state, version }, number)
 }

@@ -1,13 +1,13 @@
 import ./families { Bird, FancierList, Mating, Write }
 import ./share { Minimum }
 
-// The list that a new WATCH from the same `after` would give.
-fn watched_list(take watch: Watch, state: State) -> FancierList {
-  var list = FancierList {}
-  while watch.after < state.arrivals.latest {
-    batch = watch.next_batch(state)
+// The list that a new WATCH from the same start would give.
+fn watched_list(watch: Watch, start: Size, state: State) -> FancierList {
+  var list = FancierList {}, after = start
+  while after < state.arrivals.latest {
+    batch = watch.next_batch(state, after)
     list.read(batch.text)
-    watch.after = batch.through
+    after = batch.through
   }
 
   list
@@ -20,7 +20,7 @@ fn Fancier.read_batch(edit self, state: State) { @list.read(@follower.next_batch
 
 fn Fancier.expect_true_list(edit self, state: State) {
   while @follower.told != state.version() { @read_batch(state) }
-  expect @list == watched_list(@follower.watch, state)
+  expect @list == watched_list(@follower.watch, @follower.start, state)
 }
 
 // With an inbred family that has flown, most writes change a notice.
@@ -56,8 +56,8 @@ test "wherever writes fall among his batches, a follower's list ends up as a new
 ) {
   var state = flown_family()
   minimum = Minimum.parse("{eighths}/8") else panic("that's a minimum")
-  watch = Watch { id: 1, bloodline: :pair(first.ring(), second.ring()), minimum, after }
-  var fancier = Fancier { follower: Follower(watch, state.version()) }
+  watch = Watch { id: 1, bloodline: :pair(first.ring(), second.ring()), minimum }
+  var fancier = Fancier { follower: Follower(watch, after, state.version()) }
   for step in steps {
     match step {
       :write(write) => write.apply(edit state)

@@ -3,18 +3,19 @@ import ./feed { Watch }
 import ./follow { Follower }
 import ./state { State, Version }
 
-pub type Subscription = watching(Watch) | following(Follower)
+// A WATCH has dealt with the arrivals up to number `through`.
+pub type Subscription = watching(watch: Watch, through: Size) | following(Follower)
 
 pub fn Subscription.id(self) -> Int {
   match self {
-    :watching(watch) => watch.id
+    :watching(watch, _) => watch.id
     :following(follower) => follower.watch.id
   }
 }
 
 pub fn Subscription.has_reached(self, version: Version) -> Bool {
   match self {
-    :watching(watch) => watch.after >= version.arrivals
+    :watching(_, through) => through >= version.arrivals
     :following(follower) => follower.told.includes(version)
   }
 }
@@ -22,7 +23,7 @@ pub fn Subscription.has_reached(self, version: Version) -> Bool {
 // For a WATCH this reads only the number of arrivals, so that no other write wakes its connection.
 pub fn Subscription.is_behind(self, state: State) -> Bool {
   match self {
-    :watching(watch) => watch.after < state.arrivals.latest
+    :watching(_, through) => through < state.arrivals.latest
     :following(_) => not @has_reached(state.version())
   }
 }
@@ -30,9 +31,9 @@ pub fn Subscription.is_behind(self, state: State) -> Bool {
 // Returns the next notices, and the subscription as it is once they're sent.
 pub fn Subscription.next_batch(take self, state: State) -> (Text, Subscription) {
   match take self {
-    :watching(watch) => {
-      batch = watch.next_batch(state)
-      (batch.text, :watching(Watch { ..watch, after: batch.through }))
+    :watching(watch, through) => {
+      batch = watch.next_batch(state, through)
+      (batch.text, :watching(watch, batch.through))
     }
     :following(follower) => {
       var next = follower

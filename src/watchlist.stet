@@ -36,27 +36,29 @@ pub fn Watchlist.is_behind(self, state: State) -> Bool {
   @watches.any(watch => watch.is_behind(state))
 }
 
-// With no `after`, the watch starts with the next arrival.
+// Returns the watch's id, and the number of the arrival that it starts after. With no `after`,
+// that's the latest.
 pub fn Watchlist.add(
   edit self,
   kind: WatchKind,
   bloodline: Bloodline,
   minimum: Minimum,
   after: Size?,
-) -> Watch {
+) -> (Int, Size) {
   now = database.state().version()
   if after is some(number) and number > now.arrivals { fail Refusal.no_arrival }
   if @watches.size >= max_watches { fail Refusal.many_watches }
 
   @last_id += 1
-  watch = Watch { id: @last_id, bloodline, minimum, after: after else now.arrivals }
+  watch = Watch { id: @last_id, bloodline, minimum }
+  start = after else now.arrivals
   @watches.push(match kind {
-    :watch => :watching(watch)
-    :follow => :following(Follower(watch, now))
+    :watch => :watching(watch, start)
+    :follow => :following(Follower(watch, start, now))
   })
 
   @move_bookmark()  // This has to come before any wait, or `now` could be forgotten.
-  watch
+  (@last_id, start)
 }
 
 pub fn Watchlist.remove(edit self, id: Int) {
@@ -96,7 +98,7 @@ pub fn Watchlist.catch_up(edit self, edit connection: Connection, edit probe: Pr
     any saved_state.Database<State>.state(_) returned saved {
       every watch in @watches {
         match watch {
-          :watching(plain) => plain.after >= saved.arrivals.latest
+          :watching(_, through) => through >= saved.arrivals.latest
           :following(follower) => follower.told.arrivals >= saved.arrivals.latest
             and follower.told.arrival_changes >= saved.arrivals.history.revision()
             and follower.told.pedigree_changes >= saved.studbook.history.revision()
