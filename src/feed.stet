@@ -19,6 +19,9 @@ import ./share { Minimum, Share }
 import ./state { State }
 import ./studbook { Steps }
 
+pub const match_heading = "MATCH "
+pub const update_heading = "UPDATE "
+
 // What a subscriber has asked to hear of, by WATCH or by FOLLOW.
 pub data Watch { id: Int, bloodline: Bloodline, minimum: Minimum }
 
@@ -68,28 +71,29 @@ pub fn Watch.next_batch(self, state: State, after: Size) -> Batch {
   Batch { notices, text, through: number }
 }
 
-// Returns the notices of as many of these arrivals as one batch has room for, with none for each
-// that doesn't match, or that came after this edition.
-pub fn Watch.notice_texts(self, edition: Edition, numbers: [Int]) -> List<Text?> {
+// Returns the notices' bodies for as many of these arrivals as one batch has room for, with none
+// for each that doesn't match, or that came after this edition.
+pub fn Watch.notice_bodies(self, edition: Edition, numbers: [Int]) -> List<Text?> {
   claim min(numbers.size, 1) <= result.size <= numbers.size
-  claim every index, text in result { (text is not none) == @matches(edition, numbers[index]) }
+  claim every index, body in result { (body is not none) == @matches(edition, numbers[index]) }
 
-  var texts = List<Text?>()
+  var bodies = List<Text?>()
   var traced = Traced(), budget = Budget()
-  while texts.size < numbers.size and budget.has_room() {
-    number = numbers[texts.size]
+  while bodies.size < numbers.size and budget.has_room() {
+    number = numbers[bodies.size]
     notice = if 1 <= number <= edition.latest_arrival() {
       @notice_of(edition, number, edit traced)
     } else {
       none
     }
 
-    text = notice?.text()
-    budget.count_arrival(text?.size else 0, traced.size)
-    texts.push(text)
+    body = notice?.body()
+    bytes = if body is some(text) { match_heading.size + text.size } else { 0 }
+    budget.count_arrival(bytes, traced.size)
+    bodies.push(body)
   }
 
-  texts
+  bodies
 }
 
 // Returns none if the arrival with this number is withdrawn, or doesn't reach the watch's minimum.
@@ -111,11 +115,14 @@ fn Watch.notice_of(self, edition: Edition, number: Int, edit traced: Traced) -> 
   Notice { watch_id: @id, number, arrival, descent, family }
 }
 
-fn Notice.text(self) -> Text { "{@match_line()}{path_lines(@family)}END\n" }
+fn Notice.text(self) -> Text { "{match_heading}{@body()}" }
 
-fn Notice.match_line(self) -> Text {
+// All that follows the heading, which is the same in a MATCH and in an UPDATE.
+fn Notice.body(self) -> Text { "{@summary()}{path_lines(@family)}END\n" }
+
+fn Notice.summary(self) -> Text {
   flight = @arrival.flight
-  "MATCH watch={@watch_id} arrival={@number} bird={@arrival.bird} loft={@arrival.loft}"
+  "watch={@watch_id} arrival={@number} bird={@arrival.bird} loft={@arrival.loft}"
     + " race={@arrival.race} arrived={time.format(flight.arrived)} metres={flight.metres}"
     + " speed={flight.speed_text()} share={@descent.share.text()} paths={@descent.path_count}\n"
 }

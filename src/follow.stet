@@ -7,7 +7,7 @@
 import ./affected { OutOfSteps, Search }
 import ./budget { max_batch_arrivals }
 import ./edition { Edition }
-import ./feed { Watch }
+import ./feed { Watch, match_heading, update_heading }
 import ./state { State, Version }
 
 // There's no room to keep what a search finds, so each batch searches again. A pass gives that up
@@ -35,7 +35,7 @@ pub fn Follower.new(watch: Watch, start: Size, now: Version) -> Follower {
   Follower { watch, start, told, target: told, through: start }
 }
 
-// An arrival's MATCH notice as it's on his list, and as it should be.
+// The body of an arrival's notice as it's on his list, and as it should be.
 data Comparison { number: Int, listed: Text?, matching: Text? }
 
 // Returns the next notices to send, and counts them as sent.
@@ -45,8 +45,9 @@ pub fn Follower.next_batch(edit self, state: State, limit: Size = max_batch_arri
 
 fn Comparison.notice(self, watch_id: Int) -> Text {
   if @listed == @matching { return "" }
-  notice = @matching else return "DROP watch={watch_id} arrival={@number}\n"
-  if @listed is none { notice } else { "UPDATE{notice.trim_prefix("MATCH")}" }
+  body = @matching else return "DROP watch={watch_id} arrival={@number}\n"
+  heading = if @listed is none { match_heading } else { update_heading }
+  "{heading}{body}"
 }
 
 fn Follower.compare_next(edit self, state: State, limit: Size) -> List<Comparison> {
@@ -65,8 +66,8 @@ fn Follower.compare_next(edit self, state: State, limit: Size) -> List<Compariso
   numbers = @next_numbers(state, limit)
 
   // One version is traced after the other, so this takes no more memory than a WATCH's batch.
-  listed = @watch.notice_texts(Edition { state, version: @told }, numbers)
-  matching = @watch.notice_texts(Edition { state, version: @target }, numbers[..listed.size])
+  listed = @watch.notice_bodies(Edition { state, version: @told }, numbers)
+  matching = @watch.notice_bodies(Edition { state, version: @target }, numbers[..listed.size])
 
   if not matching.is_empty() { @through = numbers[matching.size - 1] }
   if matching.size == numbers.size and numbers.size < limit { @told = @target }
