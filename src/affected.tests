@@ -1,4 +1,5 @@
-import ./families { Bird, Mating, Write }
+import ./families { Bird, Mating }
+import ./writes { Write }
 
 fn dam_of(chick: Bird, dam: Bird?) -> Write { :breed(Mating { chick, sire: none, dam }) }
 

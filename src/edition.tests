@@ -1,4 +1,5 @@
-import ./families { Bird, Write }
+import ./families { Bird }
+import ./writes { Write }
 
 test "an edition reads as the state did at its version" (writes: List<Write>) {
   var state = State {}, copies: List<State> = [State {}]

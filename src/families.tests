@@ -1,8 +1,5 @@
 // Studbooks for the tests, and a slow model of descent that follows every line by itself.
-import ./arrivals { Arrival, Correction }
-import ./flight { Flight }
 import ./names { Ring }
-import ./state { State }
 import ./studbook { Parents, Studbook }
 
 // Each pedigree is "BIRD SIRE DAM", with - for an unknown parent.
@@ -84,58 +81,4 @@ pub fn breed(matings: [Mating]) -> (Studbook, Model) {
   }
 
   (book, model)
-}
-
-// These are few too, so that generated writes often meet the same arrival, or undo each other.
-pub type Few = Int where 1 <= it <= 4
-
-pub type Write =
-  | breed(Mating)
-  | rename(old_bird: Bird, new_bird: Bird)
-  | arrive(Bird, day: Few)
-  | correct(number: Few, metres: Few)
-  | withdraw(number: Few)
-
-// One that's refused is left out.
-pub fn Write.apply(self, edit state: State) {
-  arrived = Moment.epoch() + 24h * 5
-  {
-    match self {
-      :breed(mating) => state.studbook.publish("jan", mating.chick.ring(), mating.parents())
-      :rename(old_bird, new_bird) => state.studbook.rename("jan", old_bird.ring(), new_bird.ring())
-      :arrive(bird, day) => {
-        flight = Flight { released: Moment.epoch() + 24h * day, arrived, metres: 1 }
-        _ = state.arrivals.record(Arrival { loft: "jan", bird: bird.ring(), race: "Pau", flight })
-      }
-      :correct(number, metres) => {
-        _ = state.arrivals.correct("jan", number, Correction { race: "Pau", arrived, metres })
-      }
-      :withdraw(number) => state.arrivals.withdraw("jan", number, none)
-    }
-  } catch _ {}
-}
-
-// What a fancier has been told of each arrival, by its watch and its number.
-pub data FancierList { notices: Map<(Text, Text), Text> = Map() }
-
-// Applies whole notices, and expects each to make sense and to change the list.
-pub fn FancierList.read(edit self, text: Str) {
-  var notice = ""
-  for line in text.lines() {
-    notice.add("{line}\n")
-    if line == "END" or line.starts_with("DROP ") { @apply(replace(edit notice, "")) }
-  }
-
-  expect notice == ""
-}
-
-fn FancierList.apply(edit self, notice: Str) {
-  [kind, watch, arrival, ..] = notice.words().list() else panic("not a notice")
-  key: (Text, Text) = (watch, arrival)
-  listed = @notices.swap_remove(key)
-  expect if listed is none { kind == "MATCH" } else { kind is "UPDATE" | "DROP" }
-  if kind == "DROP" { return }
-
-  expect notice.trim_prefix(kind) != listed
-  @notices[key] = notice.trim_prefix(kind)
 }

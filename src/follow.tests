@@ -1,5 +1,7 @@
-import ./families { Bird, FancierList, Mating, Write }
+import ./families { Bird, Mating }
+import ./fancier_list { FancierList }
 import ./share { Minimum }
+import ./writes { Write }
 
 // The list that a new WATCH from the same start would give.
 fn watched_list(watch: Watch, start: Size, state: State) -> FancierList {

@@ -3,7 +3,7 @@ import tasks
 import server/saved_state
 import server/saved_state_disk
 import server/scenarios { close, kill, main_host, send_sigterm, start, wait }
-import ../families { FancierList }
+import ../fancier_list { FancierList }
 import ../main { with_broker, with_old_data }
 import ../state { database }
 import ./caller { Caller }

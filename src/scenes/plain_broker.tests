@@ -1,9 +1,10 @@
 // Compares whole generated sessions with a slow model of the broker, which keeps plain lists and
 // shares no logic with the real one.
 import server/scenarios { close, power_loss, start }
-import ../families { Bird, Few, Mating, Model }
+import ../families { Bird, Mating, Model }
 import ../main { with_broker }
 import ../protocol { WatchKind }
+import ../writes { Few }
 import ./clients { Loft, log_in, outcome, receive, send }
 import ./samples { arrival_of }
 
