@@ -1,4 +1,4 @@
-import ./families { Bird, book_of, Mating }
+import ./families { Bird, book_of, Mating, share_text }
 import ./state { State }
 import ./studbook { Studbook }
 
@@ -38,8 +38,6 @@ test "a share is the sum of the model's lines" (matings: List<Mating>, first: Bi
   (book, model) = families.breed(matings)
   for bird in Bird.all {
     total = model.lines(bird, [first, second]).sum(line => line.sixty_fourths)
-    common = total.gcd(64)
-    expect share_of(book, bird.ring(), :pair(first.ring(), second.ring()))
-      == "{total / common}/{64 / common}"
+    expect share_of(book, bird.ring(), :pair(first.ring(), second.ring())) == share_text(total)
   }
 }

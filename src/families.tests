@@ -14,13 +14,20 @@ pub fn book_of(pedigrees: [Str]) -> Studbook {
   book
 }
 
+// A ring such as HEN-3, padded to `size`.
+pub fn inbred_ring(sex: Str, generation: Int, size: Size) -> Ring {
+  "{sex}-{generation}".pad_end(size, 'X')
+}
+
 // Brother is mated to sister in each generation, from COCK-0 and HEN-0 on.
-pub fn inbred_book(generations: Int) -> Studbook {
+pub fn inbred_book(generations: Int, ring_size: Size = 0) -> Studbook {
   var book = Studbook()
   for generation in 1..=generations {
-    parents = Parents { sire: "COCK-{generation - 1}", dam: "HEN-{generation - 1}" }
-    book.publish("jan", "COCK-{generation}", parents)
-    book.publish("jan", "HEN-{generation}", parents)
+    sire = inbred_ring("COCK", generation - 1, ring_size)
+    dam = inbred_ring("HEN", generation - 1, ring_size)
+    for sex in ["COCK", "HEN"] {
+      book.publish("jan", inbred_ring(sex, generation, ring_size), Parents { sire, dam })
+    }
   }
 
   book
@@ -35,6 +42,12 @@ pub data Mating { chick: Bird, sire: Bird?, dam: Bird? }
 
 pub fn Mating.parents(self) -> Parents {
   Parents { sire: @sire.map(bird => bird.ring()), dam: @dam.map(bird => bird.ring()) }
+}
+
+// Each bird from C on is the child of the two before it, so its lines are of many lengths.
+pub fn overlapping_generations() -> List<Mating> {
+  birds = Bird.all
+  List.filled_by(5, i => Mating { chick: birds[i + 2], sire: birds[i + 1], dam: birds[i] })
 }
 
 // The latest mating for a chick is the one that counts.

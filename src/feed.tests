@@ -83,7 +83,7 @@ test "a batch's memory doesn't grow with the number of arrivals that a watch is 
   }
 }
 
-fn longest_ring(sex: Str, generation: Int) -> Ring { "{sex}-{generation}".pad_end(32, 'X') }
+fn longest_ring(sex: Str, generation: Int) -> Ring { families.inbred_ring(sex, generation, 32) }
 
 // By hand, 100 of the longest watches and a connection's buffers measure about 150 KB.
 const room_beside_batch = 256 << 10
@@ -93,18 +93,7 @@ type Generation = Int where 0 <= it <= 250
 
 // The longest notice comes last, when the others may have nearly filled the batch.
 test "any batch fits in the memory that's allowed for a connection" (earlier: Generations) {
-  var state = State {}
-  for generation in 1..=250 {
-    parents = Parents {
-      sire: longest_ring("COCK", generation - 1),
-      dam: longest_ring("HEN", generation - 1),
-    }
-
-    for sex in ["COCK", "HEN"] {
-      state.studbook.publish("jan", longest_ring(sex, generation), parents)
-    }
-  }
-
+  var state = State { studbook: families.inbred_book(250, ring_size: 32) }
   for generation in earlier { fly(edit state, longest_ring("HEN", generation), 1) }
   fly(edit state, longest_ring("COCK", 250), 1)
 

@@ -28,12 +28,8 @@ fn Fancier.expect_true_list(edit self, state: State) {
 // With an inbred family that has flown, most writes change a notice.
 fn flown_family() -> State {
   var state = State {}
-  birds = Bird.all
-  for i in 0..5 {
-    Write.breed(Mating { chick: birds[i + 2], sire: birds[i + 1], dam: birds[i] }).apply(edit state)
-  }
-
-  for bird in birds.reversed() { Write.arrive(bird, 1).apply(edit state) }
+  for mating in families.overlapping_generations() { Write.breed(mating).apply(edit state) }
+  for bird in Bird.all.reversed() { Write.arrive(bird, 1).apply(edit state) }
   state
 }
 

@@ -53,8 +53,6 @@ test "the paths are the model's lines" (matings: List<Mating>, first: Bird, seco
 }
 
 test "the paths are the model's lines when they're of many lengths, wherever the list is cut" {
-  birds = Bird.all
-  matings =
-    List.filled_by(5, i => Mating { chick: birds[i + 2], sire: birds[i + 1], dam: birds[i] })
+  matings = families.overlapping_generations()
   expect_paths_of_model(matings, each(Bird.all), each(Bird.all), each(0..=14))
 }
