@@ -45,7 +45,7 @@ pub fn Watch.next_batch(self, state: State, after: Size) -> Batch {
   claim result.notices.map(notice => notice.number)
     == range_list(after + 1, result.through + 1).filter(number => @matches(current, number))
   claim every notice in result.notices { notice.is_true(self, current) }
-  claim result.text == result.notices.flat_map(notice => notice.text().bytes)
+  claim result.text == result.notices.flat_map(notice => match_heading.bytes + notice.body().bytes)
 
   edition = Edition { state }
   last = min(state.arrivals.latest, after + max_batch_arrivals)
@@ -61,7 +61,8 @@ pub fn Watch.next_batch(self, state: State, after: Size) -> Batch {
     number += 1
     size_before = text.size
     if @notice_of(edition, number, edit traced) is some(notice) {
-      text.add(notice.text())
+      text.add(match_heading)
+      text.add(notice.body())
       notices = proof_only(notices + [notice])
     }
 
@@ -114,8 +115,6 @@ fn Watch.notice_of(self, edition: Edition, number: Int, edit traced: Traced) -> 
   family = paths.behind(edition, @bloodline, traced, arrival.bird)
   Notice { watch_id: @id, number, arrival, descent, family }
 }
-
-fn Notice.text(self) -> Text { "{match_heading}{@body()}" }
 
 // All that follows the heading, which is the same in a MATCH and in an UPDATE.
 fn Notice.body(self) -> Text { "{@summary()}{path_lines(@family)}END\n" }
