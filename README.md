@@ -1,20 +1,91 @@
 # Pigeon Bloodline Race Feed
 
-A TCP broker that tells a fancier how the descendants of his best birds are flying. Lofts publish
-pedigrees and arrivals. A subscriber names an ancestor or a pair, and a minimum share of descent. He
-gets each matching arrival with its speed, its exact share and the family paths behind it, and can
-follow every correction.
+This broker tells a pigeon fancier how the descendants of his best birds are flying in other
+people's lofts. The lofts publish their pedigrees and arrival times over TCP. The fancier subscribes
+by naming an ancestor or a pair, and the least share of descent that interests him. He's then sent
+each matching arrival, with the bird's speed, its exact share and the family paths behind that share.
 
-## Running it
+## Try it
+
+Build the broker, and start it with one loft, called janssens:
 
     stet build
     LOFTS=janssens:replace-me-0123456789 tmp/main --listen 127.0.0.1:7400 --data data
 
-`LOFTS` lists who may publish, as `name:token` pairs with commas between them. Make each token from
-16 random bytes. The broker speaks plain TCP, so over the Internet, put a TLS tunnel in front of it.
+It's ready once it prints `listening on 127.0.0.1:7400`. For now, you can ignore its messages about
+`DATA_THERE` and `BACKUP_SENT`.
 
-`KEEPER=name` makes one of those lofts the keeper of the studbook. Unset or empty, there's no keeper.
-The broker doesn't start unless the name is in `LOFTS`, with the same case.
+Any program that sends lines over TCP can be a client, and this example needs only bash. In a second
+terminal, connect as a fancier, and watch the hen BE19-101 with a minimum share of 1/4:
+
+    exec 3<>/dev/tcp/127.0.0.1/7400
+    echo 'WATCH BE19-101 1/4' >&3
+    head -n 1 <&3
+
+The broker confirms the watch:
+
+    OK watch=1 after=0
+
+In the same terminal, open another connection as the loft. Publish a bird that has that hen on both
+sides of its pedigree, and then its arrival:
+
+    exec 4<>/dev/tcp/127.0.0.1/7400
+    echo 'LOGIN replace-me-0123456789' >&4
+    echo 'BIRD BE21-201 BE18-100 BE19-101' >&4
+    echo 'BIRD BE22-301 - BE19-101' >&4
+    echo 'BIRD BE23-401 - BE22-301' >&4
+    echo 'BIRD BE25-501 BE21-201 BE23-401' >&4
+    echo 'ARRIVAL BE25-501 Bourges 2026-05-30T07:00:00+02:00 2026-05-30T13:10:30+02:00 480250' >&4
+
+Now read what the fancier has been sent:
+
+    head -n 4 <&3
+
+The bird flew about 1,296 metres a minute. It has 1/4 of the hen through its sire and 1/8 through its
+dam, which makes 3/8:
+
+    MATCH watch=1 arrival=1 bird=BE25-501 loft=janssens race=Bourges arrived=2026-05-30T11:10:30.000Z metres=480250 speed=1296.221 share=3/8 paths=2
+    PATH 1/4 BE25-501 sire BE21-201 dam BE19-101
+    PATH 1/8 BE25-501 dam BE23-401 dam BE22-301 dam BE19-101
+    END
+
+Ctrl-C stops the broker. It has saved these birds in the folder `data`, so remove that before you run
+the example again, or start a real club there.
+
+## Running it for a club
+
+`--listen` gives the address that lofts and fanciers connect to. The broker speaks plain TCP, so over
+the Internet, put a TLS tunnel in front of it. `--data` names the folder for the pedigrees and
+arrivals, which is `data` by default.
+
+`LOFTS` lists who may publish, as `name:token` pairs with commas between them. Make each token from
+16 random bytes.
+
+`KEEPER=name` makes one of those lofts the keeper of the studbook, who can give a pedigree to another
+loft and withdraw any arrival. If it's unset or empty, there's no keeper. The broker doesn't start
+unless the name is in `LOFTS`, with the same case.
+
+### The messages at a first start
+
+- **`DATA_THERE`.** The broker warns that the folder has no data, and starts empty. That's right the
+  first time. Set `DATA_THERE=1` for every later start. If the folder is then mistyped or its disk
+  isn't mounted, the broker refuses to start, instead of serving an empty studbook.
+- **`BACKUP_SENT`.** The broker makes no backups by itself, and says at each start that it knows of
+  none. If you make them with the tool from `stet deploy backup`, set `BACKUP_SENT` to the folder in
+  which that writes its receipt. If you copy the folder yourself, or need no backup,
+  `BACKUP_SENT=none` turns the message off.
+
+### Restoring a copy of the data
+
+To make a copy by hand, stop the broker and copy the whole data folder. To restore one, stop the
+broker and start it on the copy. Whatever was published after the copy was made is then gone, until
+the lofts publish it again.
+
+**After an older copy is restored, tell every fancier to start afresh.** The lost arrivals' numbers
+are used again, and the broker gives no warning of that, so one who goes on from his last number can
+miss arrivals. He should throw away his list and his numbers, and subscribe again with `AFTER 0`.
+
+### Size and memory
 
 The broker takes about 500 connections for each GB of its memory limit, and tells any more
 `BYE full`. That limit is the machine's or the container's, unless you set one, as in
@@ -23,27 +94,6 @@ The broker takes about 500 connections for each GB of its memory limit, and tell
 It's made for a club's studbook, of about 10,000 birds. A much larger one is slow: with 50,000
 interrelated birds, publishing them all takes 3 minutes, and an arrival takes 3 seconds to reach 500
 watches. Subscribers' long catch-ups can delay other notices too.
-
-Connect, as with `nc 127.0.0.1 7400`, and watch a hen:
-
-    WATCH BE19-101 1/4
-
-On a second connection, a loft publishes a bird that has her on both sides, and its arrival:
-
-    LOGIN replace-me-0123456789
-    BIRD BE21-201 BE18-100 BE19-101
-    BIRD BE22-301 - BE19-101
-    BIRD BE23-401 - BE22-301
-    BIRD BE25-501 BE21-201 BE23-401
-    ARRIVAL BE25-501 Bourges 2026-05-30T07:00:00+02:00 2026-05-30T13:10:30+02:00 480250
-
-The subscriber sees:
-
-    OK watch=1 after=0
-    MATCH watch=1 arrival=1 bird=BE25-501 loft=janssens race=Bourges arrived=2026-05-30T11:10:30.000Z metres=480250 speed=1296.221 share=3/8 paths=2
-    PATH 1/4 BE25-501 sire BE21-201 dam BE19-101
-    PATH 1/8 BE25-501 dam BE23-401 dam BE22-301 dam BE19-101
-    END
 
 ## The protocol
 
@@ -104,8 +154,12 @@ bird's children name the new ring in place of the old, on the same side. It happ
 all, and works at the quota.
 
 - The old ring then has no pedigree, and any loft may publish one for it.
-- The new ring may already have arrivals, or be named as a parent.
+- The new ring may already have arrivals.
 - Arrivals keep the rings that they were published with, and watches keep the rings that they name.
+
+**Check the new ring first.** If pedigrees already name it as a parent, the rename joins the two
+birds' young, and renaming back doesn't part them. Say that A2's dam is A1, and B2's is B1. After
+`RENAME A1 B1` and `RENAME B1 A1`, both have A1. Only correcting B2 with `BIRD` puts that right.
 
 **Send a `RENAME` alone,** once every earlier request has its reply, and wait for its own. After no
 reply or `ERR down`, send just that one again. It gets `ERR no_pedigree` if the first was saved.
