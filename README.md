@@ -236,95 +236,113 @@ At 256 MB, that's 96 of 128.
   reset before its login is read, and has to try again. A flood closes no connection that has logged
   in, so on a race day, log in early and stay connected.
 
-## What's proved and what's tested
+## What is proved
 
-The proofs take the store's tables and indexes to work as documented, and the saved data to be this
-broker's own. They cover the requests that finish, and don't rule out a panic or running out of
-memory.
+`stet prove` shows that the rules below hold for every input. They're about what the broker does with
+a request once it has understood it.
 
-Most of them are about what the broker does with a request once it's understood. Reading the line,
-passing on the rings, times and numbers that it gave, and printing and sending the answer are only
-tested.
+The proofs assume that the storage library works as documented, and that this broker wrote the saved
+data. They cover the requests that finish, so they don't rule out a crash or running out of memory.
 
-Proved of shares, paths and speeds:
-- The share that's worked out for a bird is exactly the bloodline's part of its full pedigree, with
-  every line counted and nothing for an unknown parent. It's never more than the whole.
+### Shares, paths and speeds
+
+- A bird's share is exactly the watched bloodline's part of its full pedigree, with every line
+  counted and nothing for an unknown parent. It's never more than the whole.
 - The number of paths is exact. Each listed path follows the published pedigrees to a watched bird,
   is spelled out rightly, and has its share halved at each step. None is listed twice.
 - The listed paths are the 64 largest, or all that there are, with the largest first. They and the
   rest add up to the number of paths, and to all of the share.
-- The speed that's worked out is the distance over the time, to the nearest millimetre a minute.
+- The speed is the distance over the time, to the nearest millimetre a minute.
 
-Proved of watches:
-- A `WATCH` works through the arrivals in batches. Each batch has a notice for every arrival in its
-  stretch that reaches the minimum and isn't withdrawn, once each and in order, and for no other. It
-  always moves on if there's more. A share is compared with a minimum exactly, and a share of
-  nothing reaches none.
+### What a fancier hears of
+
+- Each time the broker looks through further arrivals for a `WATCH`, it picks every one that reaches
+  the minimum and isn't withdrawn, once each and in order, and no other. It always gets further if
+  there are more.
+- A share is compared with a minimum exactly, and a bird with no share never matches.
 - Each notice is made from the saved arrival, with that bird's share and paths.
-
-Proved of followers:
 - The broker remembers exactly how the pedigrees and arrivals stood at each earlier moment, until it
-  clears that history away.
-- It finds a follower's news by comparing two such moments. For each arrival that it compares, it's
-  right about whether that matched his watch before, and whether it did afterwards. Choosing the
-  moments and the arrivals, writing the `MATCH`, `UPDATE` or `DROP`, and keeping the history that he
-  needs are only tested. So it isn't proved that his list ends up true.
+  clears that history away. When it compares an arrival at two moments for a `FOLLOW`, it's right
+  about whether that matched before, and whether it did afterwards.
 
-Proved of what's saved:
+### Pedigrees
+
 - No change makes a bird its own ancestor, or makes a line of over 250 generations. A pedigree is
   refused for either reason only if it would.
 - Only a rename takes a pedigree from its ring, and only that or publishing changes its parents.
   Neither changes one that belongs to another loft, and publishing changes only that bird's.
 - A rename puts the new ring wherever the old one stood in the pedigrees, and changes no other parent
-  and no loft. Every bird still has each line of descent that it had, under the new ring. A refused
-  rename changes nothing, and it's refused only for a reason in the table above. That `no_memory`
-  changes nothing is only tested, as are the order of the refusals and that the loft's count of
-  pedigrees stays the same.
-- If a rename's refusal names a child, that's the bird's first child that another loft has, and the
+  and no loft. Every bird still has each line of descent that it had, under the new ring.
+- Given enough memory, a rename is refused only for a reason in the table above, and then changes
+  nothing. If the refusal names a child, that's the bird's first child that another loft has, and the
   loft that's named is the one that has it.
 - Only an `ASSIGN` from the keeper's connection gives a pedigree to another loft. It moves just that
-  bird's, to the loft that was named, which is one of the club's, and changes no parents. Reading
-  `KEEPER` and `LOFTS`, and that the keeper and those lofts are recognized, is only tested.
+  bird's, to the loft that was named, which is one of the club's, and changes no parents.
+
+### Arrivals
+
 - No change loses or renumbers an arrival, or alters its bird, loft or release, and the numbers have
   no gaps. A repeat gets its old number and changes nothing. It's refused if the arrival is
   withdrawn, or now has another race, arrival time or distance.
 - Only a correction or a withdrawal alters an arrival, and it alters just the one. Only its own
   loft's connection can correct it, and only that or the keeper's can withdraw it. Neither takes a
   number or is refused for the quota, and one that leaves the arrival as it is changes nothing.
-- Publishing and assigning take no loft past its quotas, and are refused for one only if the loft
-  has used it up. That they're exactly 50,000 and a million is only tested.
-- A pedigree or an arrival that breaks no rule is accepted, and a refused one changes nothing.
-- A connection changes nothing until it has logged in as a loft, which takes a token check that names
-  that loft. It then publishes and renames under that name and no other. That only the loft's own
-  token passes the check is only tested.
 
-Proved of visitors:
+### Lofts and visitors
+
+- A pedigree or an arrival that breaks no rule is accepted, and a refused one changes nothing.
+- Publishing and assigning take no loft past its quotas, and are refused for one only if the loft
+  has used it up.
+- A connection changes nothing until it has passed the token check for a loft. It then publishes and
+  renames under that loft's name and no other.
 - No request but `LOGIN` is carried out unless the connection has logged in or holds a visitor's
   place. One that has logged in holds none.
-- The places that are held never pass three quarters of the connections, and one is refused only if
-  it would. Giving one up frees just that one. That a connection gives up its place when it ends,
-  and that lofts can have all the other connections, is only tested.
+- The visitors' places that are held never pass three quarters of the connections, and one is refused
+  only if it would. Giving one up frees just that one.
 
-Checked as the broker runs, with a panic that ends the one connection:
-- That no more paths, and no more of a share, are listed than the bird has.
+## What is checked as it runs
 
-Only tested:
-- That a watch starts where it was asked to, and that a connection is sent each of its watches'
-  batches in turn, also when they're far apart, its subscriber is slow, or lofts publish at once.
-- That a follower's list ends up as a new `WATCH` would give it, with no notice that doesn't fit the
-  list or doesn't change it, wherever the changes fall among his batches.
-- That arrivals which an older broker saved can be corrected, withdrawn and followed, and its
-  pedigrees renamed.
-- That confirmed writes survive crashes and power failures, and can be retried after them.
-- That no crash leaves half a rename, and no subscriber sees half of one.
-- That whole sessions get the right replies and notices. Generated ones are compared with a slow
-  model that follows every line of descent.
-- That a closed connection soon gives up its place and its work, even on a busy broker, and who is
-  sent `WAIT`.
-- That a connection's catch-ups don't hold up its replies for long, nor its requests its notices.
-- When a connection is closed, as after a failed login or in a shutdown, and its limits.
-- That a token is never sent back, logged or saved, and that other users can't open the saved files.
-- That there's memory for the deepest pedigree, the widest that one loft can publish, a catch-up
-  over many families, subscribers who don't read, followers with long lists, and the largest rename.
-  They aren't tested all together.
-- That a rename gets `no_memory` when memory runs out, and has then changed nothing.
+For every notice, the broker checks that it lists no more paths, and no more of a share, than the bird
+has. If that ever failed, it would end the one connection instead of sending the notice.
+
+## What is only tested
+
+Everything else rests on tests, which `stet test --scripts` runs. They check the following.
+
+### Requests and replies
+
+- A line is read rightly, its rings, times and numbers are passed on, and the answer is printed and
+  sent. Whole generated sessions are compared with a slow model that follows every line of descent.
+- A request that breaks several rules gets the first refusal that applies.
+- `LOFTS` and `KEEPER` are read rightly, and the keeper and the lofts are recognized.
+- Only a loft's own token passes its check. A token is never sent back, logged or saved.
+- The quotas are exactly 50,000 pedigrees and a million arrivals, and a rename leaves a loft's count
+  as it was.
+
+### Watching and following
+
+- A watch starts where it was asked to, and goes on from where it got to, so that it misses nothing.
+  That holds when a connection's watches are far apart, the fancier is slow, or lofts publish at once.
+- A follower's list ends up as a new `WATCH` would give it, whenever the changes come. Each `MATCH`,
+  `UPDATE` and `DROP` fits his list and changes it, and the history that he needs is kept.
+- A connection's catch-ups don't hold up its replies or its other watches for long, and its requests
+  don't hold up its notices.
+
+### Saved data
+
+- Confirmed writes survive crashes and power failures, and can be sent again after them.
+- No crash leaves half a rename, and no fancier sees half of one.
+- Arrivals that an older broker saved can be corrected, withdrawn and followed, and its pedigrees can
+  be renamed.
+- The machine's other users can't open the saved files.
+
+### Connections and memory
+
+- A closed connection soon gives up its place and its work, even on a busy broker, and lofts can have
+  every connection that visitors don't hold.
+- A connection keeps to its limits, is closed when it should be, as after a failed login or in a
+  shutdown, and is sent `WAIT` only as described above.
+- There's memory for the deepest pedigree, the widest that one loft can publish, a catch-up over many
+  families, subscribers who don't read, followers with long lists, and the largest rename. These
+  aren't tested all together.
+- A rename gets `no_memory` when memory runs out, and has then changed nothing.
