@@ -18,7 +18,7 @@ const min_search_budget = 1_000
 const max_search_steps = 50_000
 
 // The list is as of `target` for the arrivals up to number `through`, and as of `told` for the
-// rest. Between passes, the two versions are the same. It never has those up to number `start`.
+// rest. Between passes, the two versions are the same. He follows only those after number `start`.
 pub type Follower {
   pub readonly watch: Watch,
   start: Size,
